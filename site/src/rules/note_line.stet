@@ -1,0 +1,135 @@
+// Reads one line of a traveler's notes, such as "12.5 Cold spring, 3450 m, tastes of iron".
+import ./route { Kind, Landmark, Slope }
+import ./units { Reading, Unit, convert, read_distance }
+
+pub type Fault = no_distance | no_name | out_of_order
+
+// `slope` is what the line itself says about the road that leads to the landmark.
+pub data NoteLine { landmark: Landmark, slope: Slope? = none }
+
+// A bare number is in `notes_unit`. The landmark's distance is in `odometer_unit`.
+pub fn read_line(line: Str, notes_unit: Unit, odometer_unit: Unit) -> NoteLine {
+  (noted, unit, rest) = split_distance(line) else fail Fault.no_distance
+  distance =
+    Reading.of(convert(noted, unit else notes_unit, odometer_unit)) else fail Fault.no_distance
+  parts = split_parts(rest)
+  name = parts.first() else fail Fault.no_name
+
+  kind = kind_of(name, parts[1..])
+  is_shut = words_of(rest).any(word => is_shut_word(word))
+  is_dry = words_of(rest).any(word => is_dry_word(word)) or rest.lower_ascii().contains("no water")
+  is_open_air = rest.lower_ascii().contains("no shelter")
+  var note = NoteLine {
+    landmark: Landmark {
+      name,
+      distance,
+      kind,
+      has_water: kind is :spring | :village and not is_dry and not is_shut,
+      has_shelter: kind is :hut | :village and not is_open_air and not is_shut,
+    },
+  }
+
+  for detail in parts[1..] { note.add_detail(detail) }
+  note
+}
+
+// What a detail says outright overrides whatever was guessed from the name.
+fn NoteLine.add_detail(edit self, detail: Str) {
+  match detail.lower_ascii() {
+    "water" => @landmark.has_water = true
+    "shelter" => @landmark.has_shelter = true
+    "no water" | "no shelter" => {}  // Nothing was guessed for a line that says this.
+    "up" | "uphill" => @slope = :up
+    "down" | "downhill" => @slope = :down
+    "level" | "flat" => @slope = :level
+    else => if read_height(detail) is some(height) {
+      @landmark.height = height
+    } else if kind_named(detail.lower_ascii()) is none {
+      @landmark.remark.add(if @landmark.remark.is_empty() { "{detail}" } else { ", {detail}" })
+    }
+  }
+}
+
+const number_bytes = ascii_set("0123456789.,")
+const separators = ascii_set(" \t,;|:-")
+const letters = ascii_set_where(c => c is 'a'..='z' | 'A'..='Z')
+
+// Splits "km 12.5 Bridge" or "~8mi Bridge" into the distance, any unit, and the rest of the line.
+fn split_distance(line: Str) -> (Reading, Unit?, Text)? {
+  rough = line.trim()
+  (unit_before, text) = split_unit(rough.strip_prefix("~") else rough)
+  number_size = text.skip(0, number_bytes)
+  number = text[..number_size]
+  distance = try read_distance(number.strip_suffix(",") else number)
+  (unit_after, rest) = split_unit(text[number_size..].trim())
+  (distance, unit_after else unit_before, rest[rest.skip(0, separators)..])
+}
+
+fn split_unit(text: Str) -> (Unit?, Text) {
+  word_size = text.skip(0, letters)
+  rest = text[word_size..].trim()
+  match text[..word_size].lower_ascii() {
+    "km" => (Unit.kilometer, rest)
+    "mi" | "miles" => (Unit.mile, rest)
+    else => (none, text)
+  }
+}
+
+// Commas, semicolons, bars and tabs all part the details, apart from the comma in "3,450 m".
+fn split_parts(text: Str) -> List<Text> {
+  var parts = List<Text>(), start = 0
+  for i in 0..text.size {
+    is_in_number = 0 < i < text.size - 1 and text[i - 1].is_digit() and text[i + 1].is_digit()
+    if text[i] is ';' | '|' | '\t' or (text[i] == ',' and not is_in_number) {
+      parts.push(text[start..i].trim())
+      start = i + 1
+    }
+  }
+
+  parts.push(text[start..].trim())
+  parts.filter(part => not part.is_empty())
+}
+
+// Reads "3450 m" or "11,300ft" as meters.
+fn read_height(detail: Str) -> Int? {
+  text = detail.lower_ascii().replace(",", "").replace(" ", "")
+  number = try (text.strip_suffix("m") else try text.strip_suffix("ft")).to_int()
+  if not (-2_000 <= number <= 30_000) { return none }
+  if text.ends_with("ft") { number * 3048 / 10_000 } else { number }
+}
+
+fn words_of(text: Str) -> List<Text> {
+  var spaced = ""
+  for c in text.lower_ascii().chars {
+    spaced.push_char(if c is '!'..='@' | '['..='`' { ' ' } else { c })
+  }
+
+  spaced.words().list().map(word => "{word}")
+}
+
+// A detail such as "village" settles the kind. Failing that, the name is searched. "Hot spring
+// bridge" is a bridge, because a wrong promise of water is worse than a missing one.
+fn kind_of(name: Str, details: [Text]) -> Kind {
+  stated = details.filter_map(detail => kind_named(detail.lower_ascii()))
+  named = words_of(name).filter_map(word => kind_named(word))
+  stated.first()
+    else named.first_where(kind => kind is :bridge | :pass | :junction)
+    else named.last()
+    else :other
+}
+
+table kind_named(word: Str) -> Kind? {
+  "spring" or "springs" or "well" or "tap" or "fountain" or "pump" => :spring
+  "village" or "town" or "hamlet" => :village
+  "hut" or "refuge" or "cabin" or "guesthouse" or "inn" or "hostel" => :hut
+  "bridge" or "footbridge"        => :bridge
+  "pass" or "col" or "summit"     => :pass
+  "junction" or "fork" or "crossroads" or "turn" or "turnoff" or "sign" => :junction
+  else                            => none
+}
+
+fn is_shut_word(word: Str) -> Bool {
+  word is "ruin" | "ruins" | "ruined" | "abandoned" | "closed" | "locked" | "broken"
+}
+
+fn is_dry_word(word: Str) -> Bool { word is "dry" | "dried" | "frozen" | "salt" | "salty" }

@@ -1,0 +1,61 @@
+fn landmark(line: Str) -> Landmark { read_line(line, :kilometer, :kilometer).landmark }
+
+fn supplies(line: Str) -> (Bool, Bool) { (landmark(line).has_water, landmark(line).has_shelter) }
+
+test "a line has a distance, a name and details" {
+  expect landmark("12.5 Cold spring, 3,450 m, tastes of iron, left of the road") == Landmark {
+    name: "Cold spring",
+    distance: 12_500,
+    kind: :spring,
+    has_water: true,
+    height: 3450,
+    remark: "tastes of iron, left of the road",
+  }
+}
+
+test "a distance may be written in many ways" {
+  found = landmark(each("12.5 Mill", "km 12,5 Mill", "~12.5km - Mill", "12.5, Mill", "12.5\tMill"))
+  expect (found.distance, found.name) == (12_500, "Mill")
+}
+
+test "miles and feet are converted" {
+  expect landmark("10 mi Mill").distance == 16_093
+  expect read_line("10 Mill", :mile, :kilometer).landmark.distance == 16_093
+  expect read_line("10 km Mill", :mile, :mile).landmark.distance == 6_214
+  expect landmark("3 Mill; 10,000 ft").height == 3048
+}
+
+test "water and shelter are guessed from the name, and the details override that" {
+  expect supplies("1 Upper village") == (true, true)
+  expect supplies("1 Karasu, village") == (true, true)
+  expect supplies("1 Herders' hut") == (false, true)
+  expect supplies("1 Herders' hut, water") == (true, true)
+  expect supplies("1 Karasu, village, no water") == (false, true)
+  expect supplies("1 Culvert, shelter") == (false, true)
+}
+
+test "nothing is promised where the notes cast doubt on it" {
+  expect supplies(
+    each(
+      "1 Dry well",
+      "1 Spring, was dry in August",
+      "1 Ruined hut",
+      "1 Village (abandoned)",
+      "1 Hot spring bridge",
+      "1 Turn-off for the village",
+      "1 River",
+      "1 Village, no water or beds, no shelter at all",
+    )
+  ) == (false, false)
+}
+
+test "a line needs a distance and a name" {
+  expect landmark("Bridge") fails :no_distance
+  expect landmark("1,234 Bridge") fails :no_distance
+  expect landmark("12 km") fails :no_name
+}
+
+test "no line causes a panic" (before: Text, after: Text) {
+  _ = landmark("{before}") catch _ { Landmark { name: "", distance: 0 } }
+  _ = landmark("1{before} é{after}") catch _ { Landmark { name: "", distance: 0 } }
+}

@@ -1,0 +1,67 @@
+// Reads a traveler's notes: a title, and then a line for each landmark.
+import ./note_line { Fault, NoteLine, read_line }
+import ./route { Landmark, Route, Slope }
+import ./units { Unit, convert }
+
+pub data Notes {
+  text: Text = "",
+  // The unit of a distance that doesn't give its own.
+  unit: Unit = :kilometer,
+  // Whether the traveler who wrote them came from the other end.
+  is_reversed: Bool = false,
+}
+
+// Lines count from 1.
+pub data Problem { key line: Size, fault: Fault }
+
+// The route has every line that could be read, and there's a problem for each of the others.
+pub data ReadNotes { route: Route, problems: List<Problem> }
+
+pub fn Notes.read(self, odometer_unit: Unit) -> ReadNotes {
+  var title: Text? = none, lines = List<NoteLine>(), problems = List<Problem>()
+  for index, line in @text.lines() {
+    if line.is_blank() { continue }
+    is_first = title is none and lines.is_empty() and problems.is_empty()
+    if line.trim().strip_prefix("#") is some(comment) {
+      if is_first { title = comment.trim() }
+      continue
+    }
+
+    note = read_line(line, @unit, odometer_unit) catch fault {
+      if is_first and fault == :no_distance and not line.trim()[0].is_digit() {
+        title = line.trim()
+      } else {
+        problems.push(Problem { line: index + 1, fault })
+      }
+
+      continue
+    }
+
+    if note.landmark.distance < (lines.last()?.landmark.distance else 0) {
+      problems.push(Problem { line: index + 1, fault: :out_of_order })
+    } else {
+      lines.push(note)
+    }
+  }
+
+  var route = Route(title else "Borrowed notes")
+  for i, note in lines {
+    approach = note.slope else slope_to(i, lines, odometer_unit)
+    route.add(Landmark { ..note.landmark, approach })
+  }
+
+  ReadNotes { route: if @is_reversed { route.reversed() } else { route }, problems }
+}
+
+// A road counts as a hill once it rises or falls by this many meters in a thousand.
+const least_gradient = 15
+
+// The slope between the nearest heights before and after the stretch that ends at `index`.
+fn slope_to(index: Size, lines: [NoteLine], unit: Unit) -> Slope {
+  from = lines[..index].last_where(it => it.landmark.height is not none) else return :level
+  to = lines[index..].first_where(it => it.landmark.height is not none) else return :level
+  rise = (to.landmark.height else 0) - (from.landmark.height else 0)
+  meters = convert(to.landmark.distance - from.landmark.distance, unit, :kilometer)
+  if rise == 0 or rise.abs() * 1000 < meters * least_gradient { return :level }
+  if rise > 0 { :up } else { :down }
+}
