@@ -1,0 +1,45 @@
+// What the rider tells the page. A ride is saved as a list of these.
+import ./units { Reading, Time }
+
+// How a landmark that she has tapped fits in with those before it.
+pub type Fit =
+  | in_order
+  // It's in order, but about this much of the way to it was a detour that she didn't mark.
+  | after_detour(length: Reading)
+  // It's out of order, and she has said that the matches in its way were her mistakes.
+  | overruling
+  // It's already matched, and she has said that she rode back to it.
+  | ridden_back
+
+// What was happening as she read the odometer.
+pub type Mark =
+  | riding
+  | landmark(index: Size, fit: Fit)
+  | stopped
+  | turned_round
+  | left_route
+  | rejoined
+  | rejoined_elsewhere
+
+pub type Event = read(Reading, Mark) | skipped(landmark: Size) | rode_on | reset(Reading)
+
+pub data Entry { time: Time, event: Event }
+
+pub fn Entry.reading(self) -> Reading? {
+  match @event {
+    :read(reading, _) | :reset(reading) => reading
+    else => none
+  }
+}
+
+// The landmark that it taps or skips.
+pub fn Entry.landmark(self) -> Size? {
+  match @event {
+    :read(_, :landmark(index, _)) | :skipped(index) => index
+    else => none
+  }
+}
+
+pub fn Entry.is_overruling(self) -> Bool {
+  @event is :read(_, :landmark(_, :overruling | :ridden_back))
+}

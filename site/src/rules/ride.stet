@@ -1,0 +1,140 @@
+// A ride along one route, and the rules for what each entry does to it.
+import ./entry { Entry, Fit, Mark }
+import ./matches { Match, Matches }
+import ./trip { Trip }
+import ./units { Reading, Time }
+
+pub type Refusal =
+  | not_started
+  | no_such_landmark
+  | odometer_went_back
+  | out_of_order
+  | not_matched
+  | already_off_route
+  | not_off_route
+
+pub type Ride {
+  pub readonly landmark_count: Size,
+  pub readonly trip: Trip,
+  pub readonly matches: Matches,
+  pub readonly skipped: Set<Int> = Set(),
+}
+  claim every it in @matches.all {
+    it.landmark < @landmark_count and 0 <= it.totals.on_route <= @trip.confirmed
+  }
+
+pub fn Ride.new(landmark_count: Size) -> Ride {
+  Ride { landmark_count, trip: Trip(0, 0), matches: Matches() }
+}
+
+// A ride starts at the first landmark that's tapped.
+pub fn Ride.has_started(self) -> Bool { not @matches.all.is_empty() }
+
+pub fn Ride.record(edit self, entry: Entry) {
+  claim if fails { identical(self, old self) }
+
+  // Skipping a landmark changes no match and no distance, and any landmark ahead can be skipped.
+  claim if entry.event is :skipped(index) {
+    identical(@matches, old @matches)
+      and identical(@trip, old @trip)
+      and succeeds == (old @matches.frontier() <= index < @landmark_count)
+  }
+
+  // A landmark that would put the route out of order isn't used on a plain tap. Any other is.
+  claim if entry.event is :read(reading, :landmark(index, :in_order)) {
+    succeeds
+      == (index < @landmark_count
+        and old @matches.all.all(it => it.landmark < index)
+        and (reading >= old @trip.odometer or not old @has_started()))
+  }
+
+  claim if succeeds and entry.event is :read(reading, :landmark(index, _)) {
+    @matches.all.last()?.landmark == index and @trip.odometer == reading
+  }
+
+  // No match is changed or lost unless she overrules it, and only a tap adds one.
+  claim if not entry.is_overruling() { (old @matches.all).is_prefix_of(@matches.all) }
+  claim if entry.event is not :read(_, :landmark(_, _)) { identical(@matches, old @matches) }
+
+  // Every turn of the odometer is distance ridden.
+  claim if succeeds and old @has_started() and entry.event is :read(reading, _) {
+    @trip.ridden == old @trip.ridden + reading - old @trip.odometer
+  }
+
+  // What's ridden off the route is never progress. After a wrong turn, she's credited with no more
+  // than she rode before turning round, less the way back.
+  claim if old @has_started() {
+    match old @trip.course {
+      :on_route => true
+      :side_trip => @trip.totals.on_route <= old @trip.totals.on_route
+      :wrong_turn(outward, back) =>
+        @trip.totals.on_route <= old @trip.totals.on_route + max(0, outward - back)
+    }
+  }
+
+  if @refusal_of(entry) is some(refusal) { fail refusal }
+  match entry.event {
+    :read(reading, :landmark(index, fit)) => @tap(index, fit, reading, entry.time)
+    :read(reading, mark) => note_reading(edit @trip, mark, reading, entry.time)
+    :skipped(index) => @skipped.add(index)
+    :rode_on => @trip.ride_on(entry.time)
+    :reset(reading) => @trip.reset_odometer(reading)
+  }
+}
+
+pub fn Ride.refusal_of(self, entry: Entry) -> Refusal? {
+  if entry.landmark() is some(index) {
+    if index >= @landmark_count { return :no_such_landmark }
+    if index < @matches.frontier() and not entry.is_overruling() { return :out_of_order }
+  } else if not @has_started() {
+    return :not_started
+  }
+
+  :read(reading, mark) = entry.event else return none
+  if @has_started() and reading < @trip.odometer { return :odometer_went_back }
+  match mark {
+    :landmark(index, :ridden_back) if @matches.find(index) is none => :not_matched
+    :turned_round | :left_route if @trip.is_off_route() => :already_off_route
+    :rejoined | :rejoined_elsewhere if not @trip.is_off_route() => :not_off_route
+    else => none
+  }
+}
+
+fn Ride.tap(edit self, index: Size, fit: Fit, reading: Reading, time: Time) {
+  proved require index < @landmark_count and (reading >= @trip.odometer or not @has_started())
+
+  if @has_started() { @trip.advance(reading, time) } else { @trip = Trip(reading, time) }
+  if fit is :after_detour(length) { @trip.admit_detour(length) }
+  if fit is :ridden_back and @matches.find(index) is some(earlier) {
+    @trip.return_to(earlier.totals)
+  }
+
+  @trip.confirm()
+  @matches.drop_from(index)
+  @matches.add(Match { landmark: index, odometer: reading, time, totals: @trip.totals })
+  _ = @skipped.swap_remove(index)
+}
+
+fn note_reading(edit trip: Trip, mark: Mark, reading: Reading, time: Time) {
+  if mark is :turned_round { return trip.turn_round(reading, time) }
+  trip.advance(reading, time)
+  match mark {
+    :stopped => trip.stop()
+    :left_route => trip.leave_route()
+    :rejoined => trip.rejoin()
+    :rejoined_elsewhere => trip.rejoin_elsewhere()
+    else => {}
+  }
+}
+
+// The ride that a log describes, and the first of its entries that had to be left out, if any.
+pub fn replay(landmark_count: Size, log: [Entry]) -> (Ride, Size?) {
+  var ride = Ride(landmark_count), first_refused: Size? = none
+  for i, entry in log {
+    ride.record(entry) catch _ {
+      if first_refused is none { first_refused = i }
+    }
+  }
+
+  (ride, first_refused)
+}
