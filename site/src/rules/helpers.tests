@@ -1,5 +1,8 @@
 import ./entry { Entry, Fit, Mark }
+import ./legs { Leg, legs_of }
+import ./notes { Notes }
 import ./ride { Ride }
+import ./route { Route }
 import ./units { Reading, Time, minute }
 
 // These take minutes from the start, and readings in tenths.
@@ -23,3 +26,21 @@ pub fn ride_of(log: [Entry], landmark_count: Size = 8) -> Ride {
 
   ride
 }
+
+pub fn route_of(text: Str) -> Route { Notes { text }.read(:kilometer).route }
+
+// Eight landmarks: a climb, a descent, and then level road.
+pub fn hill_route() -> Route {
+  route_of("""
+    0 Low village
+    10 Bridge, up
+    20 Pass, up
+    30 Spring, down
+    40 Hut
+    50 Well
+    60 Far village
+    70 Last hut
+    """)
+}
+
+pub fn hill_legs(log: [Entry]) -> List<Leg> { legs_of(hill_route(), ride_of(log).matches) }

@@ -1,0 +1,58 @@
+// A leg runs from one matched landmark to the next. All that the page learns, it learns from legs.
+import ./matches { Match, Matches }
+import ./route { Route, Slope }
+import ./units { hour, one_unit }
+
+pub data Leg {
+  from: Size,
+  to: Size,
+  noted: Int,
+  // By the odometer, without detours.
+  ridden: Int,
+  // Without stops.
+  seconds: Int,
+  // Whether its distance and its time are sound enough to learn from.
+  is_measured: Bool,
+  is_timed: Bool,
+}
+
+// Outside these speeds, in thousandths an hour, a tap was late or a long stop wasn't marked.
+const slowest = 1_500
+const fastest = 80_000
+
+pub fn legs_of(route: Route, matches: Matches) -> List<Leg> {
+  var legs = List<Leg>()
+  for i in 1..matches.all.size {
+    legs.push(leg_between(route, matches.all[i - 1], matches.all[i]))
+  }
+
+  legs
+}
+
+fn leg_between(route: Route, from: Match, to: Match) -> Leg {
+  noted = route.between(from.landmark, to.landmark)
+  ridden = to.totals.on_route - from.totals.on_route
+  seconds = to.totals.riding_seconds - from.totals.riding_seconds
+
+  // No two scales differ by more than double, so beyond that the notes or the tap are wrong.
+  is_near_notes = noted / 2 - one_unit <= ridden <= noted * 2 + one_unit
+  is_measured = to.totals.distance_gaps == from.totals.distance_gaps and is_near_notes
+  is_timed = is_measured
+    and to.totals.time_gaps == from.totals.time_gaps
+    and noted > 0
+    and seconds > 0
+    and slowest <= ridden * hour / seconds <= fastest
+  Leg { from: from.landmark, to: to.landmark, noted, ridden, seconds, is_measured, is_timed }
+}
+
+// How much of the leg, by the odometer, has this slope.
+pub fn Leg.ridden_on(self, slope: Slope, route: Route) -> Int {
+  require @noted > 0
+
+  var noted_on_slope = 0
+  for i in @from + 1..=@to {
+    if route.landmarks[i].approach == slope { noted_on_slope += route.between(i - 1, i) }
+  }
+
+  @ridden * noted_on_slope / @noted
+}

@@ -1,0 +1,44 @@
+import ./entry { Entry }
+import ./helpers { hill_legs, hill_route, marked, rode_on, tapped }
+
+// Uphill, level and downhill, in tenths of a km/h.
+fn speeds(log: [Entry]) -> List<Int> {
+  pace = learn_pace(hill_legs(log), hill_route(), :kilometer)
+  Slope.all.map(slope => (pace.on(slope).distance_an_hour() + 50) / 100)
+}
+
+test "before any leg is timed, the usual speeds are used, in the odometer's unit" {
+  expect speeds([]) == [80, 150, 240]
+  expect learn_pace([], hill_route(), :mile).on(:level).distance_an_hour() == 9_321
+}
+
+test "each slope gets its own speed" {
+  log = [tapped(0, 0, 0), tapped(200, 200, 2), tapped(220, 300, 3), tapped(250, 400, 4)]
+  expect speeds(log) == [60, 200, 300]
+}
+
+test "a leg that climbs and descends shares its time between the two" {
+  // The first leg climbs at 5 km/h. That leaves 15 of the second's 135 minutes for its descent.
+  found = speeds([tapped(0, 0, 0), tapped(120, 100, 1), tapped(255, 300, 3)])
+  expect (found[0], found[2]) == (50, 400)
+}
+
+test "a slow climb slows the guesses, and a fast descent doesn't quicken them" {
+  expect speeds([tapped(0, 0, 0), tapped(150, 100, 1)]) == [40, 75, 120]
+  expect speeds([tapped(0, 0, 2), tapped(12, 100, 3)]) == [80, 150, 500]
+}
+
+test "a marked stop doesn't slow her pace" {
+  log = [tapped(0, 0, 0), marked(20, 40, :stopped), rode_on(140), tapped(180, 100, 1)]
+  expect speeds(log) == [100, 150, 240]
+}
+
+test "a leg with a detour, an unmarked night or a late tap isn't timed" {
+  detour = [tapped(0, 0, 0), marked(20, 40, :left_route), marked(50, 60, :rejoined)]
+  expect speeds(detour + [tapped(90, 120, 1)]) == [80, 150, 240]
+  expect speeds([tapped(0, 0, 0), tapped(each(1, 600), 100, 1)]) == [80, 150, 240]
+}
+
+test "a descent whose time is lost in a climb's isn't taken to be instant" {
+  expect speeds([tapped(0, 0, 0), tapped(120, 100, 1), tapped(235, 300, 3)])[2] == 600
+}
