@@ -1,4 +1,5 @@
 import ./entry { Entry, Fit, Mark }
+import ./forecast { Estimate, forecast, learn }
 import ./legs { Leg, legs_of }
 import ./notes { Notes }
 import ./ride { Ride }
@@ -44,3 +45,8 @@ pub fn hill_route() -> Route {
 }
 
 pub fn hill_legs(log: [Entry]) -> List<Leg> { legs_of(hill_route(), ride_of(log).matches) }
+
+pub fn hill_forecast(log: [Entry], minutes: Int, break_minutes: Int = 0) -> List<Estimate> {
+  (route, ride) = (hill_route(), ride_of(log))
+  forecast(route, ride, learn(route, ride, :kilometer), minutes * minute, break_minutes)
+}

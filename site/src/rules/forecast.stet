@@ -1,0 +1,124 @@
+// What the odometer and the clock should show at each landmark ahead.
+import ./legs { Leg, legs_of }
+import ./pace { Pace, learn_pace }
+import ./ride { Ride }
+import ./route { Route }
+import ./scale { Scale, learn_scale }
+import ./units { Unit }
+
+pub data Learned { legs: List<Leg>, scale: Scale, pace: Pace }
+
+pub fn learn(route: Route, ride: Ride, unit: Unit) -> Learned {
+  legs = legs_of(route, ride.matches)
+  Learned { legs, scale: learn_scale(legs), pace: learn_pace(legs, route, unit) }
+}
+
+pub data Estimate {
+  key landmark: Size,
+  has_water: Bool,
+  has_shelter: Bool,
+  is_skipped: Bool,
+  // By the odometer, from the latest reading. It's negative if she should have passed it by now.
+  to_go: Int,
+  // How far off that may be, either way.
+  margin: Int,
+  odometer: Int,
+  // When she's expected there, and when she should be there even if the going is slow.
+  arrival: Int = 0,
+  slow_arrival: Int = 0,
+}
+
+// She has ridden clearly past where it should have been.
+pub fn Estimate.is_behind(self) -> Bool { @to_go < -@margin }
+
+pub fn Estimate.is_in_play(self) -> Bool { not @is_skipped and not @is_behind() }
+
+// Where she is by the notes' own distances, which only riding along the route can increase.
+pub fn position(route: Route, ride: Ride, scale: Scale) -> Int {
+  last = ride.matches.all.last() else return route.start()
+  since = scale.to_notes(ride.trip.unconfirmed())
+  min(route.landmarks[last.landmark].distance + since, route.end())
+}
+
+// An estimate for each landmark after the last match, without its times.
+pub fn distances_ahead(route: Route, ride: Ride, scale: Scale) -> List<Estimate> {
+  require ride.landmark_count == route.landmarks.size
+  spec first = ride.matches.frontier()
+  claim result.size == if ride.has_started() { route.landmarks.size - first } else { 0 }
+  claim every i, it in result {
+    it.landmark == first + i
+      and it.has_water == route.landmarks[first + i].has_water
+      and it.has_shelter == route.landmarks[first + i].has_shelter
+      and it.is_skipped == ride.skipped.has(first + i)
+  }
+
+  // The way to go is the notes' distance from the last match, by her scale, less what she has since
+  // ridden along the route. So a detour moves each reading by its length, and brings nothing
+  // closer.
+  claim every it in result {
+    it.to_go == scale.to_odometer(route.between(first - 1, it.landmark)) - ride.trip.unconfirmed()
+      and it.odometer == ride.trip.odometer + it.to_go
+  }
+
+  last = ride.matches.all.last() else return []
+  List.filled_by(route.landmarks.size - last.landmark - 1, i => {
+    index = last.landmark + 1 + i
+    from_last = scale.to_odometer(route.between(last.landmark, index))
+    to_go = from_last - ride.trip.unconfirmed()
+    Estimate {
+      landmark: index,
+      has_water: route.landmarks[index].has_water,
+      has_shelter: route.landmarks[index].has_shelter,
+      is_skipped: ride.skipped.has(index),
+      to_go,
+      margin: scale.margin(from_last),
+      odometer: ride.trip.odometer + to_go,
+    }
+  })
+}
+
+// `break_minutes` are added to each hour of riding.
+pub fn forecast(
+  route: Route,
+  ride: Ride,
+  learned: Learned,
+  now: Int,
+  break_minutes: Int,
+) -> List<Estimate> {
+  var estimates = distances_ahead(route, ride, learned.scale)
+  durations = durations_to(estimates, route, learned.pace, break_minutes)
+  ridden_for = time_under_way(ride, now, estimates, durations)
+  percent = slow_percent(learned.legs)
+  for i, duration in durations {
+    estimates[i].arrival = now + max(0, duration - ridden_for)
+    estimates[i].slow_arrival = estimates[i].arrival + duration * percent / 100
+  }
+
+  estimates
+}
+
+// The seconds from the latest reading to each landmark, with every stretch at its own slope's pace.
+fn durations_to(estimates: [Estimate], route: Route, pace: Pace, break_minutes: Int) -> List<Int> {
+  var durations = List<Int>(), covered = 0, seconds = 0
+  for estimate in estimates {
+    stretch = max(0, estimate.to_go - covered)
+    seconds += pace.seconds_for(stretch, route.landmarks[estimate.landmark].approach)
+    covered += stretch
+    durations.push(seconds * (60 + break_minutes) / 60)
+  }
+
+  durations
+}
+
+// She's taken to have kept riding since the latest reading, but only as far as the next landmark,
+// which she would have tapped. After that, and during a stop or a detour, the arrivals slip.
+fn time_under_way(ride: Ride, now: Int, estimates: [Estimate], durations: [Int]) -> Int {
+  if ride.trip.is_stopped or ride.trip.is_off_route() { return 0 }
+  next = estimates.find_where(it => it.to_go > 0 and not it.is_skipped) else return 0
+  (now - ride.trip.time).clamp(0, durations[next])
+}
+
+// How much longer than expected the going may be. It's a rule of thumb.
+pub fn slow_percent(legs: [Leg]) -> Int {
+  if legs.count(leg => leg.is_timed) < 3 { 25 } else { 15 }
+}

@@ -1,0 +1,53 @@
+import ./entry { Entry }
+import ./helpers { hill_forecast, hill_route, marked, ride_of, skipped, tapped }
+
+// She's at the bridge after an hour. Her odometer counts a fifth more, and she climbs at 12 km/h.
+fn at_bridge() -> List<Entry> { [tapped(0, 1000, 0), tapped(60, 1120, 1)] }
+
+// The minutes at which she should reach the pass, the spring and the hut.
+fn arrivals(log: [Entry], minutes: Int, break_minutes: Int = 0) -> List<Int> {
+  hill_forecast(log, minutes, break_minutes: break_minutes)[..3].map(it => it.arrival / 60)
+}
+
+test "nothing is forecast before the start, or after the end" {
+  expect hill_forecast([], 0).is_empty()
+  expect hill_forecast([tapped(0, 0, 7)], 0).is_empty()
+}
+
+test "each reading ahead follows her scale" {
+  expect hill_forecast(at_bridge(), 60)[..3].map(it => it.odometer) == [124_000, 136_000, 148_000]
+}
+
+test "each stretch takes its own slope's time, with breaks on top" {
+  expect arrivals(at_bridge(), 60) == [120, 150, 198]
+  expect arrivals(at_bridge(), 60, break_minutes: 10) == [130, 165, 221]
+  expect hill_forecast(at_bridge(), 60)[0].slow_arrival == 135 * 60
+}
+
+test "arrivals hold while she rides, and slip once the next landmark is overdue" {
+  expect arrivals(at_bridge(), 100) == [120, 150, 198]
+  expect arrivals(at_bridge(), 130) == [130, 160, 208]
+}
+
+test "arrivals slip during a stop" {
+  expect arrivals(at_bridge() + [marked(90, 1180, :stopped)], 100) == [130, 160, 208]
+}
+
+test "a reading past a landmark counts only the rest of the way" {
+  log = at_bridge() + [marked(135, 1300, :riding)]
+  expect hill_forecast(log, 135)[..2].map(it => it.is_behind()) == [true, false]
+  expect arrivals(log, 135) == [135, 150, 198]
+}
+
+test "a detour moves every reading by its length, and her position not at all" (length: u8) {
+  before = at_bridge() + [marked(70, 1140, :left_route)]
+  after = before + [marked(99, 1140 + Int(length), :rejoined)]
+  expect hill_forecast(after, 99).map(it => it.odometer)
+    == hill_forecast(before, 70).map(it => it.odometer + Int(length) * 100)
+  expect position(hill_route(), ride_of(after), Scale { ratio: 1_250_000 }) == 11_600
+}
+
+test "skipping a landmark changes no reading" {
+  expect hill_forecast(at_bridge() + [skipped(2)], 60).map(it => it.odometer)
+    == hill_forecast(at_bridge(), 60).map(it => it.odometer)
+}
