@@ -1,0 +1,49 @@
+// Which readings the rider should be asked about before they're used.
+import ./entry { Mark }
+import ./ride { Ride }
+import ./route { Route }
+import ./scale { Scale }
+import ./units { Reading, hour, one_unit }
+
+pub type Doubt =
+  // She has already matched this landmark, or one that comes after it.
+  | out_of_order(landmark: Size)
+  // The notes put the landmark at quite another reading.
+  | far_from_notes(landmark: Size, expected: Int)
+  // Nobody could have ridden so far since the last reading.
+  | leap(distance: Int)
+
+pub fn doubt_about(
+  reading: Reading,
+  mark: Mark,
+  now: Int,
+  route: Route,
+  ride: Ride,
+  scale: Scale,
+) -> Doubt? {
+  // A landmark is questioned as out of order exactly when it's at or behind one that's matched.
+  claim (result is some(:out_of_order(_)))
+    == (mark is :landmark(index, _) and ride.matches.all.any(it => it.landmark >= index))
+
+  last = ride.matches.all.last() else return none
+  moved = reading - ride.trip.odometer
+  if mark is :landmark(index, _) {
+    if index <= last.landmark { return :out_of_order(index) }
+    leg = scale.to_odometer(route.between(last.landmark, index))
+    to_go = leg - ride.trip.unconfirmed()
+    is_position_known =
+      not ride.trip.is_off_route() and ride.trip.totals.distance_gaps == last.totals.distance_gaps
+    if is_position_known and (moved - to_go).abs() > max(one_unit * 3 / 2, leg * 3 / 10) {
+      return :far_from_notes(index, ride.trip.odometer + to_go)
+    }
+
+    if is_position_known { return none }
+  }
+
+  if is_leap(moved, now - ride.trip.time) { :leap(moved) } else { none }
+}
+
+// This catches a slipped decimal point or a wrong first digit.
+fn is_leap(distance: Int, seconds: Int) -> Bool {
+  distance > 30 * one_unit and distance * hour > 60 * one_unit * seconds
+}

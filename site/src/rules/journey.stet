@@ -1,0 +1,82 @@
+// All that's saved about a ride: the notes as they were typed, and the log. The rest is worked out
+// from those two, so that a correction to either reaches every estimate.
+import json { Json }
+import ./entry { Entry }
+import ./notes { Notes }
+import ./ride { Refusal, Ride, replay }
+import ./route { Route }
+import ./units { Reading, Unit }
+
+pub data Journey { notes: Notes, odometer_unit: Unit = :kilometer, log: List<Entry> = [] }
+pub Journey is Json
+
+// The change would leave a later entry making no sense, for this reason.
+pub data Conflict { entry: Entry, refusal: Refusal }
+
+pub fn Journey.route(self) -> Route { @notes.read(@odometer_unit).route }
+
+pub fn Journey.ride(self) -> Ride { replay(@route().landmarks.size, @log).0 }
+
+pub fn Journey.record(edit self, entry: Entry) {
+  if @ride().refusal_of(entry) is some(refusal) { fail refusal }
+  @log.push(entry)
+}
+
+pub fn Journey.correct(edit self, position: Size, reading: Reading) {
+  var log = @log
+  match edit log[position].event {
+    :read(old_reading, _) | :reset(old_reading) => old_reading = reading
+    else => {}
+  }
+
+  @rewrite_log(log)
+}
+
+pub fn Journey.remove(edit self, position: Size) {
+  @rewrite_log(@log[..position] + @log[position + 1..])
+}
+
+fn Journey.rewrite_log(edit self, take log: List<Entry>) {
+  var ride = Ride(@route().landmarks.size)
+  for entry in log {
+    ride.record(entry) catch refusal { fail Conflict { entry, refusal } }
+  }
+
+  @log = log
+}
+
+// The same ride under edited notes, or none if they've lost or reordered a landmark that she
+// tapped.
+pub fn Journey.under(self, notes: Notes, odometer_unit: Unit) -> Journey? {
+  var edited = Journey { notes, odometer_unit }, log = List<Entry>()
+  (before, after) = (@route(), edited.route())
+  for entry in @log {
+    event = match entry.event {
+      :read(reading, :landmark(index, fit)) =>
+        :read(reading, :landmark(try counterpart(index, before, after), fit))
+      :skipped(index) => :skipped(counterpart(index, before, after) else continue)
+      else => entry.event
+    }
+
+    log.push(Entry { ..entry, event })
+  }
+
+  edited.rewrite_log(log) catch _ { return none }
+  edited
+}
+
+// Where a landmark is in the edited route. Of several with its name, it's the nearest. If none has
+// its name, it may have been renamed where it stands.
+fn counterpart(index: Size, before: Route, after: Route) -> Size? {
+  landmark = try before.landmarks.get(index)
+  if after.landmarks.get(index) is some(in_place) and in_place.distance == landmark.distance {
+    is_renamed = after.landmarks.size == before.landmarks.size
+      and not before.landmarks.any(it => it.name == in_place.name)
+    if in_place.name == landmark.name or is_renamed { return index }
+  }
+
+  namesakes = List
+    .filled_by(after.landmarks.size, i => i)
+    .filter(i => after.landmarks[i].name == landmark.name)
+  namesakes.min_by(i => (after.landmarks[i].distance - landmark.distance).abs())
+}
