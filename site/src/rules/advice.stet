@@ -1,5 +1,8 @@
 // The two answers that the page is for: the next water, and the shelter to aim for.
 import ./forecast { Estimate }
+import ./ride { Ride }
+import ./route { Route }
+import ./scale { Scale }
 
 // These two say what the claims mean, apart from the code that they check.
 spec fn offers_water(it: Estimate) -> Bool {
@@ -47,3 +50,25 @@ pub fn shelters(ahead: [Estimate], stop_time: Int) -> Shelters {
 }
 
 fn is_shelter(estimate: Estimate) -> Bool { estimate.has_shelter and estimate.is_in_play() }
+
+// Water that she has ridden past since the last match, without tapping or skipping it.
+pub fn missed_water(ahead: [Estimate]) -> Estimate? {
+  ahead.last_where(it => it.has_water and it.is_behind() and not it.is_skipped)
+}
+
+// `distance` is by the odometer, and is 0 while she's still there.
+pub data Behind { landmark: Size, distance: Int }
+
+// The nearest shelter that she could turn back to.
+pub fn shelter_behind(route: Route, ride: Ride, scale: Scale, ahead: [Estimate]) -> Behind? {
+  last = try ride.matches.all.last()
+  passed = last.landmark + 1 + ahead.count(it => it.is_behind())
+  for i in reverse 0..passed {
+    if route.landmarks[i].has_shelter and not ride.skipped.has(i) {
+      noted = route.between(i, last.landmark)
+      return Behind { landmark: i, distance: scale.to_odometer(noted) + ride.trip.unconfirmed() }
+    }
+  }
+
+  none
+}

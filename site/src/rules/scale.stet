@@ -32,7 +32,9 @@ pub fn learn_scale(legs: [Leg]) -> Scale {
   Scale { ..scale, typical_miss: total_miss / measured.size }
 }
 
-pub fn Scale.to_odometer(self, noted: Int) -> Int { (noted * @ratio + million / 2) / million }
+pub fn Scale.to_odometer(self, noted: Int) -> Int {
+  (noted * @ratio + million / 2).floor_div(million)
+}
 
 pub fn Scale.to_notes(self, ridden: Int) -> Int { (ridden * million + @ratio / 2) / @ratio }
 

@@ -12,8 +12,10 @@ pub const one_unit = 1000
 // What an odometer with six whole digits can show.
 pub type Reading = Int where 0 <= it < 1_000_000_000
 
-// A moment, in seconds since 1970.
-pub type Time = Int where 0 <= it <= 253_402_300_799
+// A moment, in seconds since 1970, up to the end of the year 9999.
+pub type Time = Int where 0 <= it <= latest_time
+
+pub const latest_time = 253_402_300_799
 
 pub const minute = 60
 pub const hour = 3600

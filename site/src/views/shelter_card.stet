@@ -1,0 +1,82 @@
+import icons { Icon }
+import ../clock
+import ../outlook
+import ../rules/advice { Behind, chance, shelter_behind, shelters }
+import ../rules/forecast { Estimate }
+import ../rules/units { hour, tenths }
+import ../state { Plan }
+
+pub view ShelterCard() {
+  live found = shelters(outlook.ahead, outlook.stop_time)
+  live aim = @found.aim.map(at => outlook.ahead[at])
+  live beyond = @found.beyond.map(at => outlook.ahead[at])
+  live behind = shelter_behind(outlook.route, outlook.ride, outlook.learned.scale, outlook.ahead)
+  live is_at_shelter = @behind?.distance == 0 and not outlook.ride.trip.is_off_route()
+
+  <section class="answer shelter" aria-labelledby="shelter-title">
+    <header>
+      <h2 id="shelter-title"><Icon name={icons.house}/>"Shelter by"</h2>
+      <input
+        type="time"
+        aria-label="Stopping time"
+        required
+        value={state.plan.stop_by}
+        on.change={state.set_plan(Plan { ..state.plan, stop_by: value })}
+      />
+    </header>
+    if @aim is some(aim) {
+      <Aim shelter={aim}/>
+      if @beyond is some(beyond) { <p class="aside">{outlook_for(beyond)}</p> }
+    } else if @is_at_shelter and @behind is some(here) {
+      <p class="place">"Stay at {outlook.name_of(here.landmark)}"</p>
+      <p class="detail">
+        if @beyond is some(beyond) {
+          {outlook_for(beyond)}
+        } else {
+          "It’s the last shelter in the notes."
+        }
+      </p>
+    } else {
+      <NoneInReach nearest={@beyond} behind={@behind}/>
+    }
+  </section>
+}
+
+view Aim(shelter: Estimate) {
+  <p class="place">{outlook.name_of(shelter.landmark)}</p>
+  <p class="figure">
+    <strong>{clock.text(shelter.arrival)}</strong>
+    <small>"or {clock.text(shelter.slow_arrival)} if it’s slow going"</small>
+  </p>
+  <p class="detail">
+    "Probably in reach: {outlook.unit.show(max(0, shelter.to_go))} on, at {tenths(shelter.odometer)}"
+  </p>
+}
+
+view NoneInReach(nearest: Estimate?, behind: Behind?) {
+  <p class="place">
+    if nearest is none {
+      "No more shelter in the notes"
+    } else if state.now > outlook.stop_time {
+      "It’s past your stopping time"
+    } else {
+      "No shelter is safely in reach"
+    }
+  </p>
+  if nearest is some(shelter) { <p class="caution">{outlook_for(shelter)}</p> }
+  if behind is some(shelter) {
+    <p class="aside">
+      "Behind you: {outlook.name_of(shelter.landmark)}, {outlook.unit.show(shelter.distance)} back along the route."
+    </p>
+  }
+}
+
+fn outlook_for(shelter: Estimate) -> Text {
+  place = "{outlook.name_of(shelter.landmark)}, {outlook.unit.show(max(0, shelter.to_go))} on,"
+  if shelter.arrival - state.now > 12 * hour { return "{place} is over 12 hours away." }
+  if chance(shelter, outlook.stop_time) == :tight {
+    "{place} is tight: {clock.text(shelter.arrival)}, or {clock.text(shelter.slow_arrival)} if it’s slow going."
+  } else {
+    "{place} would take until {clock.text(shelter.arrival)}."
+  }
+}

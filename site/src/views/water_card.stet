@@ -1,0 +1,59 @@
+import icons { Icon }
+import ../clock
+import ../outlook
+import ../rules/advice { missed_water, next_water }
+import ../rules/forecast { Estimate }
+import ../rules/units { tenths }
+import ../state
+import ./odometer { Odometer }
+
+pub view WaterCard() {
+  <section class="answer water" aria-labelledby="water-title">
+    <header><h2 id="water-title"><Icon name={icons.droplet}/>"Next water"</h2></header>
+    if next_water(outlook.ahead) is some(at) {
+      <NextWater water={outlook.ahead[at]}/>
+      <p class="aside">{after_that(at)}</p>
+    } else {
+      <p class="place">"No more water in the notes"</p>
+      <p class="detail">{way_to_end(outlook.ahead.last()?.to_go else 0)}</p>
+    }
+    if missed_water(outlook.ahead) is some(missed) {
+      <p class="caution">
+        "You may have passed {outlook.name_of(missed.landmark)}, about {outlook.unit.show(-missed.to_go)} back."
+      </p>
+    }
+  </section>
+}
+
+view NextWater(water: Estimate) {
+  <p class="place">{outlook.name_of(water.landmark)}</p>
+  <p class="figure">
+    <Odometer reading={water.odometer}/>
+    <small>"± {outlook.unit.show(water.margin)}"</small>
+  </p>
+  <p class="detail">
+    if water.to_go <= 0 {
+      "It should be about here. Look around."
+    } else if water.arrival <= state.now {
+      "{outlook.unit.show(water.to_go)} from your last reading, and due now"
+    } else {
+      "{outlook.unit.show(water.to_go)} from your last reading, in about {clock.duration_text(water.arrival - state.now)}"
+    }
+  </p>
+}
+
+// She needs this to know how much to carry from the next water, or what she's facing if it's dry.
+fn after_that(at: Size) -> Text {
+  (water, later) = (outlook.ahead[at], outlook.ahead[at + 1..])
+  if next_water(later) is some(next) {
+    gap = outlook.unit.show(later[next].to_go - water.to_go)
+    return "Then {gap} to {outlook.name_of(later[next].landmark)}, at {tenths(later[next].odometer)}."
+  }
+
+  last = later.last() else return "It’s where the notes end."
+  "Fill up: it’s the last, with {outlook.unit.show(last.to_go - water.to_go)} still to ride."
+}
+
+fn way_to_end(to_go: Int) -> Text {
+  if to_go > 0 { "They end in {outlook.unit.show(to_go)}." } else { "You’re at the end of them." }
+}
