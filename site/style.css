@@ -60,3 +60,34 @@ body {
     font-size: 0.88rem;
   }
 }
+
+/* A landmark's icon, in the list and on the profile. */
+.node {
+  display: grid;
+  place-items: center;
+  width: 2.2em;
+  height: 2.2em;
+  border: 1.5px solid var(--input);
+  border-radius: 50%;
+  background: var(--sheet);
+  color: var(--muted-foreground);
+
+  svg { width: 1.15em; height: 1.15em }
+  &[data-tone="water"] { border-color: var(--water); background: var(--water); color: var(--sheet) }
+  &[data-tone="shelter"] { border-color: var(--shelter); background: var(--shelter); color: var(--sheet) }
+}
+
+/* On a phone it sits at the top, clear of the keyboard. Its buttons suit a gloved thumb. */
+.entry-sheet {
+  width: min(27rem, 100vw - 1.5rem);
+  margin-top: clamp(0.75rem, 100vw - 30rem, 16vh);
+  background: var(--sheet);
+
+  h2 { font-size: 1.5rem; overflow-wrap: anywhere }
+  p { margin: 0 }
+  button:not(.link) { min-height: 3.2rem; font-size: 1.05rem }
+  footer { display: flex; gap: 0.6rem }
+  footer button { flex: 1 }
+  .link { justify-self: start }
+  .reading { height: auto; padding: 0.3rem; font: 700 2.6rem var(--font-figures); text-align: center }
+}

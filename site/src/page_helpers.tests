@@ -1,7 +1,51 @@
-import test_tabs { BrowserTab, css }
+import json
+import test_tabs { BrowserTab, css, open_blank_tab, wait }
+import ./rules/journey { Journey }
+import ./rules/notes { Notes }
+
+pub const hill_notes = """
+  Over the hill
+  0 Low village, 1000 m
+  10 Bridge, 1400 m
+  20 Pass, 2000 m
+  30 Spring, 1500 m
+  40 Hut, 1500 m
+  50 Well, 1500 m
+  60 Far village, 1500 m
+  70 Last hut, 1500 m
+  """
+
+// Opens the page at nine in the morning, with these notes saved and the ride not yet begun.
+pub fn open_notes(notes: Str = hill_notes) -> BrowserTab {
+  tab = open_blank_tab()
+  tab.set_time_zone("UTC")
+  tab.visit("/")
+  journey = json.encode(Journey { notes: Notes { text: notes } })
+  tab.store(:unsent, "handlebar", "\{\"journey\":{journey},\"plan\":\{\"break_minutes\":0}}")
+  tab
+}
+
+// She's at the bridge at ten. Her odometer counts a fifth more, and she climbs at 12 km/h.
+pub fn open_at_bridge() -> BrowserTab {
+  tab = open_notes()
+  give_reading(tab, "Tap Low village", "100")
+  wait(1h)
+  give_reading(tab, "Tap Bridge", "112")
+  tab
+}
+
+// Presses a button, and answers its request for the odometer.
+pub fn give_reading(tab: BrowserTab, button: Str, reading: Str) {
+  tab.click(button)
+  tab.type(css("#reading"), reading)
+  tab.click("Save")
+}
 
 // The text of whatever a selector finds.
 pub fn text(tab: BrowserTab, selector: Str) -> Text { tab.texts(css(selector)).join(" | ") }
 
 // What the drums of the water card show.
 pub fn water_reading(tab: BrowserTab) -> Text { text(tab, ".water .odometer").replace(" ", "") }
+
+// The readings of the matched landmarks that the list is showing.
+pub fn matched(tab: BrowserTab) -> Text { text(tab, "[data-standing=matched] .when b") }

@@ -2,7 +2,9 @@
 import json { Json }
 import storage
 import time { TimeOfDay }
+import extra/undo
 import ./clock
+import ./rules/entry { Entry, Event }
 import ./rules/journey { Journey }
 import ./rules/sample
 import ./rules/units { Time, minute }
@@ -21,14 +23,20 @@ Saved is Json
 data Sample { dawn: Time, journey: Journey, plan: Plan = Plan {}, scene: Size = 0 }
 
 // The area :unsent survives a phone whose battery dies just after a tap.
-live store = storage.slot("handlebar", Saved {}, area: :unsent)
+live store = storage.slot("handlebar", Saved {}, area: :unsent, on.outside_change: move_on())
 
 var sample_day = new_sample()
 var real_time = clock.read()
+var history = undo.History<Journey>.new(max_steps: 50)
+
+// This changes when the journey is swapped for another, as by a second tab. A form that was opened
+// before then is about something that may no longer be there.
+pub var edition = 0
 
 pub live is_sample = @store.value.journey is none
 pub live journey = @store.value.journey else @sample_day.journey
 pub live plan = if @is_sample { @sample_day.plan } else { @store.value.plan }
+pub live can_undo = @history.can_undo()
 pub live scene = sample.scenes[@sample_day.scene]
 
 pub live now = if @is_sample {
@@ -60,4 +68,35 @@ fn new_sample() -> Sample {
 
 pub fn set_plan(chosen: Plan) {
   if @is_sample { @sample_day.plan = chosen } else { @store.change(it => it.plan = chosen) }
+}
+
+// Fails with the ride's refusal, if it has one.
+pub fn record(event: Event) {
+  @real_time = clock.read()
+  entry = Entry { time: @now, event }
+  change(journey => journey.record(entry))
+}
+
+// Makes a change to the journey that's showing, as one step for Undo.
+fn change<E>(make_change: pure fn(edit Journey) fails E) fails E {
+  // Another tab may have saved something that this one hasn't heard of yet.
+  @store.read_again()
+  var changed = copy @journey
+  make_change(edit changed)
+  @history.record(@journey)
+  keep(changed)
+}
+
+pub fn undo_change() {
+  var earlier = copy @journey
+  if @history.undo(edit earlier) { keep(earlier) }
+}
+
+fn keep(changed: Journey) {
+  if @is_sample { @sample_day.journey = changed } else { @store.change(it => it.journey = changed) }
+}
+
+fn move_on() {
+  @history.clear()
+  @edition += 1
 }

@@ -1,0 +1,92 @@
+// Asks for the odometer's reading.
+import widgets/dialog
+import ../entering
+import ../outlook
+import ../rules/entry { Mark }
+import ../rules/units { Reading, exact, read_distance, tenths }
+import ../state
+
+pub view ReadingSheet(asked: Mark) {
+  // In the sample, the page can see the odometer for itself.
+  var typed = if state.is_sample { exact(state.scene.odometer) } else { "" }
+  var problem: Text? = none
+  live last = outlook.ride.trip.odometer
+
+  fn submit() {
+    reading = read_distance(@typed) else {
+      @problem = "Type the number on your odometer, such as 128.4."
+      return
+    }
+
+    if outlook.ride.has_started() and reading < @last {
+      @problem = "That’s less than your last reading, {exact(@last)}."
+      return
+    }
+
+    entering.enter(:read(reading, asked))
+  }
+
+  <dialog.Dialog class="entry-sheet" aria-label={title(asked)} on.close={entering.close()}>
+    <form on.submit={submit()}>
+      <h2>{title(asked)}</h2>
+      <ReadingField typed={edit @typed} problem={edit @problem}/>
+      <p class="muted">{hint(asked)}</p>
+      if outlook.ride.has_started() {
+        <button type="button" class="link" on.click={(@typed, @problem) = (exact(@last), none)}>
+          "It still reads {exact(@last)}"
+        </button>
+      }
+      <footer>
+        <button type="button" on.click={entering.close()}>"Cancel"</button>
+        <button class="primary">"Save"</button>
+      </footer>
+    </form>
+  </dialog.Dialog>
+}
+
+pub view ReadingField(edit typed: Text, edit problem: Text?) {
+  <label>
+    "Odometer, in {outlook.unit.plural}"
+    <input
+      id="reading"
+      class="reading"
+      inputmode="decimal"
+      autocomplete="off"
+      autofocus
+      aria-invalid={@problem is not none}
+      value={edit @typed}
+      on.input={@problem = none}
+    />
+  </label>
+  if @problem is some(message) { <p class="danger" role="alert">{message}</p> }
+}
+
+fn title(mark: Mark) -> Text {
+  match mark {
+    :landmark(index, _) => outlook.name_of(index)
+    :riding => "Where are you now?"
+    :stopped => "Stopping"
+    :turned_round | :left_route => "Off the route"
+    :rejoined | :rejoined_elsewhere => "Back on the route"
+  }
+}
+
+fn hint(mark: Mark) -> Text {
+  match mark {
+    :landmark(index, _) => landmark_hint(index)
+    :riding => "A reading between landmarks brings the distances and times up to date."
+    :stopped => "Time stopped isn’t counted against your pace."
+    :turned_round =>
+      "Ride back to where you went wrong. The way back shows how long the detour was."
+    :left_route => "Nothing counts as progress until you’re back."
+    :rejoined => "The detour counts as distance ridden, but not as progress."
+    :rejoined_elsewhere => "The estimates will run long until you tap another landmark."
+  }
+}
+
+fn landmark_hint(index: Size) -> Text {
+  if not outlook.ride.has_started() { return "Your ride starts here, at any reading." }
+  estimate = outlook.estimate_for(index) else return "You’re already past this point in the notes."
+  if outlook.ride.trip.is_off_route() { return "This also ends your detour." }
+  "The notes put it at about {tenths(estimate.odometer)}."
+}
