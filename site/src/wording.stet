@@ -3,6 +3,8 @@ import ./rules/entry { Event, Mark }
 import ./rules/ride { Refusal }
 import ./rules/route { Route }
 
+pub const not_a_reading = "Type the number on your odometer, such as 128.4."
+
 pub fn event(happened: Event, route: Route) -> Text {
   match happened {
     :read(_, mark) => mark_text(mark, route)

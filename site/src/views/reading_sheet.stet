@@ -2,46 +2,63 @@
 import widgets/dialog
 import ../entering
 import ../outlook
+import ../rules/doubt { Doubt, doubt_about }
 import ../rules/entry { Mark }
 import ../rules/units { Reading, exact, read_distance, tenths }
 import ../state
+import ../wording
+import ./question { Question }
 
 pub view ReadingSheet(asked: Mark) {
   // In the sample, the page can see the odometer for itself.
   var typed = if state.is_sample { exact(state.scene.odometer) } else { "" }
+  var mark = asked
+  var doubted: (Reading, Doubt)? = none
+
+  fn consider(reading: Reading) {
+    scale = outlook.learned.scale
+    match doubt_about(reading, @mark, state.now, outlook.route, outlook.ride, scale) {
+      some(doubt) => @doubted = (reading, doubt)
+      none => entering.enter(:read(reading, @mark))
+    }
+  }
+
+  <dialog.Dialog class="entry-sheet" aria-label={title(asked)} on.close={entering.close()}>
+    if @doubted is some((reading, doubt)) {
+      <Question doubt={doubt} reading={reading} mark={@mark} on.back={@doubted = none}/>
+    } else {
+      <ReadingForm mark={edit @mark} typed={edit @typed} on.reading={consider(value)}/>
+    }
+  </dialog.Dialog>
+}
+
+view ReadingForm(edit mark: Mark, edit typed: Text, on.reading: Reading) {
   var problem: Text? = none
   live last = outlook.ride.trip.odometer
 
   fn submit() {
-    reading = read_distance(@typed) else {
-      @problem = "Type the number on your odometer, such as 128.4."
-      return
+    match read_distance(@typed) {
+      none => @problem = wording.not_a_reading
+      some(reading) if outlook.ride.has_started() and reading < @last =>
+        @problem = "That’s less than your last reading, {exact(@last)}."
+      some(reading) => on.reading(reading)
     }
-
-    if outlook.ride.has_started() and reading < @last {
-      @problem = "That’s less than your last reading, {exact(@last)}."
-      return
-    }
-
-    entering.enter(:read(reading, asked))
   }
 
-  <dialog.Dialog class="entry-sheet" aria-label={title(asked)} on.close={entering.close()}>
-    <form on.submit={submit()}>
-      <h2>{title(asked)}</h2>
-      <ReadingField typed={edit @typed} problem={edit @problem}/>
-      <p class="muted">{hint(asked)}</p>
-      if outlook.ride.has_started() {
-        <button type="button" class="link" on.click={(@typed, @problem) = (exact(@last), none)}>
-          "It still reads {exact(@last)}"
-        </button>
-      }
-      <footer>
-        <button type="button" on.click={entering.close()}>"Cancel"</button>
-        <button class="primary">"Save"</button>
-      </footer>
-    </form>
-  </dialog.Dialog>
+  <form on.submit={submit()}>
+    <h2>{title(@mark)}</h2>
+    <ReadingField typed={edit @typed} problem={edit @problem}/>
+    if outlook.ride.has_started() {
+      <button type="button" class="link" on.click={(@typed, @problem) = (exact(@last), none)}>
+        "It still reads {exact(@last)}"
+      </button>
+    }
+    <p class="muted">{hint(@mark)}</p>
+    <footer>
+      <button type="button" on.click={entering.close()}>"Cancel"</button>
+      <button class="primary">"Save"</button>
+    </footer>
+  </form>
 }
 
 pub view ReadingField(edit typed: Text, edit problem: Text?) {

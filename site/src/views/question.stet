@@ -1,0 +1,93 @@
+// Asks the rider about a doubtful reading. Nothing is recorded until she answers.
+import locale
+import ../entering
+import ../outlook
+import ../rules/doubt { Doubt }
+import ../rules/entry { Fit, Mark }
+import ../rules/units { Reading, exact, tenths }
+
+pub view Question(doubt: Doubt, reading: Reading, mark: Mark, on.back) {
+  <div class="stack question">
+    match doubt {
+      :out_of_order(index) => <OutOfOrder landmark={index} reading={reading}/>
+      :far_from_notes(index, expected) => <FarFromNotes
+        landmark={index}
+        reading={reading}
+        expected={expected}
+        on.back={on.back()}
+      />
+      :leap(distance) => {
+        <h2>"That’s a long way"</h2>
+        <p role="alert">
+          "{exact(reading)} is {outlook.unit.show(distance)} on from your last reading."
+        </p>
+        <Answer label="Check the reading" is_safe={true} on.choose={on.back()}>
+          "Go back and retype it."
+        </Answer>
+        <Answer label="It’s right" on.choose={entering.enter(:read(reading, mark))}>
+          "Use it as it is."
+        </Answer>
+      }
+    }
+  </div>
+}
+
+view OutOfOrder(landmark: Size, reading: Reading) {
+  live name = outlook.name_of(landmark)
+  live earlier = outlook.ride.matches.find(landmark)
+  live later = outlook.ride.matches.all.filter(it => it.landmark > landmark)
+  live later_names = locale.list(@later.map(it => outlook.name_of(it.landmark)))
+  live dropped = if @later.is_empty() { "" } else { " This unmatches {@later_names}." }
+
+  <h2>"Is this really {@name}?"</h2>
+  <p role="alert">
+    if @earlier is some(earlier) {
+      "You already matched it, at {tenths(earlier.odometer)}."
+    } else {
+      "The notes put it before {@later_names}, which you’ve already matched."
+    }
+  </p>
+  <Answer label="No, keep my matches" is_safe={true} on.choose={entering.close()}>
+    "Nothing changes."
+  </Answer>
+  if @earlier is not none {
+    <Answer label="Yes, I rode back to it" on.choose={use(landmark, :ridden_back, reading)}>
+      "All you’ve ridden since then becomes a detour.{@dropped}"
+    </Answer>
+  }
+  <Answer label="Yes, I was wrong before" on.choose={use(landmark, :overruling, reading)}>
+    "Match it here, at {exact(reading)}.{@dropped}"
+  </Answer>
+}
+
+view FarFromNotes(landmark: Size, reading: Reading, expected: Int, on.back) {
+  live gap = outlook.unit.show((reading - expected).abs())
+
+  <h2>"Is this really {outlook.name_of(landmark)}?"</h2>
+  <p role="alert">
+    "{exact(reading)} is {@gap} {if reading > expected { "later" } else { "sooner" }} than the notes would have it."
+  </p>
+  <Answer label="Check the reading" is_safe={true} on.choose={on.back()}>
+    "Go back and retype it."
+  </Answer>
+  if reading > expected and Reading.of(reading - expected) is some(excess) {
+    <Answer label="Yes, after a detour" on.choose={use(landmark, :after_detour(excess), reading)}>
+      "Count the extra {@gap} as a detour that I didn’t mark."
+    </Answer>
+  }
+  <Answer label="Yes, the notes are off" on.choose={use(landmark, :in_order, reading)}>
+    "Match it here."
+  </Answer>
+}
+
+// The answer that changes nothing has the focus, so that a second press of Enter does no harm.
+view Answer(label: Str, is_safe: Bool = false, children: view(), on.choose) {
+  <button type="button" class.primary={is_safe} autofocus={is_safe} on.click={on.choose()}>
+    <strong>{label}</strong>
+    <small>children()</small>
+  </button>
+}
+
+fn use(landmark: Size, fit: Fit, reading: Reading) {
+  entering.enter(:read(reading, :landmark(landmark, fit)))
+}

@@ -1,0 +1,71 @@
+import test_tabs { BrowserTab, css, role, wait }
+import ../page_helpers { give_reading, matched, open_at_bridge, text, water_reading }
+
+with test_tabs
+
+fn answer(tab: BrowserTab, label: Str) { tab.click(css("dialog strong", text: label)) }
+
+// She has matched the spring without seeing the pass, and the list shows every landmark.
+fn open_at_spring() -> BrowserTab {
+  tab = open_at_bridge()
+  wait(90m)
+  give_reading(tab, "Tap Spring", "136")
+  tab.click("Show 3 earlier landmarks")
+  tab
+}
+
+test "a landmark that's out of order is questioned, and isn't used meanwhile" {
+  tab = open_at_spring()
+  give_reading(tab, "Tap Pass", "138")
+  expect text(tab, "dialog [role=alert]")
+    == "The notes put it before Spring, which you’ve already matched."
+  tab.reload()
+  expect (matched(tab), water_reading(tab)) == ("136.0", "160.0")
+}
+
+test "saying no, Escape and a second Enter all keep the matches" {
+  tab = open_at_spring()
+  give_reading(tab, "Tap Pass", "138")
+  match each(1, 2, 3) {
+    1 => answer(tab, "No, keep my matches")
+    2 => tab.press("escape")
+    else => tab.press("enter")
+  }
+
+  expect (tab.count(role(:dialog)), matched(tab)) == (0, "100.0 | 112.0 | 136.0")
+}
+
+test "overruling drops the match that it names" {
+  tab = open_at_spring()
+  give_reading(tab, "Tap Pass", "138")
+  expect tab.is_visible("Match it here, at 138.0. This unmatches Spring.")
+  answer(tab, "Yes, I was wrong before")
+  expect text(tab, "[data-standing=matched] strong") == "Low village | Bridge | Pass"
+  expect matched(tab) == "100.0 | 112.0 | 138.0"
+}
+
+test "riding back to a landmark keeps the scale, and starts again from there" {
+  tab = open_at_bridge()
+  wait(30m)
+  give_reading(tab, "Tap Bridge", "117")
+  expect text(tab, "dialog [role=alert]") == "You already matched it, at 112.0."
+  answer(tab, "Yes, I rode back to it")
+  expect water_reading(tab) == "141.0"
+}
+
+test "a reading that's far from the notes can be retyped" {
+  tab = open_at_bridge()
+  give_reading(tab, "Tap Pass", "142")
+  expect text(tab, "dialog [role=alert]") == "142.0 is 18.0 km later than the notes would have it."
+  answer(tab, "Check the reading")
+  expect tab.value(css("#reading")) == "142"
+}
+
+test "an unmarked detour leaves the scale alone, and notes that are off change it" {
+  (label, expected) = each(("Yes, after a detour", "142.0"), ("Yes, the notes are off", "145.0"))
+  tab = open_at_bridge()
+  wait(90m)
+  give_reading(tab, "Tap Pass", "130")
+  answer(tab, label)
+  expect water_reading(tab) == expected
+}
