@@ -91,3 +91,9 @@ body {
   .link { justify-self: start }
   .reading { height: auto; padding: 0.3rem; font: 700 2.6rem var(--font-figures); text-align: center }
 }
+
+@media (width < 60rem) {
+  /* The dock covers the bottom of the screen. */
+  html { scroll-padding-bottom: 11rem }
+  .toasts { --toasts-inset: auto 0.75rem 10.25rem auto }
+}

@@ -1,19 +1,30 @@
 import widgets/toasts
 import ./entering
 import ./outlook
-import ./state
+import ./views/dock { Dock }
 import ./views/reading_sheet { ReadingSheet }
 import ./views/route_list { RouteList }
 import ./views/shelter_card { ShelterCard }
+import ./views/top_bar { TopBar }
 import ./views/water_card { WaterCard }
 
 view Page() {
-  <main>
-    <h1>{outlook.route.title}</h1>
-    <button disabled={not state.can_undo} on.click={state.undo_change()}>"Undo"</button>
-    <div class="answers"><WaterCard/><ShelterCard/></div>
-    <RouteList/>
+  <div class="page">
+    <TopBar/>
+    <Riding/>
     if entering.asked is some(mark) { <ReadingSheet asked={mark}/> }
     <toasts.ToastList/>
+  </div>
+}
+
+view Riding() {
+  <main class="riding">
+    <div class="overview">
+      if outlook.ride.has_started() {
+        <div class="answers"><WaterCard/><ShelterCard/></div>
+      }
+    </div>
+    <Dock/>
+    <section class="roadbook"><RouteList/></section>
   </main>
 }

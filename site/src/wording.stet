@@ -23,7 +23,7 @@ fn mark_text(mark: Mark, route: Route) -> Text {
     :riding => "Read the odometer"
     :stopped => "Stopped"
     :turned_round => "Turned round after a wrong turn"
-    :left_route => "Left on a side trip"
+    :left_route => "Left the route"
     :rejoined => "Rejoined the route"
     :rejoined_elsewhere => "Rejoined the route somewhere else"
   }

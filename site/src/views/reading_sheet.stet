@@ -47,6 +47,21 @@ view ReadingForm(edit mark: Mark, edit typed: Text, on.reading: Reading) {
 
   <form on.submit={submit()}>
     <h2>{title(@mark)}</h2>
+    if @mark is :turned_round | :left_route {
+      <fieldset aria-label="What happened">
+        <Choice mark={edit @mark} means={:turned_round}>
+          "A wrong turn. I’m turning round here."
+        </Choice>
+        <Choice mark={edit @mark} means={:left_route}>
+          "A detour. I left the route at this reading."
+        </Choice>
+      </fieldset>
+    } else if @mark is :rejoined | :rejoined_elsewhere {
+      <fieldset aria-label="Where you rejoined">
+        <Choice mark={edit @mark} means={:rejoined}>"At the spot where I left it"</Choice>
+        <Choice mark={edit @mark} means={:rejoined_elsewhere}>"Somewhere else"</Choice>
+      </fieldset>
+    }
     <ReadingField typed={edit @typed} problem={edit @problem}/>
     if outlook.ride.has_started() {
       <button type="button" class="link" on.click={(@typed, @problem) = (exact(@last), none)}>
@@ -59,6 +74,13 @@ view ReadingForm(edit mark: Mark, edit typed: Text, on.reading: Reading) {
       <button class="primary">"Save"</button>
     </footer>
   </form>
+}
+
+view Choice(edit mark: Mark, means: Mark, children: view()) {
+  <label>
+    <input type="radio" name="mark" checked={@mark == means} on.change={@mark = means}/>
+    <span>children()</span>
+  </label>
 }
 
 pub view ReadingField(edit typed: Text, edit problem: Text?) {
@@ -97,7 +119,7 @@ fn hint(mark: Mark) -> Text {
       "Ride back to where you went wrong. The way back shows how long the detour was."
     :left_route => "Nothing counts as progress until you’re back."
     :rejoined => "The detour counts as distance ridden, but not as progress."
-    :rejoined_elsewhere => "The estimates will run long until you tap another landmark."
+    :rejoined_elsewhere => "Estimates will be rough until you tap another landmark."
   }
 }
 

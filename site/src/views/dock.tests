@@ -1,0 +1,60 @@
+import test_tabs { css, wait }
+import ../page_helpers { give_reading, matched, open_at_bridge, open_notes, text, water_reading }
+
+with test_tabs
+
+test "the big button starts the ride, and then offers each landmark in turn" {
+  tab = open_notes()
+  give_reading(tab, "Start at Low village", "100")
+  tab.click("Skip")
+  wait(2h)
+  give_reading(tab, "I’m at Pass", "122")
+  expect (matched(tab), water_reading(tab)) == ("122.0", "133.0")
+  wait(5m)
+  expect text(tab, ".dock p") == "Last reading 122.0, 5 min ago"
+}
+
+test "a wrong turn moves the water's reading by the way out and back, and doesn't bring it closer" {
+  tab = open_at_bridge()
+  wait(30m)
+  give_reading(tab, "Wrong turn", "118")
+  expect text(tab, ".water .detail").starts_with("24.0 km")
+  wait(10m)
+  give_reading(tab, "Back on the route", "120")
+  expect water_reading(tab) == "140.0"
+  expect text(tab, ".water .detail") == "20.0 km from your last reading, in about 1 h 10 min"
+}
+
+test "a detour that's marked where it begins counts from there" {
+  tab = open_at_bridge()
+  tab.click("Wrong turn")
+  tab.click("A detour. I left the route at this reading.")
+  tab.type(css("#reading"), "114")
+  tab.click("Save")
+  expect tab.is_disabled("Wrong turn")
+  give_reading(tab, "Odometer", "117")
+  expect water_reading(tab) == "139.0"
+  give_reading(tab, "Back on the route", "121")
+  expect water_reading(tab) == "143.0"
+  expect text(tab, ".water .detail").starts_with("22.0 km")
+}
+
+test "a stop puts every arrival back, and doesn't slow her pace" {
+  tab = open_at_bridge()
+  tab.click("Stop")
+  tab.click("It still reads 112.0")
+  tab.click("Save")
+  wait(1h + 10s)
+  expect text(tab, ".shelter .figure strong") == "3:42 PM"
+  tab.click("Ride on")
+  wait(1h)
+  give_reading(tab, "I’m at Pass", "124")
+  expect text(tab, ".shelter .figure strong") == "3:42 PM"
+}
+
+test "a slipped decimal point is questioned" {
+  tab = open_at_bridge()
+  wait(10m)
+  give_reading(tab, "Odometer", "1140")
+  expect text(tab, "dialog [role=alert]") == "1140.0 is 1028.0 km on from your last reading."
+}
