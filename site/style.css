@@ -10,11 +10,22 @@
 
   --paper: light-dark(#f4ecdc, #171513);
   --sheet: light-dark(#fffcf5, #211e1b);
+  --secondary: light-dark(#f0e7d5, #332e29);
+  --accent: light-dark(#e7dbc3, #403931);
   --rule: light-dark(#ddd0b8, #3b352e);
   --water: light-dark(#075a7d, #7fcdf0);
   --water-soft: light-dark(#dceef5, #132a35);
   --shelter: light-dark(#96380f, #f7ab78);
   --shelter-soft: light-dark(#fbe5cf, #362115);
+
+  /* The panorama's landscape. */
+  --sky: light-dark(#b5d9ea, #1c3648);
+  --horizon: light-dark(#fbf1dc, #4a4a48);
+  --ridge: light-dark(#7e93b229, #0c141e40);
+  --ground: light-dark(#dcbd88, #2e251a);
+  --stratum: light-dark(#8d6b3814, #00000026);
+  --road: light-dark(#8d6b38, #a98d5f);
+  --ground-ink: light-dark(#43310f, #cbb791);
 }
 
 body {
@@ -42,7 +53,7 @@ body {
   &.shelter { --tone: var(--shelter); background: var(--shelter-soft) }
 
   header { display: flex; align-items: center; gap: 0.6rem; min-height: 2.25rem }
-  h2 { display: flex; align-items: center; gap: 0.4rem; color: var(--tone) }
+  h2 { margin: 0; display: flex; align-items: center; gap: 0.4rem; color: var(--tone) }
   h2 { font: 700 0.8rem var(--font-sans); letter-spacing: 0.09em; text-transform: uppercase }
   input { width: auto; background: var(--sheet); font-weight: 700 }
   p { margin: 0 }
@@ -94,6 +105,6 @@ body {
 
 @media (width < 60rem) {
   /* The dock covers the bottom of the screen. */
-  html { scroll-padding-bottom: 11rem }
+  .roadbook * { scroll-margin-bottom: 11rem }
   .toasts { --toasts-inset: auto 0.75rem 10.25rem auto }
 }

@@ -2,6 +2,7 @@ import widgets/toasts
 import ./entering
 import ./outlook
 import ./views/dock { Dock }
+import ./views/panorama { Panorama }
 import ./views/reading_sheet { ReadingSheet }
 import ./views/route_list { RouteList }
 import ./views/shelter_card { ShelterCard }
@@ -23,6 +24,7 @@ view Riding() {
       if outlook.ride.has_started() {
         <div class="answers"><WaterCard/><ShelterCard/></div>
       }
+      <Panorama/>
     </div>
     <Dock/>
     <section class="roadbook"><RouteList/></section>

@@ -5,6 +5,7 @@ button {
   justify-content: stretch;
   justify-items: start;
   gap: 0.1rem;
+  width: 100%;
   height: auto;
   padding: 0.6rem 0.9rem;
   text-align: start;

@@ -46,7 +46,7 @@ view Aim(shelter: Estimate) {
   <p class="place">{outlook.name_of(shelter.landmark)}</p>
   <p class="figure">
     <strong>{clock.text(shelter.arrival)}</strong>
-    <small>"or {clock.text(shelter.slow_arrival)} if it’s slow going"</small>
+    <small>"or {clock.text(shelter.slow_arrival)} if slow"</small>
   </p>
   <p class="detail">
     "Probably in reach: {outlook.unit.show(max(0, shelter.to_go))} on, at {tenths(shelter.odometer)}"
