@@ -1,19 +1,30 @@
+import widgets/dialog
 import widgets/toasts
+import ./editing
 import ./entering
 import ./outlook
+import ./state
 import ./views/dock { Dock }
+import ./views/notes_editor { NotesEditor }
 import ./views/panorama { Panorama }
 import ./views/reading_sheet { ReadingSheet }
 import ./views/route_list { RouteList }
+import ./views/sample_bar { SampleBar }
 import ./views/shelter_card { ShelterCard }
 import ./views/top_bar { TopBar }
 import ./views/water_card { WaterCard }
 
 view Page() {
   <div class="page">
-    <TopBar/>
-    <Riding/>
+    if editing.draft is some(draft) {
+      <NotesEditor opened={draft}/>
+    } else {
+      <TopBar/>
+      if state.is_sample { <SampleBar/> }
+      <Riding/>
+    }
     if entering.asked is some(mark) { <ReadingSheet asked={mark}/> }
+    <dialog.ConfirmDialog/>
     <toasts.ToastList/>
   </div>
 }

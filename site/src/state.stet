@@ -26,6 +26,7 @@ data Sample { dawn: Time, journey: Journey, plan: Plan = Plan {}, scene: Size = 
 live store = storage.slot("handlebar", Saved {}, area: :unsent, on.outside_change: move_on())
 
 var sample_day = new_sample()
+var is_visiting_sample = false
 var real_time = clock.read()
 var history = undo.History<Journey>.new(max_steps: 50)
 
@@ -33,8 +34,15 @@ var history = undo.History<Journey>.new(max_steps: 50)
 // before then is about something that may no longer be there.
 pub var edition = 0
 
-pub live is_sample = @store.value.journey is none
-pub live journey = @store.value.journey else @sample_day.journey
+pub live own_journey = @store.value.journey
+pub live is_sample = @is_visiting_sample or @own_journey is none
+
+pub live journey = if not @is_sample and @own_journey is some(own) {
+  own
+} else {
+  @sample_day.journey
+}
+
 pub live plan = if @is_sample { @sample_day.plan } else { @store.value.plan }
 pub live can_undo = @history.can_undo()
 pub live scene = sample.scenes[@sample_day.scene]
@@ -75,6 +83,22 @@ pub fn record(event: Event) {
   @real_time = clock.read()
   entry = Entry { time: @now, event }
   change(journey => journey.record(entry))
+}
+
+pub fn start_ride_again() { change(journey => journey.log.clear()) }
+
+// Saves this as her own journey, and leaves the sample.
+pub fn adopt(adopted: Journey) {
+  if @is_sample { @history.clear() } else { @history.record(@journey) }
+  @store.change(it => it.journey = adopted)
+  @is_visiting_sample = false
+}
+
+// The sample starts over at each visit.
+pub fn visit_sample(is_visiting: Bool) {
+  @sample_day = new_sample()
+  @is_visiting_sample = is_visiting
+  move_on()
 }
 
 // Makes a change to the journey that's showing, as one step for Undo.

@@ -1,7 +1,8 @@
 // The words for things that more than one view shows.
 import ./rules/entry { Event, Mark }
 import ./rules/ride { Refusal }
-import ./rules/route { Route }
+import ./rules/route { Landmark, Route }
+import ./rules/units { Unit }
 
 pub const not_a_reading = "Type the number on your odometer, such as 128.4."
 
@@ -41,4 +42,13 @@ pub table refusal(reason: Refusal) -> Str {
   :not_matched        => "You can only ride back to a landmark that you’ve matched."
   :already_off_route  => "You’d leave the route while you were already off it."
   :not_off_route      => "You’d rejoin the route without having left it."
+}
+
+pub fn details(landmark: Landmark, unit: Unit) -> Text {
+  var parts: List<Text> = [unit.show(landmark.distance)]
+  if landmark.height is some(height) { parts.push("{height} m") }
+  if landmark.has_water { parts.push("water") }
+  if landmark.has_shelter { parts.push("shelter") }
+  if not landmark.remark.is_empty() { parts.push(landmark.remark) }
+  parts.join(" · ")
 }

@@ -6,6 +6,7 @@ import ../outlook
 import ../rules/forecast { Estimate }
 import ../rules/route { Landmark }
 import ../rules/units { hour, tenths }
+import ../wording
 import ./kind_icon { KindIcon, tone_of }
 
 type Standing = matched | skipped | unseen | ahead
@@ -44,7 +45,7 @@ view Row(index: Size, landmark: Landmark) {
       <span class="node" data-tone={tone_of(landmark)}><KindIcon landmark={landmark}/></span>
       <span class="about">
         <strong>{landmark.name}</strong>
-        <small>{details(landmark)}</small>
+        <small>{wording.details(landmark, outlook.unit)}</small>
       </span>
       <span class="when" id="about-{index}">
         if outlook.ride.matches.find(index) is some(found) {
@@ -90,13 +91,4 @@ fn arrival_text(estimate: Estimate) -> Text {
   } else {
     clock.text(estimate.arrival)
   }
-}
-
-pub fn details(landmark: Landmark) -> Text {
-  var parts: List<Text> = [outlook.unit.show(landmark.distance)]
-  if landmark.height is some(height) { parts.push("{height} m") }
-  if landmark.has_water { parts.push("water") }
-  if landmark.has_shelter { parts.push("shelter") }
-  if not landmark.remark.is_empty() { parts.push(landmark.remark) }
-  parts.join(" · ")
 }

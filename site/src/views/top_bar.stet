@@ -1,4 +1,7 @@
 import icons { Icon }
+import widgets/dialog
+import widgets/menus
+import ../editing
 import ../outlook
 import ../state
 
@@ -17,5 +20,35 @@ pub view TopBar() {
     >
       <Icon name={icons.undo_2}/>
     </button>
+    <MoreMenu/>
   </header>
+}
+
+view MoreMenu() {
+  <menus.Menu class="ghost icon" aria-label="More">
+    view label() { <Icon name={icons.ellipsis_vertical}/> }
+    if state.is_sample {
+      <menus.MenuItem on.click={state.visit_sample(true)}>"Restart the sample"</menus.MenuItem>
+    } else {
+      <menus.MenuItem on.click={editing.open()}>"Edit or replace the notes"</menus.MenuItem>
+      <menus.MenuItem disabled={state.journey.log.is_empty()} on.click={start_again()}>
+        "Start the ride again"
+      </menus.MenuItem>
+      <menus.MenuItem on.click={state.visit_sample(true)}>"See the sample ride"</menus.MenuItem>
+    }
+  </menus.Menu>
+}
+
+action start_again() {
+  skip if running
+
+  detail = "The notes stay. Your log, and all that was learned from it, is cleared."
+  if await dialog.confirm(
+    "Start the ride again?",
+    detail: detail,
+    accept: "Clear the ride",
+    is_destructive: true,
+  ) {
+    state.start_ride_again()
+  }
 }

@@ -1,0 +1,64 @@
+// The notes while they're being edited.
+import json { Json }
+import storage
+import widgets/dialog
+import ./rules/journey { Journey }
+import ./rules/notes { Notes }
+import ./rules/units { Unit }
+import ./state
+
+pub data Draft { notes: Notes = Notes {}, odometer_unit: Unit = :kilometer }
+
+data Editor { draft: Draft? = none }
+Editor is Json
+
+// A phone may reload the page while she's in another app, copying the next line.
+live store = storage.slot("draft", Editor {}, area: :tab)
+
+// The editor is open for as long as there's a draft.
+pub live draft = @store.value.draft
+
+fn saved_draft() -> Draft {
+  own = state.own_journey else return Draft {}
+  Draft { notes: own.notes, odometer_unit: own.odometer_unit }
+}
+
+pub fn open() { keep(saved_draft()) }
+
+pub fn keep(draft: Draft) { @store.set(Editor { draft }) }
+
+fn close() { @store.set(Editor {}) }
+
+pub action cancel(draft: Draft) {
+  skip if running
+
+  if draft == saved_draft()
+      or await dialog.confirm(
+        "Discard your changes?",
+        accept: "Discard",
+        decline: "Keep editing",
+        is_destructive: true,
+      ) {
+    close()
+  }
+}
+
+pub action save(draft: Draft) {
+  skip if running
+
+  fresh = Journey { notes: draft.notes, odometer_unit: draft.odometer_unit }
+  carried_over = (state.own_journey else fresh).under(draft.notes, draft.odometer_unit)
+  if carried_over is none and not await confirm_new_ride() { return }
+  state.adopt(carried_over else fresh)
+  close()
+}
+
+fn confirm_new_ride() -> Bool {
+  await dialog.confirm(
+    "Start a new ride?",
+    detail: "These notes lose or reorder a landmark that you’ve matched, so your log can’t be kept.",
+    accept: "Start a new ride",
+    decline: "Keep editing",
+    is_destructive: true,
+  )
+}

@@ -1,0 +1,82 @@
+import test_tabs { BrowserTab, css, open_tab }
+import ../page_helpers { give_reading, hill_notes, matched, open_at_bridge, text, water_reading }
+
+with test_tabs
+
+fn open_editor() -> BrowserTab {
+  tab = open_tab("/")
+  tab.click("Use my own notes")
+  tab
+}
+
+fn edit_notes(tab: BrowserTab, notes: Str) {
+  tab.click("More")
+  tab.click("Edit or replace the notes")
+  tab.type("Notes", notes)
+  tab.click("Use these notes")
+}
+
+test "typed notes are read back, with a word on each line that can't be used" {
+  tab = open_editor()
+  expect tab.is_disabled("Use these notes")
+  tab.type("Notes", "Day one\n0 Mill\n9 Cold spring, up, slow\n7 Ford\nInn")
+  expect tab.texts(css(".preview li")).map(it => it.replace(" ", ""))
+    == ["Mill0.0km", "Coldspring9.0km·water·slowuphill"]
+  expect tab.texts(css(".preview .alert")) == [
+    "Line 4 has a shorter distance than a line above it. Is one of them a slip?",
+    "Line 5 doesn’t start with a distance.",
+  ]
+  tab.click("Use without 2 lines")
+  expect (text(tab, "h1"), text(tab, ".route strong")) == ("Day one", "Mill | Cold spring")
+}
+
+test "notes in miles, from the other end, suit an odometer in kilometers" {
+  tab = open_editor()
+  tab.add_file("notes.txt", "text/plain", "0 Village\n20 Well\n30 Gate".bytes)
+  tab.type(css("input[type=file]"), "notes.txt")
+  tab.type("The notes are in", "miles")
+  tab.click("They were written coming the other way")
+  tab.click("Use these notes")
+  give_reading(tab, "Start at Gate", "0")
+  expect (text(tab, ".water .place"), water_reading(tab)) == ("Well", "16.1")
+}
+
+test "half-typed notes outlast a reload, and aren't discarded unasked" {
+  tab = open_editor()
+  tab.type("Notes", "0 Mill")
+  tab.reload()
+  tab.click("Cancel")
+  tab.click("Keep editing")
+  expect tab.value("Notes") == "0 Mill"
+  tab.click("Cancel")
+  tab.click("Discard")
+  expect text(tab, "h1") == "Over the Kara-Tal plateau"
+}
+
+test "adding a landmark mid-ride keeps the matches" {
+  tab = open_at_bridge()
+  edit_notes(
+    tab,
+    hill_notes.replace("10 Bridge", "5 Gate\n10 Bridge").replace("20 Pass", "15 Tap\n20 Pass"),
+  )
+  expect (matched(tab), water_reading(tab)) == ("112.0", "118.0")
+}
+
+test "other notes start a new ride only if she agrees, and Undo brings the old one back" {
+  tab = open_at_bridge()
+  edit_notes(tab, "0 Harbor\n8 Lighthouse")
+  tab.click("Keep editing")
+  tab.click("Use these notes")
+  tab.click("Start a new ride")
+  expect tab.is_visible("Start at Harbor")
+  tab.click("Undo")
+  expect water_reading(tab) == "136.0"
+}
+
+test "starting the ride again keeps the notes" {
+  tab = open_at_bridge()
+  tab.click("More")
+  tab.click("Start the ride again")
+  tab.click("Clear the ride")
+  expect tab.is_visible("Start at Low village") and matched(tab) == ""
+}
