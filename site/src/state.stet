@@ -47,6 +47,8 @@ pub live plan = if @is_sample { @sample_day.plan } else { @store.value.plan }
 pub live can_undo = @history.can_undo()
 pub live scene = sample.scenes[@sample_day.scene]
 
+pub live has_next_scene = @sample_day.scene + 1 < sample.scenes.size
+
 pub live now = if @is_sample {
   Time(@sample_day.dawn + @scene.minutes * minute)
 } else {
@@ -92,6 +94,10 @@ pub fn adopt(adopted: Journey) {
   if @is_sample { @history.clear() } else { @history.record(@journey) }
   @store.change(it => it.journey = adopted)
   @is_visiting_sample = false
+}
+
+pub fn pedal_on() {
+  if @has_next_scene { @sample_day.scene += 1 }
 }
 
 // The sample starts over at each visit.

@@ -58,6 +58,40 @@ pub const scenes: List<Scene> = [
   scene(
     205,
     4208_500,
-    "You’re over the first pass, on a stranger’s notes, and your bottles are low.",
+    "You’re crossing a plateau on a stranger’s notes. Each landmark you tap teaches the page your odometer and your pace.",
+  ),
+  scene(
+    220,
+    4212_000,
+    "Cairn spring should be here, but there’s nothing but stones. Skip it, and see where the next water is.",
+  ),
+  scene(
+    246,
+    4218_100,
+    "The track splits beside a white lake. Tap the fork. In this sample, your odometer’s reading is filled in for you.",
+  ),
+  scene(
+    257,
+    4220_400,
+    "The track dies in the salt. The notes did say to keep left! Mark a wrong turn.",
+  ),
+  scene(
+    269,
+    4222_700,
+    "Here’s the fork again. Say that you’re back on the route, and see the readings ahead move.",
+  ),
+  scene(292, 4228_000, "A well, at last. Tap it, and then stop for lunch."),
+  scene(345, 4228_000, "Lunch ran long, and the weather station now looks tight. Ride on."),
+  scene(390, 4233_300, "A tin hut stands by the road. Tap it."),
+  scene(448, 4239_600, "The top of Wind Gate pass. Tap it, and get your jacket on."),
+  scene(
+    464,
+    4246_000,
+    "A bridge, but which? Try Plank bridge, among the earlier landmarks, and you’ll be questioned. Then tap Red bridge.",
+  ),
+  scene(
+    478,
+    4251_300,
+    "Smoke, dogs and a village. Tap it. Is it wise to push on? That’s the end of the sample.",
   ),
 ]
