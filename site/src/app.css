@@ -11,15 +11,6 @@
 .riding { display: flex; flex: 1; flex-direction: column; gap: 0.75rem }
 .overview { display: flex; flex-direction: column; gap: 0.75rem; min-width: 0 }
 
-.roadbook {
-  flex: 1;
-  min-width: 0;
-  padding: 0.4rem;
-  border: 1px solid var(--rule);
-  border-radius: 1rem;
-  background: var(--sheet);
-}
-
 @media (width < 60rem) {
   .riding > :global(.dock) { position: sticky; bottom: 0; z-index: 2; order: 1; margin-inline: -0.75rem }
 }
@@ -35,5 +26,4 @@
   }
 
   .overview { grid-row: span 2 }
-  .roadbook { overflow-y: auto; contain: size }
 }

@@ -5,10 +5,11 @@ import ./entering
 import ./outlook
 import ./state
 import ./views/dock { Dock }
+import ./views/learned { LearnedFigures }
 import ./views/notes_editor { NotesEditor }
 import ./views/panorama { Panorama }
 import ./views/reading_sheet { ReadingSheet }
-import ./views/route_list { RouteList }
+import ./views/roadbook { Roadbook }
 import ./views/sample_bar { SampleBar }
 import ./views/shelter_card { ShelterCard }
 import ./views/top_bar { TopBar }
@@ -36,8 +37,9 @@ view Riding() {
         <div class="answers"><WaterCard/><ShelterCard/></div>
       }
       <Panorama/>
+      <LearnedFigures/>
     </div>
     <Dock/>
-    <section class="roadbook"><RouteList/></section>
+    <Roadbook/>
   </main>
 }

@@ -1,0 +1,30 @@
+import widgets/tabs
+import ./learned { Legs }
+import ./route_list { RouteList }
+
+table Tab   | label: Str {
+  landmarks | "Landmarks"
+  legs      | "Legs and pace"
+}
+
+pub view Roadbook() {
+  var selected = Tab.landmarks
+
+  <section class="roadbook">
+    <tabs.Tabs
+      id="roadbook"
+      aria-label="Roadbook"
+      items={Tab.all}
+      selected={@selected}
+      on.select={@selected = value}
+    >
+      view label(tab) { {tab.label} }
+    </tabs.Tabs>
+    <tabs.Panel id="roadbook" class="panel" key={@selected}>
+      match @selected {
+        :landmarks => <RouteList/>
+        :legs => <Legs/>
+      }
+    </tabs.Panel>
+  </section>
+}
