@@ -4,6 +4,7 @@ import ./editing
 import ./entering
 import ./outlook
 import ./state
+import ./views/corrections { CorrectionSheet, ResetSheet }
 import ./views/dock { Dock }
 import ./views/learned { LearnedFigures }
 import ./views/notes_editor { NotesEditor }
@@ -24,7 +25,12 @@ view Page() {
       if state.is_sample { <SampleBar/> }
       <Riding/>
     }
-    if entering.asked is some(mark) { <ReadingSheet asked={mark}/> }
+    match entering.sheet {
+      some(:reading(mark)) => <ReadingSheet asked={mark}/>
+      some(:reset) => <ResetSheet/>
+      some(:correction(position)) => <CorrectionSheet position={position}/>
+      none => {}
+    }
     <dialog.ConfirmDialog/>
     <toasts.ToastList/>
   </div>

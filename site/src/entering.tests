@@ -70,3 +70,12 @@ test "two tabs share one ride, and neither can undo or overwrite the other's ent
   first.click("Skip Spring")
   expect (matched(first), water_reading(second)) == ("124.0", "160.0")
 }
+
+test "an entry isn't made over a change that this tab hasn't heard of" {
+  tab = open_at_bridge()
+  saved = tab.stored(:unsent, "handlebar") else panic("the ride is saved")
+  tab.store(:unsent, "handlebar", saved.replace("112000", "111000"), is_heard: false)
+  tab.click(each("Skip Spring", "Undo"))
+  expect tab.is_visible("The ride had changed in another tab, so that wasn’t done.")
+  expect water_reading(tab) == "133.0"
+}

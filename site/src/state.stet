@@ -7,7 +7,7 @@ import ./clock
 import ./rules/entry { Entry, Event }
 import ./rules/journey { Journey }
 import ./rules/sample
-import ./rules/units { Time, minute }
+import ./rules/units { Reading, Time, minute }
 
 pub type BreakMinutes = Int where 0 <= it <= 60
 
@@ -16,6 +16,8 @@ pub data Plan {
   // For each hour of riding.
   break_minutes: BreakMinutes = 10,
 }
+
+pub data Overtaken {}
 
 data Saved { journey: Journey? = none, plan: Plan = Plan {} }
 Saved is Json
@@ -87,6 +89,14 @@ pub fn record(event: Event) {
   change(journey => journey.record(entry))
 }
 
+// Corrects the reading of an entry in the log, or with none, removes the entry.
+pub fn amend(position: Size, reading: Reading?) {
+  change(journey => match reading {
+    some(corrected) => journey.correct(position, corrected)
+    none => journey.remove(position)
+  })
+}
+
 pub fn start_ride_again() { change(journey => journey.log.clear()) }
 
 // Saves this as her own journey, and leaves the sample.
@@ -108,16 +118,24 @@ pub fn visit_sample(is_visiting: Bool) {
 }
 
 // Makes a change to the journey that's showing, as one step for Undo.
-fn change<E>(make_change: pure fn(edit Journey) fails E) fails E {
-  // Another tab may have saved something that this one hasn't heard of yet.
-  @store.read_again()
+fn change<E>(make_change: pure fn(edit Journey) fails E) fails E | Overtaken {
+  catch_up()
   var changed = copy @journey
   make_change(edit changed)
   @history.record(@journey)
   keep(changed)
 }
 
+// She chose the change by what was showing. So it isn't made if another tab has saved something
+// that this one hadn't yet heard of.
+fn catch_up() {
+  shown = copy @journey
+  @store.read_again()
+  if @journey != shown { fail Overtaken {} }
+}
+
 pub fn undo_change() {
+  catch_up()
   var earlier = copy @journey
   if @history.undo(edit earlier) { keep(earlier) }
 }

@@ -39,8 +39,7 @@ view ReadingForm(edit mark: Mark, edit typed: Text, on.reading: Reading) {
   fn submit() {
     match read_distance(@typed) {
       none => @problem = wording.not_a_reading
-      some(reading) if outlook.ride.has_started() and reading < @last =>
-        @problem = "That’s less than your last reading, {exact(@last)}."
+      some(reading) if outlook.ride.has_started() and reading < @last => @problem = "That’s less than your last reading, {exact(@last)}. If that one was wrong, correct it in the log. If the odometer was reset, say so in the menu."
       some(reading) => on.reading(reading)
     }
   }

@@ -1,4 +1,6 @@
 .roadbook {
+  --background: var(--sheet);
+
   display: flex;
   flex: 1;
   flex-direction: column;

@@ -1,9 +1,11 @@
 import widgets/tabs
 import ./learned { Legs }
+import ./log { Log }
 import ./route_list { RouteList }
 
 table Tab   | label: Str {
   landmarks | "Landmarks"
+  log       | "Log"
   legs      | "Legs and pace"
 }
 
@@ -23,6 +25,7 @@ pub view Roadbook() {
     <tabs.Panel id="roadbook" class="panel" key={@selected}>
       match @selected {
         :landmarks => <RouteList/>
+        :log => <Log/>
         :legs => <Legs/>
       }
     </tabs.Panel>

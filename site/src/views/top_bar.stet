@@ -2,6 +2,7 @@ import icons { Icon }
 import widgets/dialog
 import widgets/menus
 import ../editing
+import ../entering
 import ../outlook
 import ../state
 
@@ -16,7 +17,7 @@ pub view TopBar() {
       class="ghost icon"
       aria-label="Undo"
       disabled={not state.can_undo}
-      on.click={state.undo_change()}
+      on.click={entering.undo()}
     >
       <Icon name={icons.undo_2}/>
     </button>
@@ -27,6 +28,9 @@ pub view TopBar() {
 view MoreMenu() {
   <menus.Menu class="ghost icon" aria-label="More">
     view label() { <Icon name={icons.ellipsis_vertical}/> }
+    <menus.MenuItem disabled={not outlook.ride.has_started()} on.click={entering.open(:reset)}>
+      "My odometer was reset"
+    </menus.MenuItem>
     if state.is_sample {
       <menus.MenuItem on.click={state.visit_sample(true)}>"Restart the sample"</menus.MenuItem>
     } else {
@@ -49,6 +53,6 @@ action start_again() {
     accept: "Clear the ride",
     is_destructive: true,
   ) {
-    state.start_ride_again()
+    entering.start_again()
   }
 }

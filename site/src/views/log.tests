@@ -1,0 +1,56 @@
+import test_tabs { BrowserTab, css, wait }
+import ../page_helpers { give_reading, open_at_bridge, text, water_reading }
+
+with test_tabs
+
+fn listed(tab: BrowserTab) -> List<Text> {
+  tab.texts(css(".log td")).chunks(3).map(row => row.join(" ").trim())
+}
+
+test "the log lists each entry, and splits the distance into route and detours" {
+  tab = open_at_bridge()
+  tab.click("Skip")
+  wait(30m)
+  give_reading(tab, "Wrong turn", "118")
+  tab.click("Log")
+  expect text(tab, ".log dd") == "18.0 km | 12.0 km | 0.0 km | 6.0 km"
+  wait(10m)
+  give_reading(tab, "Back on the route", "120.5")
+  expect text(tab, ".log dd") == "20.5 km | 15.5 km | 5.0 km"
+  expect listed(tab) == [
+    "10:40 AM Rejoined the route 120.5",
+    "10:30 AM Turned round after a wrong turn 118.0",
+    "10:00 AM Skipped Pass",
+    "10:00 AM Matched Bridge 112.0",
+    "9:00 AM Matched Low village 100.0",
+  ]
+}
+
+test "correcting an old reading reaches the estimates, unless it clashes with a later one" {
+  tab = open_at_bridge()
+  tab.click("Log")
+  give_reading(tab, "Correct “Matched Low village” at 9:00 AM", "113")
+  expect text(tab, "dialog [role=alert]")
+    == "The odometer would go backward. See “Matched Bridge” at 10:00 AM."
+  tab.type(css("#reading"), "101")
+  tab.click("Save")
+  expect water_reading(tab) == "134.0"
+}
+
+test "a skip can be removed after a reload" {
+  tab = open_at_bridge()
+  tab.click("Skip Spring")
+  tab.reload()
+  tab.click("Log")
+  tab.click("Correct “Skipped Spring” at 10:00 AM")
+  tab.click("Remove this entry")
+  expect water_reading(tab) == "136.0"
+}
+
+test "after the odometer is reset, the readings ahead count from there" {
+  tab = open_at_bridge()
+  tab.click("More")
+  tab.click("My odometer was reset")
+  tab.click("Save")
+  expect water_reading(tab) == "24.0"
+}
