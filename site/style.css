@@ -10,8 +10,8 @@
 
   --paper: light-dark(#f4ecdc, #171513);
   --sheet: light-dark(#fffcf5, #211e1b);
-  --secondary: light-dark(#f0e7d5, #332e29);
-  --accent: light-dark(#e7dbc3, #403931);
+  --secondary: light-dark(#ebdfc6, #38322c);
+  --accent: light-dark(#e1d2b4, #453d34);
   --rule: light-dark(#ddd0b8, #3b352e);
   --water: light-dark(#075a7d, #7fcdf0);
   --water-soft: light-dark(#dceef5, #132a35);
@@ -70,6 +70,10 @@ body {
     border-top: 1px dashed color-mix(in srgb, var(--tone) 35%, transparent);
     font-size: 0.88rem;
   }
+}
+
+@media (width < 40rem) {
+  .answer.water header { min-height: 1.4rem }
 }
 
 /* A landmark's icon, in the list and on the profile. */

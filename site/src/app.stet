@@ -13,6 +13,7 @@ import ./views/reading_sheet { ReadingSheet }
 import ./views/roadbook { Roadbook }
 import ./views/sample_bar { SampleBar }
 import ./views/shelter_card { ShelterCard }
+import ./views/start_card { StartCard }
 import ./views/top_bar { TopBar }
 import ./views/water_card { WaterCard }
 
@@ -22,6 +23,9 @@ view Page() {
       <NotesEditor opened={draft}/>
     } else {
       <TopBar/>
+      if state.is_unreadable {
+        <p class="alert danger">"The ride that was saved in this browser couldn’t be read."</p>
+      }
       if state.is_sample { <SampleBar/> }
       <Riding/>
     }
@@ -39,9 +43,9 @@ view Page() {
 view Riding() {
   <main class="riding">
     <div class="overview">
-      if outlook.ride.has_started() {
-        <div class="answers"><WaterCard/><ShelterCard/></div>
-      }
+      <div class="answers">
+        if outlook.ride.has_started() { <WaterCard/><ShelterCard/> } else { <StartCard/> }
+      </div>
       <Panorama/>
       <LearnedFigures/>
     </div>

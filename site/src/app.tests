@@ -19,3 +19,9 @@ test "an earlier stopping time gives a nearer shelter" {
   tab.press("enter")
   expect tab.texts(css(".shelter .place")) == ["Kyzyl-Suu village"]
 }
+
+test "a saved ride that can't be read is reported" {
+  tab = open_tab("/")
+  tab.store(:unsent, "handlebar", `{"journey": 7}`)
+  expect tab.is_visible("The ride that was saved in this browser couldn’t be read.")
+}

@@ -15,5 +15,6 @@ pub live stop_time = clock.stopping_time(state.plan.stop_by, state.now)
 pub fn name_of(landmark: Size) -> Text { @route.landmarks.get(landmark)?.name else "" }
 
 pub fn estimate_for(landmark: Size) -> Estimate? {
-  @ahead.first_where(it => it.landmark == landmark)
+  offset = landmark - @ride.matches.frontier()
+  if offset < 0 { none } else { @ahead.get(offset) }
 }

@@ -37,6 +37,7 @@ var history = undo.History<Journey>.new(max_steps: 50)
 pub var edition = 0
 
 pub live own_journey = @store.value.journey
+pub live is_unreadable = @store.is_unreadable
 pub live is_sample = @is_visiting_sample or @own_journey is none
 
 pub live journey = if not @is_sample and @own_journey is some(own) {

@@ -26,20 +26,17 @@ pub fn doubt_about(
     == (mark is :landmark(index, _) and ride.matches.all.any(it => it.landmark >= index))
 
   last = ride.matches.all.last() else return none
-  moved = reading - ride.trip.odometer
   if mark is :landmark(index, _) {
     if index <= last.landmark { return :out_of_order(index) }
-    leg = scale.to_odometer(route.between(last.landmark, index))
-    to_go = leg - ride.trip.unconfirmed()
-    is_position_known =
-      not ride.trip.is_off_route() and ride.trip.totals.distance_gaps == last.totals.distance_gaps
-    if is_position_known and (moved - to_go).abs() > max(one_unit * 3 / 2, leg * 3 / 10) {
-      return :far_from_notes(index, ride.trip.odometer + to_go)
+    if ride.is_position_known() {
+      leg = scale.to_odometer(route.between(last.landmark, index))
+      expected = ride.trip.odometer + leg - ride.trip.unconfirmed()
+      is_far = (reading - expected).abs() > max(one_unit * 3 / 2, leg * 3 / 10)
+      return if is_far { :far_from_notes(index, expected) } else { none }
     }
-
-    if is_position_known { return none }
   }
 
+  moved = reading - ride.trip.odometer
   if is_leap(moved, now - ride.trip.time) { :leap(moved) } else { none }
 }
 

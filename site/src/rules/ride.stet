@@ -30,6 +30,12 @@ pub fn Ride.new(landmark_count: Size) -> Ride {
 // A ride starts at the first landmark that's tapped.
 pub fn Ride.has_started(self) -> Bool { not @matches.all.is_empty() }
 
+// Whether the odometer can say how far along the route she is.
+pub fn Ride.is_position_known(self) -> Bool {
+  last = @matches.all.last() else return false
+  not @trip.is_off_route() and @trip.totals.distance_gaps == last.totals.distance_gaps
+}
+
 pub fn Ride.record(edit self, entry: Entry) {
   claim if fails { identical(self, old self) }
 

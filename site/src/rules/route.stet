@@ -48,6 +48,17 @@ pub fn Route.between(self, from: Size, to: Size) -> Int {
   @landmarks[to].distance - @landmarks[from].distance
 }
 
+// The farthest that she has to ride without passing water, counting from the start and to the end.
+pub fn Route.longest_dry_stretch(self) -> Int {
+  var longest = 0, last_water = @start()
+  for landmark in @landmarks {
+    longest = max(longest, landmark.distance - last_water)
+    if landmark.has_water { last_water = landmark.distance }
+  }
+
+  longest
+}
+
 // The same road for someone who rides it from the other end, where each climb is a descent.
 pub fn Route.reversed(self) -> Route {
   var route = Route(@title)

@@ -64,10 +64,10 @@ fn status() -> Text {
     return "Stopped at {exact(trip.odometer)}. Times assume that you leave now."
   }
 
-  if trip.is_off_route() {
-    return "Off the route. Estimates are on hold until you’re back."
-  }
+  if trip.is_off_route() { return "Off the route. This isn’t counted as progress." }
 
+  if not outlook.ride.is_position_known() { return "Estimates are rough until you tap a landmark." }
+  if outlook.ahead.is_empty() { return "You’ve reached the end of the notes. Well ridden." }
   age = state.now - trip.time
   ago = if age < 60 { "just now" } else { "{clock.duration_text(age)} ago" }
   "Last reading {exact(trip.odometer)}, {ago}"

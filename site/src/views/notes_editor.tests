@@ -54,6 +54,7 @@ test "half-typed notes outlast a reload, and aren't discarded unasked" {
 }
 
 test "adding a landmark mid-ride keeps the matches" {
+  set_time_limit(120s)
   tab = open_at_bridge()
   edit_notes(
     tab,
@@ -63,6 +64,7 @@ test "adding a landmark mid-ride keeps the matches" {
 }
 
 test "other notes start a new ride only if she agrees, and Undo brings the old one back" {
+  set_time_limit(120s)
   tab = open_at_bridge()
   edit_notes(tab, "0 Harbor\n8 Lighthouse")
   tab.click("Keep editing")

@@ -1,7 +1,7 @@
 .panorama {
   position: relative;
   flex: 1;
-  min-height: 12rem;
+  min-height: 14rem;
   overflow: hidden;
   border-radius: 1rem;
   background: linear-gradient(var(--sky), var(--horizon) 75%);

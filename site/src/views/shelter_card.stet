@@ -3,7 +3,7 @@ import ../clock
 import ../outlook
 import ../rules/advice { Behind, chance, shelter_behind, shelters }
 import ../rules/forecast { Estimate }
-import ../rules/units { hour, tenths }
+import ../rules/units { hour, minute, tenths }
 import ../state { Plan }
 
 pub view ShelterCard() {
@@ -11,7 +11,7 @@ pub view ShelterCard() {
   live aim = @found.aim.map(at => outlook.ahead[at])
   live beyond = @found.beyond.map(at => outlook.ahead[at])
   live behind = shelter_behind(outlook.route, outlook.ride, outlook.learned.scale, outlook.ahead)
-  live is_at_shelter = @behind?.distance == 0 and not outlook.ride.trip.is_off_route()
+  live is_at_shelter = @behind?.distance == 0 and is_at_last_reading()
 
   <section class="answer shelter" aria-labelledby="shelter-title">
     <header>
@@ -38,6 +38,9 @@ pub view ShelterCard() {
       </p>
     } else {
       <NoneInReach nearest={@beyond} behind={@behind}/>
+    }
+    if outlook.ride.trip.is_off_route() {
+      <p class="caution">"This doesn’t count your way back to the route."</p>
     }
   </section>
 }
@@ -66,9 +69,19 @@ view NoneInReach(nearest: Estimate?, behind: Behind?) {
   if nearest is some(shelter) { <p class="caution">{outlook_for(shelter)}</p> }
   if behind is some(shelter) {
     <p class="aside">
-      "Behind you: {outlook.name_of(shelter.landmark)}, {outlook.unit.show(shelter.distance)} back along the route."
+      "Behind you: {outlook.name_of(shelter.landmark)}, {way_back(shelter.distance)}."
     </p>
   }
+}
+
+// Unless she has stopped, she'll have ridden away before long.
+fn is_at_last_reading() -> Bool {
+  trip = outlook.ride.trip
+  outlook.ride.is_position_known() and (trip.is_stopped or state.now - trip.time < 10 * minute)
+}
+
+fn way_back(distance: Int) -> Text {
+  if distance == 0 { "your last landmark" } else { "{outlook.unit.show(distance)} back" }
 }
 
 fn outlook_for(shelter: Estimate) -> Text {

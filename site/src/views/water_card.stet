@@ -29,10 +29,18 @@ view NextWater(water: Estimate) {
   <p class="place">{outlook.name_of(water.landmark)}</p>
   <p class="figure">
     <Odometer reading={water.odometer}/>
-    <small>"± {outlook.unit.show(water.margin)}"</small>
+    <small>
+      if outlook.ride.is_position_known() {
+        "± {outlook.unit.show(water.margin)}"
+      } else {
+        "very rough"
+      }
+    </small>
   </p>
   <p class="detail">
-    if water.to_go <= 0 {
+    if outlook.ride.trip.is_off_route() {
+      "{outlook.unit.show(max(0, water.to_go))} from where you were last on the route"
+    } else if water.to_go <= 0 {
       "It should be about here. Look around."
     } else if water.arrival <= state.now {
       "{outlook.unit.show(water.to_go)} from your last reading, and due now"
