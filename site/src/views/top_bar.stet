@@ -1,9 +1,11 @@
+import browser
 import icons { Icon }
 import widgets/dialog
 import widgets/menus
 import ../editing
 import ../entering
 import ../outlook
+import ../rules/handing_on { write_notes }
 import ../state
 
 pub view TopBar() {
@@ -31,6 +33,7 @@ view MoreMenu() {
     <menus.MenuItem disabled={not outlook.ride.has_started()} on.click={entering.open(:reset)}>
       "My odometer was reset"
     </menus.MenuItem>
+    <menus.MenuItem on.click={hand_on()}>"Download the notes with my distances"</menus.MenuItem>
     if state.is_sample {
       <menus.MenuItem on.click={state.visit_sample(true)}>"Restart the sample"</menus.MenuItem>
     } else {
@@ -41,6 +44,11 @@ view MoreMenu() {
       <menus.MenuItem on.click={state.visit_sample(true)}>"See the sample ride"</menus.MenuItem>
     }
   </menus.Menu>
+}
+
+fn hand_on() {
+  text = write_notes(outlook.route, outlook.learned, outlook.unit)
+  Files.download(File([text], "route-notes.txt"))
 }
 
 action start_again() {

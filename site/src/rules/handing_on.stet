@@ -1,0 +1,44 @@
+// Writes the notes out again for the next traveler, with the distances that the rider measured.
+import ./forecast { Learned }
+import ./route { Landmark, Route }
+import ./units { Unit }
+
+pub fn write_notes(route: Route, learned: Learned, unit: Unit) -> Text {
+  var text = "# {route.title}\n", distance = 0
+  for i, landmark in route.landmarks {
+    if i > 0 { distance += stretch_to(i, route, learned) }
+    text.add("{unit.show(distance)} {details(landmark).join(", ")}\n")
+  }
+
+  text
+}
+
+// Within a leg that she measured, a stretch gets its share of that. Elsewhere her scale is used.
+fn stretch_to(index: Size, route: Route, learned: Learned) -> Int {
+  noted = route.between(index - 1, index)
+  leg = learned.legs.first_where(it => it.is_measured and it.noted > 0 and it.from < index <= it.to)
+    else return learned.scale.to_odometer(noted)
+  leg.ridden * noted / leg.noted
+}
+
+// Water and shelter are spelled out wherever the kind of place might suggest otherwise.
+fn details(landmark: Landmark) -> List<Text> {
+  var parts: List<Text> = [landmark.name]
+  if landmark.height is some(height) { parts.push("{height} m") }
+  parts.push(landmark.approach.name)
+  if landmark.kind is not :other { parts.push(landmark.kind.name) }
+  if landmark.has_water {
+    parts.push("water")
+  } else if landmark.kind is :spring | :village {
+    parts.push("no water")
+  }
+
+  if landmark.has_shelter {
+    parts.push("shelter")
+  } else if landmark.kind is :hut | :village {
+    parts.push("no shelter")
+  }
+
+  if not landmark.remark.is_empty() { parts.push(landmark.remark) }
+  parts
+}
