@@ -10,8 +10,8 @@
 
   --paper: light-dark(#f4ecdc, #171513);
   --sheet: light-dark(#fffcf5, #211e1b);
-  --secondary: light-dark(#ebdfc6, #38322c);
-  --accent: light-dark(#e1d2b4, #453d34);
+  --button: light-dark(#ebdfc6, #38322c);
+  --button-hover: light-dark(#e1d2b4, #453d34);
   --rule: light-dark(#ddd0b8, #3b352e);
   --water: light-dark(#075a7d, #7fcdf0);
   --water-soft: light-dark(#dceef5, #132a35);
@@ -31,6 +31,13 @@
 body {
   background: var(--paper);
   font-variant-numeric: tabular-nums;
+}
+
+/* Ordinary buttons take the paper's color, in place of the look's gray. */
+:where(button:not(.primary, .danger, .ghost, .link, .plain, [role], .toasts *)) {
+  background: var(--button);
+
+  &:where(:hover:enabled) { background: var(--button-hover) }
 }
 
 /* The two answers, which have to be read at a glance from the saddle. */

@@ -1,3 +1,5 @@
+// Matches a stranger's route notes to a cyclist's odometer, to find the next water and shelter.
+import site
 import widgets/dialog
 import widgets/toasts
 import ./editing
@@ -16,6 +18,18 @@ import ./views/shelter_card { ShelterCard }
 import ./views/start_card { StartCard }
 import ./views/top_bar { TopBar }
 import ./views/water_card { WaterCard }
+
+// There's no signal on a plateau, so the page has to open without one.
+const config = site.Config {
+  base: "./",
+  offline: site.Offline { files: ["icon.png"] },
+  install: site.Install {
+    name: "Handlebar Route Notes",
+    short_name: "Handlebar",
+    icon: "icon.png",
+    theme_color: "#27304f",
+  },
+}
 
 view Page() {
   <div class="page">

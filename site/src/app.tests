@@ -25,3 +25,20 @@ test "a saved ride that can't be read is reported" {
   tab.store(:unsent, "handlebar", `{"journey": 7}`)
   expect tab.is_visible("The ride that was saved in this browser couldn’t be read.")
 }
+
+test "it fits a small phone, with the dock on the screen" {
+  tab = open_tab("/")
+  tab.resize(320, 640)
+  for name in ["Landmarks", "Log", "Legs and pace"] {
+    tab.click(name)
+    expect not tab.overflows_horizontally(css("html"))
+  }
+
+  dock = tab.bounding_box(css(".dock"))
+  expect dock.y >= 0.0 and dock.y + dock.height <= 641.0
+}
+
+test "no run of taps breaks the page" {
+  set_time_limit(240s)
+  simulate(only: [], () => open_tab("/").run_random_steps(40))
+}

@@ -1,5 +1,5 @@
 import ./entry { Entry }
-import ./helpers { hill_forecast, hill_route, marked, ride_of, skipped, tapped }
+import ./helpers { hill_forecast, hill_route, marked, ride_of, rode_on, skipped, tapped }
 
 // She's at the bridge after an hour. Her odometer counts a fifth more, and she climbs at 12 km/h.
 fn at_bridge() -> List<Entry> { [tapped(0, 1000, 0), tapped(60, 1120, 1)] }
@@ -50,4 +50,45 @@ test "a detour moves every reading by its length, and her position not at all" (
 test "skipping a landmark changes no reading" {
   expect hill_forecast(at_bridge() + [skipped(2)], 60).map(it => it.odometer)
     == hill_forecast(at_bridge(), 60).map(it => it.odometer)
+}
+
+type Tenths = Int where 0 <= it <= 40
+
+// What happens halfway along a stretch.
+type Mishap = nothing | long_stop | side_trip(Tenths) | wrong_turn(Tenths) | odometer_reset
+
+// A pretend rider knows her true place. Her odometer counts 11 km for each of the notes' 10, and
+// she does 11 km/h. However her day goes, the page has to know what it'll read at the last hut.
+test "the forecast agrees with a rider who knows the truth" (day: [(Mishap, Bool); 5]) {
+  var log = [tapped(0, 0, 0), tapped(60, 110, 1)].list(), minutes = 60, tenths = 110
+  for i, (mishap, is_seen) in day {
+    (minutes, tenths) = (minutes + 30, tenths + 55)
+    match mishap {
+      :nothing => {}
+      :long_stop => {
+        log.extend([marked(minutes, tenths, :stopped), rode_on(minutes + 200)])
+        minutes += 200
+      }
+      :side_trip(length) => {
+        log.push(marked(minutes, tenths, :left_route))
+        (minutes, tenths) = (minutes + 45, tenths + length)
+        log.push(marked(minutes, tenths, :rejoined))
+      }
+      :wrong_turn(one_way) => {
+        log.push(marked(minutes + 20, tenths + one_way, :turned_round))
+        (minutes, tenths) = (minutes + 40, tenths + 2 * one_way)
+        log.push(marked(minutes, tenths, :rejoined))
+      }
+      :odometer_reset => {
+        log.extend([marked(minutes, tenths, :riding), Entry { time: 0, event: :reset(0) }])
+        tenths = 0
+      }
+    }
+
+    (minutes, tenths) = (minutes + 30, tenths + 55)
+    log.push(if is_seen { tapped(minutes, tenths, i + 2) } else { skipped(i + 2) })
+    expect hill_forecast(log, minutes).last()?.odometer == (tenths + (5 - i) * 110) * 100
+    pace = learn(hill_route(), ride_of(log), :kilometer).pace
+    expect pace.on(:up).distance_an_hour() == 11_000
+  }
 }
