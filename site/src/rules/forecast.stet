@@ -85,16 +85,18 @@ pub fn forecast(
   now: Int,
   break_minutes: Int,
 ) -> List<Estimate> {
-  var estimates = distances_ahead(route, ride, learned.scale)
+  // No arrival is in the past, so once her stopping time has gone, no shelter is said to be in
+  // reach.
+  claim every it in result { it.arrival >= now }
+
+  estimates = distances_ahead(route, ride, learned.scale)
   durations = durations_to(estimates, route, learned.pace, break_minutes)
   ridden_for = time_under_way(ride, now, estimates, durations)
   percent = slow_percent(learned.legs)
-  for i, duration in durations {
-    estimates[i].arrival = now + max(0, duration - ridden_for)
-    estimates[i].slow_arrival = estimates[i].arrival + duration * percent / 100
-  }
-
-  estimates
+  List.filled_by(estimates.size, i => {
+    arrival = now + max(0, durations[i] - ridden_for)
+    Estimate { ..estimates[i], arrival, slow_arrival: arrival + durations[i] * percent / 100 }
+  })
 }
 
 // The seconds from the latest reading to each landmark, with every stretch at its own slope's pace.

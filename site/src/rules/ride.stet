@@ -58,6 +58,13 @@ pub fn Ride.record(edit self, entry: Entry) {
     @matches.all.last()?.landmark == index and @trip.odometer == reading
   }
 
+  // Even when she overrules, the matches before that landmark stay as they were.
+  claim if entry.event is :read(_, :landmark(index, _)) {
+    every i, it in old @matches.all {
+      if it.landmark < index { @matches.all.get(i) == it }
+    }
+  }
+
   // No match is changed or lost unless she overrules it, and only a tap adds one.
   claim if not entry.is_overruling() { (old @matches.all).is_prefix_of(@matches.all) }
   claim if entry.event is not :read(_, :landmark(_, _)) { identical(@matches, old @matches) }
@@ -65,6 +72,16 @@ pub fn Ride.record(edit self, entry: Entry) {
   // Every turn of the odometer is distance ridden.
   claim if succeeds and old @has_started() and entry.event is :read(reading, _) {
     @trip.ridden == old @trip.ridden + reading - old @trip.odometer
+  }
+
+  // A reading on the route is progress, but the one at which she notices a wrong turn isn't.
+  claim if succeeds and not old @trip.is_off_route() {
+    match entry.event {
+      :read(reading, :riding | :stopped | :left_route) =>
+        @trip.unconfirmed() == old @trip.unconfirmed() + reading - old @trip.odometer
+      :read(_, :turned_round) => @trip.unconfirmed() == old @trip.unconfirmed()
+      else => true
+    }
   }
 
   // What's ridden off the route is never progress. After a wrong turn, she's credited with no more
@@ -75,6 +92,15 @@ pub fn Ride.record(edit self, entry: Entry) {
       :side_trip => @trip.totals.on_route <= old @trip.totals.on_route
       :wrong_turn(outward, back) =>
         @trip.totals.on_route <= old @trip.totals.on_route + max(0, outward - back)
+    }
+  }
+
+  // She's off the route from when she says so until she rejoins it or taps a landmark.
+  claim if succeeds {
+    @trip.is_off_route() == match entry.event {
+      :read(_, :turned_round | :left_route) => true
+      :read(_, :rejoined | :rejoined_elsewhere | :landmark(_, _)) => false
+      else => old @trip.is_off_route()
     }
   }
 
