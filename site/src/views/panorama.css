@@ -3,6 +3,7 @@
   flex: 1;
   min-height: 14rem;
   overflow: hidden;
+  isolation: isolate;
   border-radius: 1rem;
   background: linear-gradient(var(--sky), var(--horizon) 75%);
   print-color-adjust: exact;
@@ -68,6 +69,9 @@ svg { width: 100%; height: 100% }
 
 .pin > span { position: absolute; bottom: 0.7rem; left: 50%; translate: -50% }
 .pin .node { font-size: clamp(0.55rem, 1.6vw, 0.8rem) }
+
+/* Where signs crowd together, water and shelter go in front of the names of passes. */
+.pin:has(.node), .rider { z-index: 1 }
 .pin.faded { opacity: 0.35 }
 
 .name {

@@ -45,7 +45,10 @@ view NextWater(water: Estimate) {
     } else if water.arrival <= state.now {
       "{outlook.unit.show(water.to_go)} from your last reading, and due now"
     } else {
-      "{outlook.unit.show(water.to_go)} from your last reading, in about {clock.duration_text(water.arrival - state.now)}"
+      "{outlook.unit.show(water.to_go)} from your last reading, "
+      <span style.white-space="nowrap">
+        "in about {clock.duration_text(water.arrival - state.now)}"
+      </span>
     }
   </p>
 }
