@@ -27,6 +27,15 @@ test "skipping the spring moves the next water on, and leaves the matches alone"
   expect text(tab, "[data-standing=skipped] strong") == "Spring"
 }
 
+test "a landmark that she passed without a tap is listed as not seen" {
+  tab = open_at_bridge()
+  wait(90m)
+  give_reading(tab, "Tap Spring", "136")
+  tab.click("Show 3 earlier landmarks")
+  expect tab.texts(css(".route .when"))[2] == "not seen"
+  expect not tab.is_visible("Skip Pass") and tab.is_visible("Skip Hut")
+}
+
 test "a reading that's blank, garbled or lower than the last isn't saved" {
   tab = open_at_bridge()
   give_reading(tab, "Tap Pass", each("", "12x", "111.9"))

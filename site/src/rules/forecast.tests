@@ -24,6 +24,12 @@ test "each stretch takes its own slope's time, with breaks on top" {
   expect hill_forecast(at_bridge(), 60)[0].slow_arrival == 135 * 60
 }
 
+test "less is allowed for slow going once three legs are timed" {
+  log = at_bridge() + [tapped(120, 1240, 2), tapped(150, 1360, 3)]
+  hut = hill_forecast(log, 150)[0]
+  expect (hut.arrival, hut.slow_arrival - hut.arrival) == (198 * 60, 432)
+}
+
 test "arrivals hold while she rides, and slip once the next landmark is overdue" {
   expect arrivals(at_bridge(), 100) == [120, 150, 198]
   expect arrivals(at_bridge(), 130) == [130, 160, 208]

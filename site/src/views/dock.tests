@@ -10,6 +10,7 @@ test "the big button starts the ride, and then offers each landmark in turn" {
   wait(2h)
   give_reading(tab, "I’m at Pass", "122")
   expect (matched(tab), water_reading(tab)) == ("122.0", "133.0")
+  expect text(tab, ".dock .big > small") == "≈ 133.0"
   wait(5m)
   expect text(tab, ".dock p") == "Last reading 122.0, 5 min ago"
 }
@@ -18,7 +19,7 @@ test "a wrong turn moves the water's reading by the way out and back, and doesn'
   tab = open_at_bridge()
   wait(30m)
   give_reading(tab, "Wrong turn", "118")
-  expect text(tab, ".water .detail").starts_with("24.0 km")
+  expect text(tab, ".water .detail") == "24.0 km from your last reading on the route"
   wait(10m)
   give_reading(tab, "Back on the route", "120")
   expect water_reading(tab) == "140.0"

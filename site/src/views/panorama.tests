@@ -11,6 +11,8 @@ fn style_of(tab: BrowserTab, selector: Str) -> Text {
 test "the road, the rider and the signs are drawn where the notes put them" {
   tab = open_at_bridge()
   expect tab.attribute(css(".ridden"), "points") == "5.0,80.0 17.8,61.6"
+  expect tab.attribute(css(".road:not(.ridden)"), "points")
+    == "17.8,61.6 30.7,34.0 43.5,57.0 56.4,57.0 69.2,57.0 82.1,57.0 95.0,57.0"
   expect style_of(tab, ".rider").contains("left:17.8%")
   expect style_of(tab, ".pin[title=Pass]").contains("left:30.7%;top:34")
   expect tab.count(css(".pin [data-tone=water]")) == 2

@@ -49,6 +49,7 @@ test "riding back to a landmark keeps the scale, and starts again from there" {
   wait(30m)
   give_reading(tab, "Tap Bridge", "117")
   expect text(tab, "dialog [role=alert]") == "You already matched it, at 112.0."
+  expect tab.is_visible("All you’ve ridden since then becomes a detour.")
   answer(tab, "Yes, I rode back to it")
   expect water_reading(tab) == "141.0"
 }

@@ -39,7 +39,7 @@ view NextWater(water: Estimate) {
   </p>
   <p class="detail">
     if outlook.ride.trip.is_off_route() {
-      "{outlook.unit.show(max(0, water.to_go))} from where you were last on the route"
+      "{outlook.unit.show(max(0, water.to_go))} from your last reading on the route"
     } else if water.to_go <= 0 {
       "It should be about here. Look around."
     } else if water.arrival <= state.now {
