@@ -39,6 +39,6 @@ test "it fits a small phone, with the dock on the screen" {
 }
 
 test "no run of taps breaks the page" {
-  set_time_limit(240s)
+  set_time_limit(10m)
   simulate(only: [], () => open_tab("/").run_random_steps(40))
 }

@@ -84,24 +84,32 @@ pub fn Ride.record(edit self, entry: Entry) {
     }
   }
 
-  // What's ridden off the route is never progress. After a wrong turn, she's credited with no more
-  // than she rode before turning round, less the way back.
-  claim if old @has_started() {
-    match old @trip.course {
-      :on_route => true
-      :side_trip => @trip.totals.on_route <= old @trip.totals.on_route
-      :wrong_turn(outward, back) =>
-        @trip.totals.on_route <= old @trip.totals.on_route + max(0, outward - back)
+  // She's off the route from when she says so until she rejoins it or taps a landmark, and a wrong
+  // turn's way out and way back are what the odometer says they are.
+  spec moved = if entry.event is :read(reading, _) { reading - old @trip.odometer } else { 0 }
+  claim if succeeds {
+    match (entry.event, old @trip.course) {
+      (:read(_, :rejoined | :rejoined_elsewhere | :landmark(_, _)), _) => @trip.course is :on_route
+      (:read(_, :left_route), _) => @trip.course is :side_trip
+      (:read(_, :turned_round), _) =>
+        @trip.course is :wrong_turn(outward, back) and outward == moved and back == 0
+      (_, :wrong_turn(was_outward, was_back)) => @trip.course is :wrong_turn(outward, back)
+        and outward == was_outward
+        and back == was_back + moved
+      else => @trip.course == old @trip.course
     }
   }
 
-  // She's off the route from when she says so until she rejoins it or taps a landmark.
-  claim if succeeds {
-    @trip.is_off_route() == match entry.event {
-      :read(_, :turned_round | :left_route) => true
-      :read(_, :rejoined | :rejoined_elsewhere | :landmark(_, _)) => false
-      else => old @trip.is_off_route()
-    }
+  // What's ridden off the route is never progress. As she rejoins after a wrong turn, she's
+  // credited with no more than she rode before turning round, less the way back.
+  spec credit = match (entry.event, old @trip.course) {
+    (:read(_, :rejoined), :wrong_turn(outward, back)) => max(0, outward - back - moved)
+    else => 0
+  }
+
+  claim if succeeds and old @has_started() and old @trip.is_off_route() {
+    @trip.totals.on_route <= old @trip.totals.on_route + credit
+      and @trip.unconfirmed() <= old @trip.unconfirmed() + credit
   }
 
   if @refusal_of(entry) is some(refusal) { fail refusal }
