@@ -16,12 +16,13 @@ pub const hill_notes = """
   """
 
 // Opens the page at nine in the morning, with these notes saved and the ride not yet begun.
-pub fn open_notes(notes: Str = hill_notes) -> BrowserTab {
+pub fn open_notes(notes: Str = hill_notes, break_minutes: Int = 0) -> BrowserTab {
   tab = open_blank_tab()
   tab.set_time_zone("UTC")
   tab.visit("/")
   journey = json.encode(Journey { notes: Notes { text: notes } })
-  tab.store(:unsent, "handlebar", "\{\"journey\":{journey},\"plan\":\{\"break_minutes\":0}}")
+  plan = "\{\"break_minutes\":{break_minutes}}"
+  tab.store(:unsent, "handlebar", "\{\"journey\":{journey},\"plan\":{plan}}")
   tab
 }
 

@@ -49,6 +49,24 @@ test "nothing is promised where the notes cast doubt on it" {
   ) == (false, false)
 }
 
+test "water that the notes warn against isn't water, though a bed there still counts" {
+  expect supplies(
+    each(
+      "1 Spring, no drinking water",
+      "2 Spring, Don’t drink",
+      "3 Tap (non-potable)",
+      "4 Well, undrinkable",
+    )
+  ) == (false, false)
+  expect supplies("5 Village, do not drink the water") == (false, true)
+}
+
+test "a warning's two words have to share a detail, and a plain water overrules it" {
+  expect supplies("6 Village, no shop, good water") == (true, true)
+  expect supplies("7 Spring, good to drink") == (true, false)
+  expect supplies("8 Spring, not drinkable, water") == (true, false)
+}
+
 test "a line needs a distance and a name" {
   expect landmark("Bridge") fails :no_distance
   expect landmark("1,234 Bridge") fails :no_distance

@@ -43,3 +43,9 @@ test "after rejoining somewhere else, the estimate is called rough until the nex
   give_reading(tab, "Tap Pass", "122")
   expect (water_reading(tab), text(tab, ".water .figure small")) == ("134.0", "± 1.4 km")
 }
+
+test "a spring that isn't drinkable is passed over" {
+  tab = open_notes("0 Low village\n10 Spring, not drinkable\n30 Well", break_minutes: 10)
+  give_reading(tab, "Tap Low village", "100")
+  expect (text(tab, ".water .place"), water_reading(tab)) == ("Well", "130.0")
+}
