@@ -1,3 +1,5 @@
+import ./drawn_line { Apostrophe, DrawnLine, Gap, Phrase, drinking_words, negations }
+
 fn landmark(line: Str) -> Landmark { read_line(line, :kilometer, :kilometer).landmark }
 
 fn supplies(line: Str) -> (Bool, Bool) { (landmark(line).has_water, landmark(line).has_shelter) }
@@ -65,6 +67,25 @@ test "a warning's two words have to share a detail, and a plain water overrules 
   expect supplies("6 Village, no shop, good water") == (true, true)
   expect supplies("7 Spring, good to drink") == (true, false)
   expect supplies("8 Spring, not drinkable, water") == (true, false)
+}
+
+test "a place is water exactly when nothing warns against it, or a detail says water" (
+  line: DrawnLine,
+) {
+  is_water = line.says_just([:water]) or not line.warns()
+  expect supplies("1 Spring {line.written()}") == (is_water, false)
+  expect supplies("1 Village {line.written()}") == (is_water, true)
+}
+
+test "every warning is heeded, however it's typed" {
+  (gap, apostrophe, is_upper) = (each(Gap.all), each(Apostrophe.all), each(false, true))
+  for negation in negations {
+    for drinking in drinking_words {
+      warning = Phrase { words: [negation, drinking], gap, apostrophe, is_upper }.written()
+      expect supplies("1 Village ({warning})") == (false, true)
+      expect supplies("1 Village, 900 m, {warning} here") == (false, true)
+    }
+  }
 }
 
 test "a line needs a distance and a name" {
