@@ -78,6 +78,10 @@ screen hasn't been tried.
 - **A riding day ends at 3 a.m.,** so at midnight she's still past a stopping time of 6 p.m.
 - **Water and shelter are guessed cautiously** from English words in a name. A river isn't water,
   and nor is a dry well, unless the line says `water`. The editor shows each guess.
+- **A warning rules out a line's water,** and leaves its shelter. That's the word "undrinkable", or
+  a name or one detail with both a word of "no", "not", "non", "don't" and a word of "water",
+  "drink", "drinking", "drinkable", "potable". Case, punctuation and the apostrophe don't matter. A
+  detail that's just `water` overrules any warning.
 
 ## The code
 

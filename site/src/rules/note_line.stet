@@ -1,4 +1,5 @@
 // Reads one line of a traveler's notes, such as "12.5 Cold spring, 3450 m, tastes of iron".
+import unicode
 import ./route { Kind, Landmark, Slope }
 import ./units { Reading, Unit, convert, read_distance }
 
@@ -16,15 +17,17 @@ pub fn read_line(line: Str, notes_unit: Unit, odometer_unit: Unit) -> NoteLine {
   name = parts.first() else fail Fault.no_name
 
   kind = kind_of(name, parts[1..])
-  is_shut = words_of(rest).any(word => is_shut_word(word))
-  is_dry = words_of(rest).any(word => is_dry_word(word)) or rest.lower_ascii().contains("no water")
+  words = all_words_of(rest)
+  is_shut = words.any(word => is_shut_word(word))
+  is_dry = words.any(word => is_dry_word(word)) or rest.lower_ascii().contains("no water")
+  is_undrinkable = parts.any(part => warns_against_drinking(all_words_of(part)))
   is_open_air = rest.lower_ascii().contains("no shelter")
   var note = NoteLine {
     landmark: Landmark {
       name,
       distance,
       kind,
-      has_water: kind is :spring | :village and not is_dry and not is_shut,
+      has_water: kind is :spring | :village and not (is_dry or is_undrinkable or is_shut),
       has_shelter: kind is :hut | :village and not is_open_air and not is_shut,
     },
   }
@@ -107,6 +110,21 @@ fn words_of(text: Str) -> List<Text> {
   spaced.words().list().map(word => "{word}")
 }
 
+// Pasted notes have curly quotes, dashes and hard spaces, and those mustn't hide a warning. So here
+// any punctuation parts the words, except in "don't", which comes out as "dont".
+fn all_words_of(text: Str) -> List<Text> {
+  var plain = ""
+  for c in text.lower_ascii().chars {
+    plain.push_char(if is_apostrophe(c) { '\'' } else if unicode.is_word_char(c) { c } else { ' ' })
+  }
+
+  words_of(plain.replace("don't", "dont"))
+}
+
+fn is_apostrophe(c: Char) -> Bool {
+  c is '\'' | '’' | '‘' | '‛' | 'ʼ' | 'ʻ' | 'ʹ' | '′' | '´' | '`' | '＇'
+}
+
 // A detail such as "village" settles the kind. Failing that, the name is searched. "Hot spring
 // bridge" is a bridge, because a wrong promise of water is worse than a missing one.
 fn kind_of(name: Str, details: [Text]) -> Kind {
@@ -133,3 +151,10 @@ fn is_shut_word(word: Str) -> Bool {
 }
 
 fn is_dry_word(word: Str) -> Bool { word is "dry" | "dried" | "frozen" | "salt" | "salty" }
+
+// The words are those of the name or of one detail, so "no shop, good water" isn't a warning.
+fn warns_against_drinking(words: [Text]) -> Bool {
+  is_denial = words.any(word => word is "no" | "not" | "non" | "dont")
+  is_on_water = words.any(word => word is "water" | "drink" | "drinking" | "drinkable" | "potable")
+  words.has("undrinkable") or (is_denial and is_on_water)
+}

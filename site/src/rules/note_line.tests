@@ -41,7 +41,9 @@ test "nothing is promised where the notes cast doubt on it" {
     each(
       "1 Dry well",
       "1 Spring, was dry in August",
+      "1 Spring, “dry”",
       "1 Ruined hut",
+      "1 Hut, roof good—locked",
       "1 Village (abandoned)",
       "1 Hot spring bridge",
       "1 Turn-off for the village",
