@@ -90,6 +90,20 @@ test "every warning is heeded, however it's typed" {
   }
 }
 
+test "a whole name of Water counts as a spring does, and one of Shelter as a hut does" {
+  expect supplies(each("12 Water", "12 water, 900 m", "12 WATER")) == (true, false)
+  expect supplies(each("20 Shelter", "20 shelter, 900 m", "20 SHELTER")) == (false, true)
+  expect supplies(
+    each(
+      "12 water, dry in August",
+      "12 Water, not drinkable",
+      "12 Water tower",
+      "20 SHELTER, ruined",
+      "20 Bus shelter",
+    )
+  ) == (false, false)
+}
+
 test "a line needs a distance and a name" {
   expect landmark("Bridge") fails :no_distance
   expect landmark("1,234 Bridge") fails :no_distance

@@ -30,6 +30,38 @@ test "typed notes are read back, with a word on each line that can't be used" {
   expect (text(tab, "h1"), text(tab, ".route strong")) == ("Day one", "Mill | Cold spring")
 }
 
+test "water and shelter that are named but not counted are pointed out, and hinder nothing" {
+  tab = open_editor()
+  tab.type(
+    "Notes",
+    """
+      0 Kudara village, shop closed on Sundays
+      6 Stream, good water
+      9 Bridge and spring
+      14 Bus shelter
+      """,
+  )
+  water = "isn’t counted as water. Add “, water” to count it, or “, no water” to rule it out."
+  shelter =
+    "isn’t counted as shelter. Add “, shelter” to count it, or “, no shelter” to rule it out."
+  expect tab.texts(css(".preview .alert")) == [
+    "Line 1, Kudara village, {water}",
+    "Line 1, Kudara village, {shelter}",
+    "Line 2, Stream, {water}",
+    "Line 3, Bridge and spring, {water}",
+    "Line 4, Bus shelter, {shelter}",
+  ]
+  tab.click("Use these notes")
+  expect text(tab, ".route strong") == "Kudara village | Stream | Bridge and spring | Bus shelter"
+  expect text(tab, ".water .place") == "14.0 km, with 0 shelters and 0 places for water"
+}
+
+test "a line that's counted, ruled out or names neither isn't pointed out" {
+  tab = open_editor()
+  tab.type("Notes", "6 Stream, water\n7 Dry well, no water\n8 Iron bridge\n9 Village, no shelter")
+  expect (tab.count(css(".preview li")), tab.count(css(".preview .alert"))) == (4, 0)
+}
+
 test "notes in miles, from the other end, suit an odometer in kilometers" {
   tab = open_editor()
   tab.add_file("notes.txt", "text/plain", "0 Village\n20 Well\n30 Gate".bytes)

@@ -49,3 +49,11 @@ test "a spring that isn't drinkable is passed over" {
   give_reading(tab, "Tap Low village", "100")
   expect (text(tab, ".water .place"), water_reading(tab)) == ("Well", "130.0")
 }
+
+test "landmarks that are just named Water and Shelter are both answers" {
+  tab = open_notes("0 Low village\n12 Water\n20 Shelter\n40 Pass", break_minutes: 10)
+  give_reading(tab, "Tap Low village", "100")
+  expect (text(tab, ".water .place"), water_reading(tab)) == ("Water", "112.0")
+  expect text(tab, ".shelter .place, .shelter .figure strong") == "Shelter | 10:33 AM"
+  expect text(tab, ".shelter .detail") == "Probably in reach: 20.0 km on, at 120.0"
+}
