@@ -18,6 +18,14 @@ pub table Word | spelled: Str {
   noel         | "noël"
   don          | "don"
   seawater     | "seawater"
+  shelter      | "shelter"
+  spring       | "spring"
+  well         | "well"
+  village      | "village"
+  hut          | "hut"
+  bridge       | "bridge"
+  dry          | "dry"
+  closed       | "closed"
 }
 
 pub table Gap | spelled: Str {
@@ -65,6 +73,14 @@ pub fn DrawnLine.written(self) -> Text { @phrases().map(it => it.written()).join
 
 pub fn DrawnLine.has(self, words: [Word]) -> Bool {
   @phrases().any(phrase => phrase.words.any(word => words.has(word)))
+}
+
+// The same line, with a harmless word in place of each of these.
+pub fn DrawnLine.without(self, words: [Word]) -> DrawnLine {
+  phrases = @phrases().map(phrase => {
+    Phrase { ..phrase, words: phrase.words.map(it => if words.has(it) { Word.good } else { it }) }
+  })
+  DrawnLine { name: phrases[0], details: phrases[1..] }
 }
 
 // Whether a detail is just these words.

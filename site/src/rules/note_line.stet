@@ -5,6 +5,8 @@ import ./units { Reading, Unit, convert, read_distance }
 
 pub type Fault = no_distance | no_name | out_of_order
 
+pub type Supply = water | shelter
+
 // `slope` is what the line itself says about the road that leads to the landmark.
 pub data NoteLine { landmark: Landmark, slope: Slope? = none }
 

@@ -72,11 +72,16 @@ test "a warning's two words have to share a detail, and a plain water overrules 
 }
 
 test "a place is water exactly when nothing warns against it, or a detail says water" (
-  line: DrawnLine,
+  drawn: DrawnLine,
 ) {
+  line = drawn.without([:shelter, :spring, :well, :village, :hut, :bridge, :dry, :closed])
   is_water = line.says_just([:water]) or not line.warns()
   expect supplies("1 Spring {line.written()}") == (is_water, false)
   expect supplies("1 Village {line.written()}") == (is_water, true)
+}
+
+test "no line that warns against its water is water, unless a detail says so" (line: DrawnLine) {
+  if line.warns() { expect landmark("1 {line.written()}").has_water == line.says_just([:water]) }
 }
 
 test "every warning is heeded, however it's typed" {

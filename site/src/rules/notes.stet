@@ -1,5 +1,5 @@
 // Reads a traveler's notes: a title, and then a line for each landmark.
-import ./note_line { Fault, NoteLine, read_line }
+import ./note_line { Fault, NoteLine, Supply, read_line }
 import ./route { Landmark, Route, Slope }
 import ./units { Unit, convert }
 
@@ -14,8 +14,11 @@ pub data Notes {
 // Lines count from 1.
 pub data Problem { key line: Size, fault: Fault }
 
+// A line that names water or shelter, but neither counts as that nor rules it out.
+pub data Uncounted { line: Size, name: Text, supply: Supply }
+
 // The route has every line that could be read, and there's a problem for each of the others.
-pub data ReadNotes { route: Route, problems: List<Problem> }
+pub data ReadNotes { route: Route, problems: List<Problem>, uncounted: List<Uncounted> = [] }
 
 pub fn Notes.read(self, odometer_unit: Unit) -> ReadNotes {
   var title: Text? = none, lines = List<NoteLine>(), problems = List<Problem>()

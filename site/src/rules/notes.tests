@@ -1,3 +1,5 @@
+import ./drawn_line { DrawnLine }
+
 fn read(text: Str) -> ReadNotes { Notes { text }.read(:kilometer) }
 
 fn slopes(text: Str) -> List<Slope> { read(text).route.landmarks.map(it => it.approach) }
@@ -32,4 +34,39 @@ test "a gradient is the same whatever the odometer counts in" {
 test "notes from the other end are turned round" {
   route = Notes { text: "0 A\n4 B, up", is_reversed: true }.read(:kilometer).route
   expect route.landmarks.map(it => (it.name, it.approach)) == [("B", :level), ("A", :down)]
+}
+
+test "water or shelter that a line names is counted, ruled out or else pointed out" (
+  line: DrawnLine,
+  is_reversed: Bool,
+) {
+  found = Notes { text: "Title\n\n1 {line.written()}", is_reversed }.read(:kilometer)
+  expect found.problems.is_empty() and found.route.landmarks.size == 1
+  (landmark, name) = (found.route.landmarks[0], line.name.written())
+  var expected = List<Uncounted>()
+  if line.has([:water, :spring, :well, :village]) and not landmark.has_water {
+    if not line.says_just([:no, :water]) {
+      expected.push(Uncounted { line: 3, name, supply: :water })
+    }
+  }
+
+  if line.has([:shelter, :hut, :village]) and not landmark.has_shelter {
+    if not line.says_just([:no, :shelter]) {
+      expected.push(Uncounted { line: 3, name, supply: :shelter })
+    }
+  }
+
+  expect found.uncounted == expected
+}
+
+test "adding what the editor suggests settles a line, either way" (line: DrawnLine) {
+  for doubt in read("1 {line.written()}").uncounted {
+    for (detail, is_counted) in [("{doubt.supply.name}", true), ("no {doubt.supply.name}", false)] {
+      found = read("1 {line.written()}, {detail}")
+      landmark = found.route.landmarks[0]
+      expect not found.uncounted.has(doubt)
+      expect is_counted
+        == if doubt.supply is :water { landmark.has_water } else { landmark.has_shelter }
+    }
+  }
 }
