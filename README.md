@@ -77,7 +77,15 @@ screen hasn't been tried.
   miles), or is farther than anyone could have ridden.
 - **A riding day ends at 3 a.m.,** so at midnight she's still past a stopping time of 6 p.m.
 - **Water and shelter are guessed cautiously** from English words in a name. A river isn't water,
-  and nor is a dry well, unless the line says `water`. The editor shows each guess.
+  and nor is a dry well, unless the line says `water`. A landmark that's just named "Water" counts
+  as a spring, and one that's just named "Shelter" as a hut. The editor shows each guess.
+- **The guessing knows a few words, and not what a sentence means.** `Stream, good water` isn't
+  counted, and `Kudara village, shop closed on Sundays` counts as neither water nor shelter, because
+  of "closed". So the editor points out each line that isn't counted as water, though it has the
+  word "water" or a word for a spring or a village, and likewise for "shelter", a hut or a village.
+  Add the detail `water` or `shelter` to count it, or `no water` or `no shelter` to rule it out.
+  Until then it stays in the route, uncounted, and a download passes it on as uncounted. A place or
+  a warning in other words, such as "oasis" or "polluted", isn't noticed at all.
 - **A warning rules out a line's water,** and leaves its shelter. That's the word "undrinkable", or
   a name or one detail with both a word of "no", "not", "non", "don't" and a word of "water",
   "drink", "drinking", "drinkable", "potable". Case, punctuation and the apostrophe don't matter. A

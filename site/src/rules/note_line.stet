@@ -7,8 +7,13 @@ pub type Fault = no_distance | no_name | out_of_order
 
 pub type Supply = water | shelter
 
-// `slope` is what the line itself says about the road that leads to the landmark.
-pub data NoteLine { landmark: Landmark, slope: Slope? = none }
+pub data NoteLine {
+  landmark: Landmark,
+  // What the line itself says about the road that leads to the landmark.
+  slope: Slope? = none,
+  // What it names, but neither counts as nor rules out.
+  uncounted: List<Supply> = [],
+}
 
 // A bare number is in `notes_unit`. The landmark's distance is in `odometer_unit`.
 pub fn read_line(line: Str, notes_unit: Unit, odometer_unit: Unit) -> NoteLine {
@@ -19,23 +24,47 @@ pub fn read_line(line: Str, notes_unit: Unit, odometer_unit: Unit) -> NoteLine {
   name = parts.first() else fail Fault.no_name
 
   kind = kind_of(name, parts[1..])
-  words = all_words_of(rest)
+  words_by_part = parts.map(part => all_words_of(part))
+  words = words_by_part.flat_map(it => it)
   is_shut = words.any(word => is_shut_word(word))
   is_dry = words.any(word => is_dry_word(word)) or rest.lower_ascii().contains("no water")
-  is_undrinkable = parts.any(part => warns_against_drinking(all_words_of(part)))
+  is_undrinkable = words_by_part.any(it => warns_against_drinking(it))
   is_open_air = rest.lower_ascii().contains("no shelter")
   var note = NoteLine {
     landmark: Landmark {
       name,
       distance,
       kind,
-      has_water: kind is :spring | :village and not (is_dry or is_undrinkable or is_shut),
-      has_shelter: kind is :hut | :village and not is_open_air and not is_shut,
+      has_water: usually_has(kind, :water) and not (is_dry or is_undrinkable or is_shut),
+      has_shelter: usually_has(kind, :shelter) and not is_open_air and not is_shut,
     },
   }
 
   for detail in parts[1..] { note.add_detail(detail) }
+  for supply in Supply.all {
+    is_named = words.any(word => suggests(word, supply))
+    is_ruled_out = parts[1..].any(detail => detail.lower_ascii() == "no {supply.name}")
+    if is_named and not is_ruled_out and not note.counts_as(supply) { note.uncounted.push(supply) }
+  }
+
   note
+}
+
+fn NoteLine.counts_as(self, supply: Supply) -> Bool {
+  match supply {
+    :water => @landmark.has_water
+    :shelter => @landmark.has_shelter
+  }
+}
+
+fn suggests(word: Str, supply: Supply) -> Bool {
+  word == supply.name or (kind_named(word) is some(kind) and usually_has(kind, supply))
+}
+
+table usually_has(kind: Kind, supply: Supply) -> Bool {
+  :spring or :village | :water   => true
+  :hut or :village    | :shelter => true
+  _                   | _        => false
 }
 
 // What a detail says outright overrides whatever was guessed from the name.
@@ -133,9 +162,17 @@ fn kind_of(name: Str, details: [Text]) -> Kind {
   stated = details.filter_map(detail => kind_named(detail.lower_ascii()))
   named = words_of(name).filter_map(word => kind_named(word))
   stated.first()
+    else kind_of_whole_name(name.lower_ascii())
     else named.first_where(kind => kind is :bridge | :pass | :junction)
     else named.last()
     else :other
+}
+
+// Within a longer name these say too little, as in "Water tower" or "Bus shelter".
+table kind_of_whole_name(name: Str) -> Kind? {
+  "water" => :spring
+  "shelter" => :hut
+  else => none
 }
 
 table kind_named(word: Str) -> Kind? {

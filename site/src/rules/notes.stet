@@ -18,10 +18,11 @@ pub data Problem { key line: Size, fault: Fault }
 pub data Uncounted { line: Size, name: Text, supply: Supply }
 
 // The route has every line that could be read, and there's a problem for each of the others.
-pub data ReadNotes { route: Route, problems: List<Problem>, uncounted: List<Uncounted> = [] }
+pub data ReadNotes { route: Route, problems: List<Problem>, uncounted: List<Uncounted> }
 
 pub fn Notes.read(self, odometer_unit: Unit) -> ReadNotes {
   var title: Text? = none, lines = List<NoteLine>(), problems = List<Problem>()
+  var uncounted = List<Uncounted>()
   for index, line in @text.lines() {
     if line.is_blank() { continue }
     is_first = title is none and lines.is_empty() and problems.is_empty()
@@ -43,6 +44,10 @@ pub fn Notes.read(self, odometer_unit: Unit) -> ReadNotes {
     if note.landmark.distance < (lines.last()?.landmark.distance else 0) {
       problems.push(Problem { line: index + 1, fault: :out_of_order })
     } else {
+      for supply in note.uncounted {
+        uncounted.push(Uncounted { line: index + 1, name: note.landmark.name, supply })
+      }
+
       lines.push(note)
     }
   }
@@ -53,7 +58,7 @@ pub fn Notes.read(self, odometer_unit: Unit) -> ReadNotes {
     route.add(Landmark { ..note.landmark, approach })
   }
 
-  ReadNotes { route: if @is_reversed { route.reversed() } else { route }, problems }
+  ReadNotes { route: if @is_reversed { route.reversed() } else { route }, problems, uncounted }
 }
 
 // A road counts as a hill once it rises or falls by this many meters in a thousand.

@@ -17,6 +17,7 @@ h2 { font-size: 1.2rem }
 .help b { color: var(--foreground) }
 
 .preview { padding: 1rem; border: 1px solid var(--rule); border-radius: 1rem; background: var(--sheet) }
+.alert { overflow-wrap: anywhere }
 ol { display: grid; gap: 0.6rem; margin: 0; padding: 0 }
 ol li { display: grid; grid-template-columns: auto minmax(0, 1fr) auto; align-items: center; gap: 0.7rem; margin: 0 }
 ol strong { display: block; line-height: 1.2; overflow-wrap: anywhere }

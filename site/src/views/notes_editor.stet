@@ -3,7 +3,7 @@ import uploads
 import extra/code_view
 import widgets/toasts
 import ../editing { Draft }
-import ../rules/note_line { Fault }
+import ../rules/note_line { Fault, Supply }
 import ../rules/notes { ReadNotes }
 import ../rules/sample
 import ../rules/units { Unit }
@@ -47,6 +47,12 @@ pub view NotesEditor(opened: Draft) {
         marks={marks(@draft.notes.text, @found)}
         value={edit @draft.notes.text}
       />
+      // On a phone the preview is out of sight, and she could use the notes without seeing it.
+      if not @found.uncounted.is_empty() {
+        <p class="warning">
+          "Some water or shelter may not be counted. See “How the page reads them”."
+        </p>
+      }
       <div class="row">
         <uploads.FileButton
           accept="text/*"
@@ -125,6 +131,9 @@ view Preview(found: ReadNotes, unit: Unit) {
     for problem in found.problems {
       <p class="alert danger">"Line {problem.line} {explain(problem.fault)}"</p>
     }
+    for i, it in found.uncounted key i {
+      <p class="alert warning">"Line {it.line}, {it.name}, {explain_uncounted(it.supply)}"</p>
+    }
     if found.route.landmarks.size < 2 {
       <p class="muted">"A route needs at least two landmarks."</p>
     }
@@ -148,7 +157,13 @@ table explain(fault: Fault) -> Str {
   :out_of_order => "has a shorter distance than a line above it. Is one of them a slip?"
 }
 
+fn explain_uncounted(supply: Supply) -> Text {
+  word = supply.name
+  "isn’t counted as {word}. After a comma, add “{word}” to count it, or “no {word}” to rule it out."
+}
+
 fn marks(text: Str, found: ReadNotes) -> List<code_view.Mark> {
   lines = text.lines()
-  found.problems.map(it => code_view.Mark { line: it.line, start: 0, end: lines[it.line - 1].size })
+  marked = Set.of(found.problems.map(it => it.line) + found.uncounted.map(it => it.line))
+  marked.keys().sorted().map(line => code_view.Mark { line, start: 0, end: lines[line - 1].size })
 }

@@ -1,4 +1,5 @@
 import test_tabs { BrowserTab, css, open_tab }
+import ../rules/notes { Notes }
 import ../page_helpers { give_reading, hill_notes, matched, open_at_bridge, text, water_reading }
 
 with test_tabs
@@ -41,9 +42,9 @@ test "water and shelter that are named but not counted are pointed out, and hind
       14 Bus shelter
       """,
   )
-  water = "isn’t counted as water. Add “, water” to count it, or “, no water” to rule it out."
-  shelter =
-    "isn’t counted as shelter. Add “, shelter” to count it, or “, no shelter” to rule it out."
+  water =
+    "isn’t counted as water. After a comma, add “water” to count it, or “no water” to rule it out."
+  shelter = "isn’t counted as shelter. After a comma, add “shelter” to count it, or “no shelter” to rule it out."
   expect tab.texts(css(".preview .alert")) == [
     "Line 1, Kudara village, {water}",
     "Line 1, Kudara village, {shelter}",
@@ -51,6 +52,7 @@ test "water and shelter that are named but not counted are pointed out, and hind
     "Line 3, Bridge and spring, {water}",
     "Line 4, Bus shelter, {shelter}",
   ]
+  expect text(tab, ".warning:not(.alert)").starts_with("Some water or shelter may not be counted.")
   tab.click("Use these notes")
   expect text(tab, ".route strong") == "Kudara village | Stream | Bridge and spring | Bus shelter"
   expect text(tab, ".water .place") == "14.0 km, with 0 shelters and 0 places for water"
@@ -59,7 +61,13 @@ test "water and shelter that are named but not counted are pointed out, and hind
 test "a line that's counted, ruled out or names neither isn't pointed out" {
   tab = open_editor()
   tab.type("Notes", "6 Stream, water\n7 Dry well, no water\n8 Iron bridge\n9 Village, no shelter")
-  expect (tab.count(css(".preview li")), tab.count(css(".preview .alert"))) == (4, 0)
+  expect (tab.count(css(".preview li")), tab.count(css(".alert, .warning"))) == (4, 0)
+}
+
+test "each line that's pointed out is highlighted, once" {
+  notes = Notes { text: "0 Ruined village\nInn\n4 Spring\n9 Dry well" }
+  expect marks(notes.text, notes.read(:kilometer)).map(it => (it.line, it.end))
+    == [(1, 16), (2, 3), (4, 10)]
 }
 
 test "notes in miles, from the other end, suit an odometer in kilometers" {
