@@ -4,7 +4,7 @@ import ./pace { Pace, learn_pace }
 import ./ride { Ride }
 import ./route { Route }
 import ./scale { Scale, learn_scale }
-import ./units { Unit }
+import ./units { Unit, hour }
 
 pub data Learned { legs: List<Leg>, scale: Scale, pace: Pace }
 
@@ -88,6 +88,13 @@ pub fn forecast(
   // No arrival is in the past, so once her stopping time has gone, no shelter is said to be in
   // reach.
   claim every it in result { it.arrival >= now }
+
+  // After more than 8 hours, all of the way from her last reading is still to ride.
+  spec whole_way =
+    durations_to(distances_ahead(route, ride, learned.scale), route, learned.pace, break_minutes)
+  claim if now - ride.trip.time > 8 * hour {
+    every i, it in result { it.arrival == now + max(0, whole_way[i]) }
+  }
 
   estimates = distances_ahead(route, ride, learned.scale)
   durations = durations_to(estimates, route, learned.pace, break_minutes)

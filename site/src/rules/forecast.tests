@@ -39,6 +39,18 @@ test "arrivals slip during a stop" {
   expect arrivals(at_bridge() + [marked(90, 1180, :stopped)], 100) == [130, 160, 208]
 }
 
+test "after more than 8 hours, arrivals assume that she leaves her last reading now" {
+  expect arrivals(at_bridge(), 540) == [540, 570, 618]
+  expect arrivals(at_bridge(), 541) == [601, 631, 679]
+}
+
+test "the 8 hours count from Ride on, and a skip doesn't start them again" {
+  log = at_bridge() + [marked(60, 1120, :stopped), rode_on(1000)]
+  expect arrivals(log, 1030) == [1060, 1090, 1138]
+  expect arrivals(log, 1480) == [1480, 1510, 1558]
+  expect arrivals(log + [Entry { ..skipped(6), time: 1400 * 60 }], 1481) == [1541, 1571, 1619]
+}
+
 test "a reading past a landmark counts only the rest of the way" {
   log = at_bridge() + [marked(135, 1300, :riding)]
   expect hill_forecast(log, 135)[..2].map(it => it.is_behind()) == [true, false]

@@ -1,5 +1,6 @@
 import ./entry { Entry }
-import ./helpers { hill_legs, hill_route, marked, rode_on, tapped }
+import ./helpers { hill_legs, hill_route, marked, ride_of, rode_on, route_of, tapped }
+import ./legs { legs_of }
 
 // Uphill, level and downhill, in tenths of a km/h.
 fn speeds(log: [Entry]) -> List<Int> {
@@ -41,4 +42,56 @@ test "a leg with a detour, an unmarked night or a late tap isn't timed" {
 
 test "a descent whose time is lost in a climb's isn't taken to be instant" {
   expect speeds([tapped(0, 0, 0), tapped(120, 100, 1), tapped(235, 300, 3)])[2] == 600
+}
+
+table Pause | minutes: Int {
+  short     | 40
+  long      | 480
+  too_long  | 481
+  night     | 780
+}
+
+// How she spends the time between two landmarks, which are 30 km apart by her odometer.
+type Stretch =
+  | straight(Pause)
+  | read_halfway(Pause, Pause)
+  | read_before_leaving(Pause, Pause)
+  | stop_halfway(Pause, stop: Pause, Pause)
+
+test "a leg is timed unless she moved across more than 8 unmarked hours, and is always measured" (
+  stretches: [Stretch; 7],
+) {
+  var log = [tapped(0, 0, 0)].list(), minutes = 0, expected = List<Int?>()
+  for i, stretch in stretches {
+    start = i * 300
+    spells: List<Pause> = match stretch {
+      :straight(only) => [only]
+      :read_halfway(first, second) => {
+        minutes += first.minutes
+        log.push(marked(minutes, start + 150, :riding))
+        [first, second]
+      }
+      :read_before_leaving(wait, only) => {
+        minutes += wait.minutes
+        log.push(marked(minutes, start, :riding))
+        [only]
+      }
+      :stop_halfway(first, stop, second) => {
+        log.push(marked(minutes + first.minutes, start + 150, :stopped))
+        minutes += first.minutes + stop.minutes
+        log.push(rode_on(minutes))
+        [first, second]
+      }
+    }
+
+    minutes += spells[spells.size - 1].minutes
+    log.push(tapped(minutes, start + 300, i + 1))
+    is_timed = spells.all(it => it is :short | :long)
+    expected.push(if is_timed { spells.sum(it => it.minutes * 60) } else { none })
+  }
+
+  route = route_of("0 A\n30 B\n60 C\n90 D\n120 E\n150 F\n180 G\n210 H")
+  legs = legs_of(route, ride_of(log).matches)
+  expect legs.map(it => if it.is_timed { some(it.seconds) } else { none }) == expected
+  expect legs.all(it => it.is_measured and it.ridden == 30_000)
 }

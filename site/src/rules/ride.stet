@@ -2,7 +2,7 @@
 import ./entry { Entry, Fit, Mark }
 import ./matches { Match, Matches }
 import ./trip { Trip }
-import ./units { Reading, Time }
+import ./units { Reading, Time, hour }
 
 pub type Refusal =
   | not_started
@@ -110,6 +110,24 @@ pub fn Ride.record(edit self, entry: Entry) {
   claim if succeeds and old @has_started() and old @trip.is_off_route() {
     @trip.totals.on_route <= old @trip.totals.on_route + credit
       and @trip.unconfirmed() <= old @trip.unconfirmed() + credit
+  }
+
+  // Time is counted from her last reading or Ride on, and is riding time only if she moved, with no
+  // stop marked, within 8 hours. If she moved after any longer, the riding time is uncertain.
+  spec gap = entry.time - old @trip.time
+  spec is_riding = moved > 0 and not old @trip.is_stopped and 0 <= gap <= 8 * hour
+  claim if succeeds {
+    @trip.time == if entry.event is :read(_, _) | :rode_on { entry.time } else { old @trip.time }
+  }
+
+  claim if succeeds and old @has_started() {
+    if entry.event is :read(_, :landmark(index, :ridden_back)) {
+      // Riding back to a landmark takes back all the time since it was matched.
+      @trip.totals.riding_seconds == (old @matches).find(index)?.totals.riding_seconds
+    } else {
+      @trip.totals.riding_seconds == old @trip.totals.riding_seconds + (if is_riding { gap } else { 0 })
+        and @trip.totals.time_gaps >= old @trip.totals.time_gaps + (if moved > 0 and not is_riding { 1 } else { 0 })
+    }
   }
 
   if @refusal_of(entry) is some(refusal) { fail refusal }
