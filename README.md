@@ -48,6 +48,11 @@ These are proved, of the code in site/src/rules.
   her, and overrules only on her answer, is only tested. (matches.stet, ride.stet, doubt.stet)
 - **Skipping a landmark changes no match** and no distance. Any landmark beyond the last match can
   be skipped. (ride.stet)
+- **More than 8 hours between readings is never riding time.** A reading adds the time since the
+  last reading or Ride on only if she has moved, with no stop marked, within 8 hours. If she has
+  moved after any longer, the riding time is flagged as uncertain. That a flagged leg then teaches
+  the scale and no pace is only tested. After more than 8 hours, no arrival takes her to have
+  already set off. (ride.stet, forecast.stet)
 - **The way to go** to a landmark is the notes' distance from the last match, by her scale, less
   what she has since ridden along the route. The scale and its arithmetic are only tested.
   (forecast.stet)
@@ -62,6 +67,13 @@ forecast with a pretend rider who knows where she really is, through generated s
 resets. Opening offline was tried by hand in Chromium, and has no test. Adding the page to a home
 screen hasn't been tried.
 
+These must hold too, and are tested on generated lines of notes, but not proved.
+
+- A line that warns against its water, in the words below, is never offered as water, unless a
+  detail says just `water`.
+- Water or shelter that a line names, in the words below, is counted, ruled out or pointed out.
+- Downloaded notes read back with the same water and shelter.
+
 ## What it decides, where the brief is silent
 
 - **The scale** is all the measured distance over all the noted distance, between a half and double.
@@ -73,6 +85,11 @@ screen hasn't been tried.
   reading, are rules of thumb.
 - **Between readings** she's taken to be riding, but no farther than the next landmark. So a stop
   that isn't marked makes the times too hopeful until that landmark is overdue.
+- **After more than 8 hours** since her last reading or Ride on, with no stop marked, the times
+  assume that she leaves from that reading now, and the page says so. If her next reading is higher,
+  that leg teaches the scale, but no pace. The page can't know when she set off, so the times keep
+  slipping until she gives a reading, and an unmarked stop of 8 hours or less still counts as riding.
+  A skip or an odometer reset doesn't start the 8 hours again. A marked stop can be of any length.
 - **A reading is also questioned** if it's off from the notes by over 30% of the leg and 1.5 km (or
   miles), or is farther than anyone could have ridden.
 - **A riding day ends at 3 a.m.,** so at midnight she's still past a stopping time of 6 p.m.

@@ -122,7 +122,10 @@ fn durations_to(estimates: [Estimate], route: Route, pace: Pace, break_minutes: 
 // She's taken to have kept riding since the latest reading, but only as far as the next landmark,
 // which she would have tapped. After that, and during a stop or a detour, the arrivals slip.
 fn time_under_way(ride: Ride, now: Int, estimates: [Estimate], durations: [Int]) -> Int {
-  if ride.trip.is_stopped or ride.trip.is_off_route() { return 0 }
+  if ride.trip.is_stopped or ride.trip.has_unmarked_stop(now) or ride.trip.is_off_route() {
+    return 0
+  }
+
   next = estimates.find_where(it => it.to_go > 0 and not it.is_skipped) else return 0
   (now - ride.trip.time).clamp(0, durations[next])
 }

@@ -1,6 +1,6 @@
 // The odometer's ledger. It sorts all that's ridden into distance along the route and detours, and
 // keeps the time spent riding. It knows nothing of landmarks.
-import ./units { Reading, Time }
+import ./units { Reading, Time, hour }
 
 pub type Course =
   | on_route
@@ -43,6 +43,14 @@ pub fn Trip.new(odometer: Reading, time: Time) -> Trip { Trip { odometer, time }
 
 pub fn Trip.is_off_route(self) -> Bool { @course is not :on_route }
 
+// Any longer than this without a word from her probably has a night in it.
+const longest_spell = 8 * hour
+
+// She's taken to have stopped without saying so.
+pub fn Trip.has_unmarked_stop(self, now: Int) -> Bool {
+  not @is_stopped and now - @time > longest_spell
+}
+
 // The distance along the route since the last landmark.
 pub fn Trip.unconfirmed(self) -> Int { @totals.on_route - @confirmed }
 
@@ -69,10 +77,10 @@ pub fn Trip.advance(edit self, reading: Reading, time: Time) {
   @odometer = reading
 }
 
-// Time in which the odometer didn't move isn't riding time. If it moved during a stop, she forgot
-// to say that she'd set off, and there's no telling when she did.
+// Time in which the odometer didn't move isn't riding time. If it moved during a stop, marked or
+// not, she didn't say that she'd set off, and there's no telling when she did.
 fn Trip.count_time(edit self, moved: Int, time: Time) {
-  if moved > 0 and (@is_stopped or time < @time) {
+  if moved > 0 and (@is_stopped or @has_unmarked_stop(time) or time < @time) {
     @totals.time_gaps += 1
   } else if moved > 0 {
     @totals.riding_seconds += time - @time

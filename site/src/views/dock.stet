@@ -20,6 +20,9 @@ pub view Dock() {
       return
     }
     <p role="status" class.notable={@trip.is_stopped or @trip.is_off_route()}>{status()}</p>
+    if @trip.has_unmarked_stop(state.now) and not outlook.ahead.is_empty() {
+      <p role="status" class="notable">"Times assume that you leave from {exact(@trip.odometer)} now."</p>
+    }
     if @trip.is_off_route() {
       <div class="lead">
         <button class="primary big" on.click={entering.ask(:rejoined)}>"Back on the route"</button>
