@@ -50,9 +50,10 @@ These are proved, of the code in site/src/rules.
   be skipped. (ride.stet)
 - **More than 8 hours between readings is never riding time.** A reading adds the time since the
   last reading or Ride on only if she has moved, with no stop marked, within 8 hours. If she has
-  moved after any longer, the riding time is flagged as uncertain. That a flagged leg then teaches
-  the scale and no pace is only tested. After more than 8 hours, no arrival takes her to have
-  already set off. (ride.stet, forecast.stet)
+  moved after any longer, the riding time is flagged as uncertain, unless she rode back to a match,
+  which takes back all the time since. That a flagged leg teaches the scale and no pace is only
+  tested. After more than 8 hours, no arrival takes her to have already set off. (ride.stet,
+  forecast.stet)
 - **The way to go** to a landmark is the notes' distance from the last match, by her scale, less
   what she has since ridden along the route. The scale and its arithmetic are only tested.
   (forecast.stet)
@@ -88,8 +89,9 @@ These must hold too, and are tested on generated lines of notes, but not proved.
 - **After more than 8 hours** since her last reading or Ride on, with no stop marked, the times
   assume that she leaves from that reading now, and the page says so. If her next reading is higher,
   that leg teaches the scale, but no pace. The page can't know when she set off, so the times keep
-  slipping until she gives a reading, and an unmarked stop of 8 hours or less still counts as riding.
-  A skip or an odometer reset doesn't start the 8 hours again. A marked stop can be of any length.
+  slipping until she gives a reading, and an unmarked stop between readings that are 8 hours apart
+  or less still counts as riding. A skip or an odometer reset doesn't start the 8 hours again. A
+  marked stop can be of any length.
 - **A reading is also questioned** if it's off from the notes by over 30% of the leg and 1.5 km (or
   miles), or is farther than anyone could have ridden.
 - **A riding day ends at 3 a.m.,** so at midnight she's still past a stopping time of 6 p.m.
@@ -101,8 +103,9 @@ These must hold too, and are tested on generated lines of notes, but not proved.
   of "closed". So the editor points out each line that isn't counted as water, though it has the
   word "water" or a word for a spring or a village, and likewise for "shelter", a hut or a village.
   Add the detail `water` or `shelter` to count it, or `no water` or `no shelter` to rule it out.
-  Until then it stays in the route, uncounted, and a download passes it on as uncounted. A place or
-  a warning in other words, such as "oasis" or "polluted", isn't noticed at all.
+  Until then it stays in the route, uncounted. Settle it before downloading the notes, which say
+  `no water` or `no shelter` of a spring, hut or village that isn't counted. A place or a warning in
+  other words, such as "oasis" or "polluted", isn't noticed at all.
 - **A warning rules out a line's water,** and leaves its shelter. That's the word "undrinkable", or
   a name or one detail with both a word of "no", "not", "non", "don't" and a word of "water",
   "drink", "drinking", "drinkable", "potable". Case, punctuation and the apostrophe don't matter. A

@@ -80,6 +80,7 @@ pub fn DrawnLine.without(self, words: [Word]) -> DrawnLine {
   phrases = @phrases().map(phrase => {
     Phrase { ..phrase, words: phrase.words.map(it => if words.has(it) { Word.good } else { it }) }
   })
+
   DrawnLine { name: phrases[0], details: phrases[1..] }
 }
 
@@ -92,8 +93,7 @@ pub const negations: List<Word> = [:no, :not_, :non, :dont]
 pub const drinking_words: List<Word> = [:water, :drink, :drinking, :drinkable, :potable]
 
 pub fn DrawnLine.warns(self) -> Bool {
-  @has([:undrinkable])
-    or @phrases().any(it => {
-      it.words.any(word => negations.has(word)) and it.words.any(word => drinking_words.has(word))
-    })
+  @has([:undrinkable]) or @phrases().any(it => {
+    it.words.any(word => negations.has(word)) and it.words.any(word => drinking_words.has(word))
+  })
 }

@@ -170,9 +170,9 @@ fn kind_of(name: Str, details: [Text]) -> Kind {
 
 // Within a longer name these say too little, as in "Water tower" or "Bus shelter".
 table kind_of_whole_name(name: Str) -> Kind? {
-  "water" => :spring
+  "water"   => :spring
   "shelter" => :hut
-  else => none
+  else      => none
 }
 
 table kind_named(word: Str) -> Kind? {

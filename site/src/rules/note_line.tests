@@ -81,7 +81,9 @@ test "a place is water exactly when nothing warns against it, or a detail says w
 }
 
 test "no line that warns against its water is water, unless a detail says so" (line: DrawnLine) {
-  if line.warns() { expect landmark("1 {line.written()}").has_water == line.says_just([:water]) }
+  if line.warns() {
+    expect landmark("1 {line.written()}").has_water == line.says_just([:water])
+  }
 }
 
 test "every warning is heeded, however it's typed" {

@@ -116,6 +116,8 @@ pub fn Ride.record(edit self, entry: Entry) {
   // stop marked, within 8 hours. If she moved after any longer, the riding time is uncertain.
   spec gap = entry.time - old @trip.time
   spec is_riding = moved > 0 and not old @trip.is_stopped and 0 <= gap <= 8 * hour
+  spec added_seconds = if is_riding { gap } else { 0 }
+  spec added_gaps = if moved > 0 and not is_riding { 1 } else { 0 }
   claim if succeeds {
     @trip.time == if entry.event is :read(_, _) | :rode_on { entry.time } else { old @trip.time }
   }
@@ -125,8 +127,8 @@ pub fn Ride.record(edit self, entry: Entry) {
       // Riding back to a landmark takes back all the time since it was matched.
       @trip.totals.riding_seconds == (old @matches).find(index)?.totals.riding_seconds
     } else {
-      @trip.totals.riding_seconds == old @trip.totals.riding_seconds + (if is_riding { gap } else { 0 })
-        and @trip.totals.time_gaps >= old @trip.totals.time_gaps + (if moved > 0 and not is_riding { 1 } else { 0 })
+      @trip.totals.riding_seconds == old @trip.totals.riding_seconds + added_seconds
+        and @trip.totals.time_gaps >= old @trip.totals.time_gaps + added_gaps
     }
   }
 

@@ -21,7 +21,9 @@ pub view Dock() {
     }
     <p role="status" class.notable={@trip.is_stopped or @trip.is_off_route()}>{status()}</p>
     if @trip.has_unmarked_stop(state.now) and not outlook.ahead.is_empty() {
-      <p role="status" class="notable">"Times assume that you leave from {exact(@trip.odometer)} now."</p>
+      <p role="status" class="notable">
+        "Times assume that you leave from {exact(@trip.odometer)} now."
+      </p>
     }
     if @trip.is_off_route() {
       <div class="lead">
