@@ -22,6 +22,8 @@ pub type Ride {
   claim every it in @matches.all {
     it.landmark < @landmark_count and 0 <= it.totals.on_route <= @trip.confirmed
   }
+  // What she has ridden since the last match is counted from that very match.
+  claim if @matches.all.last() is some(last) { @trip.confirmed == last.totals.on_route }
 
 pub fn Ride.new(landmark_count: Size) -> Ride {
   Ride { landmark_count, trip: Trip(0, 0), matches: Matches() }
@@ -46,6 +48,18 @@ pub fn Ride.record(edit self, entry: Entry) {
       and succeeds == (old @matches.frontier() <= index < @landmark_count)
   }
 
+  // A landmark is recorded as skipped from when she skips it until she taps it, and at no other
+  // time.
+  claim if succeeds {
+    every landmark: Int {
+      @skipped.has(landmark) == match entry.event {
+        :skipped(index) if index == landmark => true
+        :read(_, :landmark(index, _)) if index == landmark => false
+        else => (old @skipped).has(landmark)
+      }
+    }
+  }
+
   // A landmark that would put the route out of order isn't used on a plain tap. Any other is.
   claim if entry.event is :read(reading, :landmark(index, :in_order)) {
     succeeds
@@ -54,8 +68,32 @@ pub fn Ride.record(edit self, entry: Entry) {
         and (reading >= old @trip.odometer or not old @has_started()))
   }
 
+  // Once she has started, any other entry is accepted exactly when it makes sense where she is.
+  spec is_forward = if entry.event is :read(reading, _) {
+    reading >= old @trip.odometer
+  } else {
+    true
+  }
+
+  claim if old @has_started() {
+    succeeds
+      == (is_forward and match entry.event {
+        :skipped(index) | :read(_, :landmark(index, :in_order | :after_detour(_))) =>
+          index < @landmark_count and old @matches.all.all(it => it.landmark < index)
+        :read(_, :landmark(index, :overruling)) => index < @landmark_count
+        :read(_, :landmark(index, :ridden_back)) => old @matches.all.any(it => it.landmark == index)
+        :read(_, :left_route | :turned_round) => old @trip.course is :on_route
+        :read(_, :rejoined | :rejoined_elsewhere) => old @trip.course is not :on_route
+        else => true
+      })
+  }
+
+  // A tap adds one match, with her reading, its time and the trip's totals.
   claim if succeeds and entry.event is :read(reading, :landmark(index, _)) {
-    @matches.all.last()?.landmark == index and @trip.odometer == reading
+    @trip.odometer == reading
+      and @matches.all.last()
+        == Match { landmark: index, odometer: reading, time: entry.time, totals: @trip.totals }
+      and @matches.all[..@matches.all.size - 1].is_prefix_of(old @matches.all)
   }
 
   // Even when she overrules, the matches before that landmark stay as they were.
@@ -72,6 +110,22 @@ pub fn Ride.record(edit self, entry: Entry) {
   // Every turn of the odometer is distance ridden.
   claim if succeeds and old @has_started() and entry.event is :read(reading, _) {
     @trip.ridden == old @trip.ridden + reading - old @trip.odometer
+  }
+
+  // The odometer shows her latest reading or reset. A reset or Ride on changes no distance.
+  claim if succeeds {
+    @trip.odometer == match entry.event {
+      :read(reading, _) | :reset(reading) => reading
+      else => old @trip.odometer
+    }
+  }
+
+  claim if entry.event is :reset(_) | :rode_on {
+    @trip.ridden == old @trip.ridden
+      and @trip.totals.on_route == old @trip.totals.on_route
+      and @trip.confirmed == old @trip.confirmed
+      and @trip.detours == old @trip.detours
+      and @trip.totals.distance_gaps == old @trip.totals.distance_gaps
   }
 
   // A reading on the route is progress, but the one at which she notices a wrong turn isn't.
@@ -110,6 +164,33 @@ pub fn Ride.record(edit self, entry: Entry) {
   claim if succeeds and old @has_started() and old @trip.is_off_route() {
     @trip.totals.on_route <= old @trip.totals.on_route + credit
       and @trip.unconfirmed() <= old @trip.unconfirmed() + credit
+  }
+
+  // This is exactly what each reading does to her progress. "Yes, after a detour" takes the detour
+  // out of it, and "Yes, I rode back to it" all that she has ridden since that match.
+  spec progress = old @trip.totals.on_route + if old @trip.course is :on_route { moved } else { 0 }
+  claim if succeeds and old @has_started() and entry.event is :read(_, mark) {
+    match (mark, old @trip.course) {
+      (:landmark(_, :after_detour(length)), _) =>
+        @trip.totals.on_route == max(old @trip.confirmed, progress - length)
+      (:landmark(index, :ridden_back), _) =>
+        (old @matches).all.any(it => it.landmark == index and it.totals == @trip.totals)
+      (:turned_round, _) => @trip.totals.on_route == old @trip.totals.on_route
+      (:rejoined, :wrong_turn(outward, back)) =>
+        @trip.totals.on_route == max(old @trip.confirmed, progress + outward - back - moved)
+      else => @trip.totals.on_route == progress
+    }
+  }
+
+  // Whatever isn't progress is a detour, but for the way out of a wrong turn that she hasn't
+  // retraced.
+  claim if succeeds and old @has_started() {
+    @trip.unplaced
+      == old @trip.unplaced + match (entry.event, old @trip.course) {
+        (:read(_, :turned_round), _) => moved
+        (:read(_, :rejoined | :landmark(_, :ridden_back)), :wrong_turn(outward, _)) => -outward
+        else => 0
+      }
   }
 
   // Time is counted from her last reading or Ride on, and is riding time only if she moved, with no
