@@ -91,7 +91,8 @@ These must hold too, and are tested on generated lines of notes, but not proved.
   that leg teaches the scale, but no pace. The page can't know when she set off, so the times keep
   slipping until she gives a reading, and an unmarked stop between readings that are 8 hours apart
   or less still counts as riding. A skip or an odometer reset doesn't start the 8 hours again. A
-  marked stop can be of any length.
+  marked stop can be of any length. If she removes a Stop from the log and leaves its Ride on, that
+  leg isn't timed.
 - **A reading is also questioned** if it's off from the notes by over 30% of the leg and 1.5 km (or
   miles), or is farther than anyone could have ridden.
 - **A riding day ends at 3 a.m.,** so at midnight she's still past a stopping time of 6 p.m.

@@ -34,6 +34,11 @@ test "a marked stop doesn't slow her pace" {
   expect speeds(log) == [100, 150, 240]
 }
 
+// The 8 km before the stop took an hour, and nothing says so once the stop has gone from the log.
+test "a Ride on that has lost its Stop doesn't quicken her pace" {
+  expect speeds([tapped(0, 0, 0), rode_on(120), tapped(135, 100, 1)]) == [80, 150, 240]
+}
+
 test "a leg with a detour, an unmarked night or a late tap isn't timed" {
   detour = [tapped(0, 0, 0), marked(20, 40, :left_route), marked(50, 60, :rejoined)]
   expect speeds(detour + [tapped(90, 120, 1)]) == [80, 150, 240]

@@ -213,6 +213,39 @@ pub fn Ride.record(edit self, entry: Entry) {
     }
   }
 
+  // A stop lasts from when she marks it until she rides on, or the odometer moves.
+  claim if succeeds and old @has_started() {
+    @trip.is_stopped == match entry.event {
+      :read(_, :stopped) => true
+      :rode_on => false
+      else => old @trip.is_stopped and moved == 0
+    }
+  }
+
+  // The riding time is uncertain if she moved in time that wasn't counted, may have done so before
+  // a Ride on with no Stop, or made a detour. Nothing else makes it so.
+  spec is_time_uncertain = added_gaps > 0 or match entry.event {
+    :rode_on => not old @trip.is_stopped
+    :read(_, :left_route | :turned_round | :landmark(_, :after_detour(_))) => true
+    else => false
+  }
+
+  // The distance is uncertain after a detour that she didn't mark, or didn't end where it began.
+  spec is_distance_uncertain = match entry.event {
+    :read(_, :rejoined_elsewhere | :landmark(_, :after_detour(_))) => true
+    :read(_, :landmark(_, _)) => old @trip.course is not :on_route
+    else => false
+  }
+
+  claim if succeeds
+      and old @has_started()
+      and entry.event is not :read(_, :landmark(_, :ridden_back)) {
+    @trip.totals.time_gaps >= old @trip.totals.time_gaps
+      and (@trip.totals.time_gaps > old @trip.totals.time_gaps) == is_time_uncertain
+      and @trip.totals.distance_gaps >= old @trip.totals.distance_gaps
+      and (@trip.totals.distance_gaps > old @trip.totals.distance_gaps) == is_distance_uncertain
+  }
+
   if @refusal_of(entry) is some(refusal) { fail refusal }
   match entry.event {
     :read(reading, :landmark(index, fit)) => @tap(index, fit, reading, entry.time)

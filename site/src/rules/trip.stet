@@ -92,7 +92,9 @@ fn Trip.count_time(edit self, moved: Int, time: Time) {
 
 pub fn Trip.stop(edit self) { @is_stopped = true }
 
+// If its Stop was removed from the log, there's no telling how long she had ridden before it.
 pub fn Trip.ride_on(edit self, time: Time) {
+  if not @is_stopped { @totals.time_gaps += 1 }
   @is_stopped = false
   @time = time
 }

@@ -54,3 +54,18 @@ test "after the odometer is reset, the readings ahead count from there" {
   tab.click("Save")
   expect water_reading(tab) == "24.0"
 }
+
+test "removing a Stop from before its Ride on doesn't make her seem faster" {
+  tab = open_at_bridge()
+  wait(45m)
+  give_reading(tab, "Stop", "121")
+  wait(1h)
+  tab.click("Ride on")
+  wait(15m)
+  give_reading(tab, "Tap Pass", "124")
+  expect text(tab, ".learned > :nth-child(2) dd") == "12.0 km/h | over 24.0 km"
+  tab.click("Log")
+  tab.click("Correct “Stopped” at 10:45 AM")
+  tab.click("Remove this entry")
+  expect text(tab, ".learned > :nth-child(2) dd") == "12.0 km/h | over 12.0 km"
+}
