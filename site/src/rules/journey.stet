@@ -3,7 +3,7 @@
 import json { Json }
 import ./entry { Entry }
 import ./notes { Notes }
-import ./ride { Refusal, Ride, replay }
+import ./ride { Refusal, Ride, is_sound, replay, replayed }
 import ./route { Route }
 import ./units { Reading, Unit }
 
@@ -15,14 +15,46 @@ pub data Conflict { entry: Entry, refusal: Refusal }
 
 pub fn Journey.route(self) -> Route { @notes.read(@odometer_unit).route }
 
-pub fn Journey.ride(self) -> Ride { replay(@route().landmarks.size, @log).0 }
+pub fn Journey.ride(self) -> Ride {
+  claim replayed(Ride(@route().landmarks.size), @log) is some(ride) and identical(result, ride)
+  claim result.landmark_count == @route().landmarks.size
 
+  replay(@route().landmarks.size, @log).0
+}
+
+// An entry is logged exactly when the ride accepts it, and then does just what `Ride.record` does.
 pub fn Journey.record(edit self, entry: Entry) {
+  spec before = (old self).ride()
+  claim succeeds == (before.refusal_of(entry) is none)
+  claim identical(
+    self,
+    if fails { old self } else { Journey { ..old self, log: old @log + [entry] } },
+  )
+  claim if succeeds {
+    before.after(entry) is some(next) and identical(@ride(), next)
+  }
+
   if @ride().refusal_of(entry) is some(refusal) { fail refusal }
   @log.push(entry)
 }
 
+spec fn corrected(entry: Entry, reading: Reading) -> Entry {
+  match entry.event {
+    :read(_, mark) => Entry { time: entry.time, event: :read(reading, mark) }
+    :reset(_) => Entry { time: entry.time, event: :reset(reading) }
+    else => entry
+  }
+}
+
+// Changes that one reading and nothing else, unless the ride would then refuse an entry.
 pub fn Journey.correct(edit self, position: Size, reading: Reading) {
+  require position < @log.size
+  spec wanted =
+    old @log[..position] + [corrected(old @log[position], reading)] + old @log[position + 1..]
+  claim succeeds == is_sound(Ride(old @route().landmarks.size), wanted)
+  claim if fails { identical(self, old self) } else { @log == wanted }
+  claim @notes == old @notes and @odometer_unit == old @odometer_unit
+
   var log = @log
   match edit log[position].event {
     :read(old_reading, _) | :reset(old_reading) => old_reading = reading
@@ -32,13 +64,27 @@ pub fn Journey.correct(edit self, position: Size, reading: Reading) {
   @rewrite_log(log)
 }
 
+// Removes that one entry and nothing else, unless the ride would then refuse another.
 pub fn Journey.remove(edit self, position: Size) {
+  require position < @log.size
+  spec wanted = old @log[..position] + old @log[position + 1..]
+  claim succeeds == is_sound(Ride(old @route().landmarks.size), wanted)
+  claim if fails { identical(self, old self) } else { @log == wanted }
+  claim @notes == old @notes and @odometer_unit == old @odometer_unit
+
   @rewrite_log(@log[..position] + @log[position + 1..])
 }
 
 fn Journey.rewrite_log(edit self, take log: List<Entry>) {
+  spec start = Ride(old @route().landmarks.size)
+  claim succeeds == is_sound(start, log)
+  claim identical(self, if fails { old self } else { Journey { ..old self, log } })
+
   var ride = Ride(@route().landmarks.size)
-  for entry in log {
+  for i, entry in log {
+    invariant is_sound(start, log[..i])
+    invariant replayed(start, log[..i]) is some(so_far) and identical(ride, so_far)
+
     ride.record(entry) catch refusal { fail Conflict { entry, refusal } }
   }
 

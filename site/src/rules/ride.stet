@@ -40,6 +40,8 @@ pub fn Ride.is_position_known(self) -> Bool {
 
 pub fn Ride.record(edit self, entry: Entry) {
   claim if fails { identical(self, old self) }
+  claim fails == (old @refusal_of(entry) is not none)
+  claim @landmark_count == old @landmark_count
 
   // Skipping a landmark changes no match and no distance, and any landmark ahead can be skipped.
   claim if entry.event is :skipped(index) {
@@ -301,10 +303,51 @@ fn note_reading(edit trip: Trip, mark: Mark, reading: Reading, time: Time) {
   }
 }
 
+// `record`, as a claim can call it. The result is only none to a proof, where a total overflows.
+pub fn Ride.after(self, entry: Entry) -> Ride? {
+  var next = copy self
+  next.record(entry) catch _ {}
+  next
+}
+
+// The ride that comes of recording each entry in turn.
+pub spec fn replayed(start: Ride, log: [Entry]) -> Ride? {
+  last = log.last() else return start
+  (try replayed(start, log[..log.size - 1])).after(last)
+}
+
+// Whether that refuses none of them.
+pub spec fn is_sound(start: Ride, log: [Entry]) -> Bool {
+  claim if result {
+    every size in 0..log.size { is_sound(start, log[..size]) }
+  }
+
+  last = log.last() else return true
+  earlier = log[..log.size - 1]
+  is_sound(start, earlier)
+    and replayed(start, earlier) is some(ride)
+    and ride.refusal_of(last) is none
+}
+
 // The ride that a log describes, and the first of its entries that had to be left out, if any.
 pub fn replay(landmark_count: Size, log: [Entry]) -> (Ride, Size?) {
+  spec start = Ride(landmark_count)
+  claim replayed(start, log) is some(ride) and identical(result.0, ride)
+  claim result.0.landmark_count == landmark_count
+  claim (result.1 is none) == is_sound(start, log)
+  claim if result.1 is some(at) {
+    at < log.size and is_sound(start, log[..at]) and not is_sound(start, log[..at + 1])
+  }
+
   var ride = Ride(landmark_count), first_refused: Size? = none
   for i, entry in log {
+    invariant replayed(start, log[..i]) is some(so_far) and identical(ride, so_far)
+    invariant ride.landmark_count == landmark_count
+    invariant (first_refused is none) == is_sound(start, log[..i])
+    invariant if first_refused is some(at) {
+      at < i and is_sound(start, log[..at]) and not is_sound(start, log[..at + 1])
+    }
+
     ride.record(entry) catch _ {
       if first_refused is none { first_refused = i }
     }
