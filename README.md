@@ -95,6 +95,9 @@ These must hold too, and are tested on generated lines of notes, but not proved.
   leg isn't timed.
 - **A reading is also questioned** if it's off from the notes by over 30% of the leg and 1.5 km (or
   miles), or is farther than anyone could have ridden.
+- **Edited notes** keep her ride if every match can be kept, and otherwise she's asked before a new
+  one is started. A tap or a skip follows its landmark's name, to the nearest of several, or stays
+  with a landmark that's renamed in place. A deleted landmark's skip goes with it.
 - **A riding day ends at 3 a.m.,** so at midnight she's still past a stopping time of 6 p.m.
 - **Water and shelter are guessed cautiously** from English words in a name. A river isn't water,
   and nor is a dry well, unless the line says `water`. A landmark that's just named "Water" counts

@@ -95,7 +95,7 @@ fn Journey.rewrite_log(edit self, take log: List<Entry>) {
 // tapped.
 pub fn Journey.under(self, notes: Notes, odometer_unit: Unit) -> Journey? {
   var edited = Journey { notes, odometer_unit }, log = List<Entry>()
-  (before, after) = (@route(), edited.route())
+  (before, after) = (@route_in(notes.unit, odometer_unit), edited.route())
   for entry in @log {
     event = match entry.event {
       :read(reading, :landmark(index, fit)) =>
@@ -108,8 +108,27 @@ pub fn Journey.under(self, notes: Notes, odometer_unit: Unit) -> Journey? {
   }
 
   edited.rewrite_log(log) catch _ { return none }
+
+  // An old overruling may now have another match in its way.
+  kept = replay(after.landmarks.size, edited.log).0.matches
+  for it in replay(before.landmarks.size, @log).0.matches.all {
+    now = try kept.find(try counterpart(it.landmark, before, after))
+    if now.odometer != it.odometer or now.time != it.time { return none }
+  }
+
   edited
 }
+
+// Her own landmarks, at the distances that these units give them. Correcting a unit changes every
+// distance, and mustn't look as if the landmarks had moved.
+fn Journey.route_in(self, notes_unit: Unit, odometer_unit: Unit) -> Route {
+  route = @route()
+  if notes_unit == @notes.unit and odometer_unit == @odometer_unit { return route }
+  restated = Notes { ..@notes, unit: notes_unit }.read(odometer_unit).route
+  if names_in(restated) == names_in(route) { restated } else { route }
+}
+
+fn names_in(route: Route) -> List<Text> { route.landmarks.map(it => it.name) }
 
 // Where a landmark is in the edited route. Of several with its name, it's the nearest. If none has
 // its name, it may have been renamed where it stands.
@@ -124,5 +143,12 @@ fn counterpart(index: Size, before: Route, after: Route) -> Size? {
   namesakes = List
     .filled_by(after.landmarks.size, i => i)
     .filter(i => after.landmarks[i].name == landmark.name)
-  namesakes.min_by(i => (after.landmarks[i].distance - landmark.distance).abs())
+  nearest = try namesakes.min_by(i => (after.landmarks[i].distance - landmark.distance).abs())
+
+  // If one of that name was deleted, and the nearest was there all along, then it was this one.
+  found = after.landmarks[nearest]
+  is_another = found.distance != landmark.distance
+    and before.landmarks.any(it => it.name == found.name and it.distance == found.distance)
+  is_one_deleted = namesakes.size < before.landmarks.count(it => it.name == landmark.name)
+  if is_another and is_one_deleted { none } else { nearest }
 }

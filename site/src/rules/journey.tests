@@ -45,3 +45,28 @@ test "a ride doesn't carry over to notes that lose or reorder what she tapped" {
 test "a journey reads back as it was saved" (saved: Journey) {
   expect json.try_decode<Journey>(json.encode(saved)) == saved
 }
+
+test "a match stays with its own bridge when a unit is corrected" {
+  at_bridge = Journey { ..journey(), log: [tapped(0, 100, each(1, 2))] }
+  notes = Notes {
+    text: at_bridge.notes.text + each("", "\n25 Gate"),
+    unit: each(Unit.kilometer, Unit.mile),
+  }
+
+  expect at_bridge.under(notes, each(Unit.kilometer, Unit.mile))?.log == at_bridge.log
+}
+
+test "deleting a landmark doesn't pass its match or its skip to another of that name" {
+  expect matched_under("0 Mill\n5 Bridge\n12 Well\n20 Inn") is none
+
+  notes = Notes { text: "0 Mill\n5 Spring\n9 Ford\n30 Spring" }
+  not_found = Journey { notes, log: [tapped(0, 0, 0), skipped(1)] }
+  expect not_found.under(Notes { text: "0 Mill\n9 Ford\n30 Spring" }, :kilometer)?.log
+    == [tapped(0, 0, 0)].list()
+}
+
+test "edited notes can't make an old overruling drop another match" {
+  log = [tapped(0, 0, 0), tapped(9, 50, 1), tapped(19, 90, 3), tapped(29, 120, 2, fit: :overruling)]
+  overruled = Journey { notes: Notes { text: "0 Mill\n5 Ford\n9 Well\n12 Inn" }, log }
+  expect overruled.under(Notes { text: "0 Mill\n4 Well\n5 Ford\n12 Inn" }, :kilometer) is none
+}
