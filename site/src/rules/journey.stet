@@ -91,12 +91,76 @@ fn Journey.rewrite_log(edit self, take log: List<Entry>) {
   @log = log
 }
 
+// The landmark at `to` has the name of the one at `from`, or stands in its place under a new name.
+spec fn is_same_place(before: Route, from: Int, after: Route, to: Int) -> Bool {
+  (was, now) = (before.landmarks, after.landmarks)
+  0 <= from < was.size
+    and 0 <= to < now.size
+    and (was[from].name == now[to].name
+      or (from == to and was.size == now.size and was.all(it => it.name != now[to].name)))
+}
+
+spec fn has_same_places(before: Route, after: Route) -> Bool {
+  before.landmarks.size == after.landmarks.size and every i, it in before.landmarks {
+    it.name == after.landmarks[i].name and it.distance == after.landmarks[i].distance
+  }
+}
+
+// The entry as it's logged under edited notes, or none if they've lost its landmark.
+spec fn carried(entry: Entry, before: Route, after: Route) -> Entry? {
+  match entry.event {
+    :read(reading, :landmark(index, fit)) => Entry {
+      time: entry.time,
+      event: :read(reading, :landmark(try counterpart(index, before, after), fit)),
+    }
+    :skipped(index) => Entry {
+      time: entry.time,
+      event: :skipped(try counterpart(index, before, after)),
+    }
+    else => entry
+  }
+}
+
 // The same ride under edited notes, or none if they've lost or reordered a landmark that she
 // tapped.
 pub fn Journey.under(self, notes: Notes, odometer_unit: Unit) -> Journey? {
+  claim if result is some(carried_over) {
+    carried_over.notes == notes
+      and carried_over.odometer_unit == odometer_unit
+      and is_sound(Ride(carried_over.route().landmarks.size), carried_over.log)
+  }
+
+  // Every entry is kept, with its time and its reading, but for the skip of a landmark that's gone.
+  claim if result is some(carried_over) {
+    (was, now) = (@route_in(notes.unit, odometer_unit), carried_over.route())
+    carried_over.log == @log.filter_map(it => carried(it, was, now))
+      and @log.all(it => carried(it, was, now) is not none or it.event is :skipped(_))
+  }
+
+  // No match is lost, or moves to another place.
+  claim if result is some(carried_over) {
+    every was in @ride().matches.all {
+      any now in carried_over.ride().matches.all {
+        now.odometer == was.odometer
+          and now.time == was.time
+          and is_same_place(@route(), was.landmark, carried_over.route(), now.landmark)
+      }
+    }
+  }
+
+  // Notes that differ only in their details or their units always keep the whole log.
+  claim if has_same_places(@route_in(notes.unit, odometer_unit), notes.read(odometer_unit).route) {
+    if is_sound(Ride(@route().landmarks.size), @log) { result is not none and result?.log == @log }
+  }
+
   var edited = Journey { notes, odometer_unit }, log = List<Entry>()
   (before, after) = (@route_in(notes.unit, odometer_unit), edited.route())
-  for entry in @log {
+  spec is_unmoved = has_same_places(before, after) and is_sound(Ride(before.landmarks.size), @log)
+  for i, entry in @log {
+    invariant if is_unmoved { log == @log[..i] }
+    invariant log == @log[..i].filter_map(it => carried(it, before, after))
+    invariant @log[..i].all(it => carried(it, before, after) is not none or it.event is :skipped(_))
+
     event = match entry.event {
       :read(reading, :landmark(index, fit)) =>
         :read(reading, :landmark(try counterpart(index, before, after), fit))
@@ -111,7 +175,22 @@ pub fn Journey.under(self, notes: Notes, odometer_unit: Unit) -> Journey? {
 
   // An old overruling may now have another match in its way.
   kept = replay(after.landmarks.size, edited.log).0.matches
-  for it in replay(before.landmarks.size, @log).0.matches.all {
+  matched = replay(before.landmarks.size, @log).0.matches
+  prove identical(kept, edited.ride().matches) and identical(matched, @ride().matches)
+  prove if is_unmoved { identical(kept, matched) }
+  for i, it in matched.all {
+    invariant every was in matched.all[..i] {
+      any now in kept.all {
+        now.odometer == was.odometer
+          and now.time == was.time
+          and is_same_place(before, was.landmark, after, now.landmark)
+      }
+    }
+
+    prove if is_unmoved {
+      counterpart(it.landmark, before, after) == it.landmark and kept.find(it.landmark) == it
+    }
+
     now = try kept.find(try counterpart(it.landmark, before, after))
     if now.odometer != it.odometer or now.time != it.time { return none }
   }
@@ -122,6 +201,9 @@ pub fn Journey.under(self, notes: Notes, odometer_unit: Unit) -> Journey? {
 // Her own landmarks, at the distances that these units give them. Correcting a unit changes every
 // distance, and mustn't look as if the landmarks had moved.
 fn Journey.route_in(self, notes_unit: Unit, odometer_unit: Unit) -> Route {
+  claim result.landmarks.size == @route().landmarks.size
+  claim every i, it in @route().landmarks { result.landmarks[i].name == it.name }
+
   route = @route()
   if notes_unit == @notes.unit and odometer_unit == @odometer_unit { return route }
   restated = Notes { ..@notes, unit: notes_unit }.read(odometer_unit).route
@@ -133,6 +215,18 @@ fn names_in(route: Route) -> List<Text> { route.landmarks.map(it => it.name) }
 // Where a landmark is in the edited route. Of several with its name, it's the nearest. If none has
 // its name, it may have been renamed where it stands.
 fn counterpart(index: Size, before: Route, after: Route) -> Size? {
+  claim if result is some(to) { is_same_place(before, index, after, to) }
+
+  // A landmark that hasn't changed stays where it is, and one with a name of its own is never lost.
+  claim if before.landmarks.get(index) is some(it) and after.landmarks.get(index) is some(now) {
+    if it.name == now.name and it.distance == now.distance { result == index }
+  }
+
+  claim if before.landmarks.get(index) is some(it)
+      and after.landmarks.any(now => now.name == it.name) {
+    if before.landmarks.count(was => was.name == it.name) == 1 { result is not none }
+  }
+
   landmark = try before.landmarks.get(index)
   if after.landmarks.get(index) is some(in_place) and in_place.distance == landmark.distance {
     is_renamed = after.landmarks.size == before.landmarks.size

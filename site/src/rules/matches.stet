@@ -18,6 +18,12 @@ fn comes_before(a: Match, b: Match) -> Bool {
 pub fn Matches.new() -> Matches { Matches {} }
 
 pub fn Matches.find(self, landmark: Size) -> Match? {
+  claim every it in @all {
+    if it.landmark == landmark { result == it }
+  }
+
+  claim if result is some(found) { found.landmark == landmark and @all.has(found) }
+
   @all.first_where(it => it.landmark == landmark)
 }
 

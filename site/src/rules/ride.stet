@@ -312,6 +312,8 @@ pub fn Ride.after(self, entry: Entry) -> Ride? {
 
 // The ride that comes of recording each entry in turn.
 pub spec fn replayed(start: Ride, log: [Entry]) -> Ride? {
+  claim if result is some(ride) { ride.landmark_count == start.landmark_count }
+
   last = log.last() else return start
   (try replayed(start, log[..log.size - 1])).after(last)
 }
@@ -320,6 +322,12 @@ pub spec fn replayed(start: Ride, log: [Entry]) -> Ride? {
 pub spec fn is_sound(start: Ride, log: [Entry]) -> Bool {
   claim if result {
     every size in 0..log.size { is_sound(start, log[..size]) }
+  }
+
+  claim if result {
+    every it in log {
+      if it.landmark() is some(index) { index < start.landmark_count }
+    }
   }
 
   last = log.last() else return true
