@@ -9,6 +9,10 @@ import ./units { Unit, hour }
 pub data Learned { legs: List<Leg>, scale: Scale, pace: Pace }
 
 pub fn learn(route: Route, ride: Ride, unit: Unit) -> Learned {
+  claim result.legs == legs_of(route, ride.matches)
+  claim result.scale == learn_scale(result.legs)
+  claim identical(result.pace, learn_pace(result.legs, route, unit))
+
   legs = legs_of(route, ride.matches)
   Learned { legs, scale: learn_scale(legs), pace: learn_pace(legs, route, unit) }
 }

@@ -20,7 +20,29 @@ pub data Leg {
 const slowest = 1_500
 const fastest = 80_000
 
+// What a leg has to say about the way from one match to the next, and when it may be learned from.
+pub spec fn is_leg_between(leg: Leg, route: Route, from: Match, to: Match) -> Bool {
+  is_distance_sound = to.totals.distance_gaps == from.totals.distance_gaps
+    and leg.noted / 2 - 1000 <= leg.ridden <= 2 * leg.noted + 1000
+  is_time_sound = to.totals.time_gaps == from.totals.time_gaps
+    and leg.noted > 0
+    and leg.seconds > 0
+    and 1_500 <= leg.ridden * 3600 / leg.seconds <= 80_000
+  leg.from == from.landmark
+    and leg.to == to.landmark
+    and leg.noted == route.landmarks[to.landmark].distance - route.landmarks[from.landmark].distance
+    and leg.ridden == to.totals.on_route - from.totals.on_route
+    and leg.seconds == to.totals.riding_seconds - from.totals.riding_seconds
+    and leg.is_measured == is_distance_sound
+    and leg.is_timed == (is_distance_sound and is_time_sound)
+}
+
 pub fn legs_of(route: Route, matches: Matches) -> List<Leg> {
+  claim result.size == max(0, matches.all.size - 1)
+  claim every i, leg in result {
+    is_leg_between(leg, route, matches.all[i], matches.all[i + 1])
+  }
+
   var legs = List<Leg>()
   for i in 1..matches.all.size {
     legs.push(leg_between(route, matches.all[i - 1], matches.all[i]))

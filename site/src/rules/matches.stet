@@ -12,7 +12,9 @@ pub type Matches { pub readonly all: List<Match> = [] }
   }
 
 fn comes_before(a: Match, b: Match) -> Bool {
-  a.landmark < b.landmark and a.totals.on_route <= b.totals.on_route
+  a.landmark < b.landmark
+    and a.totals.on_route <= b.totals.on_route
+    and a.totals.time_gaps <= b.totals.time_gaps
 }
 
 pub fn Matches.new() -> Matches { Matches {} }

@@ -58,6 +58,15 @@ pub fn learn_pace(legs: [Leg], route: Route, unit: Unit) -> Pace {
   pace
 }
 
+// A leg that isn't timed has no part in her pace, whatever its figures are.
+pub proof fn only_timed_legs_teach_the_pace(legs: [Leg], others: [Leg], route: Route, unit: Unit) {
+  require legs.filter(leg => leg.is_timed) == others.filter(leg => leg.is_timed)
+  claim if learn_pace(legs, route, unit) returns pace
+      and learn_pace(others, route, unit) returns other {
+    identical(pace, other)
+  }
+}
+
 fn for_each_slope<T>(make: fn(Slope) -> T) -> [T; 3] { [make(:up), make(:level), make(:down)] }
 
 fn sample_of(leg: Leg, route: Route) -> Sample {

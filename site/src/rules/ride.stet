@@ -22,6 +22,7 @@ pub type Ride {
   claim every it in @matches.all {
     it.landmark < @landmark_count and 0 <= it.totals.on_route <= @trip.confirmed
   }
+  claim every it in @matches.all { it.totals.time_gaps <= @trip.totals.time_gaps }
   // What she has ridden since the last match is counted from that very match.
   claim if @matches.all.last() is some(last) { @trip.confirmed == last.totals.on_route }
 

@@ -1,0 +1,58 @@
+// Rules about a whole ride, which no one entry shows. Nothing here runs.
+import ./entry { Entry }
+import ./legs { legs_of }
+import ./ride { Ride, replayed }
+import ./route { Route }
+import ./units { hour }
+
+// She has moved since her last reading or Ride on, more than 8 hours ago.
+spec fn ends_a_night(entry: Entry, ride: Ride) -> Bool {
+  entry.event is :read(reading, _)
+    and reading > ride.trip.odometer
+    and entry.time - ride.trip.time > 8 * hour
+}
+
+// Riding back to one of these matches takes back all the time since it was made.
+spec fn rides_back_into(entry: Entry, ride: Ride) -> Bool {
+  entry.event is :read(_, :landmark(index, :ridden_back))
+    and ride.matches.all.any(it => it.landmark >= index)
+}
+
+// Whatever she enters afterward, no leg is timed that runs from a match made before the night to
+// one made after it.
+pub proof fn a_night_is_in_no_timed_leg(route: Route, evening: Ride, since: [Entry], ride: Ride) {
+  require evening.has_started()
+  require since.first() is some(first)
+    and ends_a_night(first, evening)
+    and evening.refusal_of(first) is none
+  require not since.any(it => rides_back_into(it, evening))
+  require replayed(evening, since) is some(now) and identical(now, ride)
+  claim if legs_of(route, ride.matches) returns legs {
+    every i, leg in legs {
+      if evening.matches.all.has(ride.matches.all[i])
+          and not evening.matches.all.has(ride.matches.all[i + 1]) {
+        not leg.is_timed
+      }
+    }
+  }
+
+  stays_uncertain(evening, since, ride)
+}
+
+proof fn stays_uncertain(evening: Ride, since: [Entry], ride: Ride) {
+  require evening.has_started()
+  require since.first() is some(first)
+    and ends_a_night(first, evening)
+    and evening.refusal_of(first) is none
+  require not since.any(it => rides_back_into(it, evening))
+  require replayed(evening, since) is some(now) and identical(now, ride)
+
+  spec gaps = evening.trip.totals.time_gaps
+  claim ride.has_started() and ride.trip.totals.time_gaps > gaps
+  claim every it in ride.matches.all { evening.matches.all.has(it) or it.totals.time_gaps > gaps }
+
+  earlier = since[..since.size - 1]
+  if since.size > 1 and replayed(evening, earlier) is some(before) {
+    stays_uncertain(evening, earlier, before)
+  }
+}
