@@ -89,14 +89,68 @@ pub fn forecast(
   now: Int,
   break_minutes: Int,
 ) -> List<Estimate> {
+  require ride.landmark_count == route.landmarks.size and break_minutes >= 0
+
+  // Every landmark after the last match is there, in order, with its own water and shelter.
+  spec first = if ride.matches.all.last() is some(last) {
+    last.landmark + 1
+  } else {
+    route.landmarks.size
+  }
+
+  claim result.size == route.landmarks.size - first
+  claim every i, it in result {
+    it.landmark == first + i
+      and it.has_water == route.landmarks[first + i].has_water
+      and it.has_shelter == route.landmarks[first + i].has_shelter
+      and it.is_skipped == ride.skipped.has(first + i)
+  }
+
+  // The way to go is the notes' distance from the last match, by her scale, less her progress
+  // since.
+  claim if ride.matches.all.last() is some(last) {
+    every it in result {
+      noted = route.landmarks[it.landmark].distance - route.landmarks[last.landmark].distance
+      by_her_scale = (noted * learned.scale.ratio + 500_000).floor_div(1_000_000)
+      it.to_go == by_her_scale - (ride.trip.totals.on_route - last.totals.on_route)
+        and it.odometer == ride.trip.odometer + it.to_go
+        and it.margin == learned.scale.margin(by_her_scale)
+    }
+  }
+
+  // Nothing is written off as passed while she's still short of it, or only just beyond.
+  claim every it in result { it.margin >= 200 }
+
+  // A farther landmark never has a lower reading or an earlier arrival, and slow going is never
+  // quicker.
+  claim every i in 1..result.size {
+    (nearer, farther) = (result[i - 1], result[i])
+    nearer.odometer <= farther.odometer
+      and nearer.arrival <= farther.arrival
+      and nearer.slow_arrival <= farther.slow_arrival
+  }
+
+  claim every it in result { it.slow_arrival >= it.arrival }
+
+  // "If slow" allows a quarter more than the whole way takes, or 15% once three legs are timed.
+  spec whole_way =
+    durations_to(distances_ahead(route, ride, learned.scale), route, learned.pace, break_minutes)
+  spec allowed = if learned.legs.count(it => it.is_timed) >= 3 { 15 } else { 25 }
+  claim every i, it in result { it.slow_arrival == it.arrival + whole_way[i] * allowed / 100 }
+
   // No arrival is in the past, so once her stopping time has gone, no shelter is said to be in
   // reach.
   claim every it in result { it.arrival >= now }
 
-  // After more than 8 hours, all of the way from her last reading is still to ride.
-  spec whole_way =
-    durations_to(distances_ahead(route, ride, learned.scale), route, learned.pace, break_minutes)
-  claim if now - ride.trip.time > 8 * hour {
+  // After more than 8 hours, or during a stop or a detour, all of the way from her last reading is
+  // still to ride. Otherwise she's credited with no more than the time since then.
+  claim every i, it in result {
+    now + whole_way[i] - max(0, now - ride.trip.time) <= it.arrival <= now + whole_way[i]
+  }
+
+  claim if now - ride.trip.time > 8 * hour
+      or ride.trip.is_stopped
+      or ride.trip.course is not :on_route {
     every i, it in result { it.arrival == now + max(0, whole_way[i]) }
   }
 
@@ -112,6 +166,11 @@ pub fn forecast(
 
 // The seconds from the latest reading to each landmark, with every stretch at its own slope's pace.
 fn durations_to(estimates: [Estimate], route: Route, pace: Pace, break_minutes: Int) -> List<Int> {
+  require break_minutes >= 0
+  claim result.size == estimates.size
+  claim every it in result { it >= 0 }
+  claim every i in 1..result.size { result[i - 1] <= result[i] }
+
   var durations = List<Int>(), covered = 0, seconds = 0
   for estimate in estimates {
     stretch = max(0, estimate.to_go - covered)
