@@ -4,14 +4,17 @@ import ./ride { Ride }
 import ./route { Route }
 import ./scale { Scale }
 
-// These two say what the claims mean, apart from the code that they check.
+// These say what the claims mean, apart from the code that they check.
 spec fn offers_water(it: Estimate) -> Bool {
   it.has_water and not it.is_skipped and it.to_go + it.margin >= 0
 }
 
+spec fn has_roof(it: Estimate) -> Bool {
+  it.has_shelter and not it.is_skipped and it.to_go + it.margin >= 0
+}
+
 spec fn offers_roof(it: Estimate, by: Int) -> Bool {
-  is_in_time = it.arrival <= by and it.slow_arrival <= by
-  it.has_shelter and not it.is_skipped and it.to_go + it.margin >= 0 and is_in_time
+  has_roof(it) and it.arrival <= by and it.slow_arrival <= by
 }
 
 // The position in `ahead` of the nearest water that she has neither skipped nor ridden past.
@@ -44,6 +47,13 @@ pub fn shelters(ahead: [Estimate], stop_time: Int) -> Shelters {
     if offers_roof(it, stop_time) { result.aim is some(at) and i <= at }
   }
 
+  // What's offered beyond that is the very next shelter.
+  spec after_aim = if result.aim is some(at) { at + 1 } else { 0 }
+  claim if result.beyond is some(at) { after_aim <= at < ahead.size and has_roof(ahead[at]) }
+  claim every i in after_aim..ahead.size {
+    if has_roof(ahead[i]) { result.beyond is some(at) and at <= i }
+  }
+
   aim = ahead.find_last_where(it => is_shelter(it) and chance(it, stop_time) == :probable)
   from = if aim is some(at) { at + 1 } else { 0 }
   Shelters { aim, beyond: ahead[from..].find_where(it => is_shelter(it)).map(at => from + at) }
@@ -53,6 +63,13 @@ fn is_shelter(estimate: Estimate) -> Bool { estimate.has_shelter and estimate.is
 
 // Water that she has ridden past since the last match, without tapping or skipping it.
 pub fn missed_water(ahead: [Estimate]) -> Estimate? {
+  // No water drops out of sight: if it isn't skipped, it's still on offer, or she's told of a miss.
+  claim (result is not none)
+    == ahead.any(it => it.has_water and not it.is_skipped and not offers_water(it))
+  claim if result is some(it) {
+    ahead.has(it) and it.has_water and not it.is_skipped and not offers_water(it)
+  }
+
   ahead.last_where(it => it.has_water and it.is_behind() and not it.is_skipped)
 }
 
@@ -61,6 +78,11 @@ pub data Behind { landmark: Size, distance: Int }
 
 // The nearest shelter that she could turn back to.
 pub fn shelter_behind(route: Route, ride: Ride, scale: Scale, ahead: [Estimate]) -> Behind? {
+  // She's never sent back to a place that has no roof, or that she didn't find.
+  claim if result is some(it) {
+    route.landmarks[it.landmark].has_shelter and not ride.skipped.has(it.landmark)
+  }
+
   last = try ride.matches.all.last()
   passed = last.landmark + 1 + ahead.count(it => it.is_behind())
   for i in reverse 0..passed {

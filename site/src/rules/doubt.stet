@@ -1,5 +1,6 @@
 // Which readings the rider should be asked about before they're used.
 import ./entry { Mark }
+import ./forecast { distances_ahead }
 import ./ride { Ride }
 import ./route { Route }
 import ./scale { Scale }
@@ -24,6 +25,15 @@ pub fn doubt_about(
   // A landmark is questioned as out of order exactly when it's at or behind one that's matched.
   claim (result is some(:out_of_order(_)))
     == (mark is :landmark(index, _) and ride.matches.all.any(it => it.landmark >= index))
+
+  // A reading is held against the one that the forecast gave. "Yes, after a detour" takes the
+  // difference out of her progress.
+  claim if result is some(:far_from_notes(landmark, expected))
+      and ride.landmark_count == route.landmarks.size {
+    mark is :landmark(index, _)
+      and index == landmark
+      and distances_ahead(route, ride, scale)[index - ride.matches.frontier()].odometer == expected
+  }
 
   last = ride.matches.all.last() else return none
   if mark is :landmark(index, _) {

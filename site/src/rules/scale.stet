@@ -22,6 +22,15 @@ const settling_distance = 5 * one_unit
 // A landmark that's noted in the wrong place lengthens one leg and shortens the next. Dividing one
 // total by the other lets those errors cancel, which an average of the legs' ratios wouldn't.
 pub fn learn_scale(legs: [Leg]) -> Scale {
+  // It's all that was ridden over all that was noted, in the measured legs alone, between a half
+  // and double. Whatever those lack of 5 units is taken to agree.
+  spec all_noted = legs.filter(it => it.is_measured).sum(it => it.noted)
+  spec all_ridden = legs.filter(it => it.is_measured).sum(it => it.ridden)
+  spec lacking = max(0, 5_000 - all_noted)
+  claim result.ratio
+    == min(2_000_000, max(500_000, (all_ridden + lacking) * 1_000_000 / (all_noted + lacking)))
+  claim result.leg_count == legs.count(it => it.is_measured)
+
   measured = legs.filter(leg => leg.is_measured)
   if measured.is_empty() { return Scale {} }
   (noted, ridden) = (measured.sum(leg => leg.noted), measured.sum(leg => leg.ridden))

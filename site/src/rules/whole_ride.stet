@@ -56,3 +56,35 @@ proof fn stays_uncertain(evening: Ride, since: [Entry], ride: Ride) {
     stays_uncertain(evening, earlier, before)
   }
 }
+
+// A skip changes nothing later either. Without its skips, a log gives the same matches and trip.
+pub proof fn skips_make_no_difference(start: Ride, log: [Entry], ride: Ride, unskipped: Ride) {
+  require replayed(start, log) is some(it) and identical(it, ride)
+  require replayed(start, without_skips(log)) is some(it) and identical(it, unskipped)
+  claim ride.matches == unskipped.matches and ride.trip == unskipped.trip
+
+  if log.last() is some(last) {
+    earlier = log[..log.size - 1]
+    prove without_skips(log) == without_skips(earlier) + without_skips([last])
+    if replayed(start, earlier) is some(a) and replayed(start, without_skips(earlier)) is some(b) {
+      skips_make_no_difference(start, earlier, a, b)
+    }
+  }
+}
+
+spec fn without_skips(log: [Entry]) -> [Entry] { log.filter(it => it.event is not :skipped(_)) }
+
+// However long the log, a match stays as it was until she overrules it or rides back past it.
+pub proof fn a_match_stands_until_overruled(start: Ride, log: [Entry], ride: Ride, at: Size) {
+  require at < start.matches.all.size
+  require replayed(start, log) is some(it) and identical(it, ride)
+  require not log.any(
+    it => it.event is :read(_, :landmark(index, :overruling | :ridden_back))
+      and index <= start.matches.all[at].landmark
+  )
+  claim ride.matches.all.get(at) == start.matches.all[at]
+
+  if log.size > 0 and replayed(start, log[..log.size - 1]) is some(before) {
+    a_match_stands_until_overruled(start, log[..log.size - 1], before, at)
+  }
+}
