@@ -5,12 +5,14 @@ import widgets/toasts
 import ./editing
 import ./entering
 import ./outlook
+import ./rules/journey { Journey }
 import ./state
 import ./views/corrections { CorrectionSheet, ResetSheet }
 import ./views/dock { Dock }
 import ./views/learned { LearnedFigures }
 import ./views/notes_editor { NotesEditor }
 import ./views/panorama { Panorama }
+import ./views/question
 import ./views/reading_sheet { ReadingSheet }
 import ./views/roadbook { Roadbook }
 import ./views/sample_bar { SampleBar }
@@ -30,6 +32,39 @@ const config = site.Config {
     theme_color: "#27304f",
   },
 }
+
+// A match is overruled only by her answer to the question, with that landmark and that reading.
+claim before Journey.record(_, entry) {
+  if entry.event is :read(_, :landmark(_, :overruling | :ridden_back)) {
+    any question.said_yes(_, _, _) returned answer { answer == entry.event }
+  }
+}
+
+claim never uses question.said_yes except [question.OutOfOrder]
+
+// Her log is cleared, or left behind by new notes, only after she has agreed to that.
+claim before state.start_ride_again() { dialog.confirm returned true }
+
+claim before state.adopt(adopted) {
+  dialog.confirm returned true
+    or any Journey.under(_, _, _) returned carried_over { carried_over == adopted }
+}
+
+// There's no other way to change the ride, or to save anything but her plan and her draft.
+claim never uses state.keep except [
+  state.record,
+  state.amend,
+  state.undo_change,
+  state.start_ride_again,
+]
+
+claim never uses Storage.set except [
+  state.keep,
+  state.adopt,
+  state.set_plan,
+  editing.keep,
+  editing.close,
+]
 
 view Page() {
   <div class="page">

@@ -1,7 +1,7 @@
 // The sheet that's open, and what happens when the rider makes an entry or takes one back.
 import widgets/toasts
 import ./outlook
-import ./rules/entry { Event, Mark }
+import ./rules/entry { Event, PlainMark }
 import ./rules/journey { Conflict }
 import ./rules/ride { Refusal }
 import ./rules/units { Reading }
@@ -9,7 +9,7 @@ import ./state { Overtaken }
 import ./wording
 
 // A correction is of the entry at that position in the log.
-pub type Sheet = reading(Mark) | reset | correction(position: Size)
+pub type Sheet = reading(PlainMark) | reset | correction(position: Size)
 
 pub var sheet: Sheet? = none
 
@@ -23,7 +23,7 @@ pub fn open(opened: Sheet) { @sheet = opened }
 
 pub fn close() { @sheet = none }
 
-pub fn ask(mark: Mark) { open(:reading(mark)) }
+pub fn ask(mark: PlainMark) { open(:reading(mark)) }
 
 pub fn tap(landmark: Size) { ask(:landmark(landmark, :in_order)) }
 

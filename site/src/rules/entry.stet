@@ -21,6 +21,9 @@ pub type Mark =
   | rejoined
   | rejoined_elsewhere
 
+// A mark that can't unmatch a landmark. It's all that she can give before she has been questioned.
+pub type PlainMark = Mark where it is not :landmark(_, :overruling | :ridden_back)
+
 pub type Event = read(Reading, Mark) | skipped(landmark: Size) | rode_on | reset(Reading)
 
 pub data Entry { time: Time, event: Event }

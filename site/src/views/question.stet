@@ -3,10 +3,10 @@ import locale
 import ../entering
 import ../outlook
 import ../rules/doubt { Doubt }
-import ../rules/entry { Fit, Mark }
+import ../rules/entry { Event, Fit, PlainMark }
 import ../rules/units { Reading, exact, tenths }
 
-pub view Question(doubt: Doubt, reading: Reading, mark: Mark, on.back) {
+pub view Question(doubt: Doubt, reading: Reading, mark: PlainMark, on.back) {
   <div class="stack question">
     match doubt {
       :out_of_order(index) => <OutOfOrder landmark={index} reading={reading}/>
@@ -51,11 +51,17 @@ view OutOfOrder(landmark: Size, reading: Reading) {
     "Nothing changes."
   </Answer>
   if @earlier is not none {
-    <Answer label="Yes, I rode back to it" on.choose={use(landmark, :ridden_back, reading)}>
+    <Answer
+      label="Yes, I rode back to it"
+      on.choose={entering.enter(said_yes(landmark, :ridden_back, reading))}
+    >
       "All you’ve ridden since then becomes a detour.{@dropped}"
     </Answer>
   }
-  <Answer label="Yes, I was wrong before" on.choose={use(landmark, :overruling, reading)}>
+  <Answer
+    label="Yes, I was wrong before"
+    on.choose={entering.enter(said_yes(landmark, :overruling, reading))}
+  >
     "Match it here, at {exact(reading)}.{@dropped}"
   </Answer>
 }
@@ -90,4 +96,9 @@ view Answer(label: Str, is_safe: Bool = false, children: view(), on.choose) {
 
 fn use(landmark: Size, fit: Fit, reading: Reading) {
   entering.enter(:read(reading, :landmark(landmark, fit)))
+}
+
+// Her yes to a landmark that's out of order. By the claims in app.stet, nothing else can overrule.
+fn said_yes(landmark: Size, fit: Fit, reading: Reading) -> Event {
+  :read(reading, :landmark(landmark, fit))
 }

@@ -3,16 +3,16 @@ import widgets/dialog
 import ../entering
 import ../outlook
 import ../rules/doubt { Doubt, doubt_about }
-import ../rules/entry { Mark }
+import ../rules/entry { Mark, PlainMark }
 import ../rules/units { Reading, exact, read_distance, tenths }
 import ../state
 import ../wording
 import ./question { Question }
 
-pub view ReadingSheet(asked: Mark) {
+pub view ReadingSheet(asked: PlainMark) {
   // In the sample, the page can see the odometer for itself.
   var typed = if state.is_sample { exact(state.scene.odometer) } else { "" }
-  var mark = asked
+  var mark: PlainMark = asked
   var doubted: (Reading, Doubt)? = none
 
   fn consider(reading: Reading) {
@@ -32,7 +32,7 @@ pub view ReadingSheet(asked: Mark) {
   </dialog.Dialog>
 }
 
-view ReadingForm(edit mark: Mark, edit typed: Text, on.reading: Reading) {
+view ReadingForm(edit mark: PlainMark, edit typed: Text, on.reading: Reading) {
   var problem: Text? = none
   live last = outlook.ride.trip.odometer
 
@@ -75,7 +75,7 @@ view ReadingForm(edit mark: Mark, edit typed: Text, on.reading: Reading) {
   </form>
 }
 
-view Choice(edit mark: Mark, means: Mark, children: view()) {
+view Choice(edit mark: PlainMark, means: PlainMark, children: view()) {
   <label>
     <input type="radio" name="mark" checked={@mark == means} on.change={@mark = means}/>
     <span>children()</span>
