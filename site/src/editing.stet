@@ -47,6 +47,7 @@ pub action save(draft: Draft) {
   skip if running
 
   fresh = Journey { notes: draft.notes, odometer_unit: draft.odometer_unit }
+  state.read_again()
   carried_over = (state.own_journey else fresh).under(draft.notes, draft.odometer_unit)
   if carried_over is none and not await confirm_new_ride() { return }
   state.adopt(carried_over else fresh)

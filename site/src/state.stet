@@ -100,6 +100,9 @@ pub fn amend(position: Size, reading: Reading?) {
 
 pub fn start_ride_again() { change(journey => journey.log.clear()) }
 
+// Takes in whatever another tab has saved that this one hasn't yet heard of.
+pub fn read_again() { @store.read_again() }
+
 // Saves this as her own journey, and leaves the sample.
 pub fn adopt(adopted: Journey) {
   if @is_sample { @history.clear() } else { @history.record(@journey) }

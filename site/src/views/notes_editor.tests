@@ -1,4 +1,4 @@
-import test_tabs { BrowserTab, css, open_tab }
+import test_tabs { BrowserTab, css, open_tab, wait }
 import ../rules/notes { Notes }
 import ../page_helpers { give_reading, hill_notes, matched, open_at_bridge, text, water_reading }
 
@@ -101,6 +101,21 @@ test "adding a landmark mid-ride keeps the matches" {
     hill_notes.replace("10 Bridge", "5 Gate\n10 Bridge").replace("20 Pass", "15 Tap\n20 Pass"),
   )
   expect (matched(tab), water_reading(tab)) == ("112.0", "118.0")
+}
+
+test "saving the notes keeps a match from another tab that this one hasn't heard of" {
+  set_time_limit(120s)
+  tab = open_at_bridge()
+  give_reading(tab, "Tap Pass", "124")
+  with_pass = tab.stored(:unsent, "handlebar") else panic("the ride is saved")
+  tab.click("Undo")
+  wait(10s)  // The toasts would cover the editor's buttons.
+  tab.click("More")
+  tab.click("Edit or replace the notes")
+  tab.type("Notes", hill_notes.replace("Well", "Deep well"))
+  tab.store(:unsent, "handlebar", with_pass, is_heard: false)
+  tab.click("Use these notes")
+  expect matched(tab) == "124.0" and tab.is_visible("Deep well")
 }
 
 test "other notes start a new ride only if she agrees, and Undo brings the old one back" {
