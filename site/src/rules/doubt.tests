@@ -1,5 +1,5 @@
 import ./entry { Entry }
-import ./helpers { hill_route, marked, ride_of, tapped }
+import ./helpers { hill_route, marked, ride_of, route_of, tapped }
 
 // She matched the pass at 100.0, and it's now an hour later.
 fn doubt(tenths: Int, mark: Mark, since: [Entry] = []) -> Doubt? {
@@ -20,6 +20,14 @@ test "a landmark at or behind the last match is out of order" {
 test "a reading is questioned once it's off by three tenths of the leg" {
   expect doubt(each(1070, 1130), :landmark(3, :in_order)) is none
   expect doubt(each(1069, 1131), :landmark(3, :in_order)) == :far_from_notes(3, 110_000)
+}
+
+test "on a short leg, a reading is questioned once it's off by 1.5" {
+  (route, ride) = (route_of("0 Gate\n2 Ford"), ride_of([tapped(0, 0, 0)], landmark_count: 2))
+  ford = Mark.landmark(1, :in_order)
+  expect doubt_about(each(500, 3_500), ford, hour, route, ride, Scale {}) is none
+  expect doubt_about(each(499, 3_501), ford, hour, route, ride, Scale {})
+    == :far_from_notes(1, 2_000)
 }
 
 test "after a detour of unknown length, no reading is expected" {

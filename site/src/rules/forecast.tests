@@ -35,6 +35,11 @@ test "arrivals hold while she rides, and slip once the next landmark is overdue"
   expect arrivals(at_bridge(), 130) == [130, 160, 208]
 }
 
+test "a skipped landmark is never overdue, so the arrivals hold until the next one is" {
+  expect arrivals(at_bridge() + [skipped(2)], 130) == [130, 150, 198]
+  expect arrivals(at_bridge() + [skipped(2)], 160) == [160, 160, 208]
+}
+
 test "arrivals slip during a stop" {
   expect arrivals(at_bridge() + [marked(90, 1180, :stopped)], 100) == [130, 160, 208]
 }

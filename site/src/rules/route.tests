@@ -19,3 +19,8 @@ test "from the other end, distances count from there and the climb is a descent"
   expect landmarks.map(it => it.distance) == [0, 3_000, 13_000]
   expect landmarks.map(it => it.approach) == [:level, :level, :down]
 }
+
+test "turned round again, the descent is a climb" {
+  expect over_the_pass().reversed().reversed().landmarks.map(it => it.approach)
+    == [:level, :up, :level]
+}

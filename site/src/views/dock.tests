@@ -59,3 +59,11 @@ test "a slipped decimal point is questioned" {
   give_reading(tab, "Odometer", "1140")
   expect text(tab, "dialog [role=alert]") == "1140.0 is 1028.0 km on from your last reading."
 }
+
+test "the big button moves on from a landmark that she has clearly passed" {
+  (reading, offered) = each(("125", "I’m at Pass"), ("126", "I’m at Spring"))
+  tab = open_at_bridge()
+  wait(70m)
+  give_reading(tab, "Odometer", reading)
+  expect tab.attribute(css(".dock .big"), "aria-label") == offered
+}

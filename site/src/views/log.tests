@@ -69,3 +69,11 @@ test "removing a Stop from before its Ride on doesn't make her seem faster" {
   tab.click("Remove this entry")
   expect text(tab, ".learned > :nth-child(2) dd") == "12.0 km/h | over 12.0 km"
 }
+
+test "an odometer can be reset to any reading, which adds no distance" {
+  tab = open_at_bridge()
+  tab.click("More")
+  give_reading(tab, "My odometer was reset", "500")
+  tab.click("Log")
+  expect (water_reading(tab), text(tab, ".log dd")) == ("524.0", "12.0 km | 12.0 km | 0.0 km")
+}

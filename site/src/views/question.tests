@@ -70,3 +70,29 @@ test "an unmarked detour leaves the scale alone, and notes that are off change i
   answer(tab, label)
   expect water_reading(tab) == expected
 }
+
+// The totals are what's ridden, on the route and in detours.
+test "each answer puts the distance where it says" {
+  (button, reading, label, totals) = each(
+    ("Tap Pass", "130", "Yes, after a detour", "30.0 km | 24.0 km | 6.0 km"),
+    ("Tap Pass", "130", "Yes, the notes are off", "30.0 km | 30.0 km | 0.0 km"),
+    ("Tap Bridge", "117", "Yes, I rode back to it", "17.0 km | 12.0 km | 5.0 km"),
+    ("Tap Bridge", "117", "Yes, I was wrong before", "17.0 km | 17.0 km | 0.0 km"),
+  )
+  tab = open_at_bridge()
+  wait(30m)
+  give_reading(tab, button, reading)
+  answer(tab, label)
+  tab.click("Log")
+  expect text(tab, ".log dd") == totals
+}
+
+test "a leap isn't used until she says that it's right, and is then still a Stop" {
+  tab = open_at_bridge()
+  give_reading(tab, "Stop", "143")
+  answer(tab, "Check the reading")
+  expect text(tab, ".dock p") == "Last reading 112.0, just now"
+  tab.click("Save")
+  answer(tab, "It’s right")
+  expect text(tab, ".dock p") == "Stopped at 143.0. Times assume that you leave now."
+}
