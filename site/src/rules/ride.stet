@@ -27,6 +27,9 @@ pub type Ride {
   claim if @matches.all.last() is some(last) { @trip.confirmed == last.totals.on_route }
 
 pub fn Ride.new(landmark_count: Size) -> Ride {
+  claim result.landmark_count == landmark_count
+  claim result.matches.all.is_empty() and result.skipped.is_empty()
+
   Ride { landmark_count, trip: Trip(0, 0), matches: Matches() }
 }
 
@@ -69,6 +72,12 @@ pub fn Ride.record(edit self, entry: Entry) {
       == (index < @landmark_count
         and old @matches.all.all(it => it.landmark < index)
         and (reading >= old @trip.odometer or not old @has_started()))
+  }
+
+  // Before the first tap she can only skip. That tap starts the ride, with nothing ridden.
+  claim if succeeds and not old @has_started() and entry.event is not :skipped(_) {
+    entry.event is :read(_, :landmark(_, _))
+      and (@trip.ridden, @trip.totals.riding_seconds, @trip.is_stopped) == (0, 0, false)
   }
 
   // Once she has started, any other entry is accepted exactly when it makes sense where she is.
