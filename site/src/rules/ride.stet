@@ -360,7 +360,6 @@ pub fn replay(landmark_count: Size, log: [Entry]) -> (Ride, Size?) {
   var ride = Ride(landmark_count), first_refused: Size? = none
   for i, entry in log {
     invariant replayed(start, log[..i]) is some(so_far) and identical(ride, so_far)
-    invariant ride.landmark_count == landmark_count
     invariant (first_refused is none) == is_sound(start, log[..i])
     invariant if first_refused is some(at) {
       at < i and is_sound(start, log[..at]) and not is_sound(start, log[..at + 1])
