@@ -203,6 +203,11 @@ pub fn Journey.under(self, notes: Notes, odometer_unit: Unit) -> Journey? {
 fn Journey.route_in(self, notes_unit: Unit, odometer_unit: Unit) -> Route {
   claim result.landmarks.size == @route().landmarks.size
   claim every i, it in @route().landmarks { result.landmarks[i].name == it.name }
+  claim if Notes { ..@notes, unit: notes_unit }.read(odometer_unit) returns again {
+    if again.route.landmarks.map(it => it.name) == @route().landmarks.map(it => it.name) {
+      result == again.route
+    }
+  }
 
   route = @route()
   if notes_unit == @notes.unit and odometer_unit == @odometer_unit { return route }
