@@ -10,7 +10,7 @@ It's written in Stet, whose pages are experimental and have been tried mostly in
 estimates are only as good as the notes, so carry spare water.
 
     stet run --watch    # serves it at http://127.0.0.1:8080
-    stet test
+    stet test           # with --scripts, also opens it offline, which needs node and Chromium
     stet prove
     stet release        # writes the site to site/dist
 
@@ -35,38 +35,70 @@ my own notes**, and type or paste a line for each landmark:
 
 ## The rules that it keeps
 
-These are proved, of the code in site/src/rules.
+These are proved, of the code in site/src/rules. A proof starts from the landmarks as they were read
+from the notes, and says nothing of a call that panics, as on an overflow.
 
-- **Detours add to distance ridden, and never to progress.** Every turn of the odometer is counted
-  as ridden, exactly once. Nothing that's ridden between leaving the route and rejoining it counts
-  as distance along the route. After a wrong turn, she's credited with no more than she rode before
-  turning round, less the way back. (ride.stet, trip.stet)
+- **Detours add to distance ridden, and never to progress.** From the first tap, every turn of the
+  odometer is counted as ridden, exactly once. Nothing that's ridden between leaving the route and
+  rejoining it counts as distance along the route. After a wrong turn, she's credited with what she
+  rode before turning round, less the way back. "Yes, after a detour" takes the detour out of her
+  progress. Neither goes back beyond her last match. "Yes, I rode back to it" takes out all since
+  that match. An odometer reset or Ride on changes no distance. (ride.stet, trip.stet)
 - **A landmark that's out of order isn't used on a plain tap.** Matches are always in the route's
   order. A tap is flagged as out of order exactly when it's at or behind a match, and is refused
-  unless it's marked as overruling. Overruling leaves the matches before that landmark as they were.
-  A tap that's in order is accepted, unless the odometer has gone backward. That the page then asks
-  her, and overrules only on her answer, is only tested. (matches.stet, ride.stet, doubt.stet)
-- **Skipping a landmark changes no match** and no distance. Any landmark beyond the last match can
-  be skipped. (ride.stet)
-- **More than 8 hours between readings is never riding time.** A reading adds the time since the
+  unless it's marked as overruling. A match stays as it was through any later entries, until she
+  overrules at or behind it. A tap that's in order is accepted, unless the odometer has gone
+  backward. (matches.stet, ride.stet, doubt.stet, whole_ride.stet)
+- **Skipping a landmark changes no match** and no distance, then or later. Any landmark beyond the
+  last match can be skipped, and is recorded as skipped until she taps it. No other is. (ride.stet,
+  whole_ride.stet)
+- **The ride is its log,** with each entry applied in turn by those rules. An entry is logged
+  exactly when the ride accepts it. A correction changes one reading and a removal drops one entry,
+  exactly when no entry would then be refused. (ride.stet, journey.stet)
+- **A ride that's carried over to edited notes keeps every match,** with its reading and its time,
+  at a landmark of the same name or one that's renamed in place. That's checked on every call, and
+  if it fails the ride isn't carried over. Every entry is kept, but for the skip of a landmark that
+  isn't found. If the landmarks keep their names and their noted distances, a log with no refused
+  entry is always kept as it is. Otherwise, which of several landmarks with one name is meant is
+  only tested. (journey.stet)
+- **More than 8 hours between readings never goes into her pace.** A reading adds the time since the
   last reading or Ride on only if she has moved, with no stop marked, within 8 hours. If she has
-  moved after any longer, the riding time is flagged as uncertain, unless she rode back to a match,
-  which takes back all the time since. That a flagged leg teaches the scale and no pace is only
-  tested. After more than 8 hours, no arrival takes her to have already set off. (ride.stet,
-  forecast.stet)
-- **The way to go** to a landmark is the notes' distance from the last match, by her scale, less
-  what she has since ridden along the route. The scale and its arithmetic are only tested.
-  (forecast.stet)
+  moved after any longer, no leg across that gap is timed, whatever she enters later, unless she
+  rides back to a landmark at or behind her last match before it. Riding back takes back all the
+  time since that match. The pace depends on the timed legs alone, and whether a leg counts toward
+  the scale doesn't depend on its time. Working out the speeds from the timed legs is only tested.
+  (ride.stet, legs.stet, pace.stet, whole_ride.stet)
+- **The forecast has every landmark after the last match,** in order, with its own water and
+  shelter. The way to go is the notes' distance from that match, by her scale, less what she has
+  since ridden along the route, and the reading is that much above her last. The scale is what she
+  rode over what was noted, in the measured legs, within the limits below. (forecast.stet,
+  scale.stet)
+- **No arrival is in the past,** or earlier than a nearer landmark's. During a stop or a detour, or
+  after more than 8 hours, none takes her to have already set off. "If slow" adds the margin that's
+  given below. Turning distances and speeds into times is only tested. (forecast.stet)
 - **Of the landmarks in the forecast,** the next water is the first with water that she has neither
   skipped nor clearly passed. The shelter is the last such shelter whose arrival, even if slow, is
-  by her stopping time. No arrival is in the past. Otherwise, working out the arrivals and the
-  margins is only tested. (advice.stet, forecast.stet)
+  by her stopping time. A landmark isn't clearly passed until she's more than its ± beyond it, which
+  is at least 0.2 km (or miles) and is otherwise only tested. A shelter behind her has a roof and
+  wasn't skipped, but that it's the nearest, and how far back, is only tested. (advice.stet,
+  forecast.stet)
 
-All else is only tested: reading the notes, learning the scale and the pace, correcting the log,
-carrying a ride over to edited notes, saving, and all that the page shows. One test compares the
-forecast with a pretend rider who knows where she really is, through generated stops, detours and
-resets. Opening offline was tried by hand in Chromium, and has no test. Adding the page to a home
-screen hasn't been tried.
+These are proved of every handler on the page, by the claims in site/src/app.stet. They rest on
+Stet's experimental model of how a page runs.
+
+- **The page overrules a match only on her answer.** An entry that overrules, or rides back, is
+  recorded only from the question about a landmark that's out of order. Which of its buttons gives
+  which answer is only tested.
+- **Her log is cleared, or left behind by new notes, only after she has said yes** in a dialog.
+  Otherwise the ride is saved only by an entry, a correction or removal in the Log, Undo, or notes
+  that it was carried over to. That each of those hands the rules what she chose is only tested.
+
+All else is only tested: reading the notes, when a reading is too far off, the time of day, saving,
+sharing a ride between tabs, and all that the page shows. So is outlook.stet, which passes each
+rule's answer to the next. One test compares the forecast with a pretend rider who knows where she
+really is, through generated stops, detours and resets. test/offline.mjs visits the built page once
+in Chromium, stops the server, and then opens it again to take notes and keep a ride. A weak signal,
+and adding the page to a home screen, haven't been tried.
 
 These must hold too, and are tested on generated lines of notes, but not proved.
 
@@ -78,7 +110,8 @@ These must hold too, and are tested on generated lines of notes, but not proved.
 ## What it decides, where the brief is silent
 
 - **The scale** is all the measured distance over all the noted distance, between a half and double.
-  A leg is left out if its length is uncertain, or it's nowhere near the notes.
+  Until 5 km (or miles) of the notes are measured, the rest of that is taken to agree. A leg is
+  left out if its length is uncertain, or it's nowhere near the notes.
 - **A hill** is a stretch of 1.5% or more. Until a slope has been timed, the guesses are 8 km/h up,
   15 level and 24 down, slowed if she has been slower. A leg with a detour in it isn't timed.
 - **"Probably"** means even if the going takes 25% longer, or 15% once three legs are timed. That's
@@ -95,9 +128,9 @@ These must hold too, and are tested on generated lines of notes, but not proved.
   leg isn't timed.
 - **A reading is also questioned** if it's off from the notes by over 30% of the leg and 1.5 km (or
   miles), or is farther than anyone could have ridden.
-- **Edited notes** keep her ride if every match can be kept, and otherwise she's asked before a new
-  one is started. A tap or a skip follows its landmark's name, to the nearest of several, or stays
-  with a landmark that's renamed in place. A deleted landmark's skip goes with it.
+- **Edited notes** keep her ride if every tap and match can be kept, in order, and otherwise she's
+  asked before a new one is started. A tap or a skip follows its landmark's name, to the nearest of
+  several, or stays with a landmark that's renamed in place. A deleted landmark's skip goes with it.
 - **A riding day ends at 3 a.m.,** so at midnight she's still past a stopping time of 6 p.m.
 - **Water and shelter are guessed cautiously** from English words in a name. A river isn't water,
   and nor is a dry well, unless the line says `water`. A landmark that's just named "Water" counts
@@ -118,7 +151,8 @@ These must hold too, and are tested on generated lines of notes, but not proved.
 ## The code
 
 site/src/rules has the rules, with no vars or views. state.stet saves the notes and the log, and
-outlook.stet works out the rest from them. site/src/views draws it.
+outlook.stet works out the rest from them. site/src/views draws it. rules/whole_ride.stet has only
+proofs, and proofs/found holds the prover's longer searches.
 
 It uses Stet's look, dialogs, menus, tabs, toasts, icons, file button, code field, data table and
 undo. It leaves extra/zoomable, since the panorama follows the rider by itself and needs no hands.
