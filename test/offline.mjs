@@ -10,12 +10,11 @@ import { tmpdir } from "node:os";
 import { extname, join } from "node:path";
 import { setTimeout as sleep } from "node:timers/promises";
 
-const { SITE, PORT, CHROME, CHROME_PATH } = process.env;
+const { SITE, CHROME, CHROME_PATH } = process.env;
 const patienceMs = 30_000;
 
 // The site is meant to work in any folder.
 const folder = "/handlebar/";
-const address = `http://127.0.0.1:${PORT}${folder}`;
 const types = { ".html": "text/html", ".js": "text/javascript", ".css": "text/css" };
 
 // Nothing may go into the browser's own cache, or that could pass for working offline.
@@ -34,7 +33,8 @@ async function serve(request, response) {
 async function visit(profile, steps) {
   const flags = ["--headless", "--remote-debugging-pipe", "--disable-background-networking"];
   if (process.getuid?.() === 0) flags.push("--no-sandbox"); // Chromium has none for root.
-  const browser = spawn(CHROME_PATH ?? CHROME ?? "chromium", [...flags, `--user-data-dir=${profile}`], {
+  flags.push(`--user-data-dir=${profile}`);
+  const browser = spawn(CHROME_PATH ?? CHROME ?? "chromium", flags, {
     stdio: ["ignore", "ignore", "ignore", "pipe", "pipe"],
     timeout: 4 * patienceMs,
   });
@@ -73,6 +73,7 @@ function connect(browser, exited) {
     input.write(JSON.stringify({ id, method, params, sessionId }) + "\0");
     const reply = await Promise.race([replied, exited.then(() => null)]);
     assert.ok(reply, `the browser went before it answered ${method}`);
+    assert.ok(!reply.error, `${method}: ${reply.error?.message}`);
     return reply.result;
   };
 }
@@ -83,7 +84,8 @@ function pageOf(send) {
     const expression = `(${read})(...${JSON.stringify(args)})`;
     const deadline = Date.now() + patienceMs;
     for (;;) {
-      const found = (await send("Runtime.evaluate", { expression, awaitPromise: true }))?.result.value;
+      const { result } = await send("Runtime.evaluate", { expression, awaitPromise: true });
+      const found = result.value;
       if (found === expected) return;
       if (Date.now() > deadline) assert.equal(found, expected, `${expression} gave ${found}`);
       await sleep(50);
@@ -120,11 +122,11 @@ async function giveReading(page, button, reading) {
   await page.click("Save");
 }
 
+const server = createServer(serve).listen(0, "127.0.0.1");
+await once(server, "listening");
+const address = `http://127.0.0.1:${server.address().port}${folder}`;
 const profile = await mkdtemp(join(tmpdir(), "handlebar-"));
-const server = createServer(serve).listen(PORT, "127.0.0.1");
 try {
-  await once(server, "listening");
-
   // She only glances at the sample, so the editor has never been shown.
   await visit(profile, async (page) => {
     await page.shows(".water .place", "Cairn spring");
