@@ -96,3 +96,17 @@ test "a leap isn't used until she says that it's right, and is then still a Stop
   answer(tab, "It’s right")
   expect text(tab, ".dock p") == "Stopped at 143.0. Times assume that you leave now."
 }
+
+test "riding back makes a detour of a wrong turn that she didn't retrace" {
+  tab = open_at_bridge()
+  wait(20m)
+  give_reading(tab, "Wrong turn", "116")
+  tab.click("Back on the route")
+  tab.click("Somewhere else")
+  tab.type(css("#reading"), "119")
+  tab.click("Save")
+  give_reading(tab, "Tap Bridge", "121")
+  answer(tab, "Yes, I rode back to it")
+  tab.click("Log")
+  expect text(tab, ".log dd") == "21.0 km | 12.0 km | 9.0 km"
+}
