@@ -88,3 +88,17 @@ pub proof fn a_match_stands_until_overruled(start: Ride, log: [Entry], ride: Rid
     a_match_stands_until_overruled(start, log[..log.size - 1], before, at)
   }
 }
+
+// Whatever she did in between, all that she has ridden since a match is a detour once she has
+// ridden back to it. `then` is the ride just as that match was made.
+pub proof fn riding_back_is_all_detour(then: Ride, later: Ride, back: Entry) {
+  require then.matches.all.last() is some(it)
+    and it.totals == then.trip.totals
+    and later.matches.all.has(it)
+    and back.event is :read(_, :landmark(index, :ridden_back))
+    and index == it.landmark
+  require later.refusal_of(back) is none
+  claim if later.after(back) is some(now) {
+    now.trip.detours - then.trip.detours == now.trip.ridden - then.trip.ridden
+  }
+}
