@@ -23,6 +23,7 @@ pub type Ride {
     it.landmark < @landmark_count and 0 <= it.totals.on_route <= @trip.confirmed
   }
   claim every it in @matches.all { it.totals.time_gaps <= @trip.totals.time_gaps }
+  claim every it in @matches.all { 0 <= it.totals.unplaced <= @trip.ridden - it.totals.on_route }
   // What she has ridden since the last match is counted from that very match.
   claim if @matches.all.last() is some(last) { @trip.confirmed == last.totals.on_route }
 
@@ -195,12 +196,14 @@ pub fn Ride.record(edit self, entry: Entry) {
   }
 
   // Whatever isn't progress is a detour, but for the way out of a wrong turn that she hasn't
-  // retraced.
-  claim if succeeds and old @has_started() {
-    @trip.unplaced
-      == old @trip.unplaced + match (entry.event, old @trip.course) {
+  // retraced. Riding back to a landmark takes that back too, with the rest of the totals.
+  claim if succeeds
+      and old @has_started()
+      and entry.event is not :read(_, :landmark(_, :ridden_back)) {
+    @trip.totals.unplaced
+      == old @trip.totals.unplaced + match (entry.event, old @trip.course) {
         (:read(_, :turned_round), _) => moved
-        (:read(_, :rejoined | :landmark(_, :ridden_back)), :wrong_turn(outward, _)) => -outward
+        (:read(_, :rejoined), :wrong_turn(outward, _)) => -outward
         else => 0
       }
   }

@@ -13,6 +13,8 @@ pub type Course =
 // Running totals, whose differences between two landmarks describe the leg between them.
 pub data Totals {
   on_route: Int = 0,
+  // What was ridden before a wrong turn was noticed, while nobody can say which kind it was.
+  unplaced: Int = 0,
   riding_seconds: Int = 0,
   // How often something has happened that makes the distance along the route uncertain.
   distance_gaps: Int = 0,
@@ -28,16 +30,14 @@ pub type Trip {
   pub readonly is_stopped: Bool = false,
   pub readonly ridden: Int = 0,
   pub readonly detours: Int = 0,
-  // What was ridden before a wrong turn was noticed, while nobody can say which kind it was.
-  pub readonly unplaced: Int = 0,
   pub readonly totals: Totals = Totals {},
   // How much of the distance along the route a landmark has confirmed.
   pub readonly confirmed: Int = 0,
 }
   // All that's ridden is counted exactly once.
-  claim @ridden == @totals.on_route + @detours + @unplaced
-  claim 0 <= @confirmed <= @totals.on_route and @detours >= 0 and @unplaced >= 0
-  claim if @course is :wrong_turn(outward, back) { 0 <= outward <= @unplaced and back >= 0 }
+  claim @ridden == @totals.on_route + @detours + @totals.unplaced
+  claim 0 <= @confirmed <= @totals.on_route and @detours >= 0 and @totals.unplaced >= 0
+  claim if @course is :wrong_turn(outward, back) { 0 <= outward <= @totals.unplaced and back >= 0 }
 
 pub fn Trip.new(odometer: Reading, time: Time) -> Trip { Trip { odometer, time } }
 
@@ -118,7 +118,7 @@ pub fn Trip.turn_round(edit self, reading: Reading, time: Time) {
   @count_time(outward, time)
   @totals.time_gaps += 1
   @course = :wrong_turn(outward, 0)
-  @unplaced += outward
+  @totals.unplaced += outward
   @ridden += outward
   @odometer = reading
 }
@@ -133,7 +133,7 @@ pub fn Trip.rejoin(edit self) {
   }
 
   if replace(edit @course, :on_route) is :wrong_turn(outward, back) {
-    @unplaced -= outward
+    @totals.unplaced -= outward
     @totals.on_route += outward
     @recount_as_detour(back)
   }
@@ -168,14 +168,9 @@ pub fn Trip.confirm(edit self) {
 
 // She has ridden back to a landmark at which the totals were `then`. All since was a detour.
 pub fn Trip.return_to(edit self, then: Totals) {
-  require 0 <= then.on_route <= @totals.on_route
+  require then.on_route >= 0 and then.unplaced >= 0 and then.on_route + then.unplaced <= @ridden
 
-  if @course is :wrong_turn(outward, _) {
-    @unplaced -= outward
-    @detours += outward
-  }
-
-  @detours += @totals.on_route - then.on_route
+  @detours = @ridden - then.on_route - then.unplaced
   @totals = then
   @confirmed = then.on_route
   @course = :on_route

@@ -53,7 +53,9 @@ view Totals() {
     <Total label="Ridden" distance={@trip.ridden}/>
     <Total label="On the route" distance={@trip.totals.on_route}/>
     <Total label="Detours" distance={@trip.detours}/>
-    if @trip.unplaced > 0 { <Total label="Could be either" distance={@trip.unplaced}/> }
+    if @trip.totals.unplaced > 0 {
+      <Total label="Could be either" distance={@trip.totals.unplaced}/>
+    }
   </dl>
 }
 
