@@ -1,5 +1,5 @@
 import test_tabs { BrowserTab, css, role, wait }
-import ../page_helpers { give_reading, matched, open_at_bridge, text, water_reading }
+import ../page_helpers { give_reading, matched, open_at_bridge, open_notes, text, water_reading }
 
 with test_tabs
 
@@ -109,4 +109,24 @@ test "riding back makes a detour of a wrong turn that she didn't retrace" {
   answer(tab, "Yes, I rode back to it")
   tab.click("Log")
   expect text(tab, ".log dd") == "21.0 km | 12.0 km | 9.0 km"
+}
+
+test "she can ride back to a shelter that she passed without a tap, and it isn't progress" {
+  tab = open_notes("0 Gate\n20 Bridge\n25 Hut\n30 Ford\n50 Well")
+  give_reading(tab, "Tap Gate", "100")
+  wait(80m)
+  give_reading(tab, "Tap Bridge", "120")
+  wait(40m)
+  give_reading(tab, "Tap Ford", "130")
+  expect text(tab, ".shelter .aside") == "Behind you: Hut, 5.0 km back."
+  wait(20m)
+  tab.click("Show 3 earlier landmarks")
+  give_reading(tab, "Tap Hut", "135")
+  expect tab.is_visible("All you’ve ridden since Ford becomes a detour. This unmatches Ford.")
+  answer(tab, "Yes, I rode back to it")
+  expect (matched(tab), water_reading(tab)) == ("100.0 | 120.0 | 135.0", "160.0")
+
+  // Nothing says how much of the way from the bridge to the ford came before the hut.
+  tab.click("Log")
+  expect text(tab, ".log dd") == "35.0 km | 20.0 km | 5.0 km | 10.0 km"
 }
