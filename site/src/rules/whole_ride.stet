@@ -102,3 +102,24 @@ pub proof fn riding_back_is_all_detour(then: Ride, later: Ride, back: Entry) {
     now.trip.detours - then.trip.detours == now.trip.ridden - then.trip.ridden
   }
 }
+
+// She can ride back to any landmark that she has passed, whether or not she tapped it. That's never
+// progress, and the page learns nothing from the way back.
+pub proof fn riding_back_is_never_progress(route: Route, ride: Ride, back: Entry, index: Size) {
+  require back.event is :read(reading, :landmark(tapped, :ridden_back))
+    and tapped == index
+    and reading >= ride.trip.odometer
+  require index < ride.matches.frontier()
+  claim ride.refusal_of(back) is none
+  claim if ride.after(back) is some(now) {
+    every it in ride.matches.all {
+      if it.landmark >= index { now.trip.totals.on_route <= it.totals.on_route }
+    }
+  }
+
+  claim if ride.matches.find(index) is none and ride.after(back) is some(now) {
+    if legs_of(route, now.matches) returns legs and legs.last() is some(leg) {
+      not leg.is_measured and not leg.is_timed
+    }
+  }
+}
