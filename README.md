@@ -42,8 +42,10 @@ from the notes, and says nothing of a call that panics, as on an overflow.
   odometer is counted as ridden, exactly once. Nothing that's ridden between leaving the route and
   rejoining it counts as distance along the route. After a wrong turn, she's credited with what she
   rode before turning round, less the way back. "Yes, after a detour" takes the detour out of her
-  progress. Neither goes back beyond her last match. "Yes, I rode back to it" takes out all since
-  that match. An odometer reset or Ride on changes no distance. (ride.stet, trip.stet)
+  progress. Neither goes back beyond her last match. "Yes, I rode back to it" makes a detour of all
+  since that match. If she hadn't tapped that landmark, her progress goes back to the match before
+  it, and the leg between them teaches nothing. An odometer reset or Ride on changes no distance.
+  (ride.stet, trip.stet, whole_ride.stet)
 - **A landmark that's out of order isn't used on a plain tap.** Matches are always in the route's
   order. A tap is flagged as out of order exactly when it's at or behind a match, and is refused
   unless it's marked as overruling. A match stays as it was through any later entries, until she
@@ -65,9 +67,9 @@ from the notes, and says nothing of a call that panics, as on an overflow.
   last reading or Ride on only if she has moved, with no stop marked, within 8 hours. If she has
   moved after any longer, no leg across that gap is timed, whatever she enters later, unless she
   rides back to a landmark at or behind her last match before it. Riding back takes back all the
-  time since that match. The pace depends on the timed legs alone, and whether a leg counts toward
-  the scale doesn't depend on its time. Working out the speeds from the timed legs is only tested.
-  (ride.stet, legs.stet, pace.stet, whole_ride.stet)
+  time since that match, or the next one. The pace depends on the timed legs alone, and whether a
+  leg counts toward the scale doesn't depend on its time. Working out the speeds from the timed legs
+  is only tested. (ride.stet, legs.stet, pace.stet, whole_ride.stet)
 - **The forecast has every landmark after the last match,** in order, with its own water and
   shelter. The way to go is the notes' distance from that match, by her scale, less what she has
   since ridden along the route, and the reading is that much above her last. The scale is what she

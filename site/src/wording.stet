@@ -39,7 +39,7 @@ pub table refusal(reason: Refusal) -> Str {
   :no_such_landmark   => "That landmark isn’t in the notes."
   :odometer_went_back => "The odometer would go backward."
   :out_of_order       => "The landmarks would be out of order."
-  :not_matched        => "You can only ride back to a landmark that you’ve matched."
+  :not_passed         => "You can only ride back to a landmark that you’ve passed."
   :already_off_route  => "You’d leave the route while you were already off it."
   :not_off_route      => "You’d rejoin the route without having left it."
 }

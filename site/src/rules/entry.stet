@@ -8,7 +8,7 @@ pub type Fit =
   | after_detour(length: Reading)
   // It's out of order, and she has said that the matches in its way were her mistakes.
   | overruling
-  // It's already matched, and she has said that she rode back to it.
+  // She has already passed it, and has said that she rode back to it.
   | ridden_back
 
 // What was happening as she read the odometer.

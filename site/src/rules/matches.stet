@@ -14,6 +14,7 @@ pub type Matches { pub readonly all: List<Match> = [] }
 fn comes_before(a: Match, b: Match) -> Bool {
   a.landmark < b.landmark
     and a.totals.on_route <= b.totals.on_route
+    and a.totals.distance_gaps <= b.totals.distance_gaps
     and a.totals.time_gaps <= b.totals.time_gaps
 }
 
@@ -27,6 +28,18 @@ pub fn Matches.find(self, landmark: Size) -> Match? {
   claim if result is some(found) { found.landmark == landmark and @all.has(found) }
 
   @all.first_where(it => it.landmark == landmark)
+}
+
+// The match of this landmark, or else the first beyond it.
+pub fn Matches.first_from(self, landmark: Size) -> Match? {
+  claim match result {
+    some(found) => @all.has(found) and found.landmark >= landmark and every it in @all {
+      if it.landmark >= landmark { it == found or comes_before(found, it) }
+    }
+    none => @all.all(it => it.landmark < landmark)
+  }
+
+  @all.first_where(it => it.landmark >= landmark)
 }
 
 // The first landmark that can be matched without putting the route out of order.

@@ -9,7 +9,7 @@ pub type Refusal =
   | no_such_landmark
   | odometer_went_back
   | out_of_order
-  | not_matched
+  | not_passed
   | already_off_route
   | not_off_route
 
@@ -22,6 +22,7 @@ pub type Ride {
   claim every it in @matches.all {
     it.landmark < @landmark_count and 0 <= it.totals.on_route <= @trip.confirmed
   }
+  claim every it in @matches.all { it.totals.distance_gaps <= @trip.totals.distance_gaps }
   claim every it in @matches.all { it.totals.time_gaps <= @trip.totals.time_gaps }
   claim every it in @matches.all { 0 <= it.totals.unplaced <= @trip.ridden - it.totals.on_route }
   // What she has ridden since the last match is counted from that very match.
@@ -94,7 +95,7 @@ pub fn Ride.record(edit self, entry: Entry) {
         :skipped(index) | :read(_, :landmark(index, :in_order | :after_detour(_))) =>
           index < @landmark_count and old @matches.all.all(it => it.landmark < index)
         :read(_, :landmark(index, :overruling)) => index < @landmark_count
-        :read(_, :landmark(index, :ridden_back)) => old @matches.all.any(it => it.landmark == index)
+        :read(_, :landmark(index, :ridden_back)) => old @matches.all.any(it => it.landmark >= index)
         :read(_, :left_route | :turned_round) => old @trip.course is :on_route
         :read(_, :rejoined | :rejoined_elsewhere) => old @trip.course is not :on_route
         else => true
@@ -180,14 +181,18 @@ pub fn Ride.record(edit self, entry: Entry) {
   }
 
   // This is exactly what each reading does to her progress. "Yes, after a detour" takes the detour
-  // out of it, and "Yes, I rode back to it" all that she has ridden since that match.
+  // out of it, and "Yes, I rode back to it" all that she has ridden since that match. If she hadn't
+  // matched it, that's all since the match before.
   spec progress = old @trip.totals.on_route + if old @trip.course is :on_route { moved } else { 0 }
   claim if succeeds and old @has_started() and entry.event is :read(_, mark) {
     match (mark, old @trip.course) {
       (:landmark(_, :after_detour(length)), _) =>
         @trip.totals.on_route == max(old @trip.confirmed, progress - length)
-      (:landmark(index, :ridden_back), _) =>
-        (old @matches).all.any(it => it.landmark == index and it.totals == @trip.totals)
+      (:landmark(index, :ridden_back), _) => match (old @matches).find(index) {
+        some(it) => @trip.totals == it.totals
+        none => @trip.totals.on_route
+          == (@matches.all[..@matches.all.size - 1].last()?.totals.on_route else 0)
+      }
       (:turned_round, _) => @trip.totals.on_route == old @trip.totals.on_route
       (:rejoined, :wrong_turn(outward, back)) =>
         @trip.totals.on_route == max(old @trip.confirmed, progress + outward - back - moved)
@@ -220,8 +225,8 @@ pub fn Ride.record(edit self, entry: Entry) {
 
   claim if succeeds and old @has_started() {
     if entry.event is :read(_, :landmark(index, :ridden_back)) {
-      // Riding back to a landmark takes back all the time since it was matched.
-      @trip.totals.riding_seconds == (old @matches).find(index)?.totals.riding_seconds
+      // Riding back to a landmark takes back all the time since it, or the next one, was matched.
+      @trip.totals.riding_seconds == (old @matches).first_from(index)?.totals.riding_seconds
     } else {
       @trip.totals.riding_seconds == old @trip.totals.riding_seconds + added_seconds
         and @trip.totals.time_gaps >= old @trip.totals.time_gaps + added_gaps
@@ -282,7 +287,7 @@ pub fn Ride.refusal_of(self, entry: Entry) -> Refusal? {
   :read(reading, mark) = entry.event else return none
   if @has_started() and reading < @trip.odometer { return :odometer_went_back }
   match mark {
-    :landmark(index, :ridden_back) if @matches.find(index) is none => :not_matched
+    :landmark(index, :ridden_back) if index >= @matches.frontier() => :not_passed
     :turned_round | :left_route if @trip.is_off_route() => :already_off_route
     :rejoined | :rejoined_elsewhere if not @trip.is_off_route() => :not_off_route
     else => none
@@ -294,12 +299,16 @@ fn Ride.tap(edit self, index: Size, fit: Fit, reading: Reading, time: Time) {
 
   if @has_started() { @trip.advance(reading, time) } else { @trip = Trip(reading, time) }
   if fit is :after_detour(length) { @trip.admit_detour(length) }
-  if fit is :ridden_back and @matches.find(index) is some(earlier) {
-    @trip.return_to(earlier.totals)
+  passed = copy @matches.first_from(index)
+  @matches.drop_from(index)
+  if fit is :ridden_back and passed is some(it) {
+    @trip.return_to(it.totals)
+    if it.landmark > index {
+      @trip.return_partway(@matches.all.last()?.totals.on_route else 0)
+    }
   }
 
   @trip.confirm()
-  @matches.drop_from(index)
   @matches.add(Match { landmark: index, odometer: reading, time, totals: @trip.totals })
   _ = @skipped.swap_remove(index)
 }

@@ -33,7 +33,7 @@ test "overruling drops only the matches that are in the way" {
 
 test "riding back to a landmark undoes the progress since" {
   var ride = three_matched()
-  expect ride.record(tapped(70, 740, 2, fit: :ridden_back)) fails :not_matched
+  expect ride.record(tapped(70, 740, 5, fit: :ridden_back)) fails :not_passed
   ride.record(tapped(70, 740, 1, fit: :ridden_back))
   expect ride.matched() == [(0, 0), (1, 6_000)]
   expect (ride.trip.ridden, ride.trip.detours) == (24_000, 18_000)

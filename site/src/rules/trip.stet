@@ -13,7 +13,7 @@ pub type Course =
 // Running totals, whose differences between two landmarks describe the leg between them.
 pub data Totals {
   on_route: Int = 0,
-  // What was ridden before a wrong turn was noticed, while nobody can say which kind it was.
+  // What was ridden before she turned back, while nobody can say which kind it was.
   unplaced: Int = 0,
   riding_seconds: Int = 0,
   // How often something has happened that makes the distance along the route uncertain.
@@ -174,4 +174,16 @@ pub fn Trip.return_to(edit self, then: Totals) {
   @totals = then
   @confirmed = then.on_route
   @course = :on_route
+}
+
+// She has ridden back further still, to somewhere after her progress was `known`. Nothing says how
+// much of the way since then she has undone.
+pub fn Trip.return_partway(edit self, known: Int) {
+  require 0 <= known <= @totals.on_route
+
+  @totals.unplaced += @totals.on_route - known
+  @totals.on_route = known
+  @confirmed = known
+  @totals.distance_gaps += 1
+  @totals.time_gaps += 1
 }

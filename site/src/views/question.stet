@@ -38,6 +38,11 @@ view OutOfOrder(landmark: Size, reading: Reading) {
   live later = outlook.ride.matches.all.filter(it => it.landmark > landmark)
   live later_names = locale.list(@later.map(it => outlook.name_of(it.landmark)))
   live dropped = if @later.is_empty() { "" } else { " This unmatches {@later_names}." }
+  live since = if @earlier is none and @later.first() is some(next) {
+    outlook.name_of(next.landmark)
+  } else {
+    "then"
+  }
 
   <h2>"Is this really {@name}?"</h2>
   <p role="alert">
@@ -50,14 +55,12 @@ view OutOfOrder(landmark: Size, reading: Reading) {
   <Answer label="No, keep my matches" is_safe={true} on.choose={entering.close()}>
     "Nothing changes."
   </Answer>
-  if @earlier is not none {
-    <Answer
-      label="Yes, I rode back to it"
-      on.choose={entering.enter(said_yes(landmark, :ridden_back, reading))}
-    >
-      "All you’ve ridden since then becomes a detour.{@dropped}"
-    </Answer>
-  }
+  <Answer
+    label="Yes, I rode back to it"
+    on.choose={entering.enter(said_yes(landmark, :ridden_back, reading))}
+  >
+    "All you’ve ridden since {@since} becomes a detour.{@dropped}"
+  </Answer>
   <Answer
     label="Yes, I was wrong before"
     on.choose={entering.enter(said_yes(landmark, :overruling, reading))}
