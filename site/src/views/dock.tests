@@ -67,3 +67,17 @@ test "the big button moves on from a landmark that she has clearly passed" {
   give_reading(tab, "Odometer", reading)
   expect tab.attribute(css(".dock .big"), "aria-label") == offered
 }
+
+// She climbs at 8 km/h, and only sees that the page is still stopped as she reaches the bridge.
+test "a Ride on that's pressed on arriving doesn't quicken her pace" {
+  tab = open_notes()
+  give_reading(tab, "Tap Low village", "100")
+  wait(30m)
+  give_reading(tab, "Stop", "104")
+  wait(65m)
+  tab.click("Ride on")
+  wait(10s)
+  give_reading(tab, "Tap Bridge", "110")
+  expect text(tab, ".learned > :nth-child(2) dd") == "8.0 km/h | a guess"
+  expect text(tab, ".learned > :first-child dd") == "0.0% | vs. the notes"
+}
