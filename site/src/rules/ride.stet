@@ -233,6 +233,15 @@ pub fn Ride.record(edit self, entry: Entry) {
     }
   }
 
+  // No distance goes into her pace without the time that it would take at 80 units an hour.
+  claim if succeeds
+      and old @has_started()
+      and entry.event is not :read(_, :landmark(_, :ridden_back))
+      and @trip.totals.time_gaps == old @trip.totals.time_gaps {
+    (@trip.ridden - old @trip.ridden) * hour
+      <= 80_000 * (@trip.totals.riding_seconds - old @trip.totals.riding_seconds)
+  }
+
   // A stop lasts from when she marks it until she rides on, or the odometer moves.
   claim if succeeds and old @has_started() {
     @trip.is_stopped == match entry.event {
