@@ -64,8 +64,8 @@ from the notes, and says nothing of a call that panics, as on an overflow.
   entry is always kept as it is. Otherwise, which of several landmarks with one name is meant is
   only tested. (journey.stet)
 - **More than 8 hours between readings never goes into her pace.** A reading adds the time since the
-  last reading or Ride on only if she has moved, with no stop marked, within 8 hours. If she has
-  moved after any longer, no leg across that gap is timed, whatever she enters later, unless she
+  last reading or Ride on only if she has moved, with no stop marked, within 8 hours, and at no more
+  than 80 km/h (or mph). If she has moved after more than 8 hours, no leg across that gap is timed, whatever she enters later, unless she
   rides back to a landmark at or behind her last match before it. Riding back takes back all the
   time since that match, or the next one. The pace depends on the timed legs alone, and whether a
   leg counts toward the scale doesn't depend on its time. Working out the speeds from the timed legs
@@ -115,7 +115,9 @@ These must hold too, and are tested on generated lines of notes, but not proved.
   Until 5 km (or miles) of the notes are measured, the rest of that is taken to agree. A leg is
   left out if its length is uncertain, or it's nowhere near the notes.
 - **A hill** is a stretch of 1.5% or more. Until a slope has been timed, the guesses are 8 km/h up,
-  15 level and 24 down, slowed if she has been slower. A leg with a detour in it isn't timed.
+  15 level and 24 down, slowed if she has been slower. A leg with a detour in it isn't timed. Nor is
+  one in which she seems to have gone at over 80 km/h (or mph), as when she presses Ride on just
+  before her next tap.
 - **"Probably"** means even if the going takes 25% longer, or 15% once three legs are timed. That's
   on top of 10 minutes of breaks an hour, which she can change. These margins, and the ± on a
   reading, are rules of thumb.

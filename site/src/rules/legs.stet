@@ -1,6 +1,7 @@
 // A leg runs from one matched landmark to the next. All that the page learns, it learns from legs.
 import ./matches { Match, Matches }
 import ./route { Route, Slope }
+import ./trip { fastest }
 import ./units { hour, one_unit }
 
 pub data Leg {
@@ -16,9 +17,8 @@ pub data Leg {
   is_timed: Bool,
 }
 
-// Outside these speeds, in thousandths an hour, a tap was late or a long stop wasn't marked.
+// Below this speed, in thousandths an hour, a tap was late or a long stop wasn't marked.
 const slowest = 1_500
-const fastest = 80_000
 
 // What a leg has to say about the way from one match to the next, and when it may be learned from.
 pub spec fn is_leg_between(leg: Leg, route: Route, from: Match, to: Match) -> Bool {

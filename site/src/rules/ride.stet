@@ -214,9 +214,11 @@ pub fn Ride.record(edit self, entry: Entry) {
   }
 
   // Time is counted from her last reading or Ride on, and is riding time only if she moved, with no
-  // stop marked, within 8 hours. If she moved after any longer, the riding time is uncertain.
+  // stop marked, within 8 hours, and at no more than 80 units an hour. If she moved in any other
+  // way, the riding time is uncertain.
   spec gap = entry.time - old @trip.time
-  spec is_riding = moved > 0 and not old @trip.is_stopped and 0 <= gap <= 8 * hour
+  spec is_riding =
+    moved > 0 and not old @trip.is_stopped and gap <= 8 * hour and moved * hour <= 80_000 * gap
   spec added_seconds = if is_riding { gap } else { 0 }
   spec added_gaps = if moved > 0 and not is_riding { 1 } else { 0 }
   claim if succeeds {

@@ -46,6 +46,9 @@ pub fn Trip.is_off_route(self) -> Bool { @course is not :on_route }
 // Any longer than this without a word from her probably has a night in it.
 const longest_spell = 8 * hour
 
+// Nobody rides faster than this, in thousandths an hour.
+pub const fastest = 80_000
+
 // She's taken to have stopped without saying so.
 pub fn Trip.has_unmarked_stop(self, now: Int) -> Bool {
   not @is_stopped and now - @time > longest_spell
@@ -78,9 +81,10 @@ pub fn Trip.advance(edit self, reading: Reading, time: Time) {
 }
 
 // Time in which the odometer didn't move isn't riding time. If it moved during a stop, marked or
-// not, she didn't say that she'd set off, and there's no telling when she did.
+// not, or farther than she could have ridden, she didn't say when she really set off.
 fn Trip.count_time(edit self, moved: Int, time: Time) {
-  if moved > 0 and (@is_stopped or @has_unmarked_stop(time) or time < @time) {
+  is_too_quick = moved * hour > fastest * (time - @time)
+  if moved > 0 and (@is_stopped or @has_unmarked_stop(time) or is_too_quick) {
     @totals.time_gaps += 1
   } else if moved > 0 {
     @totals.riding_seconds += time - @time
