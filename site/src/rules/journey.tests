@@ -70,3 +70,9 @@ test "edited notes can't make an old overruling drop another match" {
   overruled = Journey { notes: Notes { text: "0 Mill\n5 Ford\n9 Well\n12 Inn" }, log }
   expect overruled.under(Notes { text: "0 Mill\n4 Well\n5 Ford\n12 Inn" }, :kilometer) is none
 }
+
+// She matched the second bridge, at 9.
+test "a match stays with its own bridge when the distances are edited" {
+  expect matched_under("0 Mill\n5 Bridge\n14 Bridge\n16 Well\n20 Inn") == [0, 2]
+  expect matched_under("0 Gate\n5 Mill\n10 Bridge\n14 Bridge\n17 Well\n25 Inn") == [1, 3]
+}
