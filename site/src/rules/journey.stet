@@ -101,9 +101,8 @@ spec fn is_same_place(before: Route, from: Int, after: Route, to: Int) -> Bool {
 }
 
 spec fn has_same_places(before: Route, after: Route) -> Bool {
-  before.landmarks.size == after.landmarks.size and every i, it in before.landmarks {
-    it.name == after.landmarks[i].name and it.distance == after.landmarks[i].distance
-  }
+  before.landmarks.size == after.landmarks.size
+    and every i, it in before.landmarks { it.name == after.landmarks[i].name }
 }
 
 // The entry as it's logged under edited notes, or none if they've lost its landmark.
@@ -148,7 +147,7 @@ pub fn Journey.under(self, notes: Notes, odometer_unit: Unit) -> Journey? {
     }
   }
 
-  // Notes that differ only in their details or their units always keep the whole log.
+  // Notes that differ only in their distances, details or units always keep the whole log.
   claim if has_same_places(@route_in(notes.unit, odometer_unit), notes.read(odometer_unit).route) {
     if is_sound(Ride(@route().landmarks.size), @log) { result is not none and result?.log == @log }
   }

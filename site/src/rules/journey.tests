@@ -76,3 +76,33 @@ test "a match stays with its own bridge when the distances are edited" {
   expect matched_under("0 Mill\n5 Bridge\n14 Bridge\n16 Well\n20 Inn") == [0, 2]
   expect matched_under("0 Gate\n5 Mill\n10 Bridge\n14 Bridge\n17 Well\n25 Inn") == [1, 3]
 }
+
+type Name = bridge | spring | hut
+type Gap = Int where 1 <= it <= 6
+
+// A landmark, with its distance from the last before and after the notes are edited.
+data Edited { name: Name, gap: Gap, new_gap: Gap, is_after_new_gate: Bool }
+
+// Each line's remark says which landmark it really is, and the page takes no notice of that.
+test "however the distances are edited, a match never moves to another landmark" (
+  landmarks: [Edited; 5],
+) {
+  var text = "", edited = "", distance = 0, new_distance = 0
+  for i, it in landmarks {
+    if it.is_after_new_gate { edited.add("{new_distance} Gate\n") }
+    (distance, new_distance) = (distance + it.gap, new_distance + it.new_gap)
+    text.add("{distance} {it.name.name}, number {i}\n")
+    edited.add("{new_distance} {it.name.name}, number {i}\n")
+  }
+
+  for i in 0..landmarks.size {
+    saved = Journey { notes: Notes { text }, log: [tapped(0, 0, i)] }
+    if saved.under(Notes { text: edited }, :kilometer) is some(kept) {
+      expect kept.ride().matches.all.map(it => kept.route().landmarks[it.landmark].remark)
+        == ["number {i}"]
+    } else {
+      expect landmarks.any(it => it.is_after_new_gate)
+      expect landmarks.count(it => it.name == landmarks[i].name) > 1
+    }
+  }
+}
