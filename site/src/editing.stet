@@ -57,7 +57,7 @@ pub action save(draft: Draft) {
 fn confirm_new_ride() -> Bool {
   await dialog.confirm(
     "Start a new ride?",
-    detail: "These notes lose or reorder a landmark that you’ve matched, so your log can’t be kept.",
+    detail: "These notes lose or reorder a landmark that you’ve matched, or confuse it with another of that name, so your log can’t be kept.",
     accept: "Start a new ride",
     decline: "Keep editing",
     is_destructive: true,

@@ -216,15 +216,13 @@ fn Journey.route_in(self, notes_unit: Unit, odometer_unit: Unit) -> Route {
 
 fn names_in(route: Route) -> List<Text> { route.landmarks.map(it => it.name) }
 
-// Where a landmark is in the edited route. Of several with its name, it's the nearest. If none has
-// its name, it may have been renamed where it stands.
+// Where a landmark is in the edited route, or none if it's gone or can't be told from another of
+// its name. If none has its name, it may have been renamed where it stands.
 fn counterpart(index: Size, before: Route, after: Route) -> Size? {
   claim if result is some(to) { is_same_place(before, index, after, to) }
 
-  // A landmark that hasn't changed stays where it is, and one with a name of its own is never lost.
-  claim if before.landmarks.get(index) is some(it) and after.landmarks.get(index) is some(now) {
-    if it.name == now.name and it.distance == now.distance { result == index }
-  }
+  // No landmark moves when only distances change, and one with a name of its own is never lost.
+  claim if index < before.landmarks.size and has_same_places(before, after) { result == index }
 
   claim if before.landmarks.get(index) is some(it)
       and after.landmarks.any(now => now.name == it.name) {
@@ -232,21 +230,29 @@ fn counterpart(index: Size, before: Route, after: Route) -> Size? {
   }
 
   landmark = try before.landmarks.get(index)
-  if after.landmarks.get(index) is some(in_place) and in_place.distance == landmark.distance {
-    is_renamed = after.landmarks.size == before.landmarks.size
-      and not before.landmarks.any(it => it.name == in_place.name)
-    if in_place.name == landmark.name or is_renamed { return index }
+  if names_in(before) == names_in(after) { return index }
+  if after.landmarks.size == before.landmarks.size {
+    in_place = after.landmarks[index]
+    is_renamed = not before.landmarks.any(it => it.name == in_place.name)
+    if is_renamed and in_place.distance == landmark.distance { return index }
   }
 
-  namesakes = List
-    .filled_by(after.landmarks.size, i => i)
-    .filter(i => after.landmarks[i].name == landmark.name)
-  nearest = try namesakes.min_by(i => (after.landmarks[i].distance - landmark.distance).abs())
+  (were, are) = (places_named(landmark.name, before), places_named(landmark.name, after))
+  nearest = try are.min_by(i => (after.landmarks[i].distance - landmark.distance).abs())
+  if were.size == 1 { return nearest }
+  is_at_its_distance = after.landmarks[nearest].distance == landmark.distance
+  if were.size != are.size {
+    return if is_at_its_distance { nearest } else { none }
+  }
 
-  // If one of that name was deleted, and the nearest was there all along, then it was this one.
-  found = after.landmarks[nearest]
-  is_another = found.distance != landmark.distance
-    and before.landmarks.any(it => it.name == found.name and it.distance == found.distance)
-  is_one_deleted = namesakes.size < before.landmarks.count(it => it.name == landmark.name)
-  if is_another and is_one_deleted { none } else { nearest }
+  // The second bridge is still the second, unless the distances suggest that one has been deleted
+  // and another added.
+  in_turn = are[were.count(i => i < index)]
+  distance = after.landmarks[in_turn].distance
+  is_disputed = is_at_its_distance or were.any(i => before.landmarks[i].distance == distance)
+  if distance != landmark.distance and is_disputed { none } else { in_turn }
+}
+
+fn places_named(name: Str, route: Route) -> List<Int> {
+  List.filled_by(route.landmarks.size, i => i).filter(i => route.landmarks[i].name == name)
 }

@@ -106,3 +106,9 @@ test "however the distances are edited, a match never moves to another landmark"
     }
   }
 }
+
+test "a match isn't guessed at when its namesakes and their distances both change" {
+  expect matched_under("0 Mill\n5 Bridge\n7 Bridge\n9 Bridge\n12 Well\n20 Inn") == [0, 3]
+  expect matched_under("0 Gate\n5 Mill\n10 Bridge\n17 Well\n25 Inn") is none
+  expect matched_under("0 Mill\n9 Bridge\n12 Well\n15 Bridge\n20 Inn") is none
+}
