@@ -112,3 +112,8 @@ test "a match isn't guessed at when its namesakes and their distances both chang
   expect matched_under("0 Gate\n5 Mill\n10 Bridge\n17 Well\n25 Inn") is none
   expect matched_under("0 Mill\n9 Bridge\n12 Well\n15 Bridge\n20 Inn") is none
 }
+
+// She skipped the well, and has since been told that it was before the second bridge.
+test "a ride carries over when a skipped landmark is moved behind a match" {
+  expect matched_under("0 Mill\n5 Bridge\n7 Well\n9 Bridge\n20 Inn") == [0, 3]
+}
