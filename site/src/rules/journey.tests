@@ -117,3 +117,35 @@ test "a match isn't guessed at when its namesakes and their distances both chang
 test "a ride carries over when a skipped landmark is moved behind a match" {
   expect matched_under("0 Mill\n5 Bridge\n7 Well\n9 Bridge\n20 Inn") == [0, 3]
 }
+
+type Seen = tapped | skipped | missed
+
+fn notes_in_order(order: [Int]) -> Notes {
+  Notes { text: List.filled_by(order.size, i => "{i} Place {order[i]}").join("\n") }
+}
+
+test "wherever a landmark that she hasn't tapped is moved, her matches are kept" (day: [Seen; 5]) {
+  var log = List<Entry>()
+  for i, seen in day {
+    if seen is :tapped {
+      log.push(tapped(i, i, i))
+    } else if seen is :skipped {
+      log.push(skipped(i))
+    }
+  }
+
+  saved = Journey { notes: notes_in_order([0, 1, 2, 3, 4]), log }
+  for moved in 0..5 {
+    if day[moved] is :tapped { continue }
+    for to in 0..5 {
+      var order = [0, 1, 2, 3, 4].filter(it => it != moved)
+      order.insert(to, moved)
+      ride = saved.under(notes_in_order(order), :kilometer).map(it => it.ride())
+      expect ride?.matches.all.map(it => order[it.landmark])
+        == saved.ride().matches.all.map(it => Int(it.landmark))
+      if day[moved] is :skipped and ride is some(kept) and to >= kept.matches.frontier() {
+        expect kept.skipped.has(to)
+      }
+    }
+  }
+}
