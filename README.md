@@ -60,7 +60,7 @@ from the notes, and says nothing of a call that panics, as on an overflow.
 - **A ride that's carried over to edited notes keeps every match,** with its reading and its time,
   at a landmark of the same name or one that's renamed in place. That's checked on every call, and
   if it fails the ride isn't carried over. Every entry is kept, but for the skip of a landmark that
-  isn't found. If the landmarks keep their names and their order, a log with no refused
+  isn't found, or is now behind a match that she had already made. If the landmarks keep their names and their order, a log with no refused
   entry is always kept as it is. Otherwise, which of several landmarks with one name is meant is
   only tested. (journey.stet)
 - **More than 8 hours between readings never goes into her pace.** A reading adds the time since the
@@ -137,7 +137,7 @@ These must hold too, and are tested on generated lines of notes, but not proved.
   landmark that's renamed in place. Of several with one name, the second is still the second. If one
   of them is added or deleted, the rest are known by their distances. Where order and distance can't
   settle it, the landmark counts as deleted, so make such edits one at a time. A deleted landmark's
-  skip goes with it.
+  skip goes with it, and so does that of one that's moved behind an earlier match.
 - **A riding day ends at 3 a.m.,** so at midnight she's still past a stopping time of 6 p.m.
 - **Water and shelter are guessed cautiously** from English words in a name. A river isn't water,
   and nor is a dry well, unless the line says `water`. A landmark that's just named "Water" counts

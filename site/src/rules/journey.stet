@@ -120,6 +120,38 @@ spec fn carried(entry: Entry, before: Route, after: Route) -> Entry? {
   }
 }
 
+// The log without each skip that the ride refuses when it comes to it.
+spec fn without_refused_skips(start: Ride, log: [Entry]) -> [Entry] {
+  claim if is_sound(start, log) { result == log }
+
+  last = log.last() else return []
+  earlier = log[..log.size - 1]
+  is_dropped = last.event is :skipped(_)
+    and replayed(start, earlier) is some(ride)
+    and ride.refusal_of(last) is not none
+  without_refused_skips(start, earlier) + if is_dropped { [] } else { [last] }
+}
+
+// A landmark that has been moved behind a match can't have been skipped after it.
+fn drop_refused_skips(landmark_count: Size, log: [Entry]) -> List<Entry> {
+  spec start = Ride(landmark_count)
+  claim result == without_refused_skips(start, log)
+
+  var ride = Ride(landmark_count), kept = List<Entry>()
+  for i, entry in log {
+    invariant replayed(start, log[..i]) is some(so_far) and identical(ride, so_far)
+    invariant kept == without_refused_skips(start, log[..i])
+
+    ride.record(entry) catch _ {
+      if entry.event is :skipped(_) { continue }
+    }
+
+    kept.push(entry)
+  }
+
+  kept
+}
+
 // The same ride under edited notes, or none if they've lost or reordered a landmark that she
 // tapped.
 pub fn Journey.under(self, notes: Notes, odometer_unit: Unit) -> Journey? {
@@ -129,10 +161,12 @@ pub fn Journey.under(self, notes: Notes, odometer_unit: Unit) -> Journey? {
       and is_sound(Ride(carried_over.route().landmarks.size), carried_over.log)
   }
 
-  // Every entry is kept, with its time and its reading, but for the skip of a landmark that's gone.
+  // Every entry is kept, with its time and its reading, but for the skip of a landmark that's gone
+  // or is now behind a match.
   claim if result is some(carried_over) {
     (was, now) = (@route_in(notes.unit, odometer_unit), carried_over.route())
-    carried_over.log == @log.filter_map(it => carried(it, was, now))
+    moved = @log.filter_map(it => carried(it, was, now))
+    carried_over.log == without_refused_skips(Ride(now.landmarks.size), moved)
       and @log.all(it => carried(it, was, now) is not none or it.event is :skipped(_))
   }
 
@@ -170,7 +204,7 @@ pub fn Journey.under(self, notes: Notes, odometer_unit: Unit) -> Journey? {
     log.push(Entry { ..entry, event })
   }
 
-  edited.rewrite_log(log) catch _ { return none }
+  edited.rewrite_log(drop_refused_skips(after.landmarks.size, log)) catch _ { return none }
 
   // An old overruling may now have another match in its way.
   kept = replay(after.landmarks.size, edited.log).0.matches
