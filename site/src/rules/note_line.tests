@@ -121,3 +121,20 @@ test "no line causes a panic" (before: Text, after: Text) {
   _ = landmark("{before}") catch _ { Landmark { name: "", distance: 0 } }
   _ = landmark("1{before} é{after}") catch _ { Landmark { name: "", distance: 0 } }
 }
+
+// Web pages put a hard space between a number and its unit.
+test "a pasted line keeps its unit, its height and its want of shelter" {
+  found = landmark("12\u{a0}mi Hut, 3\u{202f}620\u{a0}m, no\u{a0}shelter")
+  expect (found.name, found.distance, found.height) == ("Hut", 19_312, 3620)
+  expect not found.has_shelter
+}
+
+test "nothing is promised because of how a line is spaced or hyphenated" {
+  expect supplies(each("1 Hut, no  shelter", "1 Hut (no-shelter)", "1 Village turn\u{2011}off"))
+    == (false, false)
+}
+
+test "a name that begins like a unit isn't one" {
+  name = each("Miño bridge", "Mi’kmaq village")
+  expect (landmark("12 {name}").distance, landmark("12 {name}").name) == (12_000, name)
+}
