@@ -1,4 +1,4 @@
-import ./drawn_line { Apostrophe, DrawnLine, Gap, Phrase, drinking_words, negations }
+import ./drawn_line { Apostrophe, DrawnLine, Gap, Phrase, Words, drinking_words, negations }
 
 fn landmark(line: Str) -> Landmark { read_line(line, :kilometer, :kilometer).landmark }
 
@@ -137,4 +137,23 @@ test "nothing is promised because of how a line is spaced or hyphenated" {
 test "a name that begins like a unit isn't one" {
   name = each("Miño bridge", "Mi’kmaq village")
   expect (landmark("12 {name}").distance, landmark("12 {name}").name) == (12_000, name)
+}
+
+test "a line reads the same whatever its spaces are" (line: DrawnLine) {
+  plain = "12 mi {line.written().replace("\u{a0}", " ")}, 3 450 m, up"
+  spaced = plain.replace(" ", each("  ", "\u{a0}", "\u{202f}", "\u{2009}", " \u{a0}"))
+  expect read_line(spaced, :kilometer, :kilometer) == read_line(plain, :kilometer, :kilometer)
+}
+
+test "whatever parts the words of a name, it has the same water and shelter" (words: Words) {
+  expect supplies("1 Old {Phrase { words, gap: each(Gap.all) }.written()} hut")
+    == supplies("1 Old {Phrase { words }.written()} hut")
+}
+
+test "a unit is a whole word" (next: Char) {
+  name = "{each("Mi", "Miles", "Km")}{next}a"
+  if unicode.is_letter(next) {
+    found = landmark("12 {name}")
+    expect (found.distance, found.name) == (12_000, name)
+  }
 }
