@@ -150,6 +150,7 @@ These must hold too, and are tested on generated lines of notes, but not proved.
   Until then it stays in the route, uncounted. Settle it before downloading the notes, which say
   `no water` or `no shelter` of a spring, hut or village that isn't counted. A place or a warning in
   other words, such as "oasis" or "polluted", isn't noticed at all.
+- **Spaces don't matter** after a line's distance, whether they're hard, thin or doubled.
 - **A warning rules out a line's water,** and leaves its shelter. That's the word "undrinkable", or
   a name or one detail with both a word of "no", "not", "non", "don't" and a word of "water",
   "drink", "drinking", "drinkable", "potable". Case, punctuation and the apostrophe don't matter. A

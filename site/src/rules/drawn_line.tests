@@ -86,7 +86,7 @@ pub fn DrawnLine.without(self, words: [Word]) -> DrawnLine {
 
 // Whether a detail is just these words.
 pub fn DrawnLine.says_just(self, words: [Word]) -> Bool {
-  @details.any(it => it.words == words and (it.gap is :space or words.size == 1))
+  @details.any(it => it.words == words and (it.gap is :space | :hard_space or words.size == 1))
 }
 
 pub const negations: List<Word> = [:no, :not_, :non, :dont]

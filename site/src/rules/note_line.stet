@@ -24,12 +24,12 @@ pub fn read_line(line: Str, notes_unit: Unit, odometer_unit: Unit) -> NoteLine {
   name = parts.first() else fail Fault.no_name
 
   kind = kind_of(name, parts[1..])
-  words_by_part = parts.map(part => all_words_of(part))
+  words_by_part = parts.map(part => words_of(part))
   words = words_by_part.flat_map(it => it)
   is_shut = words.any(word => is_shut_word(word))
-  is_dry = words.any(word => is_dry_word(word)) or rest.lower_ascii().contains("no water")
+  is_dry = words.any(word => is_dry_word(word)) or words_by_part.any(it => says_no(:water, it))
   is_undrinkable = words_by_part.any(it => warns_against_drinking(it))
-  is_open_air = rest.lower_ascii().contains("no shelter")
+  is_open_air = words_by_part.any(it => says_no(:shelter, it))
   var note = NoteLine {
     landmark: Landmark {
       name,
@@ -55,6 +55,11 @@ fn NoteLine.counts_as(self, supply: Supply) -> Bool {
     :water => @landmark.has_water
     :shelter => @landmark.has_shelter
   }
+}
+
+// This includes "no shelters" and "no waterpoint".
+fn says_no(supply: Supply, words: [Text]) -> Bool {
+  " {words.join(" ")}".contains(" no {supply.name}")
 }
 
 fn suggests(word: Str, supply: Supply) -> Bool {
@@ -95,12 +100,30 @@ fn split_distance(line: Str) -> (Reading, Unit?, Text)? {
   number_size = text.skip(0, number_bytes)
   number = text[..number_size]
   distance = try read_distance(number.strip_suffix(",") else number)
-  (unit_after, rest) = split_unit(text[number_size..].trim())
+  (unit_after, rest) = split_unit(with_plain_spaces(text[number_size..]).trim())
   (distance, unit_after else unit_before, rest[rest.skip(0, separators)..])
+}
+
+// Pasted notes have hard, thin and doubled spaces. A tab is kept, since it parts the details.
+fn with_plain_spaces(text: Str) -> Text {
+  var plain = "", was_space = false
+  for c in text.chars {
+    is_space = c.is_space() and c != '\t'
+    if not is_space { plain.push_char(c) } else if not was_space { plain.push(' ') }
+    was_space = is_space
+  }
+
+  plain
 }
 
 fn split_unit(text: Str) -> (Unit?, Text) {
   word_size = text.skip(0, letters)
+
+  // The word goes on in a name such as "Miño", but not in "km12".
+  if text[word_size..].chars.list().first() is some(next) and not next.is_digit() {
+    if unicode.is_word_char(next) or is_apostrophe(next) { return (none, text) }
+  }
+
   rest = text[word_size..].trim()
   match text[..word_size].lower_ascii() {
     "km" => (Unit.kilometer, rest)
@@ -132,24 +155,16 @@ fn read_height(detail: Str) -> Int? {
   if text.ends_with("ft") { number * 3048 / 10_000 } else { number }
 }
 
+// Pasted notes have curly quotes, dashes and hard spaces, and those mustn't hide a word. So any
+// punctuation or digit parts the words, except in "don't", which comes out as "dont".
 fn words_of(text: Str) -> List<Text> {
-  var spaced = ""
-  for c in text.lower_ascii().chars {
-    spaced.push_char(if c is '!'..='@' | '['..='`' { ' ' } else { c })
-  }
-
-  spaced.words().list().map(word => "{word}")
-}
-
-// Pasted notes have curly quotes, dashes and hard spaces, and those mustn't hide a warning. So here
-// any punctuation parts the words, except in "don't", which comes out as "dont".
-fn all_words_of(text: Str) -> List<Text> {
   var plain = ""
   for c in text.lower_ascii().chars {
-    plain.push_char(if is_apostrophe(c) { '\'' } else if unicode.is_word_char(c) { c } else { ' ' })
+    is_letter = unicode.is_word_char(c) and not c.is_digit()
+    plain.push_char(if is_apostrophe(c) { '\'' } else if is_letter { c } else { ' ' })
   }
 
-  words_of(plain.replace("don't", "dont"))
+  plain.replace("don't", "dont").replace("'", " ").words().list().map(word => "{word}")
 }
 
 fn is_apostrophe(c: Char) -> Bool {

@@ -42,7 +42,7 @@ test "water or shelter that a line names is counted, ruled out or else pointed o
 ) {
   found = Notes { text: "Title\n\n1 {line.written()}", is_reversed }.read(:kilometer)
   expect found.problems.is_empty() and found.route.landmarks.size == 1
-  (landmark, name) = (found.route.landmarks[0], line.name.written())
+  (landmark, name) = (found.route.landmarks[0], line.name.written().replace("\u{a0}", " "))
   var expected = List<Uncounted>()
   if line.has([:water, :spring, :well, :village]) and not landmark.has_water {
     if not line.says_just([:no, :water]) {
