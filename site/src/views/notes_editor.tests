@@ -137,3 +137,18 @@ test "starting the ride again keeps the notes" {
   tab.click("Clear the ride")
   expect tab.is_visible("Start at Low village") and matched(tab) == ""
 }
+
+test "opening a file doesn't replace what she has typed, unless she agrees" {
+  set_time_limit(120s)
+  tab = open_editor()
+  tab.type("Notes", "0 Mill\n5 Well")
+  tab.add_file("list.txt", "text/plain", "Buy bread".bytes)
+  tab.type(css("input[type=file]"), "list.txt")
+  wait(1s)
+  expect tab.value("Notes") == "0 Mill\n5 Well"
+  tab.click("Keep editing")
+  expect tab.value("Notes") == "0 Mill\n5 Well"
+  tab.type(css("input[type=file]"), "list.txt")
+  tab.click("Replace")
+  expect tab.value("Notes") == "Buy bread"
+}
