@@ -26,7 +26,7 @@ pub view NotesEditor(opened: Draft) {
     queue if running
 
     if Files.size(file) <= largest_file and await Files.read_text(file) is some(text) {
-      @draft.notes.text = text
+      if await editing.may_replace(@draft.notes.text) { @draft.notes.text = text }
     } else {
       toasts.show("That isn’t a short text file.", kind: :error)
     }
