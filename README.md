@@ -99,8 +99,8 @@ All else is only tested: reading the notes, when a reading is too far off, the t
 sharing a ride between tabs, and all that the page shows. So is outlook.stet, which passes each
 rule's answer to the next. One test compares the forecast with a pretend rider who knows where she
 really is, through generated stops, detours and resets. test/offline.mjs visits the built page once
-in Chromium, stops the server, and then opens it again to take notes and keep a ride. A weak signal,
-and adding the page to a home screen, haven't been tried.
+in Chromium, and opens it again while the server never answers. Then it stops the server, takes
+notes and keeps a ride. Adding the page to a home screen hasn't been tried.
 
 These must hold too, and are tested on generated lines of notes, but not proved.
 

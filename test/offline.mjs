@@ -17,8 +17,12 @@ const patienceMs = 30_000;
 const folder = "/handlebar/";
 const types = { ".html": "text/html", ".js": "text/javascript", ".css": "text/css" };
 
+// With a weak signal, a request is neither answered nor refused.
+let isSignalWeak = false;
+
 // Nothing may go into the browser's own cache, or that could pass for working offline.
 async function serve(request, response) {
+  if (isSignalWeak) return;
   const path = new URL(request.url, address).pathname;
   const file = path.slice(folder.length) || "index.html";
   const body = path.startsWith(folder) && (await readFile(join(SITE, file)).catch(() => null));
@@ -134,6 +138,9 @@ try {
       return (await navigator.serviceWorker.getRegistration())?.active?.state;
     });
   });
+
+  isSignalWeak = true;
+  await visit(profile, (page) => page.shows(".water .place", "Cairn spring"));
 
   server.close().closeAllConnections();
   await assert.rejects(fetch(address), "the server should be gone");
