@@ -14,6 +14,29 @@ estimates are only as good as the notes, so carry spare water.
     stet prove
     stet release        # writes the site to site/dist
 
+## Open questions for the owner
+
+The brief doesn't settle these. Each has been tried, and can give her a wrong answer.
+
+1. **Should a short climb in a long descent teach her uphill pace?** After 19 km down and 1 km up in
+   30 minutes, with no tap between, she's taken to climb at 14.7 km/h. A hut 60 km uphill is then
+   "probably in reach". The page could keep its guess until a slope is most of some timed leg.
+2. **Should Ride on ask for the odometer?** If she presses it late, she seems faster than she is,
+   and that's only noticed above 80 km/h. Asking would catch it, and cost a reading at every stop.
+3. **Should a reset ask what the odometer read just before?** What she rode since her last reading
+   is lost. If that's 3 km, the next water's reading is 3 km too high, and the short leg goes into
+   her scale. The page could also call its estimates rough until her next tap.
+4. **Should `no water` overrule `water`?** `Spring, water, no water` is water, and
+   `Hut, shelter, no shelter` is shelter, and neither is pointed out. Downloaded notes say `water`
+   of every spring, so the next rider can't rule one out by adding to its line.
+5. **Should it know more words?** `Spring, never drink`, `Spring, isn't drinkable` and
+   `Well-marked cairn` count as water. `Road to the village` and `Village, no beds or shelter` count
+   as shelter. `1 mile Well` is in the notes' own unit, and `Pass (3620 m)` has no height. The
+   editor shows each guess, but points none of these out.
+6. **Should the Log mend a detour as a whole?** Correcting the reading of a tap "after a detour"
+   leaves the detour's length as it was, which makes the Log's totals wrong. And of two wrong turns
+   with no tap between them, the first can't be removed until the second has been.
+
 ## Using it
 
 It opens on a sample ride, where **Pedal on** takes you through a day. For a real one, choose **Use
@@ -30,8 +53,10 @@ my own notes**, and type or paste a line for each landmark:
 - Mark a **Stop**, so that lunch doesn't count against your pace.
 - Mark a **Wrong turn** as you turn round, and **Back on the route** where you went wrong. The
   detour is taken to be twice the way back. If you know where you left the route, say that instead.
+- If you **ride back** to an earlier landmark, tap it, and say so when you're asked.
 - **Undo** takes back a slip, and the **Log** corrects an older one. The menu edits the notes
-  mid-ride, handles a reset odometer, and downloads the notes with your distances for the next rider.
+  mid-ride, handles a reset odometer, and downloads the notes with your distances for the next
+  rider.
 
 ## The rules that it keeps
 
@@ -42,10 +67,10 @@ from the notes, and says nothing of a call that panics, as on an overflow.
   odometer is counted as ridden, exactly once. Nothing that's ridden between leaving the route and
   rejoining it counts as distance along the route. After a wrong turn, she's credited with what she
   rode before turning round, less the way back. "Yes, after a detour" takes the detour out of her
-  progress. Neither goes back beyond her last match. "Yes, I rode back to it" makes a detour of all
-  since that match. If she hadn't tapped that landmark, her progress goes back to the match before
-  it, and the leg between them teaches nothing. An odometer reset or Ride on changes no distance.
-  (ride.stet, trip.stet, whole_ride.stet)
+  progress. Neither goes back beyond her last match. She can ride back to any landmark that she has
+  passed. If it's matched, all since then is a detour. If it isn't, her progress goes back to the
+  match before it, and the leg between them teaches nothing. An odometer reset or Ride on changes no
+  distance. (ride.stet, trip.stet, whole_ride.stet)
 - **A landmark that's out of order isn't used on a plain tap.** Matches are always in the route's
   order. A tap is flagged as out of order exactly when it's at or behind a match, and is refused
   unless it's marked as overruling. A match stays as it was through any later entries, until she
@@ -60,16 +85,17 @@ from the notes, and says nothing of a call that panics, as on an overflow.
 - **A ride that's carried over to edited notes keeps every match,** with its reading and its time,
   at a landmark of the same name or one that's renamed in place. That's checked on every call, and
   if it fails the ride isn't carried over. Every entry is kept, but for the skip of a landmark that
-  isn't found, or is now behind a match that she had already made. If the landmarks keep their names and their order, a log with no refused
-  entry is always kept as it is. Otherwise, which of several landmarks with one name is meant is
-  only tested. (journey.stet)
+  isn't found, or is now behind a match that she had already made. If the landmarks keep their names
+  and their order, a log with no refused entry is always kept as it is. Otherwise, which of several
+  landmarks with one name is meant is only tested. (journey.stet)
 - **More than 8 hours between readings never goes into her pace.** A reading adds the time since the
   last reading or Ride on only if she has moved, with no stop marked, within 8 hours, and at no more
-  than 80 km/h (or mph). If she has moved after more than 8 hours, no leg across that gap is timed, whatever she enters later, unless she
-  rides back to a landmark at or behind her last match before it. Riding back takes back all the
-  time since that match, or the next one. The pace depends on the timed legs alone, and whether a
-  leg counts toward the scale doesn't depend on its time. Working out the speeds from the timed legs
-  is only tested. (ride.stet, legs.stet, pace.stet, whole_ride.stet)
+  than 80 km/h (or mph). If she has moved after more than 8 hours, no leg across that gap is timed,
+  whatever she enters later, unless she rides back to a landmark at or behind her last match before
+  it. Riding back takes back all the time since that match, or the next one. The pace depends on the
+  timed legs alone, and whether a leg counts toward the scale doesn't depend on its time. Working
+  out the speeds from the timed legs is only tested. (ride.stet, legs.stet, pace.stet,
+  whole_ride.stet)
 - **The forecast has every landmark after the last match,** in order, with its own water and
   shelter. The way to go is the notes' distance from that match, by her scale, less what she has
   since ridden along the route, and the reading is that much above her last. The scale is what she
@@ -130,8 +156,9 @@ These must hold too, and are tested on generated lines of notes, but not proved.
   or less still counts as riding. A skip or an odometer reset doesn't start the 8 hours again. A
   marked stop can be of any length. If she removes a Stop from the log and leaves its Ride on, that
   leg isn't timed.
-- **A reading is also questioned** if it's off from the notes by over 30% of the leg and 1.5 km (or
-  miles), or is farther than anyone could have ridden.
+- **A tap is also questioned** if it's off from the notes by over 30% of the leg and 1.5 km (or
+  miles). A reading that can't be held against the notes is questioned if it's over 30 km (or miles)
+  on from the last, at over 60 an hour. A correction in the Log isn't questioned.
 - **Edited notes** keep her ride if every tap and match can be kept, in order, and otherwise she's
   asked before a new one is started. A tap or a skip follows its landmark's name, or stays with a
   landmark that's renamed in place. Of several with one name, the second is still the second. If one
@@ -161,6 +188,9 @@ These must hold too, and are tested on generated lines of notes, but not proved.
 site/src/rules has the rules, with no vars or views. state.stet saves the notes and the log, and
 outlook.stet works out the rest from them. site/src/views draws it. rules/whole_ride.stet has only
 proofs, and proofs/found holds the prover's longer searches.
+
+The log knows each landmark by its position in the route, and the notes are read afresh at each
+visit. So a change in which lines are accepted can move the matches of a ride that's already saved.
 
 It uses Stet's look, dialogs, menus, tabs, toasts, icons, file button, code field, data table and
 undo. It leaves extra/zoomable, since the panorama follows the rider by itself and needs no hands.
