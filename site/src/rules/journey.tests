@@ -149,3 +149,10 @@ test "wherever a landmark that she hasn't tapped is moved, her matches are kept"
     }
   }
 }
+
+test "a match isn't guessed at when its landmark moves and gains a namesake" {
+  saved = Journey { notes: Notes { text: "0 Mill\n9 Bridge" }, log: [tapped(0, 0, 1)] }
+  expect saved.under(Notes { text: "5 Mill\n10 Bridge\n14 Bridge" }, :kilometer) is none
+  expect saved.under(Notes { text: "0 Mill\n5 Bridge\n9 Bridge" }, :kilometer)?.log
+    == [tapped(0, 0, 2)].list()
+}
