@@ -259,7 +259,7 @@ fn counterpart(index: Size, before: Route, after: Route) -> Size? {
   claim if index < before.landmarks.size and has_same_places(before, after) { result == index }
 
   claim if before.landmarks.get(index) is some(it)
-      and after.landmarks.any(now => now.name == it.name) {
+      and after.landmarks.count(now => now.name == it.name) == 1 {
     if before.landmarks.count(was => was.name == it.name) == 1 { result is not none }
   }
 
@@ -273,7 +273,7 @@ fn counterpart(index: Size, before: Route, after: Route) -> Size? {
 
   (were, are) = (places_named(landmark.name, before), places_named(landmark.name, after))
   nearest = try are.min_by(i => (after.landmarks[i].distance - landmark.distance).abs())
-  if were.size == 1 { return nearest }
+  if were.size == 1 and are.size == 1 { return nearest }
   is_at_its_distance = after.landmarks[nearest].distance == landmark.distance
   if were.size != are.size {
     return if is_at_its_distance { nearest } else { none }
