@@ -45,13 +45,15 @@ pub action cancel(draft: Draft) {
 
 // She's asked before text that isn't saved anywhere is replaced.
 pub fn may_replace(text: Text) -> Bool {
-  text.is_blank() or text == saved_draft().notes.text or await dialog.confirm(
-    "Replace these notes with the file?",
-    detail: "What’s in the editor hasn’t been saved.",
-    accept: "Replace",
-    decline: "Keep editing",
-    is_destructive: true,
-  )
+  text.is_blank()
+    or text == saved_draft().notes.text
+    or await dialog.confirm(
+      "Replace these notes with the file?",
+      detail: "What’s in the editor hasn’t been saved.",
+      accept: "Replace",
+      decline: "Keep editing",
+      is_destructive: true,
+    )
 }
 
 pub action save(draft: Draft) {
