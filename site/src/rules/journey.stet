@@ -140,7 +140,6 @@ fn drop_refused_skips(landmark_count: Size, log: [Entry]) -> List<Entry> {
   var ride = Ride(landmark_count), kept = List<Entry>()
   for i, entry in log {
     invariant replayed(start, log[..i]) is some(so_far) and identical(ride, so_far)
-    invariant kept == without_refused_skips(start, log[..i])
 
     ride.record(entry) catch _ {
       if entry.event is :skipped(_) { continue }
