@@ -14,29 +14,6 @@ estimates are only as good as the notes, so carry spare water.
     stet prove
     stet release        # writes the site to site/dist
 
-## Open questions for the owner
-
-The brief doesn't settle these. Each has been tried, and can give her a wrong answer.
-
-1. **Should a short climb in a long descent teach her uphill pace?** After 19 km down and 1 km up in
-   30 minutes, with no tap between, she's taken to climb at 14.7 km/h. A hut 60 km uphill is then
-   "probably in reach". The page could keep its guess until a slope is most of some timed leg.
-2. **Should Ride on ask for the odometer?** If she presses it late, she seems faster than she is,
-   and that's only noticed above 80 km/h. Asking would catch it, and cost a reading at every stop.
-3. **Should a reset ask what the odometer read just before?** What she rode since her last reading
-   is lost. If that's 3 km, the next water's reading is 3 km too high, and the short leg goes into
-   her scale. The page could also call its estimates rough until her next tap.
-4. **Should `no water` overrule `water`?** `Spring, water, no water` is water, and
-   `Hut, shelter, no shelter` is shelter, and neither is pointed out. Downloaded notes say `water`
-   of every spring, so the next rider can't rule one out by adding to its line.
-5. **Should it know more words?** `Spring, never drink`, `Spring, isn't drinkable` and
-   `Well-marked cairn` count as water. `Road to the village` and `Village, no beds or shelter` count
-   as shelter. `1 mile Well` is in the notes' own unit, and `Pass (3620 m)` has no height. The
-   editor shows each guess, but points none of these out.
-6. **Should the Log mend a detour as a whole?** Correcting the reading of a tap "after a detour"
-   leaves the detour's length as it was, which makes the Log's totals wrong. And of two wrong turns
-   with no tap between them, the first can't be removed until the second has been.
-
 ## Using it
 
 It opens on a sample ride, where **Pedal on** takes you through a day. For a real one, choose **Use
@@ -48,9 +25,16 @@ my own notes**, and type or paste a line for each landmark:
     19 Ak-Bel pass, 3620 m
     25 Culvert, down, shelter
 
+**Check the editor's guesses before you ride.** It guesses water and shelter from a few words, and
+can be wrong without pointing anything out. `Spring, never drink` counts as water, and
+`Road to the village` as both water and shelter.
+
 - **Tap** each landmark that you recognize, and enter your odometer. The first tap starts the ride.
 - **Skip** one that you didn't see, and it no longer counts as water or shelter.
-- Mark a **Stop**, so that lunch doesn't count against your pace.
+- Mark a **Stop**, so that lunch doesn't count against your pace, and press **Ride on** as you set
+  off. Pressed late, it makes you seem faster than you are, and the page can't know. So if you've
+  already set off, give an **Odometer** reading instead, which leaves that leg untimed. The page
+  says so while you're stopped.
 - Mark a **Wrong turn** as you turn round, and **Back on the route** where you went wrong. The
   detour is taken to be twice the way back. If you know where you left the route, say that instead.
 - If you **ride back** to an earlier landmark, tap it, and say so when you're asked.
@@ -159,6 +143,7 @@ These must hold too, and are tested on generated lines of notes, but not proved.
 - **A tap is also questioned** if it's off from the notes by over 30% of the leg and 1.5 km (or
   miles). A reading that can't be held against the notes is questioned if it's over 30 km (or miles)
   on from the last, at over 60 an hour. A correction in the Log isn't questioned.
+- **Two wrong turns with no tap between them** are removed from the Log latest first.
 - **Edited notes** keep her ride if every tap and match can be kept, in order, and otherwise she's
   asked before a new one is started. A tap or a skip follows its landmark's name, or stays with a
   landmark that's renamed in place. Of several with one name, the second is still the second. If one
@@ -173,7 +158,8 @@ These must hold too, and are tested on generated lines of notes, but not proved.
   counted, and `Kudara village, shop closed on Sundays` counts as neither water nor shelter, because
   of "closed". So the editor points out each line that isn't counted as water, though it has the
   word "water" or a word for a spring or a village, and likewise for "shelter", a hut or a village.
-  Add the detail `water` or `shelter` to count it, or `no water` or `no shelter` to rule it out.
+  It names each such line and what's in doubt, and gives its advice once: add the detail `water` or
+  `shelter` to count it, or `no water` or `no shelter` to rule it out.
   Until then it stays in the route, uncounted. Settle it before downloading the notes, which say
   `no water` or `no shelter` of a spring, hut or village that isn't counted. A place or a warning in
   other words, such as "oasis" or "polluted", isn't noticed at all.
