@@ -34,3 +34,18 @@ test "breaks are added to the time to come" {
   tab.type("Allow for breaks still to come", "20 min for each hour of riding")
   expect text(tab, ".water .detail") == "24.0 km from your last reading, in about 2 h 00 min"
 }
+
+test "a short climb in a long descent doesn't promise a hut that's far uphill" {
+  tab = open_notes("0 Pass\n19 Ford, down\n20 Bridge, up\n25 Cairn, up\n80 Hut, up")
+  give_reading(tab, "Tap Pass", "100")
+  tab.type("Stopping time", "17:00")
+  tab.press("enter")
+  wait(30m)
+  give_reading(tab, "Tap Bridge", "120")
+  expect text(tab, ".learned > :nth-child(2) dd") == "8.0 km/h | a guess"
+  expect text(tab, ".learned > :nth-child(4) dd") == "44.0 km/h | over 19.0 km"
+  expect text(tab, ".shelter .place") == "No shelter is safely in reach"
+  wait(30m)
+  give_reading(tab, "Tap Cairn", "125")
+  expect text(tab, ".learned > :nth-child(2) dd") == "10.0 km/h | over 6.0 km"
+}
