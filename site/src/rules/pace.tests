@@ -1,6 +1,7 @@
 import ./entry { Entry }
 import ./helpers { hill_legs, hill_route, marked, ride_of, rode_on, route_of, tapped }
 import ./legs { legs_of }
+import ./notes { Notes }
 
 // Uphill, level and downhill, in tenths of a km/h.
 fn speeds(log: [Entry]) -> List<Int> {
@@ -99,4 +100,42 @@ test "a leg is timed unless she moved across more than 8 unmarked hours, and is 
   legs = legs_of(route, ride_of(log).matches)
   expect legs.map(it => if it.is_timed { some(it.seconds) } else { none }) == expected
   expect legs.all(it => it.is_measured and it.ridden == 30_000)
+}
+
+table Length | tenths: Int {
+  absent     | 0
+  under_one  | 9
+  one        | 10
+  half       | 95
+  long       | 190
+}
+
+// Its lengths go uphill, on the level and downhill. One that takes over 8 hours isn't timed.
+data DrawnLeg { lengths: [Length; 3], minutes: Minutes }
+type Minutes = Int where 1 <= it <= 500
+
+test "a slope is a guess, and no faster than usual, until it's half and 1 unit of a timed leg" (
+  day: [DrawnLeg; 3],
+  unit: Unit,
+) {
+  var text = "0 Start\n", log = [tapped(0, 0, 0)].list(), minutes = 0, tenths = 0
+  var is_shown = [false; 3]
+  for i, leg in day {
+    for slope in Slope.all {
+      tenths += leg.lengths[Int(slope)].tenths
+      text.add("{tenths / 10}.{tenths % 10} Cairn, {slope.name}\n")
+    }
+
+    minutes += leg.minutes
+    log.push(tapped(minutes, tenths, 3 * i + 3))
+    route = Notes { text, unit }.read(unit).route
+    legs = legs_of(route, ride_of(log, landmark_count: 10).matches)
+    pace = learn_pace(legs, route, unit)
+    for at, slope in Slope.all {
+      (part, whole) = (leg.lengths[at].tenths, leg.lengths.sum(it => it.tenths))
+      if legs[i].is_timed and part >= 10 and 2 * part >= whole { is_shown[at] = true }
+      expect is_shown[at] or pace.on(slope).speed <= learn_pace([], route, unit).on(slope).speed
+      expect pace.on(slope).is_learned() == is_shown[at]
+    }
+  }
 }
