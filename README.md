@@ -80,6 +80,10 @@ from the notes, and says nothing of a call that panics, as on an overflow.
   timed legs alone, and whether a leg counts toward the scale doesn't depend on its time. Working
   out the speeds from the timed legs is only tested. (ride.stet, legs.stet, pace.stet,
   whole_ride.stet)
+- **A slope's speed is a guess, and never faster than usual,** until that slope has been at least
+  half of one timed leg, and at least 1 km (or mile) of that leg by her odometer. From then on it
+  isn't a guess. How much of a leg has each slope, and the usual speeds, are only tested.
+  (pace.stet)
 - **The forecast has every landmark after the last match,** in order, with its own water and
   shelter. The way to go is the notes' distance from that match, by her scale, less what she has
   since ridden along the route, and the reading is that much above her last. The scale is what she
@@ -124,10 +128,9 @@ These must hold too, and are tested on generated lines of notes, but not proved.
 - **The scale** is all the measured distance over all the noted distance, between a half and double.
   Until 5 km (or miles) of the notes are measured, the rest of that is taken to agree. A leg is
   left out if its length is uncertain, or it's nowhere near the notes.
-- **A hill** is a stretch of 1.5% or more. Until a slope has been timed, the guesses are 8 km/h up,
-  15 level and 24 down, slowed if she has been slower. A leg with a detour in it isn't timed. Nor is
-  one in which she seems to have gone at over 80 km/h (or mph), as when she presses Ride on just
-  before her next tap.
+- **A hill** is a stretch of 1.5% or more. The usual speeds are 8 km/h up, 15 level and 24 down, and
+  a guess is slower if she has been. A leg with a detour in it isn't timed. Nor is one in which she
+  seems to have gone at over 80 km/h (or mph), as when she presses Ride on just before her next tap.
 - **"Probably"** means even if the going takes 25% longer, or 15% once three legs are timed. That's
   on top of 10 minutes of breaks an hour, which she can change. These margins, and the ± on a
   reading, are rules of thumb.

@@ -71,10 +71,15 @@ fn leg_between(route: Route, from: Match, to: Match) -> Leg {
 pub fn Leg.ridden_on(self, slope: Slope, route: Route) -> Int {
   require @noted > 0
 
+  @ridden * @noted_on(slope, route) / @noted
+}
+
+// How much of it has this slope by the notes.
+pub fn Leg.noted_on(self, slope: Slope, route: Route) -> Int {
   var noted_on_slope = 0
   for i in @from + 1..=@to {
     if route.landmarks[i].approach == slope { noted_on_slope += route.between(i - 1, i) }
   }
 
-  @ridden * noted_on_slope / @noted
+  noted_on_slope
 }

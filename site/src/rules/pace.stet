@@ -8,13 +8,11 @@ pub type Speed = F64 where it >= slowest
 
 const slowest = 500.0
 
-// `timed` is the distance that the speed was learned from.
-pub data SlopePace { speed: Speed, timed: Int = 0 }
+// `timed` is the slope's distance in all the timed legs. Until it's learned, its speed is a guess.
+pub data SlopePace { speed: Speed, timed: Int = 0, is_learned: Bool = false }
 
 // With less than this timed on a slope, its speed is still a guess.
 const enough_to_learn = one_unit
-
-pub fn SlopePace.is_learned(self) -> Bool { @timed >= enough_to_learn }
 
 pub fn SlopePace.distance_an_hour(self) -> Int { @speed.round().to_int_clamped(0, 1_000_000) }
 
@@ -48,10 +46,43 @@ const rounds = 150
 // A timed leg, with its distance on each slope.
 data Sample { seconds: F64, distances: [F64; 3] }
 
+pub fn learn_pace(legs: [Leg], route: Route, unit: Unit) -> Pace {
+  // A slope is learned once it has been half of a timed leg, and a whole unit of that leg.
+  claim every slope: Slope {
+    result.on(slope).is_learned == any leg in legs {
+      leg.is_timed
+        and leg.noted_on(slope, route) >= leg.noted / 2
+        and leg.ridden_on(slope, route) >= 1000
+    }
+  }
+
+  // No guess promises her more than the usual speed.
+  claim every slope: Slope {
+    result.on(slope).is_learned or result.on(slope).speed <= usual_speed(slope, unit)
+  }
+
+  timed = legs.filter(leg => leg.is_timed)
+  fitted = fit_pace(timed.map(leg => sample_of(leg, route)), unit)
+  Pace { by_slope: for_each_slope(slope => believed(fitted.on(slope), slope, timed, route, unit)) }
+}
+
+// The lesser part of a leg is fitted as quick as the rest of it was, which may be far too hopeful.
+fn believed(fitted: SlopePace, slope: Slope, timed: [Leg], route: Route, unit: Unit) -> SlopePace {
+  if timed.any(leg => teaches(leg, slope, route)) {
+    return SlopePace { ..fitted, is_learned: true }
+  }
+
+  SlopePace { speed: speed_of(min(fitted.speed, usual_speed(slope, unit))), timed: fitted.timed }
+}
+
+// The half is rounded down, since a change of unit can leave two equal parts a thousandth apart.
+fn teaches(leg: Leg, slope: Slope, route: Route) -> Bool {
+  leg.noted_on(slope, route) >= leg.noted / 2 and leg.ridden_on(slope, route) >= enough_to_learn
+}
+
 // A leg that passes unseen landmarks may climb and descend, and has only one time. That's shared
 // among its slopes by the speeds so far, and the speeds are worked out again, until they settle.
-pub fn learn_pace(legs: [Leg], route: Route, unit: Unit) -> Pace {
-  samples = legs.filter(leg => leg.is_timed).map(leg => sample_of(leg, route))
+fn fit_pace(samples: [Sample], unit: Unit) -> Pace {
   var pace = first_guess(samples, unit)
   for _ in 0..rounds {
     pace = Pace { by_slope: for_each_slope(slope => refined(pace, slope, samples, unit)) }
@@ -95,7 +126,7 @@ fn usual_pace(unit: Unit, factor: F64) -> Pace {
 fn refined(pace: Pace, slope: Slope, samples: [Sample], unit: Unit) -> SlopePace {
   distance = samples.sum(sample => sample.distances[Int(slope)])
   guess = SlopePace { speed: pace.on(slope).speed, timed: distance.to_int() else 0 }
-  if not guess.is_learned() { return guess }
+  if guess.timed < enough_to_learn { return guess }
   seconds = samples.sum(sample => sample.seconds * sample.share_of_time(slope, pace))
   speed = min(distance * F64(hour) / seconds, usual_speed(slope, unit) * most_over_usual)
   SlopePace { ..guess, speed: speed_of(speed) }

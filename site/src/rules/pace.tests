@@ -135,7 +135,21 @@ test "a slope is a guess, and no faster than usual, until it's half and 1 unit o
       (part, whole) = (leg.lengths[at].tenths, leg.lengths.sum(it => it.tenths))
       if legs[i].is_timed and part >= 10 and 2 * part >= whole { is_shown[at] = true }
       expect is_shown[at] or pace.on(slope).speed <= learn_pace([], route, unit).on(slope).speed
-      expect pace.on(slope).is_learned() == is_shown[at]
+      expect pace.on(slope).is_learned == is_shown[at]
     }
   }
+}
+
+test "the lesser part of a slow leg is as slow as it seems, though it's still a guess" {
+  route = route_of("0 Foot\n16 Pass, up\n22 Ford, down")
+  legs = legs_of(route, ride_of([tapped(0, 0, 0), tapped(270, 220, 2)]).matches)
+  down = learn_pace(legs, route, :kilometer).on(:down)
+  expect (down.distance_an_hour(), down.is_learned) == (12_000, false)
+}
+
+test "both halves of a leg are learned, though its miles don't halve exactly in kilometers" {
+  route = route_of("0 mi Foot\n5 mi Pass, up\n10 mi Ford, down")
+  legs = legs_of(route, ride_of([tapped(0, 0, 0), tapped(60, 161, 2)]).matches)
+  pace = learn_pace(legs, route, :kilometer)
+  expect pace.on(:up).is_learned and pace.on(:down).is_learned
 }

@@ -27,7 +27,7 @@ pub view LearnedFigures() {
 view SlopeFigure(slope: Slope) {
   live pace = outlook.learned.pace.on(slope)
 
-  <div class.guess={not @pace.is_learned()}>
+  <div class.guess={not @pace.is_learned}>
     <dt>
       <Icon
         name={match slope {
@@ -40,7 +40,7 @@ view SlopeFigure(slope: Slope) {
     </dt>
     <dd><b>{tenths(@pace.distance_an_hour())}</b>" {outlook.unit.speed}"</dd>
     <dd>
-      if @pace.is_learned() { "over {outlook.unit.show(@pace.timed)}" } else { "a guess" }
+      if @pace.is_learned { "over {outlook.unit.show(@pace.timed)}" } else { "a guess" }
     </dd>
   </div>
 }
