@@ -35,12 +35,24 @@ pub fn open_at_bridge() -> BrowserTab {
   tab
 }
 
+// She's at the bridge at 9:40. Her odometer agrees with the notes, and she does 15 km/h.
+pub fn open_on_the_level() -> BrowserTab {
+  tab = open_notes("0 Village\n10 Bridge\n20 Cairn\n40 Spring")
+  give_reading(tab, "Tap Village", "100")
+  wait(40m)
+  give_reading(tab, "Tap Bridge", "110")
+  tab
+}
+
 // Presses a button, and answers its request for the odometer.
 pub fn give_reading(tab: BrowserTab, button: Str, reading: Str) {
   tab.click(button)
   tab.type(css("#reading"), reading)
   tab.click("Save")
 }
+
+// Answers the question about a doubtful reading.
+pub fn answer(tab: BrowserTab, label: Str) { tab.click(css("dialog strong", text: label)) }
 
 // The text of whatever a selector finds.
 pub fn text(tab: BrowserTab, selector: Str) -> Text { tab.texts(css(selector)).join(" | ") }

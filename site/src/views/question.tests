@@ -1,9 +1,7 @@
 import test_tabs { BrowserTab, css, role, wait }
-import ../page_helpers { give_reading, matched, open_at_bridge, open_notes, text, water_reading }
+import ../page_helpers { answer, give_reading, matched, open_at_bridge, open_notes, text, water_reading }
 
 with test_tabs
-
-fn answer(tab: BrowserTab, label: Str) { tab.click(css("dialog strong", text: label)) }
 
 // She has matched the spring without seeing the pass, and the list shows every landmark.
 fn open_at_spring() -> BrowserTab {

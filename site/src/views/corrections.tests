@@ -1,0 +1,66 @@
+import test_tabs { BrowserTab, css, wait }
+import ../page_helpers { give_reading, open_on_the_level, text, water_reading }
+
+with test_tabs
+
+// At 9:52 she says that the odometer was reset to 0, and has yet to say what it read before.
+fn open_at_reset() -> BrowserTab {
+  tab = open_on_the_level()
+  wait(12m)
+  tab.click("More")
+  tab.click("My odometer was reset")
+  tab.click(css("dialog .primary"))
+  tab
+}
+
+fn say_it_read(tab: BrowserTab, reading: Str) {
+  tab.type(css("#reading"), reading)
+  tab.click("Save")
+}
+
+// Returns her scale, her level pace, and the leg's row.
+fn ride_to_cairn(tab: BrowserTab) -> Text {
+  wait(28m)
+  tab.click("Landmarks")
+  give_reading(tab, "Tap Cairn", "7")
+  tab.click("Legs and pace")
+  text(tab, ".learned > :first-child b, .learned > :nth-child(3) dd, .legs tr:last-child td")
+}
+
+test "a reset doesn't assume that she was still at her last reading" {
+  tab = open_at_reset()
+  expect water_reading(tab) == "140.0"
+  expect tab.value(css("#reading")) == ""
+}
+
+test "the reading before a reset counts, unless it's lower than her last" {
+  set_time_limit(120s)
+  tab = open_at_reset()
+  saved = tab.stored(:unsent, "handlebar")
+  say_it_read(tab, "109")
+  expect text(tab, "dialog [role=alert]")
+    == "That’s less than your last reading, 110.0. If that one was wrong, correct it in the log."
+  expect tab.stored(:unsent, "handlebar") == saved
+  say_it_read(tab, "113")
+  expect (water_reading(tab), text(tab, ".water .figure small")) == ("27.0", "± 3.2 km")
+  expect ride_to_cairn(tab) == "0.0% | 15.0 km/h | over 20.0 km | Cairn | 10.0 | 10.0 | 15.0"
+  tab.click("Log")
+  expect (water_reading(tab), text(tab, ".log dd")) == ("27.0", "20.0 km | 20.0 km | 0.0 km")
+}
+
+test "one Undo takes back both the reset and the reading before it" {
+  tab = open_at_reset()
+  say_it_read(tab, "113")
+  tab.click("Undo")
+  expect (text(tab, ".dock p"), water_reading(tab)) == ("Last reading 110.0, 12 min ago", "140.0")
+}
+
+test "if she doesn't know what it read, estimates are rough and the leg teaches nothing" {
+  set_time_limit(120s)
+  tab = open_at_reset()
+  tab.click("I don’t know")
+  expect (water_reading(tab), text(tab, ".water .figure small")) == ("30.0", "very rough")
+  expect text(tab, ".dock p") == "Estimates are rough until you tap a landmark."
+  expect ride_to_cairn(tab) == "0.0% | 15.0 km/h | over 10.0 km | Cairn | 10.0 | – | –"
+  expect (water_reading(tab), text(tab, ".water .figure small")) == ("27.0", "± 2.2 km")
+}
