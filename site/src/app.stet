@@ -42,6 +42,15 @@ claim before Journey.record(_, entry) {
 
 claim never uses question.said_yes except [question.OutOfOrder]
 
+// A reset is never taken to have lost no distance, unless she has read the odometer at that moment.
+claim before Journey.record(_, entry) {
+  if entry.event is :reset(_) {
+    any Journey.record(_, earlier) returned _ {
+      earlier.time == entry.time and earlier.event is :read(_, _)
+    }
+  }
+}
+
 // Her log is cleared, or left behind by new notes, only after she has agreed to that.
 claim before state.start_ride_again() { dialog.confirm returned true }
 

@@ -1,5 +1,7 @@
 import test_tabs { BrowserTab, css, role, wait }
-import ../page_helpers { answer, give_reading, matched, open_at_bridge, open_notes, text, water_reading }
+import ../page_helpers {
+  answer, give_reading, matched, open_at_bridge, open_notes, text, water_reading,
+}
 
 with test_tabs
 
