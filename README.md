@@ -38,9 +38,10 @@ can be wrong without pointing anything out. `Spring, never drink` counts as wate
 - Mark a **Wrong turn** as you turn round, and **Back on the route** where you went wrong. The
   detour is taken to be twice the way back. If you know where you left the route, say that instead.
 - If you **ride back** to an earlier landmark, tap it, and say so when you're asked.
+- If your **odometer was reset**, say so in the menu. Give what it was reset to, and what it read
+  just before, or say that you don't know.
 - **Undo** takes back a slip, and the **Log** corrects an older one. The menu edits the notes
-  mid-ride, handles a reset odometer, and downloads the notes with your distances for the next
-  rider.
+  mid-ride, and downloads the notes with your distances for the next rider.
 
 ## The rules that it keeps
 
@@ -146,6 +147,10 @@ These must hold too, and are tested on generated lines of notes, but not proved.
 - **A tap is also questioned** if it's off from the notes by over 30% of the leg and 1.5 km (or
   miles). A reading that can't be held against the notes is questioned if it's over 30 km (or miles)
   on from the last, at over 60 an hour. A correction in the Log isn't questioned.
+- **The reading before a reset** is never assumed. It counts as any reading does, and is refused or
+  questioned in the same way. It has its own line in the Log, and one Undo takes back both it and
+  the reset. If she doesn't know it, no distance is added, and estimates are called rough until her
+  next tap. A reset that was saved without that question takes the place of her last reading.
 - **Two wrong turns with no tap between them** are removed from the Log latest first.
 - **Edited notes** keep her ride if every tap and match can be kept, in order, and otherwise she's
   asked before a new one is started. A tap or a skip follows its landmark's name, or stays with a

@@ -27,9 +27,9 @@ pub fn ask(mark: PlainMark) { open(:reading(mark)) }
 
 pub fn tap(landmark: Size) { ask(:landmark(landmark, :in_order)) }
 
-pub fn enter(event: Event) {
+pub fn enter(event: Event, before_reset: Reading? = none) {
   close()
-  state.record(event) catch failure {
+  state.record(event, before_reset) catch failure {
     return match failure {
       Refusal(refusal) => toasts.show(wording.refusal(refusal), kind: :error)
       Overtaken(_) => report_overtaken()

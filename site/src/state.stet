@@ -83,11 +83,18 @@ pub fn set_plan(chosen: Plan) {
   if @is_sample { @sample_day.plan = chosen } else { @store.change(it => it.plan = chosen) }
 }
 
-// Fails with the ride's refusal, if it has one.
-pub fn record(event: Event) {
+// Fails with the ride's refusal, if it has one. A reset and the reading before it are one step for
+// Undo.
+pub fn record(event: Event, before_reset: Reading?) {
   @real_time = clock.read()
   entry = Entry { time: @now, event }
-  change(journey => journey.record(entry))
+  change(journey => {
+    if before_reset is some(reading) {
+      journey.record(Entry { ..entry, event: :read(reading, :before_reset) })
+    }
+
+    journey.record(entry)
+  })
 }
 
 // Corrects the reading of an entry in the log, or with none, removes the entry.

@@ -12,6 +12,7 @@ pub fn event(happened: Event, route: Route) -> Text {
     :skipped(index) => "Skipped {name_in(route, index)}"
     :rode_on => "Rode on"
     :reset(_) => "Reset the odometer"
+    :blind_reset(_) => "Reset the odometer, from an unknown reading"
   }
 }
 
@@ -27,6 +28,7 @@ fn mark_text(mark: Mark, route: Route) -> Text {
     :left_route => "Left the route"
     :rejoined => "Rejoined the route"
     :rejoined_elsewhere => "Rejoined the route somewhere else"
+    :before_reset => "Read the odometer before a reset"
   }
 }
 

@@ -20,17 +20,25 @@ pub type Mark =
   | left_route
   | rejoined
   | rejoined_elsewhere
+  | before_reset
 
 // A mark that can't unmatch a landmark. It's all that she can give before she has been questioned.
 pub type PlainMark = Mark where it is not :landmark(_, :overruling | :ridden_back)
 
-pub type Event = read(Reading, Mark) | skipped(landmark: Size) | rode_on | reset(Reading)
+pub type Event =
+  | read(Reading, Mark)
+  | skipped(landmark: Size)
+  | rode_on
+  // The odometer went straight from her last reading to this one.
+  | reset(Reading)
+  // It went to this reading, and she doesn't know from what.
+  | blind_reset(Reading)
 
 pub data Entry { time: Time, event: Event }
 
 pub fn Entry.reading(self) -> Reading? {
   match @event {
-    :read(reading, _) | :reset(reading) => reading
+    :read(reading, _) | :reset(reading) | :blind_reset(reading) => reading
     else => none
   }
 }

@@ -78,12 +78,22 @@ test "skipping a landmark changes no reading" {
 type Tenths = Int where 0 <= it <= 40
 
 // What happens halfway along a stretch.
-type Mishap = nothing | long_stop | side_trip(Tenths) | wrong_turn(Tenths) | odometer_reset
+type Mishap =
+  | nothing
+  | long_stop
+  | side_trip(Tenths)
+  | wrong_turn(Tenths)
+  | odometer_reset
+  | blind_reset
 
 // A pretend rider knows her true place. Her odometer counts 11 km for each of the notes' 10, and
 // she does 11 km/h. However her day goes, the page has to know what it'll read at the last hut.
+// Only from a blind reset until her next tap may it say that it doesn't.
 test "the forecast agrees with a rider who knows the truth" (day: [(Mishap, Bool); 5]) {
-  var log = [tapped(0, 0, 0), tapped(60, 110, 1)].list(), minutes = 60, tenths = 110
+  var log = [tapped(0, 0, 0), tapped(60, 110, 1)].list()
+  var minutes = 60
+  var tenths = 110
+  var is_rough = false
   for i, (mishap, is_seen) in day {
     (minutes, tenths) = (minutes + 30, tenths + 55)
     match mishap {
@@ -103,14 +113,21 @@ test "the forecast agrees with a rider who knows the truth" (day: [(Mishap, Bool
         log.push(marked(minutes, tenths, :rejoined))
       }
       :odometer_reset => {
-        log.extend([marked(minutes, tenths, :riding), Entry { time: 0, event: :reset(0) }])
+        log.extend([marked(minutes, tenths, :before_reset), Entry { time: 0, event: :reset(0) }])
         tenths = 0
+      }
+      :blind_reset => {
+        log.push(Entry { time: 0, event: :blind_reset(0) })
+        (tenths, is_rough) = (0, true)
       }
     }
 
     (minutes, tenths) = (minutes + 30, tenths + 55)
     log.push(if is_seen { tapped(minutes, tenths, i + 2) } else { skipped(i + 2) })
-    expect hill_forecast(log, minutes).last()?.odometer == (tenths + (5 - i) * 110) * 100
+    if is_seen { is_rough = false }
+    expect ride_of(log).is_position_known() == (not is_rough)
+    expect is_rough
+      or hill_forecast(log, minutes).last()?.odometer == (tenths + (5 - i) * 110) * 100
     pace = learn(hill_route(), ride_of(log), :kilometer).pace
     expect pace.on(:up).distance_an_hour() == 11_000
   }

@@ -42,6 +42,7 @@ spec fn corrected(entry: Entry, reading: Reading) -> Entry {
   match entry.event {
     :read(_, mark) => Entry { time: entry.time, event: :read(reading, mark) }
     :reset(_) => Entry { time: entry.time, event: :reset(reading) }
+    :blind_reset(_) => Entry { time: entry.time, event: :blind_reset(reading) }
     else => entry
   }
 }
@@ -57,7 +58,7 @@ pub fn Journey.correct(edit self, position: Size, reading: Reading) {
 
   var log = @log
   match edit log[position].event {
-    :read(old_reading, _) | :reset(old_reading) => old_reading = reading
+    :read(old_reading, _) | :reset(old_reading) | :blind_reset(old_reading) => old_reading = reading
     else => {}
   }
 

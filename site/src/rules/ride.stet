@@ -129,17 +129,17 @@ pub fn Ride.record(edit self, entry: Entry) {
   // The odometer shows her latest reading or reset. A reset or Ride on changes no distance.
   claim if succeeds {
     @trip.odometer == match entry.event {
-      :read(reading, _) | :reset(reading) => reading
+      :read(reading, _) | :reset(reading) | :blind_reset(reading) => reading
       else => old @trip.odometer
     }
   }
 
-  claim if entry.event is :reset(_) | :rode_on {
+  claim if entry.event is :reset(_) | :blind_reset(_) | :rode_on {
     @trip.ridden == old @trip.ridden
       and @trip.totals.on_route == old @trip.totals.on_route
       and @trip.confirmed == old @trip.confirmed
       and @trip.detours == old @trip.detours
-      and @trip.totals.distance_gaps == old @trip.totals.distance_gaps
+      and (entry.event is :blind_reset(_) or @trip.totals.distance_gaps == old @trip.totals.distance_gaps)
   }
 
   // A reading on the route is progress, but the one at which she notices a wrong turn isn't.
@@ -261,8 +261,10 @@ pub fn Ride.record(edit self, entry: Entry) {
     else => false
   }
 
-  // The distance is uncertain after a detour that she didn't mark, or didn't end where it began.
+  // The distance is uncertain after a detour that she didn't mark, or didn't end where it began, and
+  // after a reset from a reading that she doesn't know.
   spec is_distance_uncertain = match entry.event {
+    :blind_reset(_) => true
     :read(_, :rejoined_elsewhere | :landmark(_, :after_detour(_))) => true
     :read(_, :landmark(_, _)) => old @trip.course is not :on_route
     else => false
@@ -284,6 +286,7 @@ pub fn Ride.record(edit self, entry: Entry) {
     :skipped(index) => @skipped.add(index)
     :rode_on => @trip.ride_on(entry.time)
     :reset(reading) => @trip.reset_odometer(reading)
+    :blind_reset(reading) => @trip.reset_blindly(reading)
   }
 }
 

@@ -106,6 +106,12 @@ pub fn Trip.ride_on(edit self, time: Time) {
 // The odometer shows a new number, though the wheels haven't turned.
 pub fn Trip.reset_odometer(edit self, reading: Reading) { @odometer = reading }
 
+// Whatever she rode between her last reading and this reset is lost.
+pub fn Trip.reset_blindly(edit self, reading: Reading) {
+  @reset_odometer(reading)
+  @totals.distance_gaps += 1
+}
+
 pub fn Trip.leave_route(edit self) {
   require not @is_off_route()
 

@@ -3,10 +3,11 @@ import widgets/dialog
 import ../clock
 import ../entering
 import ../outlook
+import ../rules/entry { PlainMark }
 import ../rules/units { Reading, exact, read_distance }
 import ../state
 import ../wording
-import ./reading_sheet { ReadingField }
+import ./reading_sheet { CheckedReading, ReadingField }
 
 pub view CorrectionSheet(position: Size) {
   live logged = state.journey.log.get(position)
@@ -48,28 +49,42 @@ pub view CorrectionSheet(position: Size) {
   </dialog.Dialog>
 }
 
+// Nothing is recorded until she has answered both of its questions.
 pub view ResetSheet() {
+  var reset_to: Reading? = none
+  var mark: PlainMark = :before_reset
+
+  <dialog.Dialog class="entry-sheet" aria-label="Odometer reset" on.close={entering.close()}>
+    if @reset_to is some(to) {
+      <CheckedReading
+        mark={edit @mark}
+        on.reading={entering.enter(:reset(to), before_reset: value)}
+      >
+        <button type="button" on.click={entering.enter(:blind_reset(to))}>"I don’t know"</button>
+      </CheckedReading>
+    } else {
+      <ResetForm on.reading={@reset_to = value}/>
+    }
+  </dialog.Dialog>
+}
+
+view ResetForm(on.reading: Reading) {
   var typed = "0"
   var problem: Text? = none
 
   fn submit() {
     match read_distance(@typed) {
-      some(reading) => entering.enter(:reset(reading))
+      some(reading) => on.reading(reading)
       none => @problem = wording.not_a_reading
     }
   }
 
-  <dialog.Dialog class="entry-sheet" aria-label="Odometer reset" on.close={entering.close()}>
-    <form on.submit={submit()}>
-      <h2>"What was it reset to?"</h2>
-      <ReadingField typed={edit @typed} problem={edit @problem}/>
-      <p class="muted">
-        "This takes the place of your last reading, {exact(outlook.ride.trip.odometer)}, and adds no distance."
-      </p>
-      <footer>
-        <button type="button" on.click={entering.close()}>"Cancel"</button>
-        <button class="primary">"Save"</button>
-      </footer>
-    </form>
-  </dialog.Dialog>
+  <form on.submit={submit()}>
+    <h2>"What was it reset to?"</h2>
+    <ReadingField typed={edit @typed} problem={edit @problem}/>
+    <footer>
+      <button type="button" on.click={entering.close()}>"Cancel"</button>
+      <button class="primary">"Next"</button>
+    </footer>
+  </form>
 }

@@ -1,5 +1,5 @@
 import test_tabs { BrowserTab, css, wait }
-import ../page_helpers { give_reading, open_on_the_level, text, water_reading }
+import ../page_helpers { answer, give_reading, open_on_the_level, text, water_reading }
 
 with test_tabs
 
@@ -9,7 +9,7 @@ fn open_at_reset() -> BrowserTab {
   wait(12m)
   tab.click("More")
   tab.click("My odometer was reset")
-  tab.click(css("dialog .primary"))
+  tab.click("Next")
   tab
 }
 
@@ -30,7 +30,7 @@ fn ride_to_cairn(tab: BrowserTab) -> Text {
 test "a reset doesn't assume that she was still at her last reading" {
   tab = open_at_reset()
   expect water_reading(tab) == "140.0"
-  expect tab.value(css("#reading")) == ""
+  expect tab.value(css("#reading")) == "" and tab.is_focused(css("#reading"))
 }
 
 test "the reading before a reset counts, unless it's lower than her last" {
@@ -63,4 +63,57 @@ test "if she doesn't know what it read, estimates are rough and the leg teaches 
   expect text(tab, ".dock p") == "Estimates are rough until you tap a landmark."
   expect ride_to_cairn(tab) == "0.0% | 15.0 km/h | over 10.0 km | Cairn | 10.0 | – | –"
   expect (water_reading(tab), text(tab, ".water .figure small")) == ("27.0", "± 2.2 km")
+}
+
+test "a leap before a reset is questioned, and Cancel records neither" {
+  set_time_limit(120s)
+  tab = open_at_reset()
+  saved = tab.stored(:unsent, "handlebar")
+  say_it_read(tab, "141")
+  expect text(tab, "dialog [role=alert]") == "141.0 is 31.0 km on from your last reading."
+  if each(true, false) {
+    answer(tab, "It’s right")
+    tab.click("Log")
+    expect tab.texts(css(".log td button")) == ["0.0", "141.0", "110.0", "100.0"]
+  } else {
+    answer(tab, "Check the reading")
+    tab.click("Cancel")
+    expect tab.stored(:unsent, "handlebar") == saved
+  }
+}
+
+test "the reading before a reset can be corrected in the Log" {
+  set_time_limit(120s)
+  tab = open_at_reset()
+  say_it_read(tab, "113")
+  tab.reload()
+  tab.click("Log")
+  give_reading(tab, "Correct “Read the odometer before a reset” at 9:52 AM", "114")
+  expect water_reading(tab) == "26.0"
+}
+
+test "a reset from an unknown reading is still rough once it's corrected" {
+  set_time_limit(120s)
+  tab = open_at_reset()
+  tab.click("I don’t know")
+  tab.reload()
+  tab.click("Log")
+  give_reading(tab, "Correct “Reset the odometer, from an unknown reading” at 9:52 AM", "5")
+  expect (water_reading(tab), text(tab, ".water .figure small")) == ("35.0", "very rough")
+}
+
+const ride_with_bare_reset = `
+  {"journey":{"notes":{"text":"0 Village\n10 Bridge\n20 Cairn\n40 Spring"},"log":[
+  {"time":1803891600,"event":{"read":[100000,{"landmark":[0,"in_order"]}]}},
+  {"time":1803894000,"event":{"read":[110000,{"landmark":[1,"in_order"]}]}},
+  {"time":1803894000,"event":{"reset":0}}]}}
+  `
+
+test "a reset that was saved with no reading before it takes the place of her last" {
+  set_time_limit(120s)
+  tab = open_on_the_level()
+  tab.store(:unsent, "handlebar", ride_with_bare_reset)
+  wait(12m)
+  expect (water_reading(tab), text(tab, ".water .figure small")) == ("30.0", "± 3.2 km")
+  expect ride_to_cairn(tab) == "−15.0% | 12.8 km/h | over 17.0 km | Cairn | 10.0 | 7.0 | 10.5"
 }

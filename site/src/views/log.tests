@@ -51,6 +51,8 @@ test "after the odometer is reset, the readings ahead count from there" {
   tab = open_at_bridge()
   tab.click("More")
   tab.click("My odometer was reset")
+  tab.click("Next")
+  tab.click("It still read 112.0")
   tab.click("Save")
   expect water_reading(tab) == "24.0"
 }
@@ -73,7 +75,9 @@ test "removing a Stop from before its Ride on doesn't make her seem faster" {
 test "an odometer can be reset to any reading, which adds no distance" {
   tab = open_at_bridge()
   tab.click("More")
-  give_reading(tab, "My odometer was reset", "500")
+  tab.click("My odometer was reset")
+  tab.type(css("#reading"), "500")
+  give_reading(tab, "Next", "112")
   tab.click("Log")
   expect (water_reading(tab), text(tab, ".log dd")) == ("524.0", "12.0 km | 12.0 km | 0.0 km")
 }

@@ -3,10 +3,10 @@ import locale
 import ../entering
 import ../outlook
 import ../rules/doubt { Doubt }
-import ../rules/entry { Event, Fit, PlainMark }
+import ../rules/entry { Event, Fit }
 import ../rules/units { Reading, exact, tenths }
 
-pub view Question(doubt: Doubt, reading: Reading, mark: PlainMark, on.back) {
+pub view Question(doubt: Doubt, reading: Reading, on.back, on.accept_leap) {
   <div class="stack question">
     match doubt {
       :out_of_order(index) => <OutOfOrder landmark={index} reading={reading}/>
@@ -24,9 +24,7 @@ pub view Question(doubt: Doubt, reading: Reading, mark: PlainMark, on.back) {
         <Answer label="Check the reading" is_safe={true} on.choose={on.back()}>
           "Go back and retype it."
         </Answer>
-        <Answer label="It’s right" on.choose={entering.enter(:read(reading, mark))}>
-          "Use it as it is."
-        </Answer>
+        <Answer label="It’s right" on.choose={on.accept_leap()}>"Use it as it is."</Answer>
       }
     }
   </div>

@@ -10,36 +10,47 @@ import ../wording
 import ./question { Question }
 
 pub view ReadingSheet(asked: PlainMark) {
-  // In the sample, the page can see the odometer for itself.
-  var typed = if state.is_sample { exact(state.scene.odometer) } else { "" }
   var mark: PlainMark = asked
+
+  <dialog.Dialog class="entry-sheet" aria-label={title(asked)} on.close={entering.close()}>
+    // In the sample, the page can see the odometer for itself.
+    <CheckedReading
+      mark={edit @mark}
+      offered={if state.is_sample { exact(state.scene.odometer) } else { "" }}
+      on.reading={entering.enter(:read(value, @mark))}
+    />
+  </dialog.Dialog>
+}
+
+// Asks for a reading, and questions it if it's doubtful. A question about a landmark records its
+// own answer, in place of `on.reading`. `children` are other ways to answer.
+pub view CheckedReading(edit mark: PlainMark, offered: Text = "", children: view() = view() {}, on.reading: Reading) {
+  var typed = offered
   var doubted: (Reading, Doubt)? = none
 
   fn consider(reading: Reading) {
     scale = outlook.learned.scale
     match doubt_about(reading, @mark, state.now, outlook.route, outlook.ride, scale) {
       some(doubt) => @doubted = (reading, doubt)
-      none => entering.enter(:read(reading, @mark))
+      none => on.reading(reading)
     }
   }
 
-  <dialog.Dialog class="entry-sheet" aria-label={title(asked)} on.close={entering.close()}>
-    if @doubted is some((reading, doubt)) {
-      <Question doubt={doubt} reading={reading} mark={@mark} on.back={@doubted = none}/>
-    } else {
-      <ReadingForm mark={edit @mark} typed={edit @typed} on.reading={consider(value)}/>
-    }
-  </dialog.Dialog>
+  if @doubted is some((reading, doubt)) {
+    <Question doubt={doubt} reading={reading} on.back={@doubted = none} on.accept_leap={on.reading(reading)}/>
+  } else {
+    <ReadingForm mark={edit @mark} typed={edit @typed} on.reading={consider(value)}>children()</ReadingForm>
+  }
 }
 
-view ReadingForm(edit mark: PlainMark, edit typed: Text, on.reading: Reading) {
+view ReadingForm(edit mark: PlainMark, edit typed: Text, children: view(), on.reading: Reading) {
   var problem: Text? = none
   live last = outlook.ride.trip.odometer
 
   fn submit() {
     match read_distance(@typed) {
       none => @problem = wording.not_a_reading
-      some(reading) if outlook.ride.has_started() and reading < @last => @problem = "That’s less than your last reading, {exact(@last)}. If that one was wrong, correct it in the log. If the odometer was reset, say so in the menu."
+      some(reading) if outlook.ride.has_started() and reading < @last => @problem = too_low(@mark, @last)
       some(reading) => on.reading(reading)
     }
   }
@@ -64,10 +75,11 @@ view ReadingForm(edit mark: PlainMark, edit typed: Text, on.reading: Reading) {
     <ReadingField typed={edit @typed} problem={edit @problem}/>
     if outlook.ride.has_started() {
       <button type="button" class="link" on.click={(@typed, @problem) = (exact(@last), none)}>
-        "It still reads {exact(@last)}"
+        "It still {if @mark is :before_reset { "read" } else { "reads" }} {exact(@last)}"
       </button>
     }
     <p class="muted">{hint(@mark)}</p>
+    children()
     <footer>
       <button type="button" on.click={entering.close()}>"Cancel"</button>
       <button class="primary">"Save"</button>
@@ -106,7 +118,13 @@ fn title(mark: Mark) -> Text {
     :stopped => "Stopping"
     :turned_round | :left_route => "Off the route"
     :rejoined | :rejoined_elsewhere => "Back on the route"
+    :before_reset => "What did it read just before?"
   }
+}
+
+fn too_low(mark: Mark, last: Reading) -> Text {
+  if_reset = if mark is :before_reset { "" } else { " If the odometer was reset, say so in the menu." }
+  "That’s less than your last reading, {exact(last)}. If that one was wrong, correct it in the log.{if_reset}"
 }
 
 fn hint(mark: Mark) -> Text {
@@ -119,6 +137,7 @@ fn hint(mark: Mark) -> Text {
     :left_route => "Nothing counts as progress until you’re back."
     :rejoined => "The detour counts as distance ridden, but not as progress."
     :rejoined_elsewhere => "Estimates will be rough until you tap another landmark."
+    :before_reset => "If you don’t know, estimates will be rough until you tap a landmark."
   }
 }
 
