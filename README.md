@@ -66,7 +66,12 @@ from the notes, and says nothing of a call that panics, as on an overflow.
   whole_ride.stet)
 - **The ride is its log,** with each entry applied in turn by those rules. An entry is logged
   exactly when the ride accepts it. A correction changes one reading and a removal drops one entry,
-  exactly when no entry would then be refused. (ride.stet, journey.stet)
+  exactly when no entry would then be refused. Removing the reading before a reset also makes that a
+  reset from an unknown reading. (ride.stet, journey.stet)
+- **Distance that's lost in a reset never goes into her scale or her pace.** If she doesn't know
+  what the odometer read, her place counts as unknown until her next tap. No leg across that reset
+  is measured or timed, whatever she enters later, unless she rides back to a landmark at or behind
+  her last match before it, which takes back all since that match. (ride.stet, whole_ride.stet)
 - **A ride that's carried over to edited notes keeps every match,** with its reading and its time,
   at a landmark of the same name or one that's renamed in place. That's checked on every call, and
   if it fails the ride isn't carried over. Every entry is kept, but for the skip of a landmark that
@@ -106,6 +111,8 @@ Stet's experimental model of how a page runs.
 - **The page overrules a match only on her answer.** An entry that overrules, or rides back, is
   recorded only from the question about a landmark that's out of order. Which of its buttons gives
   which answer is only tested.
+- **A new reset is recorded with a reading at that same moment, or else as from an unknown one.**
+  That it's the reading that she typed is only tested.
 - **Her log is cleared, or left behind by new notes, only after she has said yes** in a dialog.
   Otherwise the ride is saved only by an entry, a correction or removal in the Log, Undo, or notes
   that it was carried over to. That each of those hands the rules what she chose is only tested.

@@ -65,15 +65,32 @@ pub fn Journey.correct(edit self, position: Size, reading: Reading) {
   @rewrite_log(log)
 }
 
-// Removes that one entry and nothing else, unless the ride would then refuse another.
+// The entries after this position, once the one there has gone.
+spec fn left_after(log: [Entry], position: Int) -> [Entry] {
+  if log[position].event is :read(_, :before_reset)
+      and log.get(position + 1) is some(next)
+      and next.event is :reset(reading) {
+    return [Entry { time: next.time, event: :blind_reset(reading) }] + log[position + 2..]
+  }
+
+  log[position + 1..]
+}
+
+// Removes that one entry, unless the ride would then refuse another. Nothing else changes, except
+// that a reset becomes blind if it loses the reading before it.
 pub fn Journey.remove(edit self, position: Size) {
   require position < @log.size
-  spec wanted = old @log[..position] + old @log[position + 1..]
+  spec wanted = old @log[..position] + left_after(old @log, position)
   claim succeeds == is_sound(Ride(old @route().landmarks.size), wanted)
   claim if fails { identical(self, old self) } else { @log == wanted }
   claim @notes == old @notes and @odometer_unit == old @odometer_unit
 
-  @rewrite_log(@log[..position] + @log[position + 1..])
+  var later: List<Entry> = @log[position + 1..]
+  if @log[position].event is :read(_, :before_reset) and later.first()?.event is some(:reset(to)) {
+    later[0].event = :blind_reset(to)
+  }
+
+  @rewrite_log(@log[..position] + later)
 }
 
 fn Journey.rewrite_log(edit self, take log: List<Entry>) {

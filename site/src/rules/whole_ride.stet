@@ -57,6 +57,43 @@ proof fn stays_uncertain(evening: Ride, since: [Entry], ride: Ride) {
   }
 }
 
+// Whatever she enters afterward, no leg across a blind reset teaches her scale or her pace, and her
+// place isn't taken to be known until she has made another match.
+pub proof fn lost_distance_teaches_nothing(route: Route, start: Ride, since: [Entry], ride: Ride) {
+  require start.has_started()
+  require since.first() is some(first) and first.event is :blind_reset(_)
+  require not since.any(it => rides_back_into(it, start))
+  require replayed(start, since) is some(now) and identical(now, ride)
+  claim if legs_of(route, ride.matches) returns legs {
+    every i, leg in legs {
+      if start.matches.all.has(ride.matches.all[i])
+          and not start.matches.all.has(ride.matches.all[i + 1]) {
+        not leg.is_measured and not leg.is_timed
+      }
+    }
+  }
+
+  claim if ride.matches == start.matches { not ride.is_position_known() }
+
+  distance_stays_uncertain(start, since, ride)
+}
+
+proof fn distance_stays_uncertain(start: Ride, since: [Entry], ride: Ride) {
+  require start.has_started()
+  require since.first() is some(first) and first.event is :blind_reset(_)
+  require not since.any(it => rides_back_into(it, start))
+  require replayed(start, since) is some(now) and identical(now, ride)
+
+  spec gaps = start.trip.totals.distance_gaps
+  claim ride.has_started() and ride.trip.totals.distance_gaps > gaps
+  claim every it in ride.matches.all { start.matches.all.has(it) or it.totals.distance_gaps > gaps }
+
+  earlier = since[..since.size - 1]
+  if since.size > 1 and replayed(start, earlier) is some(before) {
+    distance_stays_uncertain(start, earlier, before)
+  }
+}
+
 // A skip changes nothing later either. Without its skips, a log gives the same matches and trip.
 pub proof fn skips_make_no_difference(start: Ride, log: [Entry], ride: Ride, unskipped: Ride) {
   require replayed(start, log) is some(it) and identical(it, ride)

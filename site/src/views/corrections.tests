@@ -117,3 +117,14 @@ test "a reset that was saved with no reading before it takes the place of her la
   expect (water_reading(tab), text(tab, ".water .figure small")) == ("30.0", "± 3.2 km")
   expect ride_to_cairn(tab) == "−15.0% | 12.8 km/h | over 17.0 km | Cairn | 10.0 | 7.0 | 10.5"
 }
+
+test "removing the reading before a reset doesn't put the lost distance into her scale" {
+  set_time_limit(120s)
+  tab = open_at_reset()
+  say_it_read(tab, "113")
+  tab.click("Log")
+  tab.click("Correct “Read the odometer before a reset” at 9:52 AM")
+  tab.click("Remove this entry")
+  expect (water_reading(tab), text(tab, ".water .figure small")) == ("30.0", "very rough")
+  expect ride_to_cairn(tab) == "0.0% | 15.0 km/h | over 10.0 km | Cairn | 10.0 | – | –"
+}
