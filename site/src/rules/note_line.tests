@@ -71,6 +71,18 @@ test "a warning's two words have to share a detail, and a plain water overrules 
   expect supplies("8 Spring, not drinkable, water") == (true, false)
 }
 
+test "no water overrules water, and no shelter overrules shelter" {
+  (line, expected) = each(
+    ("1 Spring, water, no water", (false, false)),
+    ("2 Spring, no water, water", (false, false)),
+    ("3 Hut, shelter, no shelter", (false, false)),
+    ("4 Village, water, shelter, No Water", (false, true)),
+    ("5 Spring, not drinkable, water", (true, false)),
+  )
+  expect supplies(line) == expected
+  expect read_line(line, :kilometer, :kilometer).uncounted.is_empty()
+}
+
 test "a place is water exactly when nothing warns against it, or a detail says water" (
   drawn: DrawnLine,
 ) {
