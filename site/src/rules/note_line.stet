@@ -17,6 +17,14 @@ pub data NoteLine {
 
 // A bare number is in `notes_unit`. The landmark's distance is in `odometer_unit`.
 pub fn read_line(line: Str, notes_unit: Unit, odometer_unit: Unit) -> NoteLine {
+  // What a detail rules out is never offered, whatever else the line says.
+  claim if succeeds and split_distance(line) is some((_, _, after_distance)) {
+    every i, part in split_parts(after_distance) {
+      (if i > 0 and part.lower_ascii() == "no water" { not result.landmark.has_water })
+        and (if i > 0 and part.lower_ascii() == "no shelter" { not result.landmark.has_shelter })
+    }
+  }
+
   (noted, unit, rest) = split_distance(line) else fail Fault.no_distance
   distance =
     Reading.of(convert(noted, unit else notes_unit, odometer_unit)) else fail Fault.no_distance

@@ -83,6 +83,19 @@ test "no water overrules water, and no shelter overrules shelter" {
   expect read_line(line, :kilometer, :kilometer).uncounted.is_empty()
 }
 
+test "wherever a detail rules out water or shelter, that alone is no longer offered" (
+  line: DrawnLine,
+) {
+  parts = line.phrases().map(it => it.written()) + ["water", "Shelter"]
+  for at in 1..=parts.size {
+    for (detail, expected) in [("no water", (false, true)), ("NO Shelter", (true, false))] {
+      var ruled_out = copy parts
+      ruled_out.insert(at, detail)
+      expect supplies("1 {ruled_out.join(", ")}") == expected
+    }
+  }
+}
+
 test "a place is water exactly when nothing warns against it, or a detail says water" (
   drawn: DrawnLine,
 ) {
