@@ -139,7 +139,8 @@ pub fn Ride.record(edit self, entry: Entry) {
       and @trip.totals.on_route == old @trip.totals.on_route
       and @trip.confirmed == old @trip.confirmed
       and @trip.detours == old @trip.detours
-      and (entry.event is :blind_reset(_) or @trip.totals.distance_gaps == old @trip.totals.distance_gaps)
+      and (entry.event is :blind_reset(_)
+        or @trip.totals.distance_gaps == old @trip.totals.distance_gaps)
   }
 
   // A reading on the route is progress, but the one at which she notices a wrong turn isn't.
@@ -261,8 +262,8 @@ pub fn Ride.record(edit self, entry: Entry) {
     else => false
   }
 
-  // The distance is uncertain after a detour that she didn't mark, or didn't end where it began, and
-  // after a reset from a reading that she doesn't know.
+  // The distance is uncertain after a detour that she didn't mark, or didn't end where it began,
+  // and after a reset from a reading that she doesn't know.
   spec is_distance_uncertain = match entry.event {
     :blind_reset(_) => true
     :read(_, :rejoined_elsewhere | :landmark(_, :after_detour(_))) => true

@@ -24,7 +24,12 @@ pub view ReadingSheet(asked: PlainMark) {
 
 // Asks for a reading, and questions it if it's doubtful. A question about a landmark records its
 // own answer, in place of `on.reading`. `children` are other ways to answer.
-pub view CheckedReading(edit mark: PlainMark, offered: Text = "", children: view() = view() {}, on.reading: Reading) {
+pub view CheckedReading(
+  edit mark: PlainMark,
+  offered: Text = "",
+  children: view() = view() {},
+  on.reading: Reading,
+) {
   var typed = offered
   var doubted: (Reading, Doubt)? = none
 
@@ -37,9 +42,16 @@ pub view CheckedReading(edit mark: PlainMark, offered: Text = "", children: view
   }
 
   if @doubted is some((reading, doubt)) {
-    <Question doubt={doubt} reading={reading} on.back={@doubted = none} on.accept_leap={on.reading(reading)}/>
+    <Question
+      doubt={doubt}
+      reading={reading}
+      on.back={@doubted = none}
+      on.accept_leap={on.reading(reading)}
+    />
   } else {
-    <ReadingForm mark={edit @mark} typed={edit @typed} on.reading={consider(value)}>children()</ReadingForm>
+    <ReadingForm mark={edit @mark} typed={edit @typed} on.reading={consider(value)}>
+      children()
+    </ReadingForm>
   }
 }
 
@@ -50,7 +62,8 @@ view ReadingForm(edit mark: PlainMark, edit typed: Text, children: view(), on.re
   fn submit() {
     match read_distance(@typed) {
       none => @problem = wording.not_a_reading
-      some(reading) if outlook.ride.has_started() and reading < @last => @problem = too_low(@mark, @last)
+      some(reading) if outlook.ride.has_started() and reading < @last =>
+        @problem = too_low(@mark, @last)
       some(reading) => on.reading(reading)
     }
   }
@@ -123,7 +136,12 @@ fn title(mark: Mark) -> Text {
 }
 
 fn too_low(mark: Mark, last: Reading) -> Text {
-  if_reset = if mark is :before_reset { "" } else { " If the odometer was reset, say so in the menu." }
+  if_reset = if mark is :before_reset {
+    ""
+  } else {
+    " If the odometer was reset, say so in the menu."
+  }
+
   "That’s less than your last reading, {exact(last)}. If that one was wrong, correct it in the log.{if_reset}"
 }
 
