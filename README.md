@@ -45,8 +45,8 @@ can be wrong without pointing anything out. `Spring, never drink` counts as wate
 
 ## The rules that it keeps
 
-These are proved, of the code in site/src/rules. A proof starts from the landmarks as they were read
-from the notes, and says nothing of a call that panics, as on an overflow.
+These are proved, of the code in site/src/rules. All but the last start from the landmarks as they
+were read from the notes. A proof says nothing of a call that panics, as on an overflow.
 
 - **Detours add to distance ridden, and never to progress.** From the first tap, every turn of the
   odometer is counted as ridden, exactly once. Nothing that's ridden between leaving the route and
@@ -104,6 +104,10 @@ from the notes, and says nothing of a call that panics, as on an overflow.
   is at least 0.2 km (or miles) and is otherwise only tested. A shelter behind her has a roof and
   wasn't skipped, but that it's the nearest, and how far back, is only tested. (advice.stet,
   forecast.stet)
+- **What a line rules out is never counted.** If a detail is just `no water`, in any letter case,
+  the line isn't read as water, whatever else it says. Otherwise it is, if a detail is just `water`.
+  Likewise for `no shelter` and `shelter`. Splitting a line into its details, and making a route of
+  the lines, are only tested. (note_line.stet)
 
 These are proved of every handler on the page, by the claims in site/src/app.stet. They rest on
 Stet's experimental model of how a page runs.
@@ -182,7 +186,7 @@ These must hold too, and are tested on generated lines of notes, but not proved.
 - **A warning rules out a line's water,** and leaves its shelter. That's the word "undrinkable", or
   a name or one detail with both a word of "no", "not", "non", "don't" and a word of "water",
   "drink", "drinking", "drinkable", "potable". Case, punctuation and the apostrophe don't matter. A
-  detail that's just `water` overrules any warning.
+  detail that's just `water` overrules any warning but a detail that's just `no water`.
 
 ## The code
 

@@ -89,6 +89,10 @@ pub fn DrawnLine.says_just(self, words: [Word]) -> Bool {
   @details.any(it => it.words == words and (it.gap is :space | :hard_space or words.size == 1))
 }
 
+pub fn DrawnLine.is_said_to_be_water(self) -> Bool {
+  @says_just([:water]) and not @says_just([:no, :water])
+}
+
 pub const negations: List<Word> = [:no, :not_, :non, :dont]
 pub const drinking_words: List<Word> = [:water, :drink, :drinking, :drinkable, :potable]
 

@@ -15,14 +15,22 @@ pub data NoteLine {
   uncounted: List<Supply> = [],
 }
 
+spec fn says_just(details: [Text], words: Str) -> Bool {
+  details.any(it => it.lower_ascii() == words)
+}
+
+spec fn is_heeded(is_offered: Bool, details: [Text], yes: Str, no: Str) -> Bool {
+  if says_just(details, no) { not is_offered } else { is_offered or not says_just(details, yes) }
+}
+
 // A bare number is in `notes_unit`. The landmark's distance is in `odometer_unit`.
 pub fn read_line(line: Str, notes_unit: Unit, odometer_unit: Unit) -> NoteLine {
-  // What a detail rules out is never offered, whatever else the line says.
+  // What a detail rules out is never offered, whatever else the line says. Short of that, a detail
+  // of just "water" or "shelter" is believed.
   claim if succeeds and split_distance(line) is some((_, _, after_distance)) {
-    every i, part in split_parts(after_distance) {
-      (if i > 0 and part.lower_ascii() == "no water" { not result.landmark.has_water })
-        and (if i > 0 and part.lower_ascii() == "no shelter" { not result.landmark.has_shelter })
-    }
+    details = split_parts(after_distance)[1..]
+    is_heeded(result.landmark.has_water, details, "water", "no water")
+      and is_heeded(result.landmark.has_shelter, details, "shelter", "no shelter")
   }
 
   (noted, unit, rest) = split_distance(line) else fail Fault.no_distance
@@ -48,10 +56,18 @@ pub fn read_line(line: Str, notes_unit: Unit, odometer_unit: Unit) -> NoteLine {
     },
   }
 
-  for detail in parts[1..] { note.add_detail(detail) }
+  for i, detail in parts[1..] {
+    invariant if says_just(parts[1..][..i], "water") { note.landmark.has_water }
+    invariant if says_just(parts[1..][..i], "shelter") { note.landmark.has_shelter }
+
+    note.add_detail(detail)
+  }
+
+  if rules_out(:water, parts[1..]) { note.landmark.has_water = false }
+  if rules_out(:shelter, parts[1..]) { note.landmark.has_shelter = false }
   for supply in Supply.all {
     is_named = words.any(word => suggests(word, supply))
-    is_ruled_out = parts[1..].any(detail => detail.lower_ascii() == "no {supply.name}")
+    is_ruled_out = rules_out(supply, parts[1..])
     if is_named and not is_ruled_out and not note.counts_as(supply) { note.uncounted.push(supply) }
   }
 
@@ -63,6 +79,10 @@ fn NoteLine.counts_as(self, supply: Supply) -> Bool {
     :water => @landmark.has_water
     :shelter => @landmark.has_shelter
   }
+}
+
+fn rules_out(supply: Supply, details: [Text]) -> Bool {
+  details.any(detail => detail.lower_ascii() == "no {supply.name}")
 }
 
 // This includes "no shelters" and "no waterpoint".
@@ -85,7 +105,7 @@ fn NoteLine.add_detail(edit self, detail: Str) {
   match detail.lower_ascii() {
     "water" => @landmark.has_water = true
     "shelter" => @landmark.has_shelter = true
-    "no water" | "no shelter" => {}  // Nothing was guessed for a line that says this.
+    "no water" | "no shelter" => {}  // These overrule the rest, so they're applied last.
     "up" | "uphill" => @slope = :up
     "down" | "downhill" => @slope = :down
     "level" | "flat" => @slope = :level

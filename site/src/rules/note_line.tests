@@ -96,18 +96,18 @@ test "wherever a detail rules out water or shelter, that alone is no longer offe
   }
 }
 
-test "a place is water exactly when nothing warns against it, or a detail says water" (
+test "a place is water exactly when nothing warns against it, or it's said to be" (
   drawn: DrawnLine,
 ) {
   line = drawn.without([:shelter, :spring, :well, :village, :hut, :bridge, :dry, :closed])
-  is_water = line.says_just([:water]) or not line.warns()
+  is_water = line.is_said_to_be_water() or not line.warns()
   expect supplies("1 Spring {line.written()}") == (is_water, false)
   expect supplies("1 Village {line.written()}") == (is_water, true)
 }
 
 test "no line that warns against its water is water, unless a detail says so" (line: DrawnLine) {
   if line.warns() {
-    expect landmark("1 {line.written()}").has_water == line.says_just([:water])
+    expect landmark("1 {line.written()}").has_water == line.is_said_to_be_water()
   }
 }
 
