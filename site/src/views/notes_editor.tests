@@ -58,6 +58,38 @@ test "water and shelter that are named but not counted are pointed out, and hind
   expect text(tab, ".water .place") == "14.0 km, with 0 shelters and 0 places for water"
 }
 
+const doubtful_notes = """
+  0 Start
+  6 Kudara village, shop closed on Sundays
+  7 Stream, good water
+  8 Spring, never dry
+  9 Hut, locked in winter
+  10 Spring, no water
+  """
+
+test "a download has the same doubts as her notes, and no other" {
+  set_time_limit(120s)
+  tab = open_editor()
+  tab.type("Notes", doubtful_notes)
+  doubts = text(tab, ".preview .alert")
+  tab.click("Use these notes")
+  tab.click("More")
+  tab.click("Download the notes with my distances")
+  tab.add_file("notes.txt", "text/plain", tab.downloads()[0].text().bytes)
+  tab.click("More")
+  tab.click("Edit or replace the notes")
+  tab.type(css("input[type=file]"), "notes.txt")
+  wait(1s)
+
+  // The download begins with a title.
+  var a_line_later = doubts
+  for line in reverse 2..=5 {
+    a_line_later = a_line_later.replace("Line {line},", "Line {line + 1},")
+  }
+
+  expect text(tab, ".preview .alert") == a_line_later
+}
+
 test "a line that's counted, ruled out or names neither isn't pointed out" {
   tab = open_editor()
   tab.type("Notes", "6 Stream, water\n7 Dry well, no water\n8 Iron bridge\n9 Village, no shelter")
