@@ -1,6 +1,7 @@
 import ./drawn_line { DrawnLine }
 import ./forecast { learn }
 import ./helpers { hill_route, ride_of, route_of, tapped }
+import ./notes { Notes }
 import ./sample
 
 test "measured legs get their measured lengths, and the rest follow the scale" {
@@ -23,4 +24,45 @@ test "any line reads back with the same water and shelter" (line: DrawnLine) {
   again = route_of(write_notes(route, learn(route, ride_of([]), :kilometer), :kilometer))
   expect again.landmarks.map(it => (it.has_water, it.has_shelter))
     == [(route.landmarks[0].has_water, route.landmarks[0].has_shelter)]
+}
+
+// The details that the page takes in, and doesn't keep as a remark.
+table Keyword | spelled: Str {
+  water       | "water"
+  no_water    | "No water"
+  shelter     | "shelter"
+  no_shelter  | "no shelter"
+  well        | "well"
+  town        | "Town"
+  inn         | "inn"
+  bridge      | "bridge"
+  up          | "up"
+}
+
+type Keywords = List<Keyword> where it.size <= 3
+
+// What's pointed out in notes of one landmark, and whether it's water and shelter.
+fn verdict(text: Str) -> (List<Text>, Bool, Bool) {
+  found = Notes { text }.read(:kilometer)
+  landmark = found.route.landmarks[0]
+  (found.uncounted.map(it => "{it.supply.name}"), landmark.has_water, landmark.has_shelter)
+}
+
+fn handed_on(text: Str) -> Text {
+  route = route_of(text)
+  write_notes(route, learn(route, ride_of([]), :kilometer), :kilometer).trim()
+}
+
+test "any line is handed on with the same doubts, and what was ruled out still is" (
+  line: DrawnLine,
+  keywords: Keywords,
+) {
+  for start in [line.written(), "Karasu", "Water", "Shelter, ruined"] {
+    own = "1 {start}{keywords.map(it => ", {it.spelled}").join("")}"
+    for added in ["", ", water, shelter"] {
+      expect verdict(handed_on(own) + added) == verdict(own + added)
+    }
+
+    expect handed_on(handed_on(own)) == handed_on(own)
+  }
 }
