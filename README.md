@@ -133,7 +133,8 @@ These must hold too, and are tested on generated lines of notes, but not proved.
 - A line that warns against its water, in the words below, is never offered as water, unless a
   detail says just `water`.
 - Water or shelter that a line names, in the words below, is counted, ruled out or pointed out.
-- Downloaded notes read back with the same water and shelter.
+- Downloaded notes read back with the same water and shelter, and the same doubts about them. What
+  she has ruled out stays ruled out.
 
 ## What it decides, where the brief is silent
 
@@ -179,9 +180,10 @@ These must hold too, and are tested on generated lines of notes, but not proved.
   word "water" or a word for a spring or a village, and likewise for "shelter", a hut or a village.
   It names each such line and what's in doubt, and gives its advice once: add the detail `water` or
   `shelter` to count it, or `no water` or `no shelter` to rule it out.
-  Until then it stays in the route, uncounted. Settle it before downloading the notes, which say
-  `no water` or `no shelter` of a spring, hut or village that isn't counted. A place or a warning in
-  other words, such as "oasis" or "polluted", isn't noticed at all.
+  Until then it stays in the route, uncounted. A place or a warning in other words, such as "oasis"
+  or "polluted", isn't noticed at all.
+- **A download** has the route's landmarks. So it leaves out a line that couldn't be used, and that
+  she chose to do without.
 - **Spaces don't matter** after a line's distance, whether they're hard, thin or doubled.
 - **A warning rules out a line's water,** and leaves its shelter. That's the word "undrinkable", or
   a name or one detail with both a word of "no", "not", "non", "don't" and a word of "water",

@@ -21,24 +21,18 @@ fn stretch_to(index: Size, route: Route, learned: Learned) -> Int {
   leg.ridden * noted / leg.noted
 }
 
-// Water and shelter are spelled out wherever the kind of place might suggest otherwise.
+// What's counted or ruled out is spelled out. What's in doubt keeps the words that raised the
+// doubt, so that the next rider is asked too.
 fn details(landmark: Landmark) -> List<Text> {
   var parts: List<Text> = [landmark.name]
   if landmark.height is some(height) { parts.push("{height} m") }
   parts.push(landmark.approach.name)
   if landmark.kind is not :other { parts.push(landmark.kind.name) }
-  if landmark.has_water {
-    parts.push("water")
-  } else if landmark.kind is :spring | :village {
-    parts.push("no water")
-  }
-
-  if landmark.has_shelter {
-    parts.push("shelter")
-  } else if landmark.kind is :hut | :village {
-    parts.push("no shelter")
-  }
-
+  for kind in landmark.other_kinds { parts.push(kind.name) }
+  if landmark.has_water { parts.push("water") }
+  if landmark.ruled_out.has(:water) { parts.push("no water") }
+  if landmark.has_shelter { parts.push("shelter") }
+  if landmark.ruled_out.has(:shelter) { parts.push("no shelter") }
   if not landmark.remark.is_empty() { parts.push(landmark.remark) }
   parts
 }

@@ -66,3 +66,8 @@ test "any line is handed on with the same doubts, and what was ruled out still i
     expect handed_on(handed_on(own)) == handed_on(own)
   }
 }
+
+test "a download neither reopens what she ruled out, nor drops the word that's in doubt" {
+  expect verdict(handed_on("7 Stream, good water, no water")) == ([], false, false)
+  expect verdict(handed_on("7 Ford, bridge, well")) == (["water"], false, false)
+}

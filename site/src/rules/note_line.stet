@@ -1,11 +1,9 @@
 // Reads one line of a traveler's notes, such as "12.5 Cold spring, 3450 m, tastes of iron".
 import unicode
-import ./route { Kind, Landmark, Slope }
+import ./route { Kind, Landmark, Slope, Supply }
 import ./units { Reading, Unit, convert, read_distance }
 
 pub type Fault = no_distance | no_name | out_of_order
-
-pub type Supply = water | shelter
 
 pub data NoteLine {
   landmark: Landmark,
@@ -53,6 +51,7 @@ pub fn read_line(line: Str, notes_unit: Unit, odometer_unit: Unit) -> NoteLine {
       kind,
       has_water: usually_has(kind, :water) and not (is_dry or is_undrinkable or is_shut),
       has_shelter: usually_has(kind, :shelter) and not is_open_air and not is_shut,
+      ruled_out: Supply.all.filter(supply => rules_out(supply, parts[1..])),
     },
   }
 
@@ -67,7 +66,7 @@ pub fn read_line(line: Str, notes_unit: Unit, odometer_unit: Unit) -> NoteLine {
   if rules_out(:shelter, parts[1..]) { note.landmark.has_shelter = false }
   for supply in Supply.all {
     is_named = words.any(word => suggests(word, supply))
-    is_ruled_out = rules_out(supply, parts[1..])
+    is_ruled_out = note.landmark.ruled_out.has(supply)
     if is_named and not is_ruled_out and not note.counts_as(supply) { note.uncounted.push(supply) }
   }
 
@@ -111,7 +110,9 @@ fn NoteLine.add_detail(edit self, detail: Str) {
     "level" | "flat" => @slope = :level
     else => if read_height(detail) is some(height) {
       @landmark.height = height
-    } else if kind_named(detail.lower_ascii()) is none {
+    } else if kind_named(detail.lower_ascii()) is some(kind) {
+      if kind != @landmark.kind { @landmark.other_kinds.push(kind) }
+    } else {
       @landmark.remark.add(if @landmark.remark.is_empty() { "{detail}" } else { ", {detail}" })
     }
   }

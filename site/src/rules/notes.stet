@@ -1,6 +1,6 @@
 // Reads a traveler's notes: a title, and then a line for each landmark.
-import ./note_line { Fault, NoteLine, Supply, read_line }
-import ./route { Landmark, Route, Slope }
+import ./note_line { Fault, NoteLine, read_line }
+import ./route { Landmark, Route, Slope, Supply }
 import ./units { Unit, convert }
 
 pub data Notes {

@@ -3,6 +3,8 @@ import ./units { Reading }
 
 pub type Kind = spring | village | hut | bridge | pass | junction | other
 
+pub type Supply = water | shelter
+
 pub table Slope | label: Str {
   up            | "uphill"
   level         | "level"
@@ -14,8 +16,12 @@ pub data Landmark {
   // How far along the route the notes put it.
   distance: Reading,
   kind: Kind = :other,
+  // What else its details call it, as the last does in "Ford, bridge, spring".
+  other_kinds: List<Kind> = [],
   has_water: Bool = false,
   has_shelter: Bool = false,
+  // What its line says outright that it lacks.
+  ruled_out: List<Supply> = [],
   // In meters.
   height: Int? = none,
   // The slope of the road from the landmark before this one.

@@ -3,8 +3,9 @@ import uploads
 import extra/code_view
 import widgets/toasts
 import ../editing { Draft }
-import ../rules/note_line { Fault, Supply }
+import ../rules/note_line { Fault }
 import ../rules/notes { ReadNotes }
+import ../rules/route { Supply }
 import ../rules/sample
 import ../rules/units { Unit }
 import ../wording
