@@ -1,5 +1,7 @@
 import test_tabs { BrowserTab, css, wait }
-import ../page_helpers { give_reading, open_at_bridge, text, water_reading }
+import ../page_helpers {
+  answer, give_reading, open_at_bridge, open_on_the_level, text, water_reading,
+}
 
 with test_tabs
 
@@ -80,4 +82,23 @@ test "an odometer can be reset to any reading, which adds no distance" {
   give_reading(tab, "Next", "112")
   tab.click("Log")
   expect (water_reading(tab), text(tab, ".log dd")) == ("524.0", "12.0 km | 12.0 km | 0.0 km")
+}
+
+test "correcting a tap that was made after a detour corrects the detour" {
+  set_time_limit(120s)
+  tab = open_on_the_level()
+  wait(80m)
+  give_reading(tab, "Tap Cairn", "130")
+  answer(tab, "Yes, after a detour")
+  tab.click("Log")
+  expect text(tab, ".log dd") == "30.0 km | 20.0 km | 10.0 km"
+  for (reading, totals) in [
+    ("135", "35.0 km | 20.0 km | 15.0 km"),
+    ("125", "25.0 km | 20.0 km | 5.0 km"),
+    ("119", "19.0 km | 19.0 km | 0.0 km"),
+    ("130", "30.0 km | 20.0 km | 10.0 km"),
+  ] {
+    give_reading(tab, "Correct “Matched Cairn, after a detour” at 11:00 AM", reading)
+    expect text(tab, ".log dd") == totals
+  }
 }
