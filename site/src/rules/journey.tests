@@ -156,3 +156,39 @@ test "a match isn't guessed at when its landmark moves and gains a namesake" {
   expect saved.under(Notes { text: "0 Mill\n5 Bridge\n9 Bridge" }, :kilometer)?.log
     == [tapped(0, 0, 2)].list()
 }
+
+type Tenths = Int where 0 <= it <= 200
+type OnTheWay = nothing | reading | side_trip(Tenths) | reset(Tenths)
+
+// Her odometer counts a fifth more as far as the bridge, so the cairn is expected 12 km after it.
+// The longer leg that follows has no say in that.
+test "however a tap after a detour is corrected, all that the notes didn't expect is detour" (
+  on_the_way: OnTheWay,
+  corrections: [Tenths; 3],
+) {
+  var log = [tapped(0, 0, 0), tapped(60, 120, 1)].list(), halfway = 180, marked_detour = 0
+  match on_the_way {
+    :nothing => {}
+    :reading => log.push(marked(90, 180, :riding))
+    :side_trip(length) => {
+      log.extend([marked(90, 180, :left_route), marked(120, 180 + length, :rejoined)])
+      (halfway, marked_detour) = (180 + length, length)
+    }
+    :reset(to) => {
+      log.extend([marked(90, 180, :before_reset), Entry { time: 0, event: :reset(to * 100) }])
+      halfway = to
+    }
+  }
+
+  position = log.size
+  log.extend([
+    tapped(200, halfway + 110, 2, fit: :after_detour(5_000)),
+    tapped(400, halfway + 500, 3),
+  ])
+  var changed = Journey { notes: Notes { text: "0 Mill\n10 Bridge\n20 Cairn\n45 Well" }, log }
+  for past_halfway in corrections {
+    changed.correct(position, Reading((halfway + past_halfway) * 100))
+    expect changed.ride().trip.detours == (marked_detour + max(0, past_halfway - 60)) * 100
+    expect changed.ride().matches.find(2)?.totals.on_route == (180 + min(60, past_halfway)) * 100
+  }
+}
