@@ -66,8 +66,10 @@ were read from the notes. A proof says nothing of a call that panics, as on an o
   whole_ride.stet)
 - **The ride is its log,** with each entry applied in turn by those rules. An entry is logged
   exactly when the ride accepts it. A correction changes one reading and a removal drops one entry,
-  exactly when no entry would then be refused. Removing the reading before a reset also makes that a
-  reset from an unknown reading. (ride.stet, journey.stet)
+  exactly when no entry would then be refused. Just two things change with them. Removing the
+  reading before a reset makes that a reset from an unknown reading. Correcting a tap "after a
+  detour" gives the detour a new length, and working that out is only tested. (ride.stet,
+  journey.stet)
 - **Distance that's lost in a reset never goes into her scale or her pace.** If she doesn't know
   what the odometer read, her place counts as unknown until her next tap. No leg across that reset
   is measured or timed, whatever she enters later, unless she rides back to a landmark at or behind
@@ -163,6 +165,10 @@ These must hold too, and are tested on generated lines of notes, but not proved.
   questioned in the same way. It has its own line in the Log, and one Undo takes back both it and
   the reset. If she doesn't know it, no distance is added, and estimates are called rough until her
   next tap. A reset that was saved without that question takes the place of her last reading.
+- **Correcting a tap "after a detour"** makes the detour the new reading's excess over what the
+  notes expected there, going by the log before that tap, or nothing if there's no excess. It's
+  still a tap after a detour, so its leg teaches nothing. Correcting an earlier reading, or editing
+  the notes, leaves the detour's length as it was, until she saves that tap's reading again.
 - **Two wrong turns with no tap between them** are removed from the Log latest first.
 - **Edited notes** keep her ride if every tap and match can be kept, in order, and otherwise she's
   asked before a new one is started. A tap or a skip follows its landmark's name, or stays with a

@@ -5,7 +5,7 @@ import ./units { Reading, Time }
 pub type Fit =
   | in_order
   // It's in order, but about this much of the way to it was a detour that she didn't mark.
-  | after_detour(length: Reading)
+  | after_detour(length: Size)
   // It's out of order, and she has said that the matches in its way were her mistakes.
   | overruling
   // She has already passed it, and has said that she rode back to it.

@@ -2,9 +2,12 @@
 // from those two, so that a correction to either reaches every estimate.
 import json { Json }
 import ./entry { Entry }
+import ./forecast { distances_ahead }
+import ./legs { legs_of }
 import ./notes { Notes }
 import ./ride { Refusal, Ride, is_sound, replay, replayed }
 import ./route { Route }
+import ./scale { learn_scale }
 import ./units { Reading, Unit }
 
 pub data Journey { notes: Notes, odometer_unit: Unit = :kilometer, log: List<Entry> = [] }
@@ -38,8 +41,16 @@ pub fn Journey.record(edit self, entry: Entry) {
   @log.push(entry)
 }
 
-spec fn corrected(entry: Entry, reading: Reading) -> Entry {
+spec fn corrected(journey: Journey, position: Size, reading: Reading) -> Entry {
+  entry = journey.log[position]
   match entry.event {
+    :read(_, :landmark(index, :after_detour(_))) => Entry {
+      time: entry.time,
+      event: :read(
+        reading,
+        :landmark(index, :after_detour(journey.excess(position, index, reading))),
+      ),
+    }
     :read(_, mark) => Entry { time: entry.time, event: :read(reading, mark) }
     :reset(_) => Entry { time: entry.time, event: :reset(reading) }
     :blind_reset(_) => Entry { time: entry.time, event: :blind_reset(reading) }
@@ -47,17 +58,32 @@ spec fn corrected(entry: Entry, reading: Reading) -> Entry {
   }
 }
 
-// Changes that one reading and nothing else, unless the ride would then refuse an entry.
+// How far a reading is beyond the landmark's forecast, as the log before `position` gives that.
+// There's no forecast if she has removed every earlier tap.
+fn Journey.excess(self, position: Size, landmark: Size, reading: Reading) -> Size {
+  route = @route()
+  ride = replay(route.landmarks.size, @log[..position]).0
+  ahead = distances_ahead(route, ride, learn_scale(legs_of(route, ride.matches)))
+  expected = ahead.first_where(it => it.landmark == landmark) else return 0
+  Size(max(0, reading - expected.odometer))
+}
+
+// Changes that one reading, unless the ride would then refuse an entry. If it's of a tap after a
+// detour, the detour becomes its excess. Nothing else changes.
 pub fn Journey.correct(edit self, position: Size, reading: Reading) {
   require position < @log.size
   spec wanted =
-    old @log[..position] + [corrected(old @log[position], reading)] + old @log[position + 1..]
+    old @log[..position] + [corrected(old self, position, reading)] + old @log[position + 1..]
   claim succeeds == is_sound(Ride(old @route().landmarks.size), wanted)
   claim if fails { identical(self, old self) } else { @log == wanted }
   claim @notes == old @notes and @odometer_unit == old @odometer_unit
 
   var log = @log
   match edit log[position].event {
+    :read(old_reading, :landmark(index, :after_detour(length))) => {
+      old_reading = reading
+      length = @excess(position, index, reading)
+    }
     :read(old_reading, _) | :reset(old_reading) | :blind_reset(old_reading) => old_reading = reading
     else => {}
   }

@@ -192,3 +192,37 @@ test "however a tap after a detour is corrected, all that the notes didn't expec
     expect changed.ride().matches.find(2)?.totals.on_route == (180 + min(60, past_halfway)) * 100
   }
 }
+
+test "a tap after a detour can be corrected once it's the first, or to the highest reading" {
+  late = tapped(90, 10, 1, fit: :after_detour(5_000))
+  var changed = Journey { ..journey(), log: [late] }
+  changed.correct(0, 7_000)
+  expect (changed.ride().trip.odometer, changed.ride().trip.detours) == (7_000, 0)
+
+  // She was already past the bridge at the reset, so it was expected at less than nothing.
+  changed.log = [
+    tapped(0, 0, 0),
+    marked(60, 90, :before_reset),
+    Entry { time: 0, event: :reset(0) },
+    late,
+  ]
+  changed.correct(3, 999_999_999)
+  expect changed.ride().trip.totals.on_route == 5_000
+}
+
+test "two wrong turns with no tap between them are removed latest first" {
+  var changed = Journey {
+    ..journey(),
+    log: [
+      tapped(0, 0, 0),
+      marked(10, 20, :turned_round),
+      marked(20, 30, :rejoined),
+      marked(30, 50, :turned_round),
+      marked(40, 60, :rejoined),
+    ],
+  }
+
+  expect changed.remove(each(1, 2, 3)) fails Conflict { .. }
+  for position in reverse 1..=4 { changed.remove(position) }
+  expect changed.log.size == 1
+}

@@ -156,7 +156,7 @@ pub fn Trip.rejoin_elsewhere(edit self) {
 }
 
 // About this much of what she rode since the last landmark was a detour that she didn't mark.
-pub fn Trip.admit_detour(edit self, length: Reading) {
+pub fn Trip.admit_detour(edit self, length: Size) {
   @recount_as_detour(length)
   @totals.distance_gaps += 1
   @totals.time_gaps += 1
