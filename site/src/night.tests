@@ -63,7 +63,10 @@ test "the page also says what the times assume when she's off the route, but not
       "Wrong turn",
       "Off the route. This isn’t counted as progress. | Times assume that you leave from 103.0 now.",
     ),
-    ("Stop", "Stopped at 103.0. Times assume that you leave now."),
+    (
+      "Stop",
+      "Stopped at 103.0. Times assume that you leave now. | Already set off? Instead of Ride on, give an Odometer reading, which leaves this leg untimed.",
+    ),
   )
   tab = open_notes(long_notes)
   give_reading(tab, "Tap Low village", "100")

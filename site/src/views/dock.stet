@@ -20,6 +20,11 @@ pub view Dock() {
       return
     }
     <p role="status" class.notable={@trip.is_stopped or @trip.is_off_route()}>{status()}</p>
+    if @trip.is_stopped {
+      <p>
+        "Already set off? Instead of Ride on, give an Odometer reading, which leaves this leg untimed."
+      </p>
+    }
     if @trip.has_unmarked_stop(state.now) and not outlook.ahead.is_empty() {
       <p role="status" class="notable">
         "Times assume that you leave from {exact(@trip.odometer)} now."

@@ -1,5 +1,7 @@
 import test_tabs { css, wait }
-import ../page_helpers { give_reading, matched, open_at_bridge, open_notes, text, water_reading }
+import ../page_helpers {
+  give_reading, matched, open_at_bridge, open_notes, open_on_the_level, text, water_reading,
+}
 
 with test_tabs
 
@@ -80,4 +82,17 @@ test "a Ride on that's pressed on arriving doesn't quicken her pace" {
   give_reading(tab, "Tap Bridge", "110")
   expect text(tab, ".learned > :nth-child(2) dd") == "8.0 km/h | a guess"
   expect text(tab, ".learned > :first-child dd") == "0.0% | vs. the notes"
+}
+
+test "while she's stopped, she's told to give a reading if she has already set off" {
+  tab = open_on_the_level()
+  give_reading(tab, "Stop", "110")
+  expect tab.texts(css(".dock p"))[1]
+    == "Already set off? Instead of Ride on, give an Odometer reading, which leaves this leg untimed."
+  wait(50m)
+  give_reading(tab, "Odometer", "115")
+  expect text(tab, ".dock p") == "Last reading 115.0, just now"
+  wait(20m)
+  give_reading(tab, "Tap Cairn", "120")
+  expect text(tab, ".learned > :nth-child(3) dd") == "15.0 km/h | over 10.0 km"
 }
