@@ -18,6 +18,8 @@ h2 { font-size: 1.2rem }
 
 .preview { padding: 1rem; border: 1px solid var(--rule); border-radius: 1rem; background: var(--sheet) }
 .alert { overflow-wrap: anywhere }
+.doubts { display: grid; grid-template-columns: minmax(0, 1fr); gap: 0.15rem; font-size: 0.88rem }
+.doubts .advice { margin-top: 0.4rem; font-weight: 600 }
 ol { display: grid; gap: 0.6rem; margin: 0; padding: 0 }
 ol li { display: grid; grid-template-columns: auto minmax(0, 1fr) auto; align-items: center; gap: 0.7rem; margin: 0 }
 ol strong { display: block; line-height: 1.2; overflow-wrap: anywhere }

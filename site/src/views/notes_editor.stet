@@ -4,8 +4,7 @@ import extra/code_view
 import widgets/toasts
 import ../editing { Draft }
 import ../rules/note_line { Fault }
-import ../rules/notes { ReadNotes }
-import ../rules/route { Supply }
+import ../rules/notes { ReadNotes, Uncounted }
 import ../rules/sample
 import ../rules/units { Unit }
 import ../wording
@@ -132,9 +131,7 @@ view Preview(found: ReadNotes, unit: Unit) {
     for problem in found.problems {
       <p class="alert danger">"Line {problem.line} {explain(problem.fault)}"</p>
     }
-    for i, it in found.uncounted key i {
-      <p class="alert warning">"Line {it.line}, {it.name}, {explain_uncounted(it.supply)}"</p>
-    }
+    if not found.uncounted.is_empty() { <Doubts uncounted={found.uncounted}/> }
     if found.route.landmarks.size < 2 {
       <p class="muted">"A route needs at least two landmarks."</p>
     }
@@ -152,15 +149,21 @@ view Preview(found: ReadNotes, unit: Unit) {
   </section>
 }
 
+view Doubts(uncounted: [Uncounted]) {
+  <div class="alert warning doubts">
+    for i, it in uncounted key i {
+      <p>"Line {it.line}, {it.name}, isn’t counted as {it.supply.name}."</p>
+    }
+    <p class="advice">
+      "After a comma, add “water” or “shelter” to count it, or “no water” or “no shelter” to rule it out."
+    </p>
+  </div>
+}
+
 table explain(fault: Fault) -> Str {
   :no_distance  => "doesn’t start with a distance."
   :no_name      => "has a distance, but no name."
   :out_of_order => "has a shorter distance than a line above it. Is one of them a slip?"
-}
-
-fn explain_uncounted(supply: Supply) -> Text {
-  word = supply.name
-  "isn’t counted as {word}. After a comma, add “{word}” to count it, or “no {word}” to rule it out."
 }
 
 fn marks(text: Str, found: ReadNotes) -> List<code_view.Mark> {

@@ -42,15 +42,13 @@ test "water and shelter that are named but not counted are pointed out, and hind
       14 Bus shelter
       """,
   )
-  water =
-    "isn’t counted as water. After a comma, add “water” to count it, or “no water” to rule it out."
-  shelter = "isn’t counted as shelter. After a comma, add “shelter” to count it, or “no shelter” to rule it out."
-  expect tab.texts(css(".preview .alert")) == [
-    "Line 1, Kudara village, {water}",
-    "Line 1, Kudara village, {shelter}",
-    "Line 2, Stream, {water}",
-    "Line 3, Bridge and spring, {water}",
-    "Line 4, Bus shelter, {shelter}",
+  expect tab.texts(css(".preview .alert p")) == [
+    "Line 1, Kudara village, isn’t counted as water.",
+    "Line 1, Kudara village, isn’t counted as shelter.",
+    "Line 2, Stream, isn’t counted as water.",
+    "Line 3, Bridge and spring, isn’t counted as water.",
+    "Line 4, Bus shelter, isn’t counted as shelter.",
+    "After a comma, add “water” or “shelter” to count it, or “no water” or “no shelter” to rule it out.",
   ]
   expect text(tab, ".warning:not(.alert)").starts_with("Some water or shelter may not be counted.")
   tab.click("Use these notes")
@@ -66,6 +64,23 @@ const doubtful_notes = """
   9 Hut, locked in winter
   10 Spring, no water
   """
+
+test "five doubts leave the route's first landmarks in sight" {
+  tab = open_editor()
+  tab.resize(1280, 800)
+  tab.type("Notes", doubtful_notes)
+  expect tab.texts(css(".doubts p:not(.advice)")) == [
+    "Line 2, Kudara village, isn’t counted as water.",
+    "Line 2, Kudara village, isn’t counted as shelter.",
+    "Line 3, Stream, isn’t counted as water.",
+    "Line 4, Spring, isn’t counted as water.",
+    "Line 5, Hut, isn’t counted as shelter.",
+  ]
+  fourth = tab.bounding_box(css(".preview li:nth-child(4)"))
+  preview = tab.bounding_box(css(".preview"))
+  footer = tab.bounding_box(css(".editor > footer"))
+  expect preview.y >= 0.0 and fourth.y + fourth.height <= min(preview.y + preview.height, footer.y)
+}
 
 test "a download has the same doubts as her notes, and no other" {
   set_time_limit(120s)
