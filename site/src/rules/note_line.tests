@@ -136,6 +136,11 @@ test "a whole name of Water counts as a spring does, and one of Shelter as a hut
   ) == (false, false)
 }
 
+test "the guessing has the limits that the README gives as examples" {
+  expect supplies("1 Spring, never drink") == (true, false)
+  expect supplies("1 Road to the village") == (true, true)
+}
+
 test "a line needs a distance and a name" {
   expect landmark("Bridge") fails :no_distance
   expect landmark("1,234 Bridge") fails :no_distance
