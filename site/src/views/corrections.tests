@@ -65,6 +65,15 @@ test "if she doesn't know what it read, estimates are rough and the leg teaches 
   expect (water_reading(tab), text(tab, ".water .figure small")) == ("27.0", "± 2.2 km")
 }
 
+// With no water ahead, the dock is all that can say so.
+test "estimates are still called rough while she's stopped" {
+  tab = open_at_reset()
+  tab.click("I don’t know")
+  give_reading(tab, "Stop", "0")
+  expect text(tab, ".dock [role=status]")
+    == "Stopped at 0.0. Times assume that you leave now. Estimates are rough until you tap a landmark."
+}
+
 test "a leap before a reset is questioned, and Cancel records neither" {
   set_time_limit(120s)
   tab = open_at_reset()

@@ -70,13 +70,16 @@ pub view Dock() {
 
 fn status() -> Text {
   trip = outlook.ride.trip
+  rough = "Estimates are rough until you tap a landmark."
+  is_rough = not trip.is_off_route() and not outlook.ride.is_position_known()
   if trip.is_stopped {
-    return "Stopped at {exact(trip.odometer)}. Times assume that you leave now."
+    stopped = "Stopped at {exact(trip.odometer)}. Times assume that you leave now."
+    return if is_rough { "{stopped} {rough}" } else { stopped }
   }
 
   if trip.is_off_route() { return "Off the route. This isn’t counted as progress." }
 
-  if not outlook.ride.is_position_known() { return "Estimates are rough until you tap a landmark." }
+  if is_rough { return rough }
   if outlook.ahead.is_empty() { return "You’ve reached the end of the notes. Well ridden." }
   age = state.now - trip.time
   ago = if age < 60 { "just now" } else { "{clock.duration_text(age)} ago" }
