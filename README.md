@@ -70,7 +70,7 @@ were read from the notes. A proof says nothing of a call that panics, as on an o
   reading before a reset makes that a reset from an unknown reading. Correcting a tap "after a
   detour" gives the detour a new length, and working that out is only tested. (ride.stet,
   journey.stet)
-- **Distance that's lost in a reset never goes into her scale or her pace.** If she doesn't know
+- **Distance that's lost in a new reset never goes into her scale or her pace.** If she doesn't know
   what the odometer read, her place counts as unknown until her next tap. No leg across that reset
   is measured or timed, whatever she enters later, unless she rides back to a landmark at or behind
   her last match before it, which takes back all since that match. (ride.stet, whole_ride.stet)
@@ -185,11 +185,11 @@ These must hold too, and are tested on generated lines of notes, but not proved.
   of "closed". So the editor points out each line that isn't counted as water, though it has the
   word "water" or a word for a spring or a village, and likewise for "shelter", a hut or a village.
   It names each such line and what's in doubt, and gives its advice once: add the detail `water` or
-  `shelter` to count it, or `no water` or `no shelter` to rule it out.
-  Until then it stays in the route, uncounted. A place or a warning in other words, such as "oasis"
-  or "polluted", isn't noticed at all.
-- **A download** has the route's landmarks. So it leaves out a line that couldn't be used, and that
-  she chose to do without.
+  `shelter` to count it, or `no water` or `no shelter` to rule it out. Until then it stays in the
+  route, uncounted. A place or a warning in other words, such as "oasis" or "polluted", isn't
+  noticed at all.
+- **A download** keeps each landmark's doubts for the next rider. It leaves out a line that couldn't
+  be used as a landmark, and that she chose to do without.
 - **Spaces don't matter** after a line's distance, whether they're hard, thin or doubled.
 - **A warning rules out a line's water,** and leaves its shelter. That's the word "undrinkable", or
   a name or one detail with both a word of "no", "not", "non", "don't" and a word of "water",
