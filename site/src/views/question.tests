@@ -94,7 +94,8 @@ test "a leap isn't used until she says that it's right, and is then still a Stop
   expect text(tab, ".dock p") == "Last reading 112.0, just now"
   tab.click("Save")
   answer(tab, "It’s right")
-  expect text(tab, ".dock p") == "Stopped at 143.0. Times assume that you leave now."
+  expect text(tab, ".dock p")
+    == "Stopped at 143.0. Times assume that you leave now. | Already set off? Instead of Ride on, give an Odometer reading, which leaves this leg untimed."
 }
 
 test "riding back makes a detour of a wrong turn that she didn't retrace" {
