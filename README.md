@@ -43,6 +43,44 @@ can be wrong without pointing anything out. `Spring, never drink` counts as wate
 - **Undo** takes back a slip, and the **Log** corrects an older one. The menu edits the notes
   mid-ride, and downloads the notes with your distances for the next rider.
 
+## The days ahead
+
+The **Days** tab plans the rest of a started ride, for 30 days at most. There she sets her start
+time, and the liters that she drinks an hour, needs for a dry night and can carry, each from 0 to 50.
+If her start isn't before her stopping time within a riding day, there's no plan and no load.
+
+Today uses the page's present estimates. Each later day leaves the night's place at her start time,
+with the same scale, pace and breaks, and "if slow" counted from that morning. A landmark is in reach
+if she arrives by her stopping time even if slow. Skipped and clearly passed landmarks don't count,
+and the finish is the last one that does. She's *at* her last match until a reading shows progress
+beyond it. If she tapped it this riding day, it's in reach today, at the time of that tap. A day ends
+at the first of these that exists, and landmarks at one distance go by the notes' order.
+
+1. The nearest landmark in reach where she has chosen to sleep.
+2. The finish, if it's in reach. It has no night.
+3. The farthest shelter in reach that she's expected at no earlier than halfway between her start and
+   stopping times.
+4. The farthest such water.
+5. A camp, as far on as she'd get by her stopping time if slow, or where she is once that has gone.
+
+A night is dry unless it's at a landmark with water. Each water before the finish has a **load** to
+leave with: her hourly liters for the "if slow" time to the next water, or else the finish, plus each
+dry night on the way, rounded up to half a liter. A load above what she can carry is shown in full,
+with a warning. A stretch that outlasts the 30 days has none. The water card gives the load for the
+water that she's at, or else the next, and the day of a next water that comes after tonight. The
+shelter card goes by today alone, and says when its shelter has no water.
+
+Her choices of where to sleep are saved with the ride and cleared with it. Undo takes one back, and
+they follow edited notes as skips do.
+
+These must hold.
+
+- Leaving each water with its load, and keeping to the plan, she never runs out before the next, even
+  if slow.
+- The days follow on without gap or overlap, and none has her riding after her stopping time, even if
+  slow.
+- Planning changes no match, distance, scale or pace.
+
 ## The rules that it keeps
 
 These are proved, of the code in site/src/rules. All but the last start from the landmarks as they
