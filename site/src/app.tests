@@ -29,7 +29,7 @@ test "a saved ride that can't be read is reported" {
 test "it fits a small phone, with the dock on the screen" {
   tab = open_tab("/")
   tab.resize(320, 640)
-  for name in ["Landmarks", "Log", "Legs and pace"] {
+  for name in ["Landmarks", "Days", "Log", "Legs and pace"] {
     tab.click(name)
     expect not tab.overflows_horizontally(css("html"))
   }

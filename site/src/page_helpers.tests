@@ -62,3 +62,9 @@ pub fn water_reading(tab: BrowserTab) -> Text { text(tab, ".water .odometer").re
 
 // The readings of the matched landmarks that the list is showing.
 pub fn matched(tab: BrowserTab) -> Text { text(tab, "[data-standing=matched] .when b") }
+
+// Changes a setting, whose field has to be showing.
+pub fn set_to(tab: BrowserTab, label: Str, typed: Str) {
+  tab.type(label, typed)
+  tab.press("enter")
+}

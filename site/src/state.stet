@@ -6,6 +6,7 @@ import extra/undo
 import ./clock
 import ./rules/entry { Entry, Event }
 import ./rules/journey { Journey }
+import ./rules/liters { Milliliters }
 import ./rules/sample
 import ./rules/units { Reading, Time, minute }
 
@@ -15,6 +16,10 @@ pub data Plan {
   stop_by: TimeOfDay = TimeOfDay { hour: 18, minute: 0, second: 0, ms: 0 },
   // For each hour of riding.
   break_minutes: BreakMinutes = 10,
+  start_at: TimeOfDay = TimeOfDay { hour: 8, minute: 0, second: 0, ms: 0 },
+  water_an_hour: Milliliters = 500,
+  water_a_dry_night: Milliliters = 3000,
+  can_carry: Milliliters = 6000,
 }
 
 pub data Overtaken {}

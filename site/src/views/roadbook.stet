@@ -1,10 +1,12 @@
 import widgets/tabs
+import ./days { Days }
 import ./learned { Legs }
 import ./log { Log }
 import ./route_list { RouteList }
 
 table Tab   | label: Str {
   landmarks | "Landmarks"
+  days      | "Days"
   log       | "Log"
   legs      | "Legs and pace"
 }
@@ -25,6 +27,7 @@ pub view Roadbook() {
     <tabs.Panel id="roadbook" class="panel" key={@selected}>
       match @selected {
         :landmarks => <RouteList/>
+        :days => <Days/>
         :log => <Log/>
         :legs => <Legs/>
       }

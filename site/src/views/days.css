@@ -1,0 +1,1 @@
+.days { padding: 0.6rem 0.4rem }
