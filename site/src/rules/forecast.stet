@@ -165,7 +165,7 @@ pub fn forecast(
 }
 
 // The seconds from the latest reading to each landmark, with every stretch at its own slope's pace.
-fn durations_to(estimates: [Estimate], route: Route, pace: Pace, break_minutes: Int) -> List<Int> {
+pub fn durations_to(estimates: [Estimate], route: Route, pace: Pace, break_minutes: Int) -> List<Int> {
   require break_minutes >= 0
   claim result.size == estimates.size
   claim every it in result { it >= 0 }
@@ -184,7 +184,7 @@ fn durations_to(estimates: [Estimate], route: Route, pace: Pace, break_minutes: 
 
 // She's taken to have kept riding since the latest reading, but only as far as the next landmark,
 // which she would have tapped. After that, and during a stop or a detour, the arrivals slip.
-fn time_under_way(ride: Ride, now: Int, estimates: [Estimate], durations: [Int]) -> Int {
+pub fn time_under_way(ride: Ride, now: Int, estimates: [Estimate], durations: [Int]) -> Int {
   if ride.trip.is_stopped or ride.trip.has_unmarked_stop(now) or ride.trip.is_off_route() {
     return 0
   }

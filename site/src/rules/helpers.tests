@@ -1,10 +1,12 @@
+import ./days { Day, Hours, most_days, plan_days }
 import ./entry { Entry, Fit, Mark }
 import ./forecast { Estimate, forecast, learn }
 import ./legs { Leg, legs_of }
 import ./notes { Notes }
 import ./ride { Ride }
 import ./route { Route }
-import ./units { Reading, Time, minute }
+import ./units { Reading, Time, hour, minute }
+import ./way { Way, way_ahead }
 
 // These take minutes from the start, and readings in tenths.
 pub fn marked(minutes: Int, tenths: Int, mark: Mark) -> Entry {
@@ -49,4 +51,45 @@ pub fn hill_legs(log: [Entry]) -> List<Leg> { legs_of(hill_route(), ride_of(log)
 pub fn hill_forecast(log: [Entry], minutes: Int, break_minutes: Int = 0) -> List<Estimate> {
   (route, ride) = (hill_route(), ride_of(log))
   forecast(route, ride, learn(route, ride, :kilometer), minutes * minute, break_minutes)
+}
+
+pub const crossing_notes = """
+  0 Village
+  30 Spring
+  70 Hut
+  100 Well
+  160 Pump
+  200 Cairn
+  310 Fountain
+  340 Town
+  """
+
+// She taps Village at 9:00 on a day that began at time 0.
+pub fn at_village() -> List<Entry> { [tapped(540, 10_000, 0)] }
+
+// She's there at 11:00, and does 15 km/h.
+pub fn at_spring() -> List<Entry> { at_village() + [tapped(660, 10_300, 1)] }
+
+pub data Planned { route: Route, way: Way, days: List<Day> }
+
+// The times are in minutes. She takes no breaks, and stops at 18:00.
+pub fn planned(
+  log: [Entry],
+  minutes: Int,
+  chosen: [Size] = [],
+  notes: Str = crossing_notes,
+  start: Int = 480,
+) -> Planned? {
+  route = route_of(notes)
+  ride = ride_of(log, route.landmarks.size)
+  (now, day) = (minutes * minute, 24 * hour)
+  is_tapped_today = ride.matches.all.last().map(it => it.time / day) == now / day
+  learned = learn(route, ride, :kilometer)
+  way = try way_ahead(route, ride, learned, now, 0, is_tapped_today, chosen)
+  hours = List.filled_by(most_days, i => {
+    midnight = (now / day + i) * day
+    Hours { start: midnight + start * minute, stop: midnight + 18 * hour }
+  })
+
+  Planned { route, way, days: plan_days(way, hours, now) }
 }
