@@ -1,7 +1,9 @@
 // All that's worked out from the journey and the time. The views read it from here.
 import ./clock
+import ./rules/days { Hours, most_days, plan_days }
 import ./rules/forecast { Estimate, learn }
 import ./rules/ride { replay }
+import ./rules/way { way_ahead }
 import ./state
 
 pub live unit = state.journey.odometer_unit
@@ -10,7 +12,25 @@ pub live ride = replay(@route.landmarks.size, state.journey.log).0
 pub live learned = learn(@route, @ride, @unit)
 pub live position = forecast.position(@route, @ride, @learned.scale)
 pub live ahead = forecast.forecast(@route, @ride, @learned, state.now, state.plan.break_minutes)
-pub live stop_time = clock.stopping_time(state.plan.stop_by, state.now)
+pub live today = clock.riding_day(state.now)
+pub live stop_time = clock.during(@today, state.plan.stop_by)
+
+pub live starts_before_stopping = clock.is_before(state.plan.start_at, state.plan.stop_by)
+
+live hours = List.filled_by(most_days, i => {
+  day = clock.days_after(@today, i)
+  Hours { start: clock.during(day, state.plan.start_at), stop: clock.during(day, state.plan.stop_by) }
+})
+
+live is_tapped_today = @ride.matches.all.last().map(it => clock.riding_day(it.time)) == @today
+
+pub live way = if @starts_before_stopping {
+  way_ahead(@route, @ride, @learned, state.now, state.plan.break_minutes, @is_tapped_today, [])
+} else {
+  none
+}
+
+pub live days = @way.map(it => plan_days(it, @hours, state.now)) else []
 
 pub fn name_of(landmark: Size) -> Text { @route.landmarks.get(landmark)?.name else "" }
 

@@ -1,5 +1,6 @@
 import json
 import test_tabs { BrowserTab, css, open_blank_tab, wait }
+import ./rules/helpers { crossing_notes }
 import ./rules/journey { Journey }
 import ./rules/notes { Notes }
 
@@ -15,10 +16,10 @@ pub const hill_notes = """
   70 Last hut, 1500 m
   """
 
-// Opens the page at nine in the morning, with these notes saved and the ride not yet begun.
-pub fn open_notes(notes: Str = hill_notes, break_minutes: Int = 0) -> BrowserTab {
+// Opens the page at nine in the morning, UTC, with these notes saved and the ride not yet begun.
+pub fn open_notes(notes: Str = hill_notes, break_minutes: Int = 0, zone: Str = "UTC") -> BrowserTab {
   tab = open_blank_tab()
-  tab.set_time_zone("UTC")
+  tab.set_time_zone(zone)
   tab.visit("/")
   journey = json.encode(Journey { notes: Notes { text: notes } })
   plan = "\{\"break_minutes\":{break_minutes}}"
@@ -67,4 +68,27 @@ pub fn matched(tab: BrowserTab) -> Text { text(tab, "[data-standing=matched] .wh
 pub fn set_to(tab: BrowserTab, label: Str, typed: Str) {
   tab.type(label, typed)
   tab.press("enter")
+}
+
+// She taps Village at nine, and has the Days tab open.
+pub fn open_crossing() -> BrowserTab {
+  tab = open_notes(crossing_notes)
+  give_reading(tab, "Tap Village", "1000")
+  tab.click("Days")
+  tab
+}
+
+// She taps Spring at eleven.
+pub fn open_at_spring() -> BrowserTab {
+  tab = open_crossing()
+  wait(2h)
+  give_reading(tab, "I’m at Spring", "1030")
+  tab
+}
+
+// All that each day's card says of where and when it ends.
+pub fn days(tab: BrowserTab) -> List<Text> {
+  List.filled_by(tab.count(css(".day")), i => {
+    text(tab, ".day:nth-child({i + 1}) :is(h3, .distance, .night > *, .arrival > *)")
+  })
 }
