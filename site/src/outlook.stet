@@ -2,6 +2,7 @@
 import ./clock
 import ./rules/days { Hours, most_days, plan_days }
 import ./rules/forecast { Estimate, learn }
+import ./rules/loads { Thirst, waters_on }
 import ./rules/ride { replay }
 import ./rules/way { way_ahead }
 import ./state
@@ -31,6 +32,10 @@ pub live way = if @starts_before_stopping {
 }
 
 pub live days = @way.map(it => plan_days(it, @hours, state.now)) else []
+
+live thirst = Thirst { an_hour: state.plan.water_an_hour, a_dry_night: state.plan.water_a_dry_night }
+
+pub live waters = @way.map(it => waters_on(it, @days, @thirst)) else []
 
 pub fn name_of(landmark: Size) -> Text { @route.landmarks.get(landmark)?.name else "" }
 

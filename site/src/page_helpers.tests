@@ -92,3 +92,8 @@ pub fn days(tab: BrowserTab) -> List<Text> {
     text(tab, ".day:nth-child({i + 1}) :is(h3, .distance, .night > *, .arrival > *)")
   })
 }
+
+// The loads and warnings within whatever a selector finds.
+pub fn loads(tab: BrowserTab, within: Str = ".days") -> Text {
+  text(tab, "{within} .load > :is(span, strong)")
+}

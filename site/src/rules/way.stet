@@ -15,6 +15,8 @@ pub data Place {
   // should have passed by now is taken to be here.
   to_go: Int,
   seconds: Int,
+  // The time that it takes from her last match.
+  since_match: Int,
 }
 
 // The first place is her last match, which counts while she's at it. The last is the finish.
@@ -48,6 +50,8 @@ pub fn way_ahead(
   if to_finish == 0 and tapped_today is none { return none }
 
   durations = durations_to(ahead, route, learned.pace, break_minutes)
+  from_match = ahead.map(it => Estimate { ..it, to_go: it.to_go + ride.trip.unconfirmed() })
+  since_match = durations_to(from_match, route, learned.pace, break_minutes)
   places = List.filled_by(to_finish + 1, i => {
     if i == 0 { return place(last.landmark, is_at_last, route, chosen) }
     estimate = ahead[i - 1]
@@ -55,6 +59,7 @@ pub fn way_ahead(
       ..place(estimate.landmark, estimate.is_in_play(), route, chosen),
       to_go: max(0, estimate.to_go),
       seconds: durations[i - 1],
+      since_match: since_match[i - 1],
     }
   })
 
@@ -75,5 +80,6 @@ fn place(landmark: Size, counts: Bool, route: Route, chosen: [Size]) -> Place {
     is_chosen: counts and chosen.has(landmark),
     to_go: 0,
     seconds: 0,
+    since_match: 0,
   }
 }

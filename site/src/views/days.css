@@ -39,3 +39,14 @@ small { color: var(--muted-foreground); font-size: 0.85rem }
 .dry { color: var(--destructive) }
 
 .arrival { display: flex; flex-wrap: wrap; justify-content: space-between; gap: 0 1rem }
+
+ul {
+  display: grid;
+  gap: 0.25rem;
+  margin: 0;
+  padding: 0.45rem 0 0;
+  border-top: 1px dashed var(--rule);
+  list-style: none;
+}
+
+ul > li { margin: 0 }

@@ -5,6 +5,7 @@ import ../outlook
 import ../rules/days { Day, most_days }
 import ../rules/units { tenths }
 import ./day_settings { DaySettings }
+import ./load { Load }
 
 pub view Days() {
   <div class="stack days">
@@ -32,6 +33,8 @@ pub view Days() {
 }
 
 view DayCard(index: Size, day: Day) {
+  live waters = outlook.waters.filter(it => it.day == index and not it.is_finish)
+
   <li class="day">
     <header>
       <h3>
@@ -65,6 +68,11 @@ view DayCard(index: Size, day: Day) {
         <span>"It’s past your stopping time"</span>
       }
     </p>
+    if not @waters.is_empty() {
+      <ul aria-label="Water">
+        for water in @waters { <li><Load water={water}/></li> }
+      </ul>
+    }
   </li>
 }
 
