@@ -63,6 +63,7 @@ claim before state.adopt(adopted) {
 claim never uses state.keep except [
   state.record,
   state.amend,
+  state.choose_night,
   state.undo_change,
   state.start_ride_again,
 ]

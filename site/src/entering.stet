@@ -46,6 +46,12 @@ pub fn amend(position: Size, reading: Reading?) fails Conflict {
   report(if reading is none { "Entry removed" } else { "Reading corrected" })
 }
 
+pub fn choose_night(landmark: Size, is_chosen: Bool) {
+  state.choose_night(landmark, is_chosen) catch _ { return report_overtaken() }
+  name = outlook.name_of(landmark)
+  report(if is_chosen { "Chose to sleep at {name}" } else { "Took back the night at {name}" })
+}
+
 pub fn undo() {
   state.undo_change() catch _ { return report_overtaken() }
   report("Undone")

@@ -26,7 +26,8 @@ live hours = List.filled_by(most_days, i => {
 live is_tapped_today = @ride.matches.all.last().map(it => clock.riding_day(it.time)) == @today
 
 pub live way = if @starts_before_stopping {
-  way_ahead(@route, @ride, @learned, state.now, state.plan.break_minutes, @is_tapped_today, [])
+  (breaks, chosen) = (state.plan.break_minutes, state.journey.chosen)
+  way_ahead(@route, @ride, @learned, state.now, breaks, @is_tapped_today, chosen)
 } else {
   none
 }

@@ -110,7 +110,16 @@ pub fn amend(position: Size, reading: Reading?) {
   })
 }
 
-pub fn start_ride_again() { change(journey => journey.log.clear()) }
+pub fn choose_night(landmark: Size, is_chosen: Bool) {
+  change(journey => journey.choose(landmark, is_chosen))
+}
+
+pub fn start_ride_again() {
+  change(journey => {
+    journey.log.clear()
+    journey.chosen.clear()
+  })
+}
 
 // Takes in whatever another tab has saved that this one hasn't yet heard of.
 pub fn read_again() { @store.read_again() }

@@ -1,5 +1,5 @@
-// All that's saved about a ride: the notes as they were typed, and the log. The rest is worked out
-// from those two, so that a correction to either reaches every estimate.
+// All that's saved about a ride: the notes as they were typed, the log, and where she'll sleep. The
+// rest is worked out from those, so that a correction to any of them reaches every estimate.
 import json { Json }
 import ./entry { Entry }
 import ./forecast { distances_ahead }
@@ -10,7 +10,14 @@ import ./route { Route }
 import ./scale { learn_scale }
 import ./units { Reading, Unit }
 
-pub data Journey { notes: Notes, odometer_unit: Unit = :kilometer, log: List<Entry> = [] }
+pub data Journey {
+  notes: Notes,
+  odometer_unit: Unit = :kilometer,
+  log: List<Entry> = [],
+  // The landmarks at which she has chosen to sleep.
+  chosen: List<Size> = [],
+}
+
 pub Journey is Json
 
 // The change would leave a later entry making no sense, for this reason.
@@ -39,6 +46,20 @@ pub fn Journey.record(edit self, entry: Entry) {
 
   if @ride().refusal_of(entry) is some(refusal) { fail refusal }
   @log.push(entry)
+}
+
+// Chooses to sleep at a landmark, or takes that choice back.
+pub fn Journey.choose(edit self, landmark: Size, is_chosen: Bool) {
+  claim every it: Size {
+    @chosen.has(it) == if it == landmark { is_chosen } else { (old @chosen).has(it) }
+  }
+
+  // That changes no match or distance, and nothing that her scale or her pace is learned from.
+  claim identical(self, Journey { ..old self, chosen: @chosen })
+  claim identical(@route(), (old self).route()) and identical(@ride(), (old self).ride())
+
+  @chosen.retain(it => it != landmark)
+  if is_chosen { @chosen.push(landmark) }
 }
 
 spec fn corrected(journey: Journey, position: Size, reading: Reading) -> Entry {
@@ -270,6 +291,12 @@ pub fn Journey.under(self, notes: Notes, odometer_unit: Unit) -> Journey? {
     now = try kept.find(try counterpart(it.landmark, before, after))
     if now.odometer != it.odometer or now.time != it.time { return none }
   }
+
+  // As with a skip, a choice goes if its landmark does, or is moved behind a match.
+  edited.chosen = @chosen.filter_map(was => {
+    now = try counterpart(was, before, after)
+    if was >= matched.frontier() and now < kept.frontier() { none } else { now }
+  })
 
   edited
 }

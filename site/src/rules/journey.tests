@@ -226,3 +226,21 @@ test "two wrong turns with no tap between them are removed latest first" {
   for position in reverse 1..=4 { changed.remove(position) }
   expect changed.log.size == 1
 }
+
+test "a choice of where to sleep follows its landmark as a skip does" {
+  (text, place) = each(
+    ("0 Mill\n5 Bridge\n9 Bridge\n10 Gate\n12 Well\n20 Inn", [4].list()),
+    ("0 Mill\n5 Bridge\n9 Bridge\n12 Deep well\n20 Inn", [3].list()),
+    ("0 Mill\n5 Bridge\n9 Bridge\n20 Inn", List<Int>()),
+    ("0 Mill\n2 Well\n5 Bridge\n9 Bridge\n20 Inn", List<Int>()),
+  )
+  edited = Journey { ..journey(), chosen: [3] }.under(Notes { text }, :kilometer)
+    else panic("her matches are kept")
+  expect edited.chosen.map(it => Int(it)) == place
+  expect edited.ride().skipped == Set.of(place)
+}
+
+test "a choice is kept at the landmark that she has reached" {
+  notes = Notes { text: "0 Mill\n2 Ford\n5 Bridge\n9 Bridge" }
+  expect Journey { ..journey(), chosen: [2] }.under(notes, :kilometer)?.chosen == [3]
+}

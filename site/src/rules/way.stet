@@ -29,6 +29,11 @@ pub type Way {
   pub readonly slow_percent: Int,
 }
 
+// The places that a day can end at, and so that she can choose to sleep at.
+pub fn Way.choices(self) -> List<Place> {
+  @places[if @tapped_today is none { 1 } else { 0 }..].filter(it => it.counts)
+}
+
 // There's none before the ride has started, or once there's nowhere left to arrive at.
 // `is_tapped_today` is about her last match, and `chosen` has the landmarks that she'll sleep at.
 pub fn way_ahead(

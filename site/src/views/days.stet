@@ -6,6 +6,7 @@ import ../rules/days { Day, most_days }
 import ../rules/units { tenths }
 import ./day_settings { DaySettings }
 import ./load { Load }
+import ./night_choices { NightChoices }
 
 pub view Days() {
   <div class="stack days">
@@ -29,6 +30,7 @@ pub view Days() {
       <p class="notice">"There’s nothing left to plan: no landmark is still ahead of you."</p>
     }
     <DaySettings/>
+    <NightChoices/>
   </div>
 }
 
@@ -45,7 +47,11 @@ view DayCard(index: Size, day: Day) {
     </header>
     <p class="night">
       <strong>{day.place.map(it => outlook.name_of(it.landmark)) else "Camp"}</strong>
-      if day.is_finish { <span class="tag"><Icon name={icons.flag}/>"Finish"</span> }
+      if day.is_finish {
+        <span class="tag"><Icon name={icons.flag}/>"Finish"</span>
+      } else if day.place?.is_chosen == true {
+        <span class="tag"><Icon name={icons.check}/>"Chosen"</span>
+      }
       if day.has_roof() {
         <span class="tag roof"><Icon name={icons.house}/>"Roof"</span>
       } else {

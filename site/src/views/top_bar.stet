@@ -38,7 +38,7 @@ view MoreMenu() {
       <menus.MenuItem on.click={state.visit_sample(true)}>"Restart the sample"</menus.MenuItem>
     } else {
       <menus.MenuItem on.click={editing.open()}>"Edit or replace the notes"</menus.MenuItem>
-      <menus.MenuItem disabled={state.journey.log.is_empty()} on.click={start_again()}>
+      <menus.MenuItem disabled={state.journey.log.is_empty() and state.journey.chosen.is_empty()} on.click={start_again()}>
         "Start the ride again"
       </menus.MenuItem>
       <menus.MenuItem on.click={state.visit_sample(true)}>"See the sample ride"</menus.MenuItem>
@@ -54,7 +54,7 @@ fn hand_on() {
 action start_again() {
   skip if running
 
-  detail = "The notes stay. Your log, and all that was learned from it, is cleared."
+  detail = "The notes stay. Your log, all that was learned from it, and your choices of where to sleep are cleared."
   if await dialog.confirm(
     "Start the ride again?",
     detail: detail,
