@@ -69,7 +69,7 @@ body {
   .figure { display: flex; flex-wrap: wrap; align-items: baseline; gap: 0 0.6rem; font-size: 2.7rem }
   .figure strong { font: 700 1em / 1.38 var(--font-figures); letter-spacing: -0.02em }
   .figure small { color: var(--tone); font-size: 0.95rem; font-weight: 600 }
-  .caution { color: var(--destructive); font-weight: 600 }
+  .caution, .waterless { color: var(--destructive); font-weight: 600 }
 
   .aside {
     margin-top: auto;

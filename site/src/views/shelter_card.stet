@@ -26,6 +26,7 @@ pub view ShelterCard() {
     </header>
     if @aim is some(aim) {
       <Aim shelter={aim}/>
+      <Dryness shelter={aim.landmark}/>
       if @beyond is some(beyond) { <p class="aside">{outlook_for(beyond)}</p> }
     } else if @is_at_shelter and @behind is some(here) {
       <p class="place">"Stay at {outlook.name_of(here.landmark)}"</p>
@@ -36,6 +37,7 @@ pub view ShelterCard() {
           "It’s the last shelter in the notes."
         }
       </p>
+      <Dryness shelter={here.landmark}/>
     } else {
       <NoneInReach nearest={@beyond} behind={@behind}/>
     }
@@ -54,6 +56,12 @@ view Aim(shelter: Estimate) {
   <p class="detail">
     "Probably in reach: {outlook.unit.show(max(0, shelter.to_go))} on, at {tenths(shelter.odometer)}"
   </p>
+}
+
+view Dryness(shelter: Size) {
+  if outlook.route.landmarks.get(shelter) is some(it) and not it.has_water {
+    <p class="waterless">"{it.name} has no water."</p>
+  }
 }
 
 view NoneInReach(nearest: Estimate?, behind: Behind?) {

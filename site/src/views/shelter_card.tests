@@ -1,5 +1,5 @@
 import test_tabs { BrowserTab, wait }
-import ../page_helpers { give_reading, open_at_bridge, open_notes, text }
+import ../page_helpers { give_reading, open_at_bridge, open_at_spring, open_notes, text }
 
 with test_tabs
 
@@ -57,4 +57,18 @@ test "off the route, it says that the way back isn't counted" {
   expect text(tab, ".shelter .caution") == ""
   give_reading(tab, "Wrong turn", "113")
   expect text(tab, ".shelter .caution") == "This doesn’t count your way back to the route."
+}
+
+test "the card says when its shelter has no water, also once she's there" {
+  tab = open_at_spring()
+  expect text(tab, ".shelter .place, .waterless") == "Hut | Hut has no water."
+  wait(2h + 40m)
+  give_reading(tab, "I’m at Hut", "1070")
+  expect text(tab, ".shelter .place, .waterless") == "Stay at Hut | Hut has no water."
+}
+
+test "it doesn't say so of a shelter that has water" {
+  tab = open_at_bridge()
+  stop_by(tab, "15:00")
+  expect text(tab, ".shelter .place, .waterless") == "Far village"
 }

@@ -2,9 +2,11 @@ import icons { Icon }
 import ../clock
 import ../outlook
 import ../rules/advice { missed_water, next_water }
+import ../rules/days { most_days }
 import ../rules/forecast { Estimate }
 import ../rules/units { tenths }
 import ../state
+import ./load { Load }
 import ./odometer { Odometer }
 
 pub view WaterCard() {
@@ -12,10 +14,12 @@ pub view WaterCard() {
     <header><h2 id="water-title"><Icon name={icons.droplet}/>"Next water"</h2></header>
     if next_water(outlook.ahead) is some(at) {
       <NextWater water={outlook.ahead[at]}/>
+      <NextLoad/>
       <p class="aside">{after_that(at)}</p>
     } else {
       <p class="place">"No more water in the notes"</p>
       <p class="detail">{way_to_end(outlook.ahead.last()?.to_go else 0)}</p>
+      <NextLoad/>
     }
     if missed_water(outlook.ahead) is some(missed) {
       <p class="caution">
@@ -46,11 +50,25 @@ view NextWater(water: Estimate) {
       "{outlook.unit.show(water.to_go)} from your last reading, and due now"
     } else {
       "{outlook.unit.show(water.to_go)} from your last reading, "
-      <span style.white-space="nowrap">
-        "in about {clock.duration_text(water.arrival - state.now)}"
-      </span>
+      <span style.white-space="nowrap">{when(water)}</span>
     }
   </p>
+}
+
+// The plan's first water is the one that she's at, or else the next.
+view NextLoad() {
+  if outlook.waters.first() is some(water) and not water.is_finish { <Load water={water}/> }
+}
+
+fn when(water: Estimate) -> Text {
+  planned = outlook.waters.first_where(it => it.landmark == water.landmark)
+  if planned is none and not outlook.days.is_empty() { return "over {most_days} days away" }
+  if planned is some(it) and it.day > 0 and it.arrival is some(arrival) {
+    day = if it.day == 1 { "tomorrow" } else { "on day {it.day + 1}" }
+    return "{day} at {clock.text(arrival)}"
+  }
+
+  "in about {clock.duration_text(water.arrival - state.now)}"
 }
 
 // She needs this to know how much to carry from the next water, or what she's facing if it's dry.

@@ -1,5 +1,8 @@
 import test_tabs { css, wait }
-import ../page_helpers { give_reading, open_at_bridge, open_notes, text, water_reading }
+import ../page_helpers {
+  give_reading, loads, open_at_bridge, open_at_spring, open_crossing, open_notes, set_to, text,
+  water_reading,
+}
 
 with test_tabs
 
@@ -27,7 +30,8 @@ test "the last water is called the last, and then there's none" {
   give_reading(tab, "Tap Well", "0")
   expect text(tab, ".water .aside") == "Fill up: it’s the last, with 10.0 km still to ride."
   give_reading(tab, "Tap Far village", "11")
-  expect text(tab, ".water p") == "No more water in the notes | They end in 11.0 km."
+  expect text(tab, ".water p")
+    == "No more water in the notes | They end in 11.0 km. | Leave Far village with 0.5 liters"
   give_reading(tab, "Tap Last hut", "22")
   expect text(tab, ".water .detail") == "You’re at the end of them."
 }
@@ -56,4 +60,55 @@ test "landmarks that are just named Water and Shelter are both answers" {
   expect (text(tab, ".water .place"), water_reading(tab)) == ("Water", "112.0")
   expect text(tab, ".shelter .place, .shelter .figure strong") == "Shelter | 10:33 AM"
   expect text(tab, ".shelter .detail") == "Probably in reach: 20.0 km on, at 120.0"
+}
+
+test "the card gives the load for the water that she's at, and the day of the next" {
+  tab = open_at_spring()
+  expect loads(tab, ".water") == "Leave Spring with 6.0 liters"
+  expect (text(tab, ".water .place"), water_reading(tab)) == ("Well", "1100.0")
+  expect text(tab, ".water .detail") == "70.0 km from your last reading, tomorrow at 10:00 AM"
+  tab.click("Sleep at Well")
+  expect text(tab, ".water .detail") == "70.0 km from your last reading, in about 4 h 40 min"
+  tab.click("Landmarks")
+  tab.click("Skip Well")
+  expect loads(tab, ".water") == "Leave Spring with 8.5 liters | 2.5 over what you can carry"
+  tab.click("Skip Pump")
+  expect text(tab, ".water .detail") == "280.0 km from your last reading, on day 3 at 4:00 PM"
+}
+
+test "once she has left a water, the card gives the next one's load" {
+  set_time_limit(120s)
+  tab = open_at_spring()
+  wait(80m)
+  give_reading(tab, "Stop", "1050")
+  for until_then in [6h + 40m, 6h] {
+    wait(until_then)
+    expect loads(tab, ".water") == "Leave Well with 2.5 liters"
+    expect loads(tab).starts_with("Leave Well with 2.5 liters")
+    expect text(tab, ".water .detail") == "50.0 km from your last reading, tomorrow at 11:20 AM"
+  }
+}
+
+test "the last water has a load for the way to the finish, which has none" {
+  tab = open_notes("0 Village\n30 Spring\n54 Pass")
+  give_reading(tab, "Tap Spring", "0")
+  expect text(tab, ".water .place") == "No more water in the notes"
+  expect loads(tab, ".water") == "Leave Spring with 1.0 liters"
+  other = open_notes("0 Pass\n30 Spring")
+  give_reading(other, "Tap Pass", "0")
+  expect (text(other, ".water .place"), loads(other, ".water")) == ("Spring", "")
+}
+
+test "with no plan, the cards still give the next water and the shelter" {
+  tab = open_crossing()
+  set_to(tab, "Start time", "18:00")
+  expect text(tab, ".answer .place") == "Spring | Hut"
+  expect text(tab, ".water .detail") == "30.0 km from your last reading, in about 2 h 00 min"
+}
+
+test "a next water that's beyond the plan is given no time, and the one before it no load" {
+  tab = open_notes("0 Village\n4000 Well\n4010 Pass")
+  give_reading(tab, "Tap Village", "0")
+  expect text(tab, ".water .detail") == "4000.0 km from your last reading, over 30 days away"
+  expect loads(tab, ".water") == "No load for Village: the stretch from it outlasts the 30 days"
 }
