@@ -117,5 +117,18 @@ body {
 @media (width < 60rem) {
   /* The dock covers the bottom of the screen. */
   .roadbook * { scroll-margin-bottom: 11rem }
-  .toasts { --toasts-inset: auto 0.75rem 10.25rem auto }
+  .dock { anchor-name: --dock }
+  .toasts { --toasts-inset: auto 0.75rem var(--toasts-bottom) auto; --toasts-bottom: 10.25rem }
+
+  /* It's taller during a stop. A browser that can't measure it allows for the longest status. */
+  :root:has(.dock .called-for) .toasts {
+    --toasts-bottom: 17rem;
+
+    @supports (bottom: anchor-size(--dock height)) {
+      --toasts-bottom: calc(anchor-size(--dock height, 16.5rem) + 0.5rem);
+    }
+  }
+
+  /* That high, they'd cover a sheet's buttons. The dock's own can't be pressed while one is open. */
+  :root:has(.dock .called-for):has(:modal) .toasts { --toasts-bottom: 0.5rem }
 }

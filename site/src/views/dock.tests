@@ -1,4 +1,4 @@
-import test_tabs { css, wait }
+import test_tabs { BrowserTab, css, wait }
 import ../page_helpers {
   give_reading, matched, open_at_bridge, open_notes, open_on_the_level, text, water_reading,
 }
@@ -95,4 +95,24 @@ test "while she's stopped, she's told to give a reading if she has already set o
   wait(20m)
   give_reading(tab, "Tap Cairn", "120")
   expect text(tab, ".learned > :nth-child(3) dd") == "15.0 km/h | over 10.0 km"
+}
+
+// A blind reset gives the longest status that a stop can have.
+test "on a phone, toasts stay above the dock during a stop" {
+  set_time_limit(120s)
+  tab = open_at_bridge()
+  tab.resize(each(320, 390), 640)
+  give_reading(tab, "Stop", "112")
+  expect is_clear_of_toasts(tab)
+  tab.click("More")
+  tab.click("My odometer was reset")
+  tab.click("Next")
+  tab.click("I don’t know")
+  expect text(tab, ".dock p").contains("Estimates are rough")
+  expect is_clear_of_toasts(tab)
+}
+
+fn is_clear_of_toasts(tab: BrowserTab) -> Bool {
+  (dock, toasts) = (tab.bounding_box(css(".dock")), tab.bounding_boxes(css(".toast")))
+  not toasts.is_empty() and toasts.all(it => it.y >= 0.0 and it.y + it.height <= dock.y)
 }
