@@ -34,6 +34,8 @@ test "it fits a small phone, with the dock on the screen" {
     expect not tab.overflows_horizontally(css("html"))
   }
 
+  expect not tab.overflows_horizontally(css("[role=tablist]"))
+
   dock = tab.bounding_box(css(".dock"))
   expect dock.y >= 0.0 and dock.y + dock.height <= 641.0
 }

@@ -47,9 +47,7 @@ pub fn amend(position: Size, reading: Reading?) fails Conflict {
 }
 
 pub fn choose_night(landmark: Size, is_chosen: Bool) {
-  state.choose_night(landmark, is_chosen) catch _ { return report_overtaken() }
-  name = outlook.name_of(landmark)
-  report(if is_chosen { "Chose to sleep at {name}" } else { "Took back the night at {name}" })
+  state.choose_night(landmark, is_chosen) catch _ { report_overtaken() }
 }
 
 pub fn undo() {

@@ -21,7 +21,7 @@ small { color: var(--muted-foreground); font-size: 0.85rem }
 .distance { margin-inline-start: auto; font-size: 1.15rem }
 
 .night { display: flex; flex-wrap: wrap; align-items: center; gap: 0.3rem 0.4rem }
-.night strong { margin-inline-end: auto; font: 700 1.35rem / 1.15 var(--font-heading) }
+.night strong { flex-basis: 100%; font: 700 1.35rem / 1.15 var(--font-heading) }
 
 .tag {
   display: inline-flex;

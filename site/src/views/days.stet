@@ -64,7 +64,7 @@ view DayCard(index: Size, day: Day) {
       }
     </p>
     <p class="arrival">
-      <span>"At " <b>{tenths(outlook.ride.trip.odometer + day.to.to_go)}</b></span>
+      <span>"Odometer " <b>{tenths(outlook.ride.trip.odometer + day.to.to_go)}</b></span>
       if day.arrival is some(arrival) {
         <span>
           <b>{clock.text(arrival.expected)}</b>

@@ -6,15 +6,16 @@ import ../page_helpers {
 with test_tabs
 
 const later_days: List<Text> = [
-  "Day 2 | 90.0 km | Pump | No roof | Water | At 1160.0 | 2:00 PM, or 3:30 PM if slow",
-  "Day 3 | 120.0 km | Camp | No roof | Dry | At 1280.0 | 4:00 PM, or 6:00 PM if slow",
-  "Day 4 | 60.0 km | Town | Finish | Roof | At 1340.0 | 12:00 PM, or 1:00 PM if slow",
+  "Day 2 | 90.0 km | Pump | No roof | Water | Odometer 1160.0 | 2:00 PM, or 3:30 PM if slow",
+  "Day 3 | 120.0 km | Camp | No roof | Dry | Odometer 1280.0 | 4:00 PM, or 6:00 PM if slow",
+  "Day 4 | 60.0 km | Town | Finish | Roof | Odometer 1340.0 | 12:00 PM, or 1:00 PM if slow",
 ]
 
 test "the crossing takes four days" {
   tab = open_crossing()
   expect days(tab)
-    == ["Today | 70.0 km | Hut | Roof | Dry | At 1070.0 | 1:40 PM, or 2:50 PM if slow"] + later_days
+    == ["Today | 70.0 km | Hut | Roof | Dry | Odometer 1070.0 | 1:40 PM, or 2:50 PM if slow"]
+      + later_days
   expect text(tab, ".day header small") == "Mar 1 | Mar 2 | Mar 3 | Mar 4"
   expect text(tab, ".notice") == ""
 }
@@ -30,7 +31,7 @@ test "a detour moves each day's reading, and the plan is rough while it lasts" {
   give_reading(tab, "Back on the route", "1040")
   expect text(tab, ".notice") == ""
   expect days(tab) == [
-    "Today | 40.0 km | Hut | Roof | Dry | At 1080.0 | 2:20 PM, or 3:00 PM if slow",
+    "Today | 40.0 km | Hut | Roof | Dry | Odometer 1080.0 | 2:20 PM, or 3:00 PM if slow",
     later_days[0].replace("1160", "1170"),
     later_days[1].replace("1280", "1290"),
     later_days[2].replace("1340", "1350"),
@@ -57,7 +58,8 @@ test "the day ends at the hut that she has reached, and the next one leaves it" 
   give_reading(tab, "I’m at Hut", "1070")
   give_reading(tab, "Stop", "1070")
   expect days(tab)
-    == ["Today | 0.0 km | Hut | Roof | Dry | At 1070.0 | 1:40 PM, or 1:40 PM if slow"] + later_days
+    == ["Today | 0.0 km | Hut | Roof | Dry | Odometer 1070.0 | 1:40 PM, or 1:40 PM if slow"]
+      + later_days
   wait(18h + 20m)
   expect days(tab) == [
     later_days[0].replace("Day 2", "Today"),
@@ -74,8 +76,8 @@ test "after her stopping time she camps where she is, until the riding day ends"
   for until_then in [6h + 40m, 6h] {
     wait(until_then)
     expect days(tab)[..2] == [
-      "Today | 0.0 km | Camp | No roof | Dry | At 1050.0 | It’s past your stopping time",
-      "Day 2 | 110.0 km | Pump | No roof | Water | At 1160.0 | 3:20 PM, or 5:10 PM if slow",
+      "Today | 0.0 km | Camp | No roof | Dry | Odometer 1050.0 | It’s past your stopping time",
+      "Day 2 | 110.0 km | Pump | No roof | Water | Odometer 1160.0 | 3:20 PM, or 5:10 PM if slow",
     ]
   }
 }
@@ -104,7 +106,7 @@ test "the tab says when 30 days fall short" {
   expect found.size == 30
   expect found[9].starts_with("Day 10 | 4.0 km | Pump")
   expect found[29]
-    == "Day 30 | 6.0 km | Camp | No roof | Dry | At 1280.0 | 5:54 PM, or 6:00 PM if slow"
+    == "Day 30 | 6.0 km | Camp | No roof | Dry | Odometer 1280.0 | 5:54 PM, or 6:00 PM if slow"
   expect text(tab, ".notice") == "The plan falls short: 30 days don’t take you to the finish."
 }
 
@@ -116,8 +118,8 @@ test "later days have her scale, her slopes and her breaks" {
   give_reading(tab, "Tap Spring", "11")
   tab.click("Days")
   expect days(tab) == [
-    "Today | 44.0 km | Hut | Roof | Dry | At 55.0 | 4:09 PM, or 5:45 PM if slow",
-    "Day 2 | 88.0 km | Junction | Finish | No roof | At 143.0 | 2:25 PM, or 4:01 PM if slow",
+    "Today | 44.0 km | Hut | Roof | Dry | Odometer 55.0 | 4:09 PM, or 5:45 PM if slow",
+    "Day 2 | 88.0 km | Junction | Finish | No roof | Odometer 143.0 | 2:25 PM, or 4:01 PM if slow",
   ]
 }
 

@@ -1,4 +1,4 @@
 .load { display: grid; grid-template-columns: auto minmax(0, 1fr); gap: 0 0.4rem; margin: 0 }
-.load > :global(svg) { margin-top: 0.25em; color: var(--water) }
+.load > :global(svg) { margin-top: 0.15em; color: var(--water) }
 b { white-space: nowrap }
 strong { grid-column: 2; color: var(--destructive); font-weight: 600 }

@@ -9,9 +9,9 @@ fn nights(tab: BrowserTab) -> Text { text(tab, ".night strong") }
 fn expect_night_at_well(tab: BrowserTab) {
   tab.click("Days")
   expect days(tab) == [
-    "Today | 70.0 km | Well | Chosen | No roof | Water | At 1100.0 | 3:40 PM, or 4:50 PM if slow",
-    "Day 2 | 120.0 km | Camp | No roof | Dry | At 1220.0 | 4:00 PM, or 6:00 PM if slow",
-    "Day 3 | 120.0 km | Town | Finish | Roof | At 1340.0 | 4:00 PM, or 6:00 PM if slow",
+    "Today | 70.0 km | Well | Chosen | No roof | Water | Odometer 1100.0 | 3:40 PM, or 4:50 PM if slow",
+    "Day 2 | 120.0 km | Camp | No roof | Dry | Odometer 1220.0 | 4:00 PM, or 6:00 PM if slow",
+    "Day 3 | 120.0 km | Town | Finish | Roof | Odometer 1340.0 | 4:00 PM, or 6:00 PM if slow",
   ]
   expect loads(tab, ".day:first-child").starts_with("Leave Spring with 3.0 liters | Leave Well")
   expect tab.is_checked("Sleep at Well") and tab.count(css(".choices :checked")) == 1

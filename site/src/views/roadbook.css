@@ -14,6 +14,11 @@
 .roadbook > :global([role="tablist"]) { flex: none; margin: 0; padding-inline: 0.75rem }
 .panel { margin: 0; padding: 0.4rem }
 
+@media (width < 26rem) {
+  .roadbook > :global([role="tablist"]) { gap: 0; padding-inline: 0.25rem }
+  .roadbook :global([role="tab"]) { padding-inline: 0.25rem; font-size: 0.9rem }
+}
+
 @media screen and (width >= 60rem) {
   .panel { flex: 1; overflow-y: auto; contain: size }
 }
