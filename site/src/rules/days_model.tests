@@ -1,0 +1,209 @@
+// A slow, plain planner, written from the ticket's words. It works in distances, where the real one
+// works in seconds. Every drawn figure is a whole number of seconds, so the two agree exactly.
+import ./days { Hours, plan_days }
+import ./entry { Entry }
+import ./forecast { learn }
+import ./helpers { marked, ride_of, skipped, tapped }
+import ./loads { Thirst, waters_on }
+import ./route { Landmark, Route, Slope }
+import ./units { Reading, hour }
+import ./way { way_ahead }
+
+type Gap = Int where 0 <= it <= 9
+type Quarters = Int where 0 <= it <= 8
+type Hour = Int where 0 <= it <= 11
+type Plan = nothing | usual | skip | sleep
+
+data Line { gap: Gap, slope: Slope, has_water: Bool, has_shelter: Bool, plan: Plan }
+
+// She taps the first line at 9:00, and stops there or some way on. Her stopping time is 18:00.
+data Drawn {
+  first: Line,
+  lines: [Line; 7],
+  ridden: Gap,
+  hours_later: Hour,
+  is_next_day: Bool,
+  start: Hour,
+  has_breaks: Bool,
+  an_hour: Quarters,
+  a_night: Quarters,
+}
+
+const day = 24 * hour
+const step = 12_000
+
+fn Drawn.all(self) -> List<Line> { [@first] + @lines }
+
+fn Drawn.now(self) -> Int {
+  (9 + @hours_later) * hour + if @is_next_day { day } else { 0 }
+}
+
+fn Drawn.breaks(self) -> Int {
+  if @has_breaks { 20 } else { 0 }
+}
+
+fn Drawn.here(self) -> Int { max(0, @ridden - 4) * 12_600 }
+fn Drawn.distance(self, at: Int) -> Int { @lines[..at].sum(it => it.gap * step) }
+
+fn Drawn.hours(self, days_on: Int) -> Hours {
+  midnight = (@now() / day + days_on) * day
+  Hours { start: midnight + (6 + @start) * hour, stop: midnight + 18 * hour }
+}
+
+fn Drawn.counts(self, at: Int) -> Bool {
+  if at == 0 { return @here() == 0 }
+  @all()[at].plan is not :skip and @here() <= @distance(at) + 200 + @distance(at) / 10
+}
+
+// The seconds that she takes from one distance to another, with breaks, at the usual speeds.
+fn Drawn.seconds(self, from: Int, to: Int) -> F64 {
+  var total = 0.0
+  for i, line in @lines {
+    length = max(0, min(to, @distance(i + 1)) - max(from, @distance(i)))
+    speed = match line.slope {
+      :up => 8_000
+      :level => 15_000
+      :down => 24_000
+    }
+
+    total += F64(length * 60 * (60 + @breaks())) / F64(speed)
+  }
+
+  total
+}
+
+// `at` is the landmark, if it's at one, and `passed` is the last one there or behind.
+data Night { at: Int?, passed: Int, distance: Int, arrival: F64? }
+
+fn Drawn.night_after(self, last: Night, days_on: Int, finish: Int) -> Night {
+  hours = @hours(days_on)
+  leaves = F64(if days_on == 0 { @now() } else { hours.start })
+  var reached = List<Night>()
+  if days_on == 0 and @counts(0) and not @is_next_day {
+    reached.push(Night { ..last, at: 0, arrival: F64(9 * hour) })
+  }
+
+  for at in last.passed + 1..=finish {
+    distance = max(last.distance, @distance(at))
+    seconds = @seconds(last.distance, distance)
+    if @counts(at) and leaves + seconds * 1.25 <= F64(hours.stop) {
+      reached.push(Night { at, passed: at, distance, arrival: leaves + seconds })
+    }
+  }
+
+  late = reached.filter(it => (it.arrival else 0.0) >= F64(hours.start + hours.stop) / 2.0)
+  for found in [
+    reached.first_where(it => @all()[it.passed].plan is :sleep),
+    reached.first_where(it => it.passed == finish),
+    late.last_where(it => @all()[it.passed].has_shelter),
+    late.last_where(it => @all()[it.passed].has_water),
+  ] {
+    if found is some(night) { return night }
+  }
+
+  if leaves > F64(hours.stop) {
+    return @camp(Night { ..last, arrival: reached.first()?.arrival })
+  }
+
+  var distance = last.distance
+  for stride in [10_000, 100, 1] {
+    while leaves + @seconds(last.distance, distance + stride) * 1.25 <= F64(hours.stop) {
+      distance += stride
+    }
+  }
+
+  passed = @lines.size - List.filled_by(@lines.size, i => i + 1).count(i => @distance(i) > distance)
+  @camp(Night { at: none, passed, distance, arrival: leaves + @seconds(last.distance, distance) })
+}
+
+fn Drawn.camp(self, night: Night) -> Night {
+  line = @all()[night.passed]
+  is_there = @counts(night.passed) and @distance(night.passed) >= night.distance
+  Night {
+    ..night,
+    at: if is_there and (line.has_water or line.has_shelter) { night.passed } else { none },
+  }
+}
+
+fn Drawn.finish(self) -> Int? { List.filled_by(8, i => i).last_where(it => @counts(it)) }
+
+fn Drawn.nights(self) -> List<Night> {
+  finish = @finish() else return []
+  if finish == 0 and @is_next_day { return [] }
+  var nights = List<Night>()
+  var last = Night { at: none, passed: 0, distance: @here(), arrival: none }
+  while nights.size < 30 and (nights.is_empty() or last.passed < finish) {
+    last = @night_after(last, nights.size, finish)
+    nights.push(last)
+  }
+
+  nights
+}
+
+fn Drawn.loads(self) -> List<(Int, Int)> {
+  (nights, finish) = (@nights(), @finish() else 0)
+  ends = List
+    .filled_by(finish + 1, i => i)
+    .filter(it => it == finish or (@counts(it) and @all()[it].has_water))
+  var loads = List<(Int, Int)>()
+  for i in 1..ends.size {
+    (from, to) = (ends[i - 1], ends[i])
+    if not nights.any(it => it.passed >= to) { break }
+    dry = nights.count(
+      it => from <= it.passed < to and not (it.at is some(at) and @all()[at].has_water)
+    )
+    riding = F64(@an_hour * 250) * @seconds(@distance(from), @distance(to)) * 1.25 / 3600.0
+    var load = 0
+    while F64(load) < riding + F64(dry * @a_night * 750) { load += 500 }
+    loads.push((from, load))
+  }
+
+  loads
+}
+
+fn Drawn.route(self) -> Route {
+  var route = Route("Drawn")
+  for i, line in @all() {
+    route.add(Landmark {
+      name: "{i}",
+      distance: Reading(@distance(i)),
+      has_water: line.has_water,
+      has_shelter: line.has_shelter,
+      approach: line.slope,
+    })
+  }
+
+  route
+}
+
+fn Drawn.marked_as(self, plan: Plan) -> List<Size> {
+  List.filled_by(8, i => Size(i)).filter(i => @all()[i].plan == plan)
+}
+
+fn Drawn.log(self) -> List<Entry> {
+  [tapped(540, 0, 0), marked(540, @here() / 100, :stopped)]
+    + @marked_as(:skip).filter(it => it > 0).map(it => skipped(it))
+}
+
+test "the days and the loads agree with a plain planner" (drawn: Drawn) {
+  set_time_limit(120s)
+  (route, ride, now) = (drawn.route(), ride_of(drawn.log()), drawn.now())
+  learned = learn(route, ride, :kilometer)
+  chosen = drawn.marked_as(:sleep)
+  way = way_ahead(route, ride, learned, now, drawn.breaks(), not drawn.is_next_day, chosen) else {
+    expect drawn.nights().is_empty()
+    return
+  }
+
+  days = plan_days(way, List.filled_by(30, i => drawn.hours(i)), now)
+  expect days.map(it => Night {
+    at: it.place.map(place => Int(place.landmark)),
+    passed: it.to.passed - 1,
+    distance: drawn.here() + it.to.to_go,
+    arrival: it.arrival.map(arrival => F64(arrival.expected)),
+  }) == drawn.nights()
+
+  thirst = Thirst { an_hour: drawn.an_hour * 250, a_dry_night: drawn.a_night * 750 }
+  expect waters_on(way, days, thirst).filter_map(it => (Int(it.landmark), try it.load))
+    == drawn.loads()
+}
