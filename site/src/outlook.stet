@@ -20,7 +20,10 @@ pub live starts_before_stopping = clock.is_before(state.plan.start_at, state.pla
 
 live hours = List.filled_by(most_days, i => {
   day = clock.days_after(@today, i)
-  Hours { start: clock.during(day, state.plan.start_at), stop: clock.during(day, state.plan.stop_by) }
+  Hours {
+    start: clock.during(day, state.plan.start_at),
+    stop: clock.during(day, state.plan.stop_by),
+  }
 })
 
 live is_tapped_today = @ride.matches.all.last().map(it => clock.riding_day(it.time)) == @today
@@ -32,11 +35,15 @@ pub live way = if @starts_before_stopping {
   none
 }
 
-pub live days = @way.map(it => plan_days(it, @hours, state.now)) else []
+live itinerary = @way.map(it => plan_days(it, @hours, state.now))
+pub live days = @itinerary?.days else []
 
-live thirst = Thirst { an_hour: state.plan.water_an_hour, a_dry_night: state.plan.water_a_dry_night }
+live thirst = Thirst {
+  an_hour: state.plan.water_an_hour,
+  a_dry_night: state.plan.water_a_dry_night,
+}
 
-pub live waters = @way.map(it => waters_on(it, @days, @thirst)) else []
+pub live waters = @itinerary.map(it => waters_on(it, @thirst)) else []
 
 pub fn name_of(landmark: Size) -> Text { @route.landmarks.get(landmark)?.name else "" }
 

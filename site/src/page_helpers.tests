@@ -17,7 +17,11 @@ pub const hill_notes = """
   """
 
 // Opens the page at nine in the morning, UTC, with these notes saved and the ride not yet begun.
-pub fn open_notes(notes: Str = hill_notes, break_minutes: Int = 0, zone: Str = "UTC") -> BrowserTab {
+pub fn open_notes(
+  notes: Str = hill_notes,
+  break_minutes: Int = 0,
+  zone: Str = "UTC",
+) -> BrowserTab {
   tab = open_blank_tab()
   tab.set_time_zone(zone)
   tab.visit("/")

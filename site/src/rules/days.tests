@@ -5,7 +5,7 @@ fn of_day(time: Int) -> Text { "{time / hour % 24}:{(time / minute % 60).zero_pa
 
 fn lines(plan: Planned?) -> List<Text> {
   found = plan else return []
-  found.days.map(day => {
+  found.plan.days.map(day => {
     name = day.place.map(it => found.route.landmarks[it.landmark].name) else "camp"
     times = day.arrival.map(it => " {of_day(it.expected)} ({of_day(it.slow)})") else ""
     "{exact(day.distance())} {name}{times}{if day.has_dry_night() { " dry" } else { "" }}"
@@ -72,7 +72,7 @@ test "a camp is placed by the speed on each slope, and doesn't move while she ri
 }
 
 test "no more than 30 days are planned" {
-  plan = planned(at_village(), 540, start: 1050) else panic("she has started")
+  plan = planned(at_village(), 540, start: 1050)?.plan else panic("she has started")
   expect plan.days.size == 30 and plan.days.all(it => not it.is_finish)
   expect plan.days[29].to.to_go == 280_000
 }

@@ -195,8 +195,8 @@ test "the days and the loads agree with a plain planner" (drawn: Drawn) {
     return
   }
 
-  days = plan_days(way, List.filled_by(30, i => drawn.hours(i)), now)
-  expect days.map(it => Night {
+  plan = plan_days(way, List.filled_by(30, i => drawn.hours(i)), now)
+  expect plan.days.map(it => Night {
     at: it.place.map(place => Int(place.landmark)),
     passed: it.to.passed - 1,
     distance: drawn.here() + it.to.to_go,
@@ -204,6 +204,5 @@ test "the days and the loads agree with a plain planner" (drawn: Drawn) {
   }) == drawn.nights()
 
   thirst = Thirst { an_hour: drawn.an_hour * 250, a_dry_night: drawn.a_night * 750 }
-  expect waters_on(way, days, thirst).filter_map(it => (Int(it.landmark), try it.load))
-    == drawn.loads()
+  expect waters_on(plan, thirst).filter_map(it => (Int(it.landmark), try it.load)) == drawn.loads()
 }

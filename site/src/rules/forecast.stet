@@ -64,6 +64,11 @@ pub fn distances_ahead(route: Route, ride: Ride, scale: Scale) -> List<Estimate>
       and it.odometer == ride.trip.odometer + it.to_go
   }
 
+  // A farther landmark is never nearer.
+  claim every later in 0..result.size {
+    every earlier in 0..later { result[earlier].to_go <= result[later].to_go }
+  }
+
   last = ride.matches.all.last() else return []
   List.filled_by(route.landmarks.size - last.landmark - 1, i => {
     index = last.landmark + 1 + i
@@ -165,11 +170,21 @@ pub fn forecast(
 }
 
 // The seconds from the latest reading to each landmark, with every stretch at its own slope's pace.
-pub fn durations_to(estimates: [Estimate], route: Route, pace: Pace, break_minutes: Int) -> List<Int> {
+pub fn durations_to(
+  estimates: [Estimate],
+  route: Route,
+  pace: Pace,
+  break_minutes: Int,
+) -> List<Int> {
   require break_minutes >= 0
   claim result.size == estimates.size
   claim every it in result { it >= 0 }
   claim every i in 1..result.size { result[i - 1] <= result[i] }
+
+  // It takes no time to get to a landmark that she should have passed by now.
+  claim every i, it in result {
+    if estimates[..i + 1].all(estimate => estimate.to_go <= 0) { it == 0 }
+  }
 
   var durations = List<Int>(), covered = 0, seconds = 0
   for estimate in estimates {

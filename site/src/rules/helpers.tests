@@ -1,4 +1,4 @@
-import ./days { Day, Hours, most_days, plan_days }
+import ./days { Hours, Itinerary, most_days, plan_days }
 import ./entry { Entry, Fit, Mark }
 import ./forecast { Estimate, forecast, learn }
 import ./legs { Leg, legs_of }
@@ -6,7 +6,7 @@ import ./notes { Notes }
 import ./ride { Ride }
 import ./route { Route }
 import ./units { Reading, Time, hour, minute }
-import ./way { Way, way_ahead }
+import ./way { way_ahead }
 
 // These take minutes from the start, and readings in tenths.
 pub fn marked(minutes: Int, tenths: Int, mark: Mark) -> Entry {
@@ -70,7 +70,7 @@ pub fn at_village() -> List<Entry> { [tapped(540, 10_000, 0)] }
 // She's there at 11:00, and does 15 km/h.
 pub fn at_spring() -> List<Entry> { at_village() + [tapped(660, 10_300, 1)] }
 
-pub data Planned { route: Route, way: Way, days: List<Day> }
+pub data Planned { route: Route, plan: Itinerary }
 
 // The times are in minutes. She takes no breaks, and stops at 18:00.
 pub fn planned(
@@ -91,5 +91,5 @@ pub fn planned(
     Hours { start: midnight + start * minute, stop: midnight + 18 * hour }
   })
 
-  Planned { route, way, days: plan_days(way, hours, now) }
+  Planned { route, plan: plan_days(way, hours, now) }
 }

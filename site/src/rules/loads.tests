@@ -3,7 +3,7 @@ import ./liters { liters }
 
 fn loads(plan: Planned?, thirst: Thirst = Thirst { an_hour: 500, a_dry_night: 3000 }) -> Text {
   found = plan else panic("there's a plan")
-  waters_on(found.way, found.days, thirst)
+  waters_on(found.plan, thirst)
     .map(
       it => "{found.route.landmarks[it.landmark].name} {it.load.map(load => liters(load)) else "-"}"
     )

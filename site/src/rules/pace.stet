@@ -22,6 +22,7 @@ pub fn Pace.on(self, slope: Slope) -> SlopePace { @by_slope[Int(slope)] }
 
 pub fn Pace.seconds_for(self, distance: Int, slope: Slope) -> Int {
   claim if distance >= 0 { result >= 0 }
+  claim if distance == 0 { result == 0 }
 
   (F64(distance * hour) / @on(slope).speed).round().to_int() else panic("a speed is never zero")
 }

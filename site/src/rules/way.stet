@@ -13,10 +13,10 @@ pub data Place {
   is_chosen: Bool,
   // The distance from her latest reading, and the time that it takes with breaks. One that she
   // should have passed by now is taken to be here.
-  to_go: Int,
-  seconds: Int,
+  to_go: Int = 0,
+  seconds: Int = 0,
   // The time that it takes from her last match.
-  since_match: Int,
+  since_match: Int = 0,
 }
 
 // The first place is her last match, which counts while she's at it. The last is the finish.
@@ -28,6 +28,17 @@ pub type Way {
   pub readonly under_way: Int,
   pub readonly slow_percent: Int,
 }
+  claim @places.size >= if @tapped_today is none { 2 } else { 1 }
+  claim @places[0].to_go == 0 and @places[0].seconds == 0
+  claim every later in 0..@places.size {
+    every earlier in 0..later {
+      @places[earlier].to_go <= @places[later].to_go
+        and @places[earlier].seconds <= @places[later].seconds
+    }
+  }
+  claim @under_way >= 0 and @slow_percent >= 0
+  // She isn't taken to have ridden past a landmark that counts.
+  claim every it in @places { not it.counts or it.seconds == 0 or it.seconds >= @under_way }
 
 // The places that a day can end at, and so that she can choose to sleep at.
 pub fn Way.choices(self) -> List<Place> {
@@ -47,6 +58,26 @@ pub fn way_ahead(
 ) -> Way? {
   require ride.landmark_count == route.landmarks.size and break_minutes >= 0
 
+  // Only a landmark that she has neither skipped nor clearly passed is offered for anything.
+  spec estimates = distances_ahead(route, ride, learned.scale)
+  claim if result is some(way) {
+    way.places.size <= estimates.size + 1 and every i in 1..way.places.size {
+      (it, estimate) = (way.places[i], estimates[i - 1])
+      it.landmark == estimate.landmark
+        and it.counts == (not estimate.is_skipped and estimate.to_go + estimate.margin >= 0)
+        and it.has_water == (it.counts and estimate.has_water)
+        and it.has_shelter == (it.counts and estimate.has_shelter)
+        and it.is_chosen == (it.counts and chosen.has(it.landmark))
+    }
+  }
+
+  // The finish is the last such landmark.
+  claim every i, it in estimates {
+    if it.is_in_play() { result is some(way) and i + 1 < way.places.size }
+  }
+
+  claim if result is some(way) { way.places[way.places.size - 1].counts }
+
   last = try ride.matches.all.last()
   is_at_last = ride.trip.unconfirmed() == 0
   tapped_today: Int? = if is_at_last and is_tapped_today { last.time } else { none }
@@ -57,34 +88,31 @@ pub fn way_ahead(
   durations = durations_to(ahead, route, learned.pace, break_minutes)
   from_match = ahead.map(it => Estimate { ..it, to_go: it.to_go + ride.trip.unconfirmed() })
   since_match = durations_to(from_match, route, learned.pace, break_minutes)
-  places = List.filled_by(to_finish + 1, i => {
-    if i == 0 { return place(last.landmark, is_at_last, route, chosen) }
-    estimate = ahead[i - 1]
+  matched = route.landmarks[last.landmark]
+  first = Place {
+    landmark: last.landmark,
+    counts: is_at_last,
+    has_water: is_at_last and matched.has_water,
+    has_shelter: is_at_last and matched.has_shelter,
+    is_chosen: is_at_last and chosen.has(last.landmark),
+  }
+
+  later = List.filled_by(to_finish, i => {
+    (estimate, counts) = (ahead[i], ahead[i].is_in_play())
     Place {
-      ..place(estimate.landmark, estimate.is_in_play(), route, chosen),
+      landmark: estimate.landmark,
+      counts,
+      has_water: counts and estimate.has_water,
+      has_shelter: counts and estimate.has_shelter,
+      is_chosen: counts and chosen.has(estimate.landmark),
       to_go: max(0, estimate.to_go),
-      seconds: durations[i - 1],
-      since_match: since_match[i - 1],
+      seconds: durations[i],
+      since_match: since_match[i],
     }
   })
 
-  Way {
-    places,
-    tapped_today,
-    under_way: time_under_way(ride, now, ahead, durations),
-    slow_percent: slow_percent(learned.legs),
-  }
-}
-
-fn place(landmark: Size, counts: Bool, route: Route, chosen: [Size]) -> Place {
-  Place {
-    landmark,
-    counts,
-    has_water: counts and route.landmarks[landmark].has_water,
-    has_shelter: counts and route.landmarks[landmark].has_shelter,
-    is_chosen: counts and chosen.has(landmark),
-    to_go: 0,
-    seconds: 0,
-    since_match: 0,
-  }
+  under_way = time_under_way(ride, now, ahead, durations)
+  prove every i, it in ahead { it.to_go > 0 or durations[i] == 0 }
+  prove every i, it in ahead { it.to_go <= 0 or it.is_skipped or durations[i] >= under_way }
+  Way { places: [first] + later, tapped_today, under_way, slow_percent: slow_percent(learned.legs) }
 }

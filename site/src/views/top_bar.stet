@@ -38,7 +38,10 @@ view MoreMenu() {
       <menus.MenuItem on.click={state.visit_sample(true)}>"Restart the sample"</menus.MenuItem>
     } else {
       <menus.MenuItem on.click={editing.open()}>"Edit or replace the notes"</menus.MenuItem>
-      <menus.MenuItem disabled={state.journey.log.is_empty() and state.journey.chosen.is_empty()} on.click={start_again()}>
+      <menus.MenuItem
+        disabled={state.journey.log.is_empty() and state.journey.chosen.is_empty()}
+        on.click={start_again()}
+      >
         "Start the ride again"
       </menus.MenuItem>
       <menus.MenuItem on.click={state.visit_sample(true)}>"See the sample ride"</menus.MenuItem>
