@@ -3,8 +3,9 @@
 A web page for a cyclist who's riding on someone else's list of bridges, springs and villages. It
 learns how the list's rough distances compare with her odometer, and how fast she climbs and
 descends. Then it says **what her odometer should read at the next water**, and **which shelter she
-can probably reach by her stopping time**. It has no server and uses no GPS. The ride is kept in the
-browser, and after one visit the page opens without a signal.
+can probably reach by her stopping time**. It plans the nights after that, and the water to carry.
+It has no server and uses no GPS. The ride is kept in the browser, and after one visit the page
+opens without a signal.
 
 It's written in Stet, whose pages are experimental and have been tried mostly in Chromium. Its
 estimates are only as good as the notes, so carry spare water.
@@ -40,46 +41,39 @@ can be wrong without pointing anything out. `Spring, never drink` counts as wate
 - If you **ride back** to an earlier landmark, tap it, and say so when you're asked.
 - If your **odometer was reset**, say so in the menu. Give what it was reset to, and what it read
   just before, or say that you don't know.
+- **Days** shows where each night falls and what to carry. Tick a landmark there to sleep at it.
 - **Undo** takes back a slip, and the **Log** corrects an older one. The menu edits the notes
   mid-ride, and downloads the notes with your distances for the next rider.
 
 ## The days ahead
 
 The **Days** tab plans the rest of a started ride, for 30 days at most. There she sets her start
-time, and the liters that she drinks an hour, needs for a dry night and can carry, each from 0 to 50.
-If her start isn't before her stopping time within a riding day, there's no plan and no load.
+time, and the liters that she drinks an hour, needs for a dry night and can carry, each from 0 to
+50. If her start isn't before her stopping time within a riding day, there's no plan and no load.
 
 Today uses the page's present estimates. Each later day leaves the night's place at her start time,
-with the same scale, pace and breaks, and "if slow" counted from that morning. A landmark is in reach
-if she arrives by her stopping time even if slow. Skipped and clearly passed landmarks don't count,
-and the finish is the last one that does. She's *at* her last match until a reading shows progress
-beyond it. If she tapped it this riding day, it's in reach today, at the time of that tap. A day ends
-at the first of these that exists, and landmarks at one distance go by the notes' order.
+with the same scale, pace and breaks, and "if slow" counted from that morning. A landmark is in
+reach if she arrives by her stopping time even if slow. Skipped and clearly passed landmarks don't
+count, and the finish is the last one that does. She's *at* her last match until a reading shows
+progress beyond it. If she tapped it this riding day, it's in reach today, at the time of that tap.
+A day ends at the first of these that exists, and landmarks at one distance go by the notes' order.
 
 1. The nearest landmark in reach where she has chosen to sleep.
 2. The finish, if it's in reach. It has no night.
-3. The farthest shelter in reach that she's expected at no earlier than halfway between her start and
-   stopping times.
+3. The farthest shelter in reach that she's expected at no earlier than halfway between her start
+   and stopping times.
 4. The farthest such water.
 5. A camp, as far on as she'd get by her stopping time if slow, or where she is once that has gone.
 
 A night is dry unless it's at a landmark with water. Each water before the finish has a **load** to
-leave with: her hourly liters for the "if slow" time to the next water, or else the finish, plus each
-dry night on the way, rounded up to half a liter. A load above what she can carry is shown in full,
-with a warning. A stretch that outlasts the 30 days has none. The water card gives the load for the
-water that she's at, or else the next, and the day of a next water that comes after tonight. The
-shelter card goes by today alone, and says when its shelter has no water.
+leave with: her hourly liters for the "if slow" time to the next water, or else the finish, plus
+each dry night on the way, rounded up to half a liter. A load above what she can carry is shown in
+full, with a warning. A stretch that outlasts the 30 days has none. The water card gives the load
+for the water that she's at, or else the next, and the day of a next water that comes after tonight.
+The shelter card goes by today alone, and says when its shelter has no water.
 
 Her choices of where to sleep are saved with the ride and cleared with it. Undo takes one back, and
 they follow edited notes as skips do.
-
-These must hold.
-
-- Leaving each water with its load, and keeping to the plan, she never runs out before the next, even
-  if slow.
-- The days follow on without gap or overlap, and none has her riding after her stopping time, even if
-  slow.
-- Planning changes no match, distance, scale or pace.
 
 ## The rules that it keeps
 
@@ -144,6 +138,22 @@ were read from the notes. A proof says nothing of a call that panics, as on an o
   is at least 0.2 km (or miles) and is otherwise only tested. A shelter behind her has a roof and
   wasn't skipped, but that it's the nearest, and how far back, is only tested. (advice.stet,
   forecast.stet)
+- **The days follow on without gap or overlap, and none has her riding after her stopping time,**
+  even if slow. The first leaves from her latest reading, and each later one from the night's place
+  at her start time. They go on until the finish, or for as many days as are planned. The finish is
+  the last landmark that she has neither skipped nor clearly passed, and today's arrivals are the
+  forecast's own. Which of the five rules ends a day, how far along its stretch a camp falls, and
+  each day's hours on the clock are only tested. (way.stet, days.stet)
+- **Leaving each water with its load, and keeping to the plan, she never runs out before the next,**
+  or the finish. That counts her hourly liters for all the "if slow" riding between the two, on
+  whichever days it falls, and each dry night between them. Every water before the finish has a load
+  if the plan gets to the end of its stretch. It holds by the page's own times and the notes' word
+  on water, and only if she carries the whole load. That a load is no larger than it need be, the
+  warnings, and whether she's at a water are only tested. (loads.stet)
+- **Choosing where to sleep changes no match, distance, scale or pace.** It leaves the notes and the
+  log as they were, and those are worked out from them alone. The plan itself is never saved. That
+  the settings change none of them, and how choices follow edited notes, are only tested.
+  (journey.stet)
 - **What a line rules out is never counted.** If a detail is just `no water`, in any letter case,
   the line isn't read as water, whatever else it says. Otherwise it is, if a detail is just `water`.
   Likewise for `no shelter` and `shelter`. Splitting a line into its details, and making a route of
@@ -158,15 +168,17 @@ Stet's experimental model of how a page runs.
 - **A new reset is recorded with a reading at that same moment, or else as from an unknown one.**
   That it's the reading that she typed is only tested.
 - **Her log is cleared, or left behind by new notes, only after she has said yes** in a dialog.
-  Otherwise the ride is saved only by an entry, a correction or removal in the Log, Undo, or notes
-  that it was carried over to. That each of those hands the rules what she chose is only tested.
+  Otherwise the ride is saved only by an entry, a correction or removal in the Log, a choice of
+  where to sleep, Undo, or notes that it was carried over to. That each of those hands the rules
+  what she chose is only tested.
 
 All else is only tested: reading the notes, when a reading is too far off, the time of day, saving,
 sharing a ride between tabs, and all that the page shows. So is outlook.stet, which passes each
 rule's answer to the next. One test compares the forecast with a pretend rider who knows where she
-really is, through generated stops, detours and resets. test/offline.mjs visits the built page once
-in Chromium, and opens it again while the server never answers. Then it stops the server, takes
-notes and keeps a ride. Adding the page to a home screen hasn't been tried.
+really is, through generated stops, detours and resets. Another compares the days and the loads with
+a slow, plain planner, on generated routes. test/offline.mjs visits the built page once in Chromium,
+and opens it again while the server never answers. Then it stops the server, takes notes and keeps a
+ride. Adding the page to a home screen hasn't been tried.
 
 These must hold too, and are tested on generated lines of notes, but not proved.
 
@@ -215,6 +227,18 @@ These must hold too, and are tested on generated lines of notes, but not proved.
   settle it, the landmark counts as deleted, so make such edits one at a time. A deleted landmark's
   skip goes with it, and so does that of one that's moved behind an earlier match.
 - **A riding day ends at 3 a.m.,** so at midnight she's still past a stopping time of 6 p.m.
+- **In the plan, "where she is"** means her latest reading, and today's distance counts from there.
+  Staying at the landmark that she's at is a night there, and so is a camp that falls right on water
+  or a shelter. A night at a hut is dry even if another line has water at the same distance.
+- **A landmark that she may have passed,** but not clearly, is planned as being at her latest
+  reading. If it has water, its load still covers the whole way from where the notes put it.
+- **Today's camp** allows for the riding that she's taken to have done since her latest reading, so
+  it stays put as she rides toward it, until the next landmark is overdue.
+- **She can also choose to sleep where she is,** if she tapped it this riding day. A choice does
+  nothing while its landmark is skipped or behind her, or is the finish.
+- **The water card** calls day 2 "tomorrow", even after midnight. A water that's overdue is still
+  "due now", whichever day the plan gives it.
+- **Liters** are kept to the milliliter, rounded up.
 - **Water and shelter are guessed cautiously** from English words in a name. A river isn't water,
   and nor is a dry well, unless the line says `water`. A landmark that's just named "Water" counts
   as a spring, and one that's just named "Shelter" as a hut. The editor shows each guess.
@@ -236,9 +260,9 @@ These must hold too, and are tested on generated lines of notes, but not proved.
 
 ## The code
 
-site/src/rules has the rules, with no vars or views. state.stet saves the notes and the log, and
-outlook.stet works out the rest from them. site/src/views draws it. rules/whole_ride.stet has only
-proofs, and proofs/found holds the prover's longer searches.
+site/src/rules has the rules, with no vars or views. state.stet saves the notes, the log, her
+choices and her settings, and outlook.stet works out the rest from them. site/src/views draws it.
+rules/whole_ride.stet has only proofs, and proofs/found holds the prover's longer searches.
 
 The log knows each landmark by its position in the route, and the notes are read afresh at each
 visit. So a change in which lines are accepted can move the matches of a ride that's already saved.
@@ -246,4 +270,6 @@ visit. So a change in which lines are accepted can move the matches of a ride th
 It uses Stet's look, dialogs, menus, tabs, toasts, icons, file button, code field, data table and
 undo. It leaves extra/zoomable, since the panorama follows the rider by itself and needs no hands.
 It leaves extra/sortable, since distances set the landmarks' order. The list of landmarks is a
-column of large buttons and not a table, so only the log and the legs use extra/data_table.
+column of large buttons, and the days are cards with their waters inside, so only the log and the
+legs use extra/data_table. It leaves the combobox's MultiSelect for choosing where to sleep, since
+ticking a row needs no typing.
