@@ -121,7 +121,7 @@ body {
   .toasts { --toasts-inset: auto 0.75rem var(--toasts-bottom) auto; --toasts-bottom: 10.25rem }
 
   /* It's taller during a stop. A browser that can't measure it allows for the longest status. */
-  :root:has(.dock .called-for) .toasts {
+  .toasts.during-stop {
     --toasts-bottom: 17rem;
 
     @supports (bottom: anchor-size(--dock height)) {
@@ -130,5 +130,5 @@ body {
   }
 
   /* That high, they'd cover a sheet's buttons. The dock's own can't be pressed while one is open. */
-  :root:has(.dock .called-for):has(:modal) .toasts { --toasts-bottom: 0.5rem }
+  :modal .toasts.during-stop { --toasts-bottom: 0.5rem }
 }

@@ -95,7 +95,7 @@ view Page() {
       none => {}
     }
     <dialog.ConfirmDialog/>
-    <toasts.ToastList/>
+    <toasts.ToastList class.during-stop={outlook.ride.trip.is_stopped and editing.draft is none}/>
   </div>
 }
 

@@ -107,6 +107,8 @@ test "on a phone, toasts stay above the dock during a stop" {
   tab.click("More")
   tab.click("My odometer was reset")
   tab.click("Next")
+  status = tab.bounding_box(css(".dock [role=status]"))
+  expect not tab.bounding_boxes(css(".toast")).any(it => it.overlaps(status))
   tab.click("I don’t know")
   expect text(tab, ".dock p").contains("Estimates are rough")
   expect is_clear_of_toasts(tab)
