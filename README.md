@@ -41,7 +41,8 @@ can be wrong without pointing anything out. `Spring, never drink` counts as wate
 - If you **ride back** to an earlier landmark, tap it, and say so when you're asked.
 - If your **odometer was reset**, say so in the menu. Give what it was reset to, and what it read
   just before, or say that you don't know.
-- **Days** shows where each night falls and what to carry. Tick a landmark there to sleep at it.
+- **Days** shows where each night falls and what to carry. Tick a landmark there to sleep at it,
+  and **Rest a day** beside it to stay a second night.
 - **Undo** takes back a slip, and the **Log** corrects an older one. The menu edits the notes
   mid-ride, and downloads the notes with your distances for the next rider.
 
@@ -72,8 +73,20 @@ full, with a warning. A stretch that outlasts the 30 days has none. The water ca
 for the water that she's at, or else the next, and the day of a next water that comes after tonight.
 The shelter card goes by today alone, and says when its shelter has no water.
 
-Her choices of where to sleep are saved with the ride and cleared with it. Undo takes one back, and
-they follow edited notes as skips do.
+She can **rest a day** wherever she has chosen to sleep, but for the finish. The day after she gets
+there is then a rest day: one of the 30, at the same place, with no riding. If she's at that
+landmark and tapped it on the previous riding day, that's today, until the riding day ends or she's
+no longer there. The later days only move on by one, and each water is still listed once, under the
+day that she gets there, or today if she's at it.
+
+**A rest where there's no water adds a dry night to the load before it.** The ticket for rest days
+asked that loads stay as they were, and at a water they do. At a dry place she'd run out, so there
+the rule that a load lasts comes first. Nothing is added for the rest day's daylight hours, since
+her hourly liters are for riding. *For the owner: should a dry rest day have an allowance of its
+own?*
+
+Her choices of where to sleep and rest are saved with the ride and cleared with it. Undo takes one
+back, and they follow edited notes as skips do. Taking back a choice takes back its rest too.
 
 ## The rules that it keeps
 
@@ -235,7 +248,11 @@ These must hold too, and are tested on generated lines of notes, but not proved.
 - **Today's camp** allows for the riding that she's taken to have done since her latest reading, so
   it stays put as she rides toward it, until the next landmark is overdue.
 - **She can also choose to sleep where she is,** if she tapped it this riding day. A choice does
-  nothing while its landmark is skipped or behind her, or is the finish.
+  nothing while its landmark is skipped or behind her, or is the finish, and nor does its rest.
+- **Last night's choice stays in the list** while she's still there, through the riding day after
+  her tap. So she can decide on a rest in the morning, or take one back and tick it again.
+- **A rest goes by her latest tap** of its landmark. If she rides back to it and taps it again, that
+  is a new arrival, and the rest is the day after. Staying on after a rest doesn't bring another.
 - **The water card** calls day 2 "tomorrow", even after midnight. A water that's overdue is still
   "due now", whichever day the plan gives it.
 - **Liters** are kept to the milliliter, rounded up.
