@@ -118,6 +118,7 @@ pub fn start_ride_again() {
   change(journey => {
     journey.log.clear()
     journey.chosen.clear()
+    journey.rests.clear()
   })
 }
 

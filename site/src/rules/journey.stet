@@ -4,6 +4,7 @@ import json { Json }
 import ./entry { Entry }
 import ./forecast { distances_ahead }
 import ./legs { legs_of }
+import ./matches { Matches }
 import ./notes { Notes }
 import ./ride { Refusal, Ride, is_sound, replay, replayed }
 import ./route { Route }
@@ -16,6 +17,8 @@ pub data Journey {
   log: List<Entry> = [],
   // The landmarks at which she has chosen to sleep.
   chosen: List<Size> = [],
+  // Those of them at which she'll also rest a day.
+  rests: List<Size> = [],
 }
 
 pub Journey is Json
@@ -48,18 +51,37 @@ pub fn Journey.record(edit self, entry: Entry) {
   @log.push(entry)
 }
 
-// Chooses to sleep at a landmark, or takes that choice back.
+// Chooses to sleep at a landmark, or takes back that choice and its rest.
 pub fn Journey.choose(edit self, landmark: Size, is_chosen: Bool) {
   claim every it: Size {
     @chosen.has(it) == if it == landmark { is_chosen } else { (old @chosen).has(it) }
   }
 
+  claim every it: Size {
+    @rests.has(it) == ((old @rests).has(it) and (is_chosen or it != landmark))
+  }
+
   // That changes no match or distance, and nothing that her scale or her pace is learned from.
-  claim identical(self, Journey { ..old self, chosen: @chosen })
+  claim identical(self, Journey { ..old self, chosen: @chosen, rests: @rests })
   claim identical(@route(), (old self).route()) and identical(@ride(), (old self).ride())
 
   @chosen.retain(it => it != landmark)
-  if is_chosen { @chosen.push(landmark) }
+  if is_chosen { @chosen.push(landmark) } else { @rests.retain(it => it != landmark) }
+}
+
+// Chooses to rest a day at a landmark where she has chosen to sleep, or takes that rest back.
+pub fn Journey.choose_rest(edit self, landmark: Size, has_rest: Bool) {
+  claim every it: Size {
+    @rests.has(it)
+      == if it == landmark { has_rest and @chosen.has(it) } else { (old @rests).has(it) }
+  }
+
+  // That changes no match or distance, and nothing that her scale or her pace is learned from.
+  claim identical(self, Journey { ..old self, rests: @rests })
+  claim identical(@route(), (old self).route()) and identical(@ride(), (old self).ride())
+
+  @rests.retain(it => it != landmark)
+  if has_rest and @chosen.has(landmark) { @rests.push(landmark) }
 }
 
 spec fn corrected(journey: Journey, position: Size, reading: Reading) -> Entry {
@@ -292,13 +314,23 @@ pub fn Journey.under(self, notes: Notes, odometer_unit: Unit) -> Journey? {
     if now.odometer != it.odometer or now.time != it.time { return none }
   }
 
-  // As with a skip, a choice goes if its landmark does, or is moved behind a match.
-  edited.chosen = @chosen.filter_map(was => {
+  edited.chosen = carry_choices(@chosen, before, matched, after, kept)
+  edited.rests = carry_choices(@rests, before, matched, after, kept)
+  edited
+}
+
+// As with a skip, a choice goes if its landmark does, or is moved behind a match.
+fn carry_choices(
+  landmarks: [Size],
+  before: Route,
+  matched: Matches,
+  after: Route,
+  kept: Matches,
+) -> List<Size> {
+  landmarks.filter_map(was => {
     now = try counterpart(was, before, after)
     if was >= matched.frontier() and now < kept.frontier() { none } else { now }
   })
-
-  edited
 }
 
 // Her own landmarks, at the distances that these units give them. Correcting a unit changes every

@@ -227,20 +227,36 @@ test "two wrong turns with no tap between them are removed latest first" {
   expect changed.log.size == 1
 }
 
-test "a choice of where to sleep follows its landmark as a skip does" {
+test "a choice of where to sleep follows its landmark as a skip does, and so does its rest" {
   (text, place) = each(
     ("0 Mill\n5 Bridge\n9 Bridge\n10 Gate\n12 Well\n20 Inn", [4].list()),
     ("0 Mill\n5 Bridge\n9 Bridge\n12 Deep well\n20 Inn", [3].list()),
     ("0 Mill\n5 Bridge\n9 Bridge\n20 Inn", List<Int>()),
     ("0 Mill\n2 Well\n5 Bridge\n9 Bridge\n20 Inn", List<Int>()),
   )
-  edited = Journey { ..journey(), chosen: [3] }.under(Notes { text }, :kilometer)
+  edited = Journey { ..journey(), chosen: [3], rests: [3] }.under(Notes { text }, :kilometer)
     else panic("her matches are kept")
-  expect edited.chosen.map(it => Int(it)) == place
+  expect edited.chosen.map(it => Int(it)) == place and edited.rests == edited.chosen
   expect edited.ride().skipped == Set.of(place)
 }
 
 test "a choice is kept at the landmark that she has reached" {
   notes = Notes { text: "0 Mill\n2 Ford\n5 Bridge\n9 Bridge" }
   expect Journey { ..journey(), chosen: [2] }.under(notes, :kilometer)?.chosen == [3]
+}
+
+test "edited notes keep a rest where she is, and give none to another choice" {
+  notes = Notes { text: "0 Mill\n2 Ford\n5 Bridge\n9 Bridge\n12 Well\n20 Inn" }
+  expect Journey { ..journey(), chosen: [2, 4], rests: [2] }.under(notes, :kilometer)?.rests == [3]
+}
+
+test "a rest needs a choice of where to sleep, and is taken back with it" {
+  var changed = Journey { ..journey(), chosen: [2, 4] }
+  for landmark in [2, 3, 4] { changed.choose_rest(Size(landmark), true) }
+  expect changed.rests == [2, 4]
+  changed.choose(4, false)
+  changed.choose(4, true)
+  expect changed.rests == [2]
+  changed.choose_rest(2, false)
+  expect changed == Journey { ..journey(), chosen: [2, 4] }
 }
