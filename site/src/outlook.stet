@@ -4,7 +4,7 @@ import ./rules/days { Hours, most_days, plan_days }
 import ./rules/forecast { Estimate, learn }
 import ./rules/loads { Thirst, waters_on }
 import ./rules/ride { replay }
-import ./rules/way { way_ahead }
+import ./rules/way { TapDay, way_ahead }
 import ./state
 
 pub live unit = state.journey.odometer_unit
@@ -26,11 +26,15 @@ live hours = List.filled_by(most_days, i => {
   }
 })
 
-live is_tapped_today = @ride.matches.all.last().map(it => clock.riding_day(it.time)) == @today
+live tap_day = match @ride.matches.all.last().map(it => clock.riding_day(it.time)) {
+  some(day) if day == @today => TapDay.today
+  some(day) if day == clock.days_after(@today, -1) => TapDay.yesterday
+  else => TapDay.another
+}
 
 pub live way = if @starts_before_stopping {
-  (breaks, chosen) = (state.plan.break_minutes, state.journey.chosen)
-  way_ahead(@route, @ride, @learned, state.now, breaks, @is_tapped_today, chosen)
+  (breaks, chosen, rests) = (state.plan.break_minutes, state.journey.chosen, state.journey.rests)
+  way_ahead(@route, @ride, @learned, state.now, breaks, @tap_day, chosen, rests)
 } else {
   none
 }

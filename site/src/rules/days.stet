@@ -2,7 +2,7 @@
 import ./forecast { Learned, forecast }
 import ./ride { Ride }
 import ./route { Route }
-import ./way { Place, Way, way_ahead }
+import ./way { Place, TapDay, Way, way_ahead }
 
 pub const most_days = 30
 
@@ -28,6 +28,7 @@ pub data Day {
   // It's none if she just stays where she is.
   arrival: Arrival?,
   is_finish: Bool,
+  is_rest: Bool = false,
 }
 
 pub fn Day.distance(self) -> Int { @to.to_go - @departure.from.to_go }
@@ -106,12 +107,29 @@ pub fn plan_days(way: Way, hours: [Hours], now: Int) -> Itinerary {
       none => first_departure(way, now)
     }
 
-    day = plan_day(way, departure, today)
+    day = if is_rest_due(way, days) {
+      rest(way, departure)
+    } else {
+      plan_day(way, departure, today)
+    }
+
     days.push(day)
     if day.is_finish { break }
   }
 
   Itinerary { way, days }
+}
+
+// A rest follows only the day that she arrives on, so staying on doesn't bring another.
+fn is_rest_due(way: Way, days: [Day]) -> Bool {
+  last = days.last() else return way.is_here_since_yesterday and way.places[0].has_rest
+  has_arrived = last.to.passed > last.departure.from.passed or last.departure.arrived is not none
+  has_arrived and last.place?.has_rest == true
+}
+
+fn rest(way: Way, departure: Departure) -> Day {
+  place = way.places[departure.from.passed - 1]
+  Day { departure, to: departure.from, place, arrival: none, is_finish: false, is_rest: true }
 }
 
 fn first_departure(way: Way, now: Int) -> Departure {
@@ -126,11 +144,12 @@ pub proof fn today_is_the_forecast(
   learned: Learned,
   now: Int,
   breaks: Int,
-  is_tapped_today: Bool,
+  tap_day: TapDay,
   chosen: [Size],
+  rests: [Size],
 ) {
   require ride.landmark_count == route.landmarks.size and breaks >= 0
-  claim if way_ahead(route, ride, learned, now, breaks, is_tapped_today, chosen) returns some(way)
+  claim if way_ahead(route, ride, learned, now, breaks, tap_day, chosen, rests) returns some(way)
       and forecast(route, ride, learned, now, breaks) returns ahead {
     every i in 1..way.places.size {
       if way.places[i].counts

@@ -8,7 +8,8 @@ fn lines(plan: Planned?) -> List<Text> {
   found.plan.days.map(day => {
     name = day.place.map(it => found.route.landmarks[it.landmark].name) else "camp"
     times = day.arrival.map(it => " {of_day(it.expected)} ({of_day(it.slow)})") else ""
-    "{exact(day.distance())} {name}{times}{if day.has_dry_night() { " dry" } else { "" }}"
+    kind = if day.is_rest { " rest" } else { "" }
+    "{exact(day.distance())} {name}{kind}{times}{if day.has_dry_night() { " dry" } else { "" }}"
   })
 }
 
@@ -82,4 +83,35 @@ test "there's nothing to plan before the start, or after the day of the finish" 
   expect lines(planned([tapped(540, 0, 7)], 600)) == ["0.0 Town 9:00 (9:00)"]
   expect planned([tapped(540, 0, 7)], 600 + 1440) is none
   expect planned([tapped(540, 0, 6), marked(800, 500, :riding)], 800) is none
+}
+
+test "a rest day follows the day that ends at its landmark, and the later days move on by one" {
+  without = lines(planned(at_spring(), 660, chosen: [2, 4]))
+  expect lines(planned(at_spring(), 660, chosen: [2, 4], rests: [2, 4]))
+    == without[..1] + ["0.0 Hut rest dry", without[1], "0.0 Pump rest"] + without[2..]
+}
+
+test "there's no rest at the finish, or at a landmark that's skipped, behind her or not chosen" {
+  (log, minutes) = (at_spring() + [skipped(3), skipped(7), marked(850, 10_750, :riding)], 850)
+  chosen: List<Size> = [0, 1, 2, 3, 6, 7]
+  expect lines(planned(log, minutes, chosen: chosen, rests: chosen + [4]))
+    == lines(planned(log, minutes, chosen: chosen))
+  expect lines(planned([tapped(540, 0, 7)], 600, chosen: [7], rests: [7]))
+    == ["0.0 Town 9:00 (9:00)"]
+  expect planned([tapped(540, 0, 7)], 600 + 1440, chosen: [7], rests: [7]) is none
+}
+
+test "the rest is the day after her tap, whatever the hour, and staying on doesn't bring another" {
+  log = at_spring() + [marked(660, 10_300, :stopped)]
+  now = each(480, 960, 1200) + 1440
+  expect lines(planned(log, now, chosen: [1], rests: [1]))
+    == ["0.0 Spring rest"] + lines(planned(log, 480 + 1440))
+  expect lines(planned(log, now + 1440, chosen: [1], rests: [1])) == lines(planned(log, now + 1440))
+}
+
+test "a rest day is one of the 30" {
+  without = lines(planned(at_village(), 540, chosen: [0], start: 1050))
+  expect without.size == 30
+  expect lines(planned(at_village(), 540, chosen: [0], rests: [0], start: 1050))
+    == without[..1] + ["0.0 Village rest"] + without[1..29]
 }

@@ -3,7 +3,7 @@
 import ./days { Hours, plan_days }
 import ./entry { Entry }
 import ./forecast { learn }
-import ./helpers { marked, ride_of, skipped, tapped }
+import ./helpers { marked, ride_of, skipped, tap_day, tapped }
 import ./loads { Thirst, waters_on }
 import ./route { Landmark, Route, Slope }
 import ./units { Reading, hour }
@@ -189,8 +189,8 @@ test "the days and the loads agree with a plain planner" (drawn: Drawn) {
   set_time_limit(120s)
   (route, ride, now) = (drawn.route(), ride_of(drawn.log()), drawn.now())
   learned = learn(route, ride, :kilometer)
-  chosen = drawn.marked_as(:sleep)
-  way = way_ahead(route, ride, learned, now, drawn.breaks(), not drawn.is_next_day, chosen) else {
+  (chosen, tapped_on) = (drawn.marked_as(:sleep), tap_day(if drawn.is_next_day { 1 } else { 0 }))
+  way = way_ahead(route, ride, learned, now, drawn.breaks(), tapped_on, chosen, []) else {
     expect drawn.nights().is_empty()
     return
   }

@@ -6,7 +6,7 @@ import ./notes { Notes }
 import ./ride { Ride }
 import ./route { Route }
 import ./units { Reading, Time, hour, minute }
-import ./way { way_ahead }
+import ./way { TapDay, way_ahead }
 
 // These take minutes from the start, and readings in tenths.
 pub fn marked(minutes: Int, tenths: Int, mark: Mark) -> Entry {
@@ -70,6 +70,12 @@ pub fn at_village() -> List<Entry> { [tapped(540, 10_000, 0)] }
 // She's there at 11:00, and does 15 km/h.
 pub fn at_spring() -> List<Entry> { at_village() + [tapped(660, 10_300, 1)] }
 
+pub table tap_day(days_ago: Int) -> TapDay {
+  0 => :today
+  1 => :yesterday
+  else => :another
+}
+
 pub data Planned { route: Route, plan: Itinerary }
 
 // The times are in minutes. She takes no breaks, and stops at 18:00.
@@ -77,15 +83,16 @@ pub fn planned(
   log: [Entry],
   minutes: Int,
   chosen: [Size] = [],
+  rests: [Size] = [],
   notes: Str = crossing_notes,
   start: Int = 480,
 ) -> Planned? {
   route = route_of(notes)
   ride = ride_of(log, route.landmarks.size)
   (now, day) = (minutes * minute, 24 * hour)
-  is_tapped_today = ride.matches.all.last().map(it => it.time / day) == now / day
+  tapped_on = tap_day(now / day - (try ride.matches.all.last()).time / day)
   learned = learn(route, ride, :kilometer)
-  way = try way_ahead(route, ride, learned, now, 0, is_tapped_today, chosen)
+  way = try way_ahead(route, ride, learned, now, 0, tapped_on, chosen, rests)
   hours = List.filled_by(most_days, i => {
     midnight = (now / day + i) * day
     Hours { start: midnight + start * minute, stop: midnight + 18 * hour }

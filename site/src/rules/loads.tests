@@ -55,3 +55,14 @@ test "a stretch that ends on the last evening has a load" {
   expect loads(planned(at_village(), 540, notes: "0 Village\n{distance} Well\n4000 Town"))
     == expected
 }
+
+test "a rest at a water changes no load" {
+  expect loads(planned(at_spring(), 660, chosen: [1, 4], rests: [1, 4]))
+    == loads(planned(at_spring(), 660, chosen: [1, 4]))
+}
+
+// With the 6.0 liters for one night at the hut, she'd have none for the second.
+test "a rest at a dry place adds a dry night to the load before it, and to no other" {
+  expect loads(planned(at_village(), 540, chosen: [2], rests: [2]))
+    == "Village 1.5, Spring 9.0, Well 2.5, Pump 9.5, Fountain 1.5, Town -"
+}

@@ -3,14 +3,18 @@ import ./forecast { Estimate, Learned, distances_ahead, durations_to, slow_perce
 import ./ride { Ride }
 import ./route { Route }
 
-// A landmark that doesn't count has no water, shelter or choice. It's kept since the slope may
-// change there.
+// The riding day on which she tapped her last match.
+pub type TapDay = today | yesterday | another
+
+// A landmark that doesn't count has no water, shelter, choice or rest. It's kept since the slope
+// may change there.
 pub data Place {
   key landmark: Size,
   counts: Bool,
   has_water: Bool,
   has_shelter: Bool,
   is_chosen: Bool,
+  has_rest: Bool,
   // The distance from her latest reading, and the time that it takes with breaks. One that she
   // should have passed by now is taken to be here.
   to_go: Int = 0,
@@ -24,6 +28,8 @@ pub type Way {
   pub readonly places: List<Place>,
   // When she tapped the first place, if she's at it and that was this riding day.
   pub readonly tapped_today: Int?,
+  // Whether she's at the first place, and tapped it on the previous riding day.
+  pub readonly is_here_since_yesterday: Bool,
   // How long she's taken to have been riding since her latest reading.
   pub readonly under_way: Int,
   pub readonly slow_percent: Int,
@@ -46,15 +52,16 @@ pub fn Way.choices(self) -> List<Place> {
 }
 
 // There's none before the ride has started, or once there's nowhere left to arrive at.
-// `is_tapped_today` is about her last match, and `chosen` has the landmarks that she'll sleep at.
+// `chosen` has the landmarks that she'll sleep at, and `rests` those that she'll also rest at.
 pub fn way_ahead(
   route: Route,
   ride: Ride,
   learned: Learned,
   now: Int,
   break_minutes: Int,
-  is_tapped_today: Bool,
+  tap_day: TapDay,
   chosen: [Size],
+  rests: [Size],
 ) -> Way? {
   require ride.landmark_count == route.landmarks.size and break_minutes >= 0
 
@@ -80,7 +87,7 @@ pub fn way_ahead(
 
   last = try ride.matches.all.last()
   is_at_last = ride.trip.unconfirmed() == 0
-  tapped_today: Int? = if is_at_last and is_tapped_today { last.time } else { none }
+  tapped_today: Int? = if is_at_last and tap_day is :today { last.time } else { none }
   ahead = distances_ahead(route, ride, learned.scale)
   to_finish = ahead.find_last_where(it => it.is_in_play()).map(at => at + 1) else 0
   if to_finish == 0 and tapped_today is none { return none }
@@ -89,12 +96,14 @@ pub fn way_ahead(
   from_match = ahead.map(it => Estimate { ..it, to_go: it.to_go + ride.trip.unconfirmed() })
   since_match = durations_to(from_match, route, learned.pace, break_minutes)
   matched = route.landmarks[last.landmark]
+  resting = rests.filter(it => chosen.has(it))
   first = Place {
     landmark: last.landmark,
     counts: is_at_last,
     has_water: is_at_last and matched.has_water,
     has_shelter: is_at_last and matched.has_shelter,
     is_chosen: is_at_last and chosen.has(last.landmark),
+    has_rest: is_at_last and to_finish > 0 and resting.has(last.landmark),
   }
 
   later = List.filled_by(to_finish, i => {
@@ -105,6 +114,7 @@ pub fn way_ahead(
       has_water: counts and estimate.has_water,
       has_shelter: counts and estimate.has_shelter,
       is_chosen: counts and chosen.has(estimate.landmark),
+      has_rest: counts and i + 1 < to_finish and resting.has(estimate.landmark),
       to_go: max(0, estimate.to_go),
       seconds: durations[i],
       since_match: since_match[i],
@@ -114,5 +124,11 @@ pub fn way_ahead(
   under_way = time_under_way(ride, now, ahead, durations)
   prove every i, it in ahead { it.to_go > 0 or durations[i] == 0 }
   prove every i, it in ahead { it.to_go <= 0 or it.is_skipped or durations[i] >= under_way }
-  Way { places: [first] + later, tapped_today, under_way, slow_percent: slow_percent(learned.legs) }
+  Way {
+    places: [first] + later,
+    tapped_today,
+    is_here_since_yesterday: is_at_last and tap_day is :yesterday,
+    under_way,
+    slow_percent: slow_percent(learned.legs),
+  }
 }
