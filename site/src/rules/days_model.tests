@@ -1,4 +1,4 @@
-// A slow, plain planner, written from the ticket's words. It works in distances, where the real one
+// A slow, plain planner, written from the tickets' words. It works in distances, where the real one
 // works in seconds. Every drawn figure is a whole number of seconds, so the two agree exactly.
 import ./days { Hours, plan_days }
 import ./entry { Entry }
@@ -12,9 +12,10 @@ import ./way { way_ahead }
 type Gap = Int where 0 <= it <= 9
 type Quarters = Int where 0 <= it <= 8
 type Hour = Int where 0 <= it <= 11
+type DaysLater = Int where 0 <= it <= 2
 type Plan = nothing | usual | skip | sleep
 
-data Line { gap: Gap, slope: Slope, has_water: Bool, has_shelter: Bool, plan: Plan }
+data Line { gap: Gap, slope: Slope, has_water: Bool, has_shelter: Bool, plan: Plan, has_rest: Bool }
 
 // She taps the first line at 9:00, and stops there or some way on. Her stopping time is 18:00.
 data Drawn {
@@ -22,7 +23,7 @@ data Drawn {
   lines: [Line; 7],
   ridden: Gap,
   hours_later: Hour,
-  is_next_day: Bool,
+  days_later: DaysLater,
   start: Hour,
   has_breaks: Bool,
   an_hour: Quarters,
@@ -34,9 +35,7 @@ const step = 12_000
 
 fn Drawn.all(self) -> List<Line> { [@first] + @lines }
 
-fn Drawn.now(self) -> Int {
-  (9 + @hours_later) * hour + if @is_next_day { day } else { 0 }
-}
+fn Drawn.now(self) -> Int { (9 + @hours_later) * hour + @days_later * day }
 
 fn Drawn.breaks(self) -> Int {
   if @has_breaks { 20 } else { 0 }
@@ -73,13 +72,13 @@ fn Drawn.seconds(self, from: Int, to: Int) -> F64 {
 }
 
 // `at` is the landmark, if it's at one, and `passed` is the last one there or behind.
-data Night { at: Int?, passed: Int, distance: Int, arrival: F64? }
+data Night { at: Int?, passed: Int, distance: Int, arrival: F64?, is_rest: Bool = false }
 
 fn Drawn.night_after(self, last: Night, days_on: Int, finish: Int) -> Night {
   hours = @hours(days_on)
   leaves = F64(if days_on == 0 { @now() } else { hours.start })
   var reached = List<Night>()
-  if days_on == 0 and @counts(0) and not @is_next_day {
+  if days_on == 0 and @counts(0) and @days_later == 0 {
     reached.push(Night { ..last, at: 0, arrival: F64(9 * hour) })
   }
 
@@ -127,16 +126,40 @@ fn Drawn.camp(self, night: Night) -> Night {
 
 fn Drawn.finish(self) -> Int? { List.filled_by(8, i => i).last_where(it => @counts(it)) }
 
-fn Drawn.nights(self) -> List<Night> {
-  finish = @finish() else return []
-  if finish == 0 and @is_next_day { return [] }
+// The days as they are without a rest, with the first of them `days_on` from today.
+fn Drawn.riding_days(self, days_on: Int, finish: Int) -> List<Night> {
   var nights = List<Night>()
   var last = Night { at: none, passed: 0, distance: @here(), arrival: none }
   while nights.size < 30 and (nights.is_empty() or last.passed < finish) {
-    last = @night_after(last, nights.size, finish)
+    last = @night_after(last, days_on + nights.size, finish)
     nights.push(last)
   }
 
+  nights
+}
+
+fn Drawn.rests_at(self, at: Int) -> Bool {
+  @all()[at].plan is :sleep and @all()[at].has_rest and @counts(at) and at != @finish()
+}
+
+// The rests are put in afterward, and each only moves the later days on by one.
+fn Drawn.nights(self) -> List<Night> {
+  finish = @finish() else return []
+  if finish == 0 and @days_later > 0 { return [] }
+  var nights = List<Night>(), rested = 0
+  if @days_later == 1 and @rests_at(0) {
+    nights.push(Night { at: 0, passed: 0, distance: 0, arrival: none, is_rest: true })
+  }
+
+  for night in @riding_days(nights.size, finish) {
+    nights.push(Night { ..night, arrival: night.arrival.map(it => it + F64(rested * day)) })
+    if night.at is some(at) and @rests_at(at) and (at > 0 or @days_later == 0) {
+      nights.push(Night { ..night, arrival: none, is_rest: true })
+      rested += 1
+    }
+  }
+
+  nights.truncate(30)
   nights
 }
 
@@ -189,8 +212,9 @@ test "the days and the loads agree with a plain planner" (drawn: Drawn) {
   set_time_limit(120s)
   (route, ride, now) = (drawn.route(), ride_of(drawn.log()), drawn.now())
   learned = learn(route, ride, :kilometer)
-  (chosen, tapped_on) = (drawn.marked_as(:sleep), tap_day(if drawn.is_next_day { 1 } else { 0 }))
-  way = way_ahead(route, ride, learned, now, drawn.breaks(), tapped_on, chosen, []) else {
+  (chosen, tapped_on) = (drawn.marked_as(:sleep), tap_day(drawn.days_later))
+  rests = List.filled_by(8, i => Size(i)).filter(i => drawn.all()[i].has_rest)
+  way = way_ahead(route, ride, learned, now, drawn.breaks(), tapped_on, chosen, rests) else {
     expect drawn.nights().is_empty()
     return
   }
@@ -201,6 +225,7 @@ test "the days and the loads agree with a plain planner" (drawn: Drawn) {
     passed: it.to.passed - 1,
     distance: drawn.here() + it.to.to_go,
     arrival: it.arrival.map(arrival => F64(arrival.expected)),
+    is_rest: it.is_rest,
   }) == drawn.nights()
 
   thirst = Thirst { an_hour: drawn.an_hour * 250, a_dry_night: drawn.a_night * 750 }
