@@ -64,6 +64,7 @@ claim never uses state.keep except [
   state.record,
   state.amend,
   state.choose_night,
+  state.choose_rest,
   state.undo_change,
   state.start_ride_again,
 ]

@@ -50,6 +50,10 @@ pub fn choose_night(landmark: Size, is_chosen: Bool) {
   state.choose_night(landmark, is_chosen) catch _ { report_overtaken() }
 }
 
+pub fn choose_rest(landmark: Size, has_rest: Bool) {
+  state.choose_rest(landmark, has_rest) catch _ { report_overtaken() }
+}
+
 pub fn undo() {
   state.undo_change() catch _ { return report_overtaken() }
   report("Undone")

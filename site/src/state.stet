@@ -114,6 +114,10 @@ pub fn choose_night(landmark: Size, is_chosen: Bool) {
   change(journey => journey.choose(landmark, is_chosen))
 }
 
+pub fn choose_rest(landmark: Size, has_rest: Bool) {
+  change(journey => journey.choose_rest(landmark, has_rest))
+}
+
 pub fn start_ride_again() {
   change(journey => {
     journey.log.clear()

@@ -46,9 +46,11 @@ pub type Way {
   // She isn't taken to have ridden past a landmark that counts.
   claim every it in @places { not it.counts or it.seconds == 0 or it.seconds >= @under_way }
 
-// The places that a day can end at, and so that she can choose to sleep at.
+// The places that a day can end at, and so that she can choose to sleep at. Last night's choice
+// stays while she could rest there today.
 pub fn Way.choices(self) -> List<Place> {
-  @places[if @tapped_today is none { 1 } else { 0 }..].filter(it => it.counts)
+  has_first = @tapped_today is not none or (@is_here_since_yesterday and @places[0].is_chosen)
+  @places[if has_first { 0 } else { 1 }..].filter(it => it.counts)
 }
 
 // There's none before the ride has started, or once there's nowhere left to arrive at.

@@ -15,6 +15,9 @@ b { font-family: var(--font-figures) }
   border-radius: var(--radius);
 }
 
+.resting { border-style: dashed; border-color: var(--shelter) }
+.resting .arrival strong { color: var(--shelter) }
+
 header { display: flex; align-items: baseline; gap: 0.6rem }
 h3 { margin: 0; font: 700 0.8rem var(--font-sans); letter-spacing: 0.09em; text-transform: uppercase }
 small { color: var(--muted-foreground); font-size: 0.85rem }

@@ -37,7 +37,7 @@ pub view Days() {
 view DayCard(index: Size, day: Day) {
   live waters = outlook.waters.filter(it => it.day == index and not it.is_finish)
 
-  <li class="day">
+  <li class="day" class.resting={day.is_rest}>
     <header>
       <h3>
         if index == 0 { "Today" } else { "Day {index + 1}" }
@@ -65,7 +65,9 @@ view DayCard(index: Size, day: Day) {
     </p>
     <p class="arrival">
       <span>"Odometer " <b>{tenths(outlook.ride.trip.odometer + day.to.to_go)}</b></span>
-      if day.arrival is some(arrival) {
+      if day.is_rest {
+        <strong>"Rest day"</strong>
+      } else if day.arrival is some(arrival) {
         <span>
           <b>{clock.text(arrival.expected)}</b>
           ", or {clock.text(arrival.slow)} if slow"

@@ -98,8 +98,9 @@ test "planning changes no match, distance, scale or pace" {
   before = all_that_was_ridden(tab)
   tab.click("Days")
   tab.click("Sleep at Herders' well")
+  tab.click("Rest a day at Herders' well")
   set_to(tab, "Start time", "05:00")
   set_to(tab, "Liters an hour", "2")
-  expect nights(tab) == "Herders' well | Sary-Tal town"
+  expect nights(tab) == "Herders' well | Herders' well | Sary-Tal town"
   expect all_that_was_ridden(tab) == before
 }
