@@ -157,16 +157,22 @@ were read from the notes. A proof says nothing of a call that panics, as on an o
   the last landmark that she has neither skipped nor clearly passed, and today's arrivals are the
   forecast's own. Which of the five rules ends a day, how far along its stretch a camp falls, and
   each day's hours on the clock are only tested. (way.stet, days.stet)
+- **A rest day has no riding, and the next day leaves from the same place.** It's at a landmark
+  where she has chosen both to sleep and to rest, and never at the finish. It's the day after the
+  one on which she gets there and stays, or today if she's there and tapped it yesterday, and no two
+  come in a row. Which riding day a tap was on, and that the later days keep their ends and times,
+  are only tested. (way.stet, days.stet)
 - **Leaving each water with its load, and keeping to the plan, she never runs out before the next,**
   or the finish. That counts her hourly liters for all the "if slow" riding between the two, on
-  whichever days it falls, and each dry night between them. Every water before the finish has a load
-  if the plan gets to the end of its stretch. It holds by the page's own times and the notes' word
-  on water, and only if she carries the whole load. That a load is no larger than it need be, the
-  warnings, and whether she's at a water are only tested. (loads.stet)
-- **Choosing where to sleep changes no match, distance, scale or pace.** It leaves the notes and the
-  log as they were, and those are worked out from them alone. The plan itself is never saved. That
-  the settings change none of them, and how choices follow edited notes, are only tested.
-  (journey.stet)
+  whichever days it falls, and each dry night between them, a rest day's included. It counts
+  nothing for a rest day's daylight. Every water before the finish has a load if the plan gets to
+  the end of its stretch. It holds by the page's own times and the notes' word on water, and only if
+  she carries the whole load. That a load is no larger than it need be, the warnings, and whether
+  she's at a water are only tested. (loads.stet)
+- **Choosing where to sleep or rest changes no match, distance, scale or pace.** It leaves the notes
+  and the log as they were, and those are worked out from them alone. Taking back a choice takes
+  back its rest, and no other. The plan itself is never saved. That the settings change none of
+  them, and how choices and rests follow edited notes, are only tested. (journey.stet)
 - **What a line rules out is never counted.** If a detail is just `no water`, in any letter case,
   the line isn't read as water, whatever else it says. Otherwise it is, if a detail is just `water`.
   Likewise for `no shelter` and `shelter`. Splitting a line into its details, and making a route of
@@ -182,8 +188,8 @@ Stet's experimental model of how a page runs.
   That it's the reading that she typed is only tested.
 - **Her log is cleared, or left behind by new notes, only after she has said yes** in a dialog.
   Otherwise the ride is saved only by an entry, a correction or removal in the Log, a choice of
-  where to sleep, Undo, or notes that it was carried over to. That each of those hands the rules
-  what she chose is only tested.
+  where to sleep or rest, Undo, or notes that it was carried over to. That each of those hands the
+  rules what she chose is only tested.
 
 All else is only tested: reading the notes, when a reading is too far off, the time of day, saving,
 sharing a ride between tabs, and all that the page shows. So is outlook.stet, which passes each
@@ -253,6 +259,8 @@ These must hold too, and are tested on generated lines of notes, but not proved.
   her tap. So she can decide on a rest in the morning, or take one back and tick it again.
 - **A rest goes by her latest tap** of its landmark. If she rides back to it and taps it again, that
   is a new arrival, and the rest is the day after. Staying on after a rest doesn't bring another.
+- **On a rest day,** the shelter card, the dock and the list of landmarks still give their times as
+  if she rode on.
 - **The water card** calls day 2 "tomorrow", even after midnight. A water that's overdue is still
   "due now", whichever day the plan gives it.
 - **Liters** are kept to the milliliter, rounded up.

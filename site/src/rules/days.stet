@@ -73,6 +73,13 @@ spec fn stops_in_time(way: Way, day: Day, stop: Int) -> Bool {
       and day.departure.time <= it.expected <= it.slow <= stop)
 }
 
+// She gets to a place that has a rest on this day, or tapped it today and stays.
+spec fn arrives_for_rest(day: Day) -> Bool {
+  day.place is some(it)
+    and it.has_rest
+    and (day.to.passed != day.departure.from.passed or day.departure.arrived is not none)
+}
+
 // It falls short if its last day isn't the finish.
 pub type Itinerary { pub readonly way: Way, pub readonly days: List<Day> }
   // The days follow on from where she is, without gap or overlap, and none comes after the finish.
@@ -83,6 +90,12 @@ pub type Itinerary { pub readonly way: Way, pub readonly days: List<Day> }
       } else {
         day.departure.from == @days[i - 1].to and not @days[i - 1].is_finish
       }
+  }
+  // A rest day has no riding and no arrival, and is at a place where she has chosen to rest.
+  claim every day in @days {
+    if day.is_rest {
+      day.to == day.departure.from and day.arrival is none and day.place?.has_rest == true
+    }
   }
 
 // `hours` begins with today's.
@@ -98,6 +111,21 @@ pub fn plan_days(way: Way, hours: [Hours], now: Int) -> Itinerary {
     stops_in_time(way, day, hours[i].stop)
       and (day.departure.time, day.departure.under_way)
         == if i == 0 { (now, way.under_way) } else { (hours[i].start, 0) }
+  }
+
+  // She rests on the day after she gets to a rest's place, and on no other.
+  claim every i, day in result.days {
+    day.is_rest
+      == if i == 0 {
+        way.is_here_since_yesterday and way.places[0].has_rest
+      } else {
+        arrives_for_rest(result.days[i - 1])
+      }
+  }
+
+  // One rest never holds her for a second day.
+  claim every i in 1..result.days.size {
+    not (result.days[i - 1].is_rest and result.days[i].is_rest)
   }
 
   var days = List<Day>()
@@ -169,7 +197,7 @@ fn plan_day(way: Way, departure: Departure, hours: Hours) -> Day {
     departure.from == here
   }
 
-  claim result.departure == departure
+  claim result.departure == departure and not result.is_rest
   claim goes_forward(way, result) and stops_in_time(way, result, hours.stop)
 
   at = place_to_end_at(way, departure, hours) else return camp(way, departure, hours.stop)

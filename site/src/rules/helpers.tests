@@ -71,8 +71,8 @@ pub fn at_village() -> List<Entry> { [tapped(540, 10_000, 0)] }
 pub fn at_spring() -> List<Entry> { at_village() + [tapped(660, 10_300, 1)] }
 
 pub table tap_day(days_ago: Int) -> TapDay {
-  0 => :today
-  1 => :yesterday
+  0    => :today
+  1    => :yesterday
   else => :another
 }
 

@@ -42,6 +42,8 @@ pub type Way {
         and @places[earlier].seconds <= @places[later].seconds
     }
   }
+  claim not @places[@places.size - 1].has_rest
+  claim not @is_here_since_yesterday or @tapped_today is none
   claim @under_way >= 0 and @slow_percent >= 0
   // She isn't taken to have ridden past a landmark that counts.
   claim every it in @places { not it.counts or it.seconds == 0 or it.seconds >= @under_way }
@@ -86,6 +88,22 @@ pub fn way_ahead(
   }
 
   claim if result is some(way) { way.places[way.places.size - 1].counts }
+
+  // A rest counts where she has also chosen to sleep, but not at the finish.
+  claim if result is some(way) {
+    every i, it in way.places {
+      it.has_rest == (it.is_chosen and rests.has(it.landmark) and i + 1 < way.places.size)
+    }
+  }
+
+  // Her last match counts only until a reading shows progress beyond it.
+  claim if result is some(way) {
+    (first, is_there) = (way.places[0], ride.trip.unconfirmed() == 0)
+    first.landmark == ride.matches.all.last()?.landmark
+      and first.is_chosen == (is_there and chosen.has(first.landmark))
+      and (way.tapped_today is not none) == (is_there and tap_day == :today)
+      and way.is_here_since_yesterday == (is_there and tap_day == :yesterday)
+  }
 
   last = try ride.matches.all.last()
   is_at_last = ride.trip.unconfirmed() == 0
