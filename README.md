@@ -169,10 +169,10 @@ were read from the notes. A proof says nothing of a call that panics, as on an o
   the end of its stretch. It holds by the page's own times and the notes' word on water, and only if
   she carries the whole load. That a load is no larger than it need be, the warnings, and whether
   she's at a water are only tested. (loads.stet)
-- **Choosing where to sleep or rest changes no match, distance, scale or pace.** It leaves the notes
-  and the log as they were, and those are worked out from them alone. Taking back a choice takes
-  back its rest, and no other. The plan itself is never saved. That the settings change none of
-  them, and how choices and rests follow edited notes, are only tested. (journey.stet)
+- **Choosing where to sleep or rest changes no match, distance, scale or pace.** It leaves the
+  notes and the log as they were, and those are worked out from them alone. Taking back a choice
+  takes back its rest, and no other. The plan itself is never saved. That the settings change none
+  of them, and how choices and rests follow edited notes, are only tested. (journey.stet)
 - **What a line rules out is never counted.** If a detail is just `no water`, in any letter case,
   the line isn't read as water, whatever else it says. Otherwise it is, if a detail is just `water`.
   Likewise for `no shelter` and `shelter`. Splitting a line into its details, and making a route of
