@@ -91,16 +91,21 @@ back, and they follow edited notes as skips do. Taking back a choice takes back 
 ## The rules that it keeps
 
 These are proved, of the code in site/src/rules. All but the last start from the landmarks as they
-were read from the notes. A proof says nothing of a call that panics, as on an overflow.
+were read from the notes. A *match* is a landmark that she has tapped, and a *leg* runs from one
+match to the next. A proof says nothing of a call that panics, as on an overflow.
 
-- **Detours add to distance ridden, and never to progress.** From the first tap, every turn of the
-  odometer is counted as ridden, exactly once. Nothing that's ridden between leaving the route and
-  rejoining it counts as distance along the route. After a wrong turn, she's credited with what she
-  rode before turning round, less the way back. "Yes, after a detour" takes the detour out of her
-  progress. Neither goes back beyond her last match. She can ride back to any landmark that she has
-  passed. If it's matched, all since then is a detour. If it isn't, her progress goes back to the
-  match before it, and the leg between them teaches nothing. An odometer reset or Ride on changes no
-  distance. (ride.stet, trip.stet, whole_ride.stet)
+- **Detours add to distance ridden, and never to progress,** if she tells the page of them. From the
+  first tap, every turn of the odometer is counted as ridden, exactly once. Nothing that's ridden
+  between leaving the route and rejoining it is progress. After a wrong turn, her progress is what
+  she rode before turning round, less the way back. "Yes, after a detour" takes the detour out of
+  her progress. Neither puts her behind her last match. An odometer reset or Ride on changes no
+  distance. (ride.stet, trip.stet)
+- **She can ride back to a landmark that she has passed, and that's never progress.** If she had
+  matched the landmark, all since then is a detour. If she hadn't, her progress goes back to the
+  match before it, and the leg between them teaches nothing. Either way, the time since she matched
+  it, or the next landmark that she did match, no longer counts. All this is proved only for a
+  landmark at or behind her last match. For one that she has missed since her last match, the way
+  back can count as progress (REVIEWS.md, bug 2). (ride.stet, whole_ride.stet)
 - **A landmark that's out of order isn't used on a plain tap.** Matches are always in the route's
   order. A tap is flagged as out of order exactly when it's at or behind a match, and is refused
   unless it's marked as overruling. A match stays as it was through any later entries, until she
@@ -110,29 +115,28 @@ were read from the notes. A proof says nothing of a call that panics, as on an o
   last match can be skipped, and is recorded as skipped until she taps it. No other is. (ride.stet,
   whole_ride.stet)
 - **The ride is its log,** with each entry applied in turn by those rules. An entry is logged
-  exactly when the ride accepts it. A correction changes one reading and a removal drops one entry,
-  exactly when no entry would then be refused. Just two things change with them. Removing the
-  reading before a reset makes that a reset from an unknown reading. Correcting a tap "after a
+  exactly when the ride accepts it. She can correct a reading or remove an entry exactly when no
+  entry would then be refused. The rest of the log stays as it was, with two exceptions. Removing
+  the reading before a reset makes that a reset from an unknown reading. Correcting a tap "after a
   detour" gives the detour a new length, and working that out is only tested. (ride.stet,
   journey.stet)
 - **Distance that's lost in a new reset never goes into her scale or her pace.** If she doesn't know
   what the odometer read, her place counts as unknown until her next tap. No leg across that reset
-  is measured or timed, whatever she enters later, unless she rides back to a landmark at or behind
-  her last match before it, which takes back all since that match. (ride.stet, whole_ride.stet)
+  is measured or timed, whatever she enters later, unless she takes that leg back by riding back to
+  its start, or to an earlier landmark. (ride.stet, whole_ride.stet)
 - **A ride that's carried over to edited notes keeps every match,** with its reading and its time,
   at a landmark of the same name or one that's renamed in place. That's checked on every call, and
-  if it fails the ride isn't carried over. Every entry is kept, but for the skip of a landmark that
-  isn't found, or is now behind a match that she had already made. If the landmarks keep their names
-  and their order, a log with no refused entry is always kept as it is. Otherwise, which of several
-  landmarks with one name is meant is only tested. (journey.stet)
-- **More than 8 hours between readings never goes into her pace.** A reading adds the time since the
-  last reading or Ride on only if she has moved, with no stop marked, within 8 hours, and at no more
-  than 80 km/h (or mph). If she has moved after more than 8 hours, no leg across that gap is timed,
-  whatever she enters later, unless she rides back to a landmark at or behind her last match before
-  it. Riding back takes back all the time since that match, or the next one. The pace depends on the
-  timed legs alone, and whether a leg counts toward the scale doesn't depend on its time. Working
-  out the speeds from the timed legs is only tested. (ride.stet, legs.stet, pace.stet,
-  whole_ride.stet)
+  if it fails the ride isn't carried over. A new name in a landmark's place passes as a renaming,
+  even if the old name is still in the notes (REVIEWS.md, bug 3). Every entry is kept, but for the
+  skip of a landmark that isn't found, or is now behind a match that she had already made. If the
+  landmarks keep their names and their order, a log with no refused entry is always kept as it is.
+  Otherwise, which of several landmarks with one name is meant is only tested. (journey.stet)
+- **More than 8 hours between readings never goes into her pace.** The time since her last reading
+  or Ride on counts as riding only if she has moved, with no stop marked, within 8 hours, and at no
+  more than 80 km/h (or mph). If she has moved after more than 8 hours, no leg across that gap is
+  timed, with the same exception as for a reset. The pace depends on the timed legs alone, and
+  whether a leg counts toward the scale doesn't depend on its time. Working out the speeds from the
+  timed legs is only tested. (ride.stet, legs.stet, pace.stet, whole_ride.stet)
 - **A slope's speed is a guess, and never faster than usual,** until that slope has been at least
   half of one timed leg, and at least 1 km (or mile) of that leg by her odometer. From then on it
   isn't a guess. How much of a leg has each slope, and the usual speeds, are only tested.
@@ -142,9 +146,10 @@ were read from the notes. A proof says nothing of a call that panics, as on an o
   since ridden along the route, and the reading is that much above her last. The scale is what she
   rode over what was noted, in the measured legs, within the limits below. (forecast.stet,
   scale.stet)
-- **No arrival is in the past,** or earlier than a nearer landmark's. During a stop or a detour, or
-  after more than 8 hours, none takes her to have already set off. "If slow" adds the margin that's
-  given below. Turning distances and speeds into times is only tested. (forecast.stet)
+- **No arrival in the forecast is in the past,** or earlier than a nearer landmark's. During a stop
+  or a detour, or over 8 hours after her last reading or Ride on, the times assume that she sets off
+  now. "If slow" adds the margin that's given below. Turning distances and speeds into times is only
+  tested. (forecast.stet)
 - **Of the landmarks in the forecast,** the next water is the first with water that she has neither
   skipped nor clearly passed. The shelter is the last such shelter whose arrival, even if slow, is
   by her stopping time. A landmark isn't clearly passed until she's more than its ± beyond it, which
@@ -154,21 +159,24 @@ were read from the notes. A proof says nothing of a call that panics, as on an o
 - **The days follow on without gap or overlap, and none has her riding after her stopping time,**
   even if slow. The first leaves from her latest reading, and each later one from the night's place
   at her start time. They go on until the finish, or for as many days as are planned. The finish is
-  the last landmark that she has neither skipped nor clearly passed, and today's arrivals are the
-  forecast's own. Which of the five rules ends a day, how far along its stretch a camp falls, and
-  each day's hours on the clock are only tested. (way.stet, days.stet)
+  the last landmark that she has neither skipped nor clearly passed, and the riding time to each
+  landmark is the forecast's own. Where each day ends is only tested, even where she has chosen to
+  sleep. So are the figures in the Days tab, but for the loads: each day's distance, odometer
+  reading and times, and the day that a water is listed under. (way.stet, days.stet)
 - **A rest day has no riding, and the next day leaves from the same place.** It's at a landmark
-  where she has chosen both to sleep and to rest, and never at the finish. It's the day after the
-  one on which she gets there and stays, or today if she's there and tapped it yesterday, and no two
-  come in a row. Which riding day a tap was on, and that the later days keep their ends and times,
-  are only tested. (way.stet, days.stet)
+  where she has chosen both to sleep and to rest, and never at the finish. It follows a day that
+  brings her there and ends there, or is today if she's there and tapped it yesterday. No two come
+  in a row. Telling from her tap which day she arrived, and that the later days keep their ends and
+  times, are only tested. (way.stet, days.stet)
 - **Leaving each water with its load, and keeping to the plan, she never runs out before the next,**
-  or the finish. That counts her hourly liters for all the "if slow" riding between the two, on
-  whichever days it falls, and each dry night between them, a rest day's included. It counts
-  nothing for a rest day's daylight. Every water before the finish has a load if the plan gets to
-  the end of its stretch. It holds by the page's own times and the notes' word on water, and only if
-  she carries the whole load. That a load is no larger than it need be, the warnings, and whether
-  she's at a water are only tested. (loads.stet)
+  or the finish. This is proved only for the plan as it stands when she leaves. **A later plan can
+  add a dry night that she has no water for, without warning,** even if she was only a little slow
+  (REVIEWS.md, bug 1). A load covers her hourly liters for all the "if slow" riding to the next
+  water, and each dry night on the way, a rest day's included. It has nothing for a rest day's
+  daylight. It goes by the page's own times and the notes' word on water, and she has to carry all
+  of it. Every water in the plan has a load if the plan also gets to the next one, or on to the
+  finish. That a load is no larger than it need be, the warnings, and whether she's at a water are
+  only tested. (loads.stet)
 - **Choosing where to sleep or rest changes no match, distance, scale or pace.** It leaves the
   notes and the log as they were, and those are worked out from them alone. Taking back a choice
   takes back its rest, and no other. The plan itself is never saved. That the settings change none
