@@ -1,0 +1,58 @@
+import test_tabs { BrowserTab, wait }
+import ../page_helpers { days, give_reading, loads, open_at_spring, open_notes, set_to, text }
+
+with test_tabs
+
+fn need(tab: BrowserTab) -> Text { text(tab, ".water .need > span") }
+
+test "a little slow, she's told what a dry night at the hut takes, and what riding on does" {
+  tab = open_notes("0 Village\n55 Hut\n100 Well\n150 Town")
+  give_reading(tab, "Tap Village", "1000")
+  expect (loads(tab, ".water"), need(tab)) == ("Leave Village with 4.5 liters", "")
+  wait(4h + 5m)
+  give_reading(tab, "Tap Hut", "1055")
+  tab.click("Days")
+  expect days(tab)[0].starts_with("Today | 0.0 km | Hut")
+  expect loads(tab, ".water") == "Leave Well with 2.5 liters"
+  expect need(tab)
+    == "You need 5.5 liters to reach Well, with 1 dry night | Or 2.5 liters if you ride there today, arriving at 4:25 PM"
+  tab.click("Sleep at Well")
+  expect need(tab) == "You need 2.5 liters to reach Well, with no dry night"
+}
+
+test "a rest where she is adds a dry night to what she needs, unless she rides on" {
+  tab = open_at_spring()
+  expect (loads(tab, ".water"), need(tab)) == ("Leave Spring with 6.0 liters", "")
+  wait(2h + 40m)
+  give_reading(tab, "I’m at Hut", "1070")
+  riding_on = "Or 1.5 liters if you ride there today, arriving at 3:40 PM"
+  expect need(tab) == "You need 4.5 liters to reach Well, with 1 dry night | {riding_on}"
+  tab.click("Sleep at Hut")
+  tab.click("Rest a day at Hut")
+  expect need(tab) == "You need 7.5 liters to reach Well, with 2 dry nights | {riding_on}"
+}
+
+test "with no more water, she's told what she needs to the finish" {
+  tab = open_notes("0 Village\n50 Bridge\n200 Junction")
+  give_reading(tab, "Tap Village", "1000")
+  wait(3h + 20m)
+  give_reading(tab, "Tap Bridge", "1050")
+  expect need(tab) == "You need 9.5 liters to reach the finish, with 1 dry night"
+}
+
+test "there's no figure at the finish, without a plan, or beyond its 30 days" {
+  tab = open_notes("0 Gate\n30 Well\n40 Pass\n4000 Bridge")
+  give_reading(tab, "Tap Gate", "0")
+  expect need(tab) == "You need 1.5 liters to reach Well, with no dry night"
+  tab.click("Days")
+  set_to(tab, "Start time", "18:00")
+  expect need(tab) == ""
+  set_to(tab, "Start time", "08:00")
+  tab.click("Landmarks")
+  tab.click("Skip Well")
+  expect need(tab) == ""
+  tab.click("Skip Bridge")
+  expect need(tab) == "You need 2.0 liters to reach the finish, with no dry night"
+  give_reading(tab, "Tap Pass", "40")
+  expect need(tab) == ""
+}
