@@ -1,4 +1,4 @@
-import test_tabs { BrowserTab, wait }
+import test_tabs { BrowserTab, css, wait }
 import ../page_helpers { days, give_reading, loads, open_at_spring, open_notes, set_to, text }
 
 with test_tabs
@@ -55,4 +55,32 @@ test "there's no figure at the finish, without a plan, or beyond its 30 days" {
   expect need(tab) == "You need 2.0 liters to reach the finish, with no dry night"
   give_reading(tab, "Tap Pass", "40")
   expect need(tab) == ""
+}
+
+type Kilometers = Int where 20 <= it <= 160
+type MinutesAKilometer = Int where 3 <= it <= 8
+type AtHut = nothing | reads_on | sleeps | rests
+
+// Wherever a later plan puts her nights, the card has to cover them. They're counted from the Days
+// tab. She drinks half a liter an hour and 3 in a dry night, and "if slow" adds a quarter.
+test "between waters, the card's liters cover the slow riding and each dry night in the plan" (
+  to_well: Kilometers,
+  pace: MinutesAKilometer,
+  at_hut: AtHut,
+) {
+  set_time_limit(120s)
+  tab = open_notes("0 Village\n55 Hut\n{55 + to_well} Well\n400 Town")
+  give_reading(tab, "Tap Village", "0")
+  wait(55m * pace)
+  give_reading(tab, "Tap Hut", "55")
+  tab.click("Days")
+  if at_hut is :sleeps | :rests { tab.click("Sleep at Hut") }
+  if at_hut is :rests { tab.click("Rest a day at Hut") }
+  if at_hut is :reads_on { give_reading(tab, "Stop", "56") }
+
+  var nights = 0
+  while not tab.has_text(css(".day:nth-child({nights + 1})"), "Leave Well") { nights += 1 }
+  minutes = (to_well - if at_hut is :reads_on { 1 } else { 0 }) * pace
+  halves = (minutes * 5).ceil_div(60 * 4) + 6 * nights
+  expect need(tab).starts_with("You need {halves / 2}.{halves % 2 * 5} liters to reach Well,")
 }
