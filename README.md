@@ -73,17 +73,22 @@ full, with a warning. A stretch that outlasts the 30 days has none. The water ca
 for the water that she's at, or else the next, and the day of a next water that comes after tonight.
 The shelter card goes by today alone, and says when its shelter has no water.
 
+While she isn't at a water, the card also gives the liters that she **needs** from her latest
+reading to the next water, or else the finish, and how many dry nights they include. They're worked
+out as a load is, by the present plan. If they include a dry night, and that water or finish is in
+reach today, it also gives the liters to ride there today, and when she'd arrive. There's no figure
+without a plan, beyond its 30 days, or at the finish. The page doesn't know what's in her bottles.
+Off the route, the figure leaves out her way back, and says so.
+
 She can **rest a day** wherever she has chosen to sleep, but for the finish. The day after she gets
 there is then a rest day: one of the 30, at the same place, with no riding. If she's at that
 landmark and tapped it on the previous riding day, that's today, until the riding day ends or she's
 no longer there. The later days only move on by one, and each water is still listed once, under the
 day that she gets there, or today if she's at it.
 
-**A rest where there's no water adds a dry night to the load before it.** The ticket for rest days
-asked that loads stay as they were, and at a water they do. At a dry place she'd run out, so there
-the rule that a load lasts comes first. Nothing is added for the rest day's daylight hours, since
-her hourly liters are for riding. *For the owner: should a dry rest day have an allowance of its
-own?*
+**A rest where there's no water adds one dry night** to the load before it, and to what she needs.
+It has no allowance for its daylight, since her hourly liters are for riding. A rest at a water
+changes no load.
 
 Her choices of where to sleep and rest are saved with the ride and cleared with it. Undo takes one
 back, and they follow edited notes as skips do. Taking back a choice takes back its rest too.
@@ -169,14 +174,17 @@ match to the next. A proof says nothing of a call that panics, as on an overflow
   in a row. Telling from her tap which day she arrived, and that the later days keep their ends and
   times, are only tested. (way.stet, days.stet)
 - **Leaving each water with its load, and keeping to the plan, she never runs out before the next,**
-  or the finish. This is proved only for the plan as it stands when she leaves. **A later plan can
-  add a dry night that she has no water for, without warning,** even if she was only a little slow
-  (REVIEWS.md, bug 1). A load covers her hourly liters for all the "if slow" riding to the next
-  water, and each dry night on the way, a rest day's included. It has nothing for a rest day's
-  daylight. It goes by the page's own times and the notes' word on water, and she has to carry all
-  of it. Every water in the plan has a load if the plan also gets to the next one, or on to the
-  finish. That a load is no larger than it need be, the warnings, and whether she's at a water are
-  only tested. (loads.stet)
+  or the finish. That's by the plan as it stands when she leaves, and a later plan can add a dry
+  night. A load covers her hourly liters for all the "if slow" riding to the next water, and each
+  dry night on the way, a rest day's included. It has nothing for a rest day's daylight. It goes by
+  the page's own times and the notes' word on water, and she has to carry all of it. Every water in
+  the plan has a load if the plan also gets to the next one, or on to the finish. That a load is no
+  larger than it need be, the warnings, and whether she's at a water are only tested. (loads.stet)
+- **The liters that she's said to need last her to the next water,** or the finish, by the present
+  plan and even if slow, in just the same way. Between waters there's always a figure if the plan
+  gets that far. The liters to ride there today cover all of that riding, and it's over by her
+  stopping time even if slow. The place that's named, the number of nights, the time of arrival,
+  and that riding on is offered whenever it should be are only tested. (loads.stet)
 - **Choosing where to sleep or rest changes no match, distance, scale or pace.** It leaves the
   notes and the log as they were, and those are worked out from them alone. Taking back a choice
   takes back its rest, and no other. The plan itself is never saved. That the settings change none
@@ -202,7 +210,7 @@ Stet's experimental model of how a page runs.
 All else is only tested: reading the notes, when a reading is too far off, the time of day, saving,
 sharing a ride between tabs, and all that the page shows. So is outlook.stet, which passes each
 rule's answer to the next. One test compares the forecast with a pretend rider who knows where she
-really is, through generated stops, detours and resets. Another compares the days and the loads with
+really is, through generated stops, detours and resets. Another compares the days and the liters with
 a slow, plain planner, on generated routes. test/offline.mjs visits the built page once in Chromium,
 and opens it again while the server never answers. Then it stops the server, takes notes and keeps a
 ride. Adding the page to a home screen hasn't been tried.

@@ -2,7 +2,7 @@
 import ./clock
 import ./rules/days { Hours, most_days, plan_days }
 import ./rules/forecast { Estimate, learn }
-import ./rules/loads { Thirst, waters_on }
+import ./rules/loads { Thirst, need_on, waters_on }
 import ./rules/ride { replay }
 import ./rules/way { TapDay, way_ahead }
 import ./state
@@ -48,6 +48,7 @@ live thirst = Thirst {
 }
 
 pub live waters = @itinerary.map(it => waters_on(it, @thirst)) else []
+pub live need = if @itinerary is some(plan) { need_on(plan, @stop_time, @thirst) } else { none }
 
 pub fn name_of(landmark: Size) -> Text { @route.landmarks.get(landmark)?.name else "" }
 

@@ -4,7 +4,7 @@ import ./days { Hours, plan_days }
 import ./entry { Entry }
 import ./forecast { learn }
 import ./helpers { marked, ride_of, skipped, tap_day, tapped }
-import ./loads { Thirst, waters_on }
+import ./loads { Need, RidingOn, Thirst, need_on, waters_on }
 import ./route { Landmark, Route, Slope }
 import ./units { Reading, hour }
 import ./way { way_ahead }
@@ -175,13 +175,35 @@ fn Drawn.loads(self) -> List<(Int, Int)> {
     dry = nights.count(
       it => from <= it.passed < to and not (it.at is some(at) and @all()[at].has_water)
     )
-    riding = F64(@an_hour * 250) * @seconds(@distance(from), @distance(to)) * 1.25 / 3600.0
-    var load = 0
-    while F64(load) < riding + F64(dry * @a_night * 750) { load += 500 }
-    loads.push((from, load))
+    loads.push((from, @load(@seconds(@distance(from), @distance(to)), dry)))
   }
 
   loads
+}
+
+fn Drawn.load(self, seconds: F64, dry_nights: Int) -> Int {
+  riding = F64(@an_hour * 250) * seconds * 1.25 / 3600.0
+  var load = 0
+  while F64(load) < riding + F64(dry_nights * @a_night * 750) { load += 500 }
+  load
+}
+
+fn Drawn.need(self) -> Need? {
+  finish = try @finish()
+  if finish == 0 or (@counts(0) and @first.has_water) { return none }
+  water =
+    List.filled_by(finish, i => Size(i + 1)).first_where(it => @counts(it) and @all()[it].has_water)
+  to = water.map(it => Int(it)) else finish
+  dry_nights = try @nights().find_where(it => it.passed >= to)
+  (now, seconds) = (F64(@now()), @seconds(@here(), @distance(to)))
+  is_in_reach = now + seconds * 1.25 <= F64(@hours(0).stop)
+  today = RidingOn { milliliters: @load(seconds, 0), arrival: try (now + seconds).to_int() }
+  Need {
+    water,
+    milliliters: @load(seconds, dry_nights),
+    dry_nights,
+    riding_on: if dry_nights > 0 and is_in_reach { today } else { none },
+  }
 }
 
 fn Drawn.route(self) -> Route {
@@ -230,4 +252,5 @@ test "the days and the loads agree with a plain planner" (drawn: Drawn) {
 
   thirst = Thirst { an_hour: drawn.an_hour * 250, a_dry_night: drawn.a_night * 750 }
   expect waters_on(plan, thirst).filter_map(it => (Int(it.landmark), try it.load)) == drawn.loads()
+  expect need_on(plan, drawn.hours(0).stop, thirst) == drawn.need()
 }

@@ -1,4 +1,4 @@
-// How much water to leave each water with.
+// How much water to leave each water with, and how much she needs between two.
 import ./days { Day, Itinerary }
 import ./liters { Milliliters, liter }
 import ./units { hour }
@@ -15,6 +15,12 @@ pub data Water {
   // When she's expected there, unless she's there already.
   arrival: Int?,
 }
+
+// What it takes from her latest reading to the next water, or to the finish if there's none.
+pub data Need { water: Size?, milliliters: Int, dry_nights: Int, riding_on: RidingOn? }
+
+// What it takes to ride there today instead, and when she's expected.
+pub data RidingOn { milliliters: Int, arrival: Int }
 
 // The seconds that the plan has her riding between two points, over all of its days.
 spec fn ridden_between(days: [Day], from: Int, to: Int) -> Int {
@@ -101,27 +107,73 @@ pub fn waters_on(plan: Itinerary, thirst: Thirst) -> List<Water> {
   waters
 }
 
+// `stop` is today's stopping time.
+pub fn need_on(plan: Itinerary, stop: Int, thirst: Thirst) -> Need? {
+  spec places = plan.way.places
+
+  // Between waters she's always told, unless she's at the finish or the plan falls short.
+  claim (result is not none) == (not places[0].has_water and ends_in_plan(0, plan))
+  claim if result is some(need) { lasts(need.milliliters, 0, plan, thirst) }
+
+  // Riding on gets her to each place up to the next water by her stopping time, and not thirsty.
+  claim if result?.riding_on is some(today) {
+    every to in 1..places.size {
+      if not places[1..to].any(it => it.has_water) {
+        (riding, slow, leaving) =
+          (places[to].seconds, plan.way.slow_percent, plan.days[0].departure)
+        is_enough(today.milliliters, riding, slow, 0, thirst)
+          and leaving.time - leaving.under_way + riding * (100 + slow) / 100 <= stop
+      }
+    }
+  }
+
+  if plan.way.places[0].has_water { return none }
+  milliliters = try load_at(0, plan, thirst)
+  next = next_water_or_finish(0, plan)
+  (to, dry_nights) = (plan.way.places[next], dry_nights_between(0, next, plan))
+  arrival = plan.days[0].departure.arrival_at(to.seconds, plan.way.slow_percent)
+  riding_on = RidingOn {
+    milliliters: load_for(to.seconds, plan.way.slow_percent, 0, thirst),
+    arrival: arrival.expected,
+  }
+
+  Need {
+    water: if to.has_water { to.landmark } else { none },
+    milliliters,
+    dry_nights,
+    riding_on: if dry_nights > 0 and arrival.slow <= stop { riding_on } else { none },
+  }
+}
+
+fn next_water_or_finish(at: Size, plan: Itinerary) -> Int {
+  places = plan.way.places
+  places[at + 1..].find_where(it => it.has_water).map(it => at + 1 + it) else (places.size - 1)
+}
+
+fn dry_nights_between(from: Int, to: Int, plan: Itinerary) -> Int {
+  plan.days.count(day => from < day.to.passed <= to and day.has_dry_night())
+}
+
 fn load_at(at: Size, plan: Itinerary, thirst: Thirst) -> Int? {
   proved require at < plan.way.places.size
   claim if result is some(load) { lasts(load, at, plan, thirst) and load % 500 == 0 }
   claim (result is not none) == ends_in_plan(at, plan)
 
-  finish = plan.way.places.size - 1
-  if at == finish { return none }
-  next = plan.way.places[at + 1..].find_where(it => it.has_water).map(it => at + 1 + it) else finish
+  if at + 1 == plan.way.places.size { return none }
+  next = next_water_or_finish(at, plan)
   if (try plan.days.last()).to.passed <= next { return none }
 
   // From a water that she should have passed by now, the whole way is longer than what's left.
   (from, to) = (plan.way.places[at], plan.way.places[next])
-  seconds = max(to.seconds - from.seconds, to.since_match - from.since_match)
-  dry_nights = plan.days.count(day => at < day.to.passed <= next and day.has_dry_night())
+  whole_way = if from.has_water { to.since_match - from.since_match } else { 0 }
+  seconds = max(to.seconds - from.seconds, whole_way)
   prove every it in plan.way.places {
     0 <= ridden_between(plan.days, from.seconds, it.seconds) <= max(0, it.seconds - from.seconds)
   } by {
     rides_it_once(plan.days, from.seconds, it.seconds)
   }
 
-  load_for(seconds, plan.way.slow_percent, dry_nights, thirst)
+  load_for(seconds, plan.way.slow_percent, dry_nights_between(at, next, plan), thirst)
 }
 
 fn load_for(seconds: Int, slow_percent: Int, dry_nights: Int, thirst: Thirst) -> Int {

@@ -57,18 +57,22 @@ test "there's no figure at the finish, without a plan, or beyond its 30 days" {
   expect need(tab) == ""
 }
 
-type Kilometers = Int where 20 <= it <= 160
-type MinutesAKilometer = Int where 3 <= it <= 8
+test "off the route, she's told that the way back isn't in what she needs" {
+  tab = open_notes("0 Gate\n30 Well")
+  give_reading(tab, "Tap Gate", "0")
+  give_reading(tab, "Wrong turn", "5")
+  expect need(tab)
+    == "You need 1.5 liters to reach Well, with no dry night | That leaves out your way back to the route"
+}
+
 type AtHut = nothing | reads_on | sleeps | rests
 
 // Wherever a later plan puts her nights, the card has to cover them. They're counted from the Days
 // tab. She drinks half a liter an hour and 3 in a dry night, and "if slow" adds a quarter.
-test "between waters, the card's liters cover the slow riding and each dry night in the plan" (
-  to_well: Kilometers,
-  pace: MinutesAKilometer,
-  at_hut: AtHut,
-) {
+test "between waters, the card's liters cover the slow riding and each dry night in the plan" {
   set_time_limit(120s)
+  (to_well, pace) = each((20, 3), (45, 5), (160, 8))  // The pace is in minutes a kilometer.
+  at_hut = each(AtHut.nothing, AtHut.reads_on, AtHut.sleeps, AtHut.rests)
   tab = open_notes("0 Village\n55 Hut\n{55 + to_well} Well\n400 Town")
   give_reading(tab, "Tap Village", "0")
   wait(55m * pace)

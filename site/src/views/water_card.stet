@@ -6,7 +6,7 @@ import ../rules/days { most_days }
 import ../rules/forecast { Estimate }
 import ../rules/units { tenths }
 import ../state
-import ./load { Load }
+import ./load { Load, Needed }
 import ./odometer { Odometer }
 
 pub view WaterCard() {
@@ -14,12 +14,12 @@ pub view WaterCard() {
     <header><h2 id="water-title"><Icon name={icons.droplet}/>"Next water"</h2></header>
     if next_water(outlook.ahead) is some(at) {
       <NextWater water={outlook.ahead[at]}/>
-      <NextLoad/>
+      <Liters/>
       <p class="aside">{after_that(at)}</p>
     } else {
       <p class="place">"No more water in the notes"</p>
       <p class="detail">{way_to_end(outlook.ahead.last()?.to_go else 0)}</p>
-      <NextLoad/>
+      <Liters/>
     }
     if missed_water(outlook.ahead) is some(missed) {
       <p class="caution">
@@ -56,7 +56,8 @@ view NextWater(water: Estimate) {
 }
 
 // The plan's first water is the one that she's at, or else the next.
-view NextLoad() {
+view Liters() {
+  if outlook.need is some(need) { <Needed need={need}/> }
   if outlook.waters.first() is some(water) and not water.is_finish { <Load water={water}/> }
 }
 
