@@ -1,6 +1,6 @@
 import test_tabs { BrowserTab, css, role, wait }
 import ../page_helpers {
-  answer, give_reading, matched, open_at_bridge, open_notes, text, water_reading,
+  answer, give_reading, matched, open_at_bridge, open_crossing, open_notes, text, water_reading,
 }
 
 with test_tabs
@@ -130,4 +130,70 @@ test "she can ride back to a shelter that she passed without a tap, and it isn't
   // Nothing says how much of the way from the bridge to the ford came before the hut.
   tab.click("Log")
   expect text(tab, ".log dd") == "35.0 km | 20.0 km | 5.0 km | 10.0 km"
+}
+
+// Her odometer agrees with the notes, so the spring is expected at 140. It's now noon.
+fn open_after_reading(reading: Str) -> BrowserTab {
+  tab = open_notes("0 Village\n10 Bridge\n20 Cairn\n40 Spring\n100 Well")
+  for (name, at) in [("Village", "100"), ("Bridge", "110"), ("Cairn", "120")] {
+    give_reading(tab, "Tap {name}", at)
+    wait(40m)
+  }
+
+  wait(50m)
+  give_reading(tab, "Odometer", reading)
+  wait(10m)
+  tab
+}
+
+// The Log's totals, her scale and the next water's reading.
+fn figures(tab: BrowserTab) -> Text {
+  tab.click("Log")
+  "{text(tab, ".log dd")} | {text(tab, ".learned > :first-child b")} | {water_reading(tab)}"
+}
+
+test "she's asked whether she rode back to a spring that a reading had put behind her" {
+  (label, expected) = each(
+    ("Yes, I rode back to it", "45.0 km | 40.0 km | 5.0 km | 0.0% | 205.0"),
+    ("Yes, the notes are off", "45.0 km | 45.0 km | 0.0 km | +12.5% | 212.5"),
+  )
+  tab = open_after_reading("142.5")
+  give_reading(tab, "Tap Spring", "145")
+  expect text(tab, "dialog [role=alert]")
+    == "An earlier reading had put you beyond it. 145.0 is 5.0 km later than the notes would have it."
+  answer(tab, label)
+  expect figures(tab) == expected
+}
+
+test "she isn't asked if no reading had put her beyond it, or she hasn't moved since" {
+  (reading, tap, well) = each(("139", "141", "202.5"), ("142", "142", "205.0"))
+  tab = open_after_reading(reading)
+  give_reading(tab, "Tap Spring", tap)
+  expect (tab.count(role(:dialog)), water_reading(tab)) == (0, well)
+}
+
+test "a tap that's also far from the notes gets one question, with every answer" {
+  tab = open_after_reading("146")
+  give_reading(tab, "Tap Spring", "152")
+  expect text(tab, "dialog strong")
+    == "Check the reading | Yes, I rode back to it | Yes, after a detour | Yes, the notes are off"
+  answer(tab, each("Yes, I rode back to it", "Yes, after a detour"))
+  expect (tab.count(role(:dialog)), figures(tab))
+    == (0, "52.0 km | 40.0 km | 12.0 km | 0.0% | 212.0")
+}
+
+test "riding back to a hut that she missed isn't progress, also after a reload" {
+  tab = open_crossing()
+  tab.click("Landmarks")
+  wait(2h)
+  give_reading(tab, "Tap Spring", "1030")
+  wait(3h)
+  give_reading(tab, "Odometer", "1075")
+  wait(20m)
+  give_reading(tab, "Tap Hut", "1080")
+  answer(tab, "Yes, I rode back to it")
+  for _ in 0..2 {
+    expect figures(tab) == "80.0 km | 70.0 km | 10.0 km | 0.0% | 1110.0"
+    tab.reload()
+  }
 }
