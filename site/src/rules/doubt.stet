@@ -35,6 +35,14 @@ pub fn doubt_about(
       and distances_ahead(route, ride, scale)[index - ride.matches.frontier()].odometer == expected
   }
 
+  // Riding on from a reading that's beyond a landmark never gets her to it without a question.
+  claim if mark is :landmark(index, _)
+      and ride.matches.all.last() is some(last)
+      and reading > ride.trip.odometer
+      and ride.trip.unconfirmed() > scale.to_odometer(route.between(last.landmark, index)) {
+    result is not none
+  }
+
   last = ride.matches.all.last() else return none
   if mark is :landmark(index, _) {
     if index <= last.landmark { return :out_of_order(index) }
