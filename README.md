@@ -38,7 +38,9 @@ can be wrong without pointing anything out. `Spring, never drink` counts as wate
   says so while you're stopped.
 - Mark a **Wrong turn** as you turn round, and **Back on the route** where you went wrong. The
   detour is taken to be twice the way back. If you know where you left the route, say that instead.
-- If you **ride back** to an earlier landmark, tap it, and say so when you're asked.
+- If you **ride back** to a landmark, tap it, and say so when you're asked. For one that you've
+  missed since your last tap, you're asked that only if a reading had already put you beyond it.
+  With no such reading the page can't tell, so mark a **Wrong turn** as you turn round.
 - If your **odometer was reset**, say so in the menu. Give what it was reset to, and what it read
   just before, or say that you don't know.
 - **Days** shows where each night falls and what to carry. Tick a landmark there to sleep at it,
@@ -108,9 +110,13 @@ match to the next. A proof says nothing of a call that panics, as on an overflow
 - **She can ride back to a landmark that she has passed, and that's never progress.** If she had
   matched the landmark, all since then is a detour. If she hadn't, her progress goes back to the
   match before it, and the leg between them teaches nothing. Either way, the time since she matched
-  it, or the next landmark that she did match, no longer counts. All this is proved only for a
-  landmark at or behind her last match. For one that she has missed since her last match, the way
-  back can count as progress (REVIEWS.md, bug 2). (ride.stet, whole_ride.stet)
+  it, or the next landmark that she did match, no longer counts. That's for a landmark at or behind
+  her last match. (ride.stet, whole_ride.stet)
+- **Nor is riding back to one that she has missed since her last match,** once she says so. Her
+  progress then ends no farther on than the page expected that landmark, the rest is a detour, and
+  the leg teaches nothing. She's always asked if her latest reading put her beyond it, and the tap's
+  is higher. That an earlier reading does as well, and that she's asked at no other time, are only
+  tested. (doubt.stet, whole_ride.stet)
 - **A landmark that's out of order isn't used on a plain tap.** Matches are always in the route's
   order. A tap is flagged as out of order exactly when it's at or behind a match, and is refused
   unless it's marked as overruling. A match stays as it was through any later entries, until she
@@ -197,9 +203,9 @@ match to the next. A proof says nothing of a call that panics, as on an overflow
 These are proved of every handler on the page, by the claims in site/src/app.stet. They rest on
 Stet's experimental model of how a page runs.
 
-- **The page overrules a match only on her answer.** An entry that overrules, or rides back, is
-  recorded only from the question about a landmark that's out of order. Which of its buttons gives
-  which answer is only tested.
+- **The page overrules a match only on her answer.** An entry that overrules, or rides back to a
+  match or behind it, is recorded only from the question about a landmark that's out of order. Which
+  of a question's buttons gives which answer is only tested.
 - **A new reset is recorded with a reading at that same moment, or else as from an unknown one.**
   That it's the reading that she typed is only tested.
 - **Her log is cleared, or left behind by new notes, only after she has said yes** in a dialog.
@@ -246,6 +252,11 @@ These must hold too, and are tested on generated lines of notes, but not proved.
 - **A tap is also questioned** if it's off from the notes by over 30% of the leg and 1.5 km (or
   miles). A reading that can't be held against the notes is questioned if it's over 30 km (or miles)
   on from the last, at over 60 an hour. A correction in the Log isn't questioned.
+- **A reading puts her beyond a landmark** if it's past the one that's expected there by any amount,
+  even within the ±. It may be any reading since her last match, so long as she has ridden on from
+  it. The question about riding back then takes the place of any other. "Yes, I rode back to it" is
+  logged as a tap "after a detour", and corrected as one. What she has already marked as off the
+  route isn't counted twice.
 - **The reading before a reset** is never assumed. It counts as any reading does, and is refused or
   questioned in the same way. It has its own line in the Log, and one Undo takes back both it and
   the reset. If she doesn't know it, no distance is added, and estimates are called rough until her

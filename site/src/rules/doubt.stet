@@ -9,6 +9,9 @@ import ./units { Reading, hour, one_unit }
 pub type Doubt =
   // She has already matched this landmark, or one that comes after it.
   | out_of_order(landmark: Size)
+  // A reading has put her beyond the landmark, and she has ridden since. If that was back to it,
+  // `excess` of her progress is a detour.
+  | passed(landmark: Size, expected: Int, excess: Size)
   // The notes put the landmark at quite another reading.
   | far_from_notes(landmark: Size, expected: Int)
   // Nobody could have ridden so far since the last reading.
@@ -28,7 +31,7 @@ pub fn doubt_about(
 
   // A reading is held against the one that the forecast gave. "Yes, after a detour" takes the
   // difference out of her progress.
-  claim if result is some(:far_from_notes(landmark, expected))
+  claim if result is some(:far_from_notes(landmark, expected) | :passed(landmark, expected, _))
       and ride.landmark_count == route.landmarks.size {
     mark is :landmark(index, _)
       and index == landmark
@@ -38,17 +41,22 @@ pub fn doubt_about(
   // Riding on from a reading that's beyond a landmark never gets her to it without a question.
   claim if mark is :landmark(index, _)
       and ride.matches.all.last() is some(last)
+      and index > last.landmark
       and reading > ride.trip.odometer
       and ride.trip.unconfirmed() > scale.to_odometer(route.between(last.landmark, index)) {
-    result is not none
+    result is some(:passed(_, _, _))
   }
 
   last = ride.matches.all.last() else return none
   if mark is :landmark(index, _) {
     if index <= last.landmark { return :out_of_order(index) }
+    leg = scale.to_odometer(route.between(last.landmark, index))
+    expected = ride.trip.odometer + leg - ride.trip.unconfirmed()
+    if ride.trip.farthest_before(reading) > leg {
+      return :passed(index, expected, ride.trip.excess(reading, expected))
+    }
+
     if ride.is_position_known() {
-      leg = scale.to_odometer(route.between(last.landmark, index))
-      expected = ride.trip.odometer + leg - ride.trip.unconfirmed()
       is_far = (reading - expected).abs() > max(one_unit * 3 / 2, leg * 3 / 10)
       return if is_far { :far_from_notes(index, expected) } else { none }
     }

@@ -108,7 +108,7 @@ fn Journey.excess(self, position: Size, landmark: Size, reading: Reading) -> Siz
   ride = replay(route.landmarks.size, @log[..position]).0
   ahead = distances_ahead(route, ride, learn_scale(legs_of(route, ride.matches)))
   expected = ahead.first_where(it => it.landmark == landmark) else return 0
-  Size(max(0, reading - expected.odometer))
+  ride.trip.excess(reading, expected.odometer)
 }
 
 // Changes that one reading, unless the ride would then refuse an entry. If it's of a tap after a

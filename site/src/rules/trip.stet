@@ -33,6 +33,9 @@ pub type Trip {
   pub readonly totals: Totals = Totals {},
   // How much of the distance along the route a landmark has confirmed.
   pub readonly confirmed: Int = 0,
+  // The farthest beyond that landmark that a reading has put her, of those that she has ridden on
+  // from.
+  pub readonly farthest_left: Int = 0,
 }
   // All that's ridden is counted exactly once.
   claim @ridden == @totals.on_route + @detours + @totals.unplaced
@@ -57,6 +60,17 @@ pub fn Trip.has_unmarked_stop(self, now: Int) -> Bool {
 // The distance along the route since the last landmark.
 pub fn Trip.unconfirmed(self) -> Int { @totals.on_route - @confirmed }
 
+// The same, at the farthest of the readings that she'll have ridden on from by this one.
+pub fn Trip.farthest_before(self, reading: Reading) -> Int {
+  if reading > @odometer { max(@farthest_left, @unconfirmed()) } else { @farthest_left }
+}
+
+// How much of her progress at this reading would be beyond the point that's `expected`. What she
+// rides off the route is a detour already.
+pub fn Trip.excess(self, reading: Reading, expected: Int) -> Size {
+  Size(max(0, (if @is_off_route() { @odometer } else { reading }) - expected))
+}
+
 // Takes a new reading, and counts the distance since the last by the course that she's on.
 pub fn Trip.advance(edit self, reading: Reading, time: Time) {
   require reading >= @odometer
@@ -66,6 +80,7 @@ pub fn Trip.advance(edit self, reading: Reading, time: Time) {
   claim @detours == old @detours + if old @is_off_route() { distance } else { 0 }
 
   moved = reading - @odometer
+  @farthest_left = @farthest_before(reading)
   @count_time(moved, time)
   match edit @course {
     :on_route => @totals.on_route += moved
@@ -125,6 +140,7 @@ pub fn Trip.turn_round(edit self, reading: Reading, time: Time) {
   claim @totals.on_route == old @totals.on_route
 
   outward = reading - @odometer
+  @farthest_left = @farthest_before(reading)
   @count_time(outward, time)
   @totals.time_gaps += 1
   @course = :wrong_turn(outward, 0)
@@ -174,6 +190,7 @@ fn Trip.recount_as_detour(edit self, length: Int) {
 pub fn Trip.confirm(edit self) {
   if @is_off_route() { @rejoin_elsewhere() }
   @confirmed = @totals.on_route
+  @farthest_left = 0
 }
 
 // She has ridden back to a landmark at which the totals were `then`. All since was a detour.

@@ -1,9 +1,11 @@
 // Rules about a whole ride, which no one entry shows. Nothing here runs.
+import ./doubt { doubt_about }
 import ./entry { Entry }
 import ./legs { legs_of }
 import ./ride { Ride, replayed }
 import ./route { Route }
-import ./units { hour }
+import ./scale { Scale }
+import ./units { Reading, hour }
 
 // She has moved since her last reading or Ride on, more than 8 hours ago.
 spec fn ends_a_night(entry: Entry, ride: Ride) -> Bool {
@@ -158,5 +160,29 @@ pub proof fn riding_back_is_never_progress(route: Route, ride: Ride, back: Entry
     if legs_of(route, now.matches) returns legs and legs.last() is some(leg) {
       not leg.is_measured and not leg.is_timed
     }
+  }
+}
+
+// If she says that she rode back to a landmark that she had missed, her progress ends where the page
+// expected that landmark, or sooner. All the rest is a detour, and the leg teaches nothing.
+pub proof fn riding_back_to_a_missed_landmark_is_never_progress(
+  route: Route,
+  ride: Ride,
+  scale: Scale,
+  back: Entry,
+) {
+  require ride.landmark_count == route.landmarks.size and ride.refusal_of(back) is none
+  claim if back.event is :read(reading, :landmark(index, :after_detour(length)))
+      and doubt_about(reading, :landmark(index, :in_order), back.time, route, ride, scale)
+        returns some(:passed(_, _, excess))
+      and length == excess
+      and ride.matches.all.last() is some(last)
+      and ride.after(back) is some(now) {
+    now.trip.totals.on_route - last.totals.on_route
+      <= scale.to_odometer(route.between(last.landmark, index))
+      and now.trip.totals.unplaced == ride.trip.totals.unplaced
+      and if legs_of(route, now.matches) returns legs and legs.last() is some(leg) {
+        not leg.is_measured and not leg.is_timed
+      }
   }
 }

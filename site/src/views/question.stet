@@ -10,10 +10,19 @@ pub view Question(doubt: Doubt, reading: Reading, on.back, on.accept_leap) {
   <div class="stack question">
     match doubt {
       :out_of_order(index) => <OutOfOrder landmark={index} reading={reading}/>
-      :far_from_notes(index, expected) => <FarFromNotes
+      :passed(index, expected, excess) => <AgainstNotes
         landmark={index}
         reading={reading}
         expected={expected}
+        excess={excess}
+        is_passed={true}
+        on.back={on.back()}
+      />
+      :far_from_notes(index, expected) => <AgainstNotes
+        landmark={index}
+        reading={reading}
+        expected={expected}
+        excess={outlook.ride.trip.excess(reading, expected)}
         on.back={on.back()}
       />
       :leap(distance) => {
@@ -67,19 +76,37 @@ view OutOfOrder(landmark: Size, reading: Reading) {
   </Answer>
 }
 
-view FarFromNotes(landmark: Size, reading: Reading, expected: Int, on.back) {
+view AgainstNotes(
+  landmark: Size,
+  reading: Reading,
+  expected: Int,
+  excess: Size,
+  is_passed: Bool = false,
+  on.back,
+) {
   live gap = outlook.unit.show((reading - expected).abs())
 
   <h2>"Is this really {outlook.name_of(landmark)}?"</h2>
   <p role="alert">
-    "{exact(reading)} is {@gap} {if reading > expected { "later" } else { "sooner" }} than the notes would have it."
+    if is_passed { "An earlier reading had put you beyond it. " }
+    if reading != expected {
+      "{exact(reading)} is {@gap} {if reading > expected { "later" } else { "sooner" }} than the notes would have it."
+    }
   </p>
   <Answer label="Check the reading" is_safe={true} on.choose={on.back()}>
     "Go back and retype it."
   </Answer>
-  if reading > expected and Reading.of(reading - expected) is some(excess) {
+  if is_passed {
+    <Answer
+      label="Yes, I rode back to it"
+      on.choose={use(landmark, :after_detour(excess), reading)}
+    >
+      "Count the way past it and back as a detour."
+    </Answer>
+  }
+  if excess > 0 {
     <Answer label="Yes, after a detour" on.choose={use(landmark, :after_detour(excess), reading)}>
-      "Count the extra {@gap} as a detour that I didn’t mark."
+      "Count the extra {outlook.unit.show(excess)} as a detour that I didn’t mark."
     </Answer>
   }
   <Answer label="Yes, the notes are off" on.choose={use(landmark, :in_order, reading)}>
