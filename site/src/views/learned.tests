@@ -1,5 +1,5 @@
-import test_tabs { css, wait }
-import ../page_helpers { give_reading, open_at_bridge, open_notes, text }
+import test_tabs { BrowserTab, css, wait }
+import ../page_helpers { answer, give_reading, open_at_bridge, open_notes, text, water_reading }
 
 with test_tabs
 
@@ -48,4 +48,41 @@ test "a short climb in a long descent doesn't promise a hut that's far uphill" {
   wait(30m)
   give_reading(tab, "Tap Cairn", "125")
   expect text(tab, ".learned > :nth-child(2) dd") == "10.0 km/h | over 6.0 km"
+}
+
+// She taps Village at 1000 at nine, and says that the notes are off whenever she's asked.
+fn open_at_cairn(bridge: Int, taps: [(Int, Str); 2]) -> BrowserTab {
+  tab = open_notes("0 Village\n{bridge} Bridge\n30 Cairn\n60 Spring\n120 Well")
+  give_reading(tab, "Tap Village", "1000")
+  for i, (minutes, reading) in taps {
+    wait(1m * minutes)
+    give_reading(tab, ["Tap Bridge", "Tap Cairn"][i], reading)
+    if tab.is_visible("Yes, the notes are off") { answer(tab, "Yes, the notes are off") }
+  }
+
+  tab
+}
+
+fn scale_and_water(tab: BrowserTab) -> (Text, Text) {
+  (text(tab, ".learned > :first-child b"), water_reading(tab))
+}
+
+test "one misplaced bridge moves neither her scale nor the other landmarks in a download" {
+  tab = open_at_cairn(20, [(106, "1026.5"), (14, "1030")])
+  expect scale_and_water(tab) == ("0.0%", "1060.0")
+  tab.click("Legs and pace")
+  expect tab.texts(css(".legs td")).chunks(4).map(row => row.join(" "))
+    == ["Bridge 20.0 26.5 15.0", "Cairn 10.0 3.5 –"]
+  tab.click("More")
+  tab.click("Download the notes with my distances")
+  expect tab.downloads()[0].text().lines()[1..].map(it => Text(it.cut(',').0))
+    == ["0.0 km Village", "26.5 km Bridge", "30.0 km Cairn", "60.0 km Spring", "120.0 km Well"]
+}
+
+test "a short leg counts if the one after it makes up for it" {
+  expect scale_and_water(open_at_cairn(10, [(14, "1003.5"), (106, "1030")])) == ("0.0%", "1060.0")
+}
+
+test "a short leg is left out if the one beside it agrees with the notes" {
+  expect scale_and_water(open_at_cairn(20, [(80, "1020"), (14, "1023.5")])) == ("0.0%", "1053.5")
 }
