@@ -11,6 +11,20 @@ test "measured legs get their measured lengths, and the rest follow the scale" {
     == [0, 13, 23, 33, 44, 55, 66, 77]
 }
 
+// Her odometer agrees with the notes from the village to the cairn.
+test "wherever one landmark is noted, and wherever it really is, it moves no other" {
+  for noted in 0..=30 {
+    route = route_of("0 Village\n{noted} Bridge\n30 Cairn\n60 Spring")
+    for really in 0..=30 {
+      log = [tapped(0, 0, 0), tapped(really * 4, really * 10, 1), tapped(120, 300, 2)]
+      learned = learn(route, ride_of(log), :kilometer)
+      expect (noted, really, learned.scale.ratio) == (noted, really, 1_000_000)
+      written = route_of(write_notes(route, learned, :kilometer)).landmarks.map(it => it.distance)
+      expect (noted, really, written[2], written[3]) == (noted, really, 30_000, 60_000)
+    }
+  }
+}
+
 test "notes that haven't been ridden read back as the same route" {
   route = route_of(
     each(sample.notes_text, "# 3 cols\n0 Karasu, village, no water\n4 Inn, no shelter, up")
