@@ -155,8 +155,8 @@ match to the next. A proof says nothing of a call that panics, as on an overflow
 - **The forecast has every landmark after the last match,** in order, with its own water and
   shelter. The way to go is the notes' distance from that match, by her scale, less what she has
   since ridden along the route, and the reading is that much above her last. The scale is what she
-  rode over what was noted, in the measured legs, within the limits below. (forecast.stet,
-  scale.stet)
+  rode over what was noted, in the measured legs, within the limits below. A leg counts just when
+  the rules below say so. (forecast.stet, legs.stet, scale.stet)
 - **No arrival in the forecast is in the past,** or earlier than a nearer landmark's. During a stop
   or a detour, or over 8 hours after her last reading or Ride on, the times assume that she sets off
   now. "If slow" adds the margin that's given below. Turning distances and speeds into times is only
@@ -233,7 +233,15 @@ These must hold too, and are tested on generated lines of notes, but not proved.
 
 - **The scale** is all the measured distance over all the noted distance, between a half and double.
   Until 5 km (or miles) of the notes are measured, the rest of that is taken to agree. A leg is
-  left out if its length is uncertain, or it's nowhere near the notes.
+  left out if its length is uncertain, or it's nowhere near the notes: under half or over double,
+  with 1 km (or mile) to spare.
+- **A misplaced landmark** lengthens one leg and shortens the next. So a leg that's only nowhere near
+  the notes still counts, in the scale and the download, if it adjoins one that's measured in its
+  own right, and the two together are nearer the notes, in percent, than that one alone. It teaches
+  no pace. A leg that's 0 in the notes has no percent, and lets no other in. **The limit is that it
+  takes both legs.** The misplaced landmark throws her scale out until she taps the next, and stays
+  in it if it was her first tap, or the length of the leg on its other side is uncertain. Nor can
+  the page tell it from a wrong tap that happens to offset a true difference in her scale.
 - **A hill** is a stretch of 1.5% or more. The usual speeds are 8 km/h up, 15 level and 24 down, and
   a guess is slower if she has been. A leg with a detour in it isn't timed. Nor is one in which she
   seems to have gone at over 80 km/h (or mph), as when she presses Ride on just before her next tap.

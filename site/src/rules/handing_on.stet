@@ -16,9 +16,12 @@ pub fn write_notes(route: Route, learned: Learned, unit: Unit) -> Text {
 // Within a leg that she measured, a stretch gets its share of that. Elsewhere her scale is used.
 fn stretch_to(index: Size, route: Route, learned: Learned) -> Int {
   noted = route.between(index - 1, index)
-  leg = learned.legs.first_where(it => it.is_measured and it.noted > 0 and it.from < index <= it.to)
+  leg = learned.legs.first_where(it => it.is_measured and it.from < index <= it.to)
     else return learned.scale.to_odometer(noted)
-  leg.ridden * noted / leg.noted
+  if leg.noted > 0 { return leg.ridden * noted / leg.noted }
+
+  // The notes put all of the leg at one distance, so only its end is known to be farther on.
+  if index == leg.to { leg.ridden } else { 0 }
 }
 
 // What's counted or ruled out is spelled out. What's in doubt keeps the words that raised the

@@ -163,8 +163,8 @@ pub proof fn riding_back_is_never_progress(route: Route, ride: Ride, back: Entry
   }
 }
 
-// If she says that she rode back to a landmark that she had missed, her progress ends where the page
-// expected that landmark, or sooner. All the rest is a detour, and the leg teaches nothing.
+// If she says that she rode back to a landmark that she had missed, her progress ends where the
+// page expected that landmark, or sooner. All the rest is a detour, and the leg teaches nothing.
 pub proof fn riding_back_to_a_missed_landmark_is_never_progress(
   route: Route,
   ride: Ride,
@@ -173,13 +173,19 @@ pub proof fn riding_back_to_a_missed_landmark_is_never_progress(
 ) {
   require ride.landmark_count == route.landmarks.size and ride.refusal_of(back) is none
   claim if back.event is :read(reading, :landmark(index, :after_detour(length)))
-      and doubt_about(reading, :landmark(index, :in_order), back.time, route, ride, scale)
-        returns some(:passed(_, _, excess))
+      and doubt_about(
+        reading,
+        :landmark(index, :in_order),
+        back.time,
+        route,
+        ride,
+        scale,
+      ) returns some(:passed(_, _, excess))
       and length == excess
       and ride.matches.all.last() is some(last)
       and ride.after(back) is some(now) {
     now.trip.totals.on_route - last.totals.on_route
-      <= scale.to_odometer(route.between(last.landmark, index))
+        <= scale.to_odometer(route.between(last.landmark, index))
       and now.trip.totals.unplaced == ride.trip.totals.unplaced
       and if legs_of(route, now.matches) returns legs and legs.last() is some(leg) {
         not leg.is_measured and not leg.is_timed
