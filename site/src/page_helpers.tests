@@ -21,11 +21,12 @@ pub fn open_notes(
   notes: Str = hill_notes,
   break_minutes: Int = 0,
   zone: Str = "UTC",
+  is_reversed: Bool = false,
 ) -> BrowserTab {
   tab = open_blank_tab()
   tab.set_time_zone(zone)
   tab.visit("/")
-  journey = json.encode(Journey { notes: Notes { text: notes } })
+  journey = json.encode(Journey { notes: Notes { text: notes, is_reversed } })
   plan = "\{\"break_minutes\":{break_minutes}}"
   tab.store(:unsent, "handlebar", "\{\"journey\":{journey},\"plan\":{plan}}")
   tab
@@ -58,6 +59,14 @@ pub fn give_reading(tab: BrowserTab, button: Str, reading: Str) {
 
 // Answers the question about a doubtful reading.
 pub fn answer(tab: BrowserTab, label: Str) { tab.click(css("dialog strong", text: label)) }
+
+pub fn edit_notes(tab: BrowserTab, notes: Str) {
+  wait(3s)  // The toasts would cover the editor's buttons.
+  tab.click("More")
+  tab.click("Edit or replace the notes")
+  tab.type("Notes", notes)
+  tab.click("Use these notes")
+}
 
 // The text of whatever a selector finds.
 pub fn text(tab: BrowserTab, selector: Str) -> Text { tab.texts(css(selector)).join(" | ") }

@@ -1,6 +1,6 @@
 import test_tabs { BrowserTab, css, open_tab, wait }
 import ../rules/notes { Notes }
-import ../page_helpers { give_reading, hill_notes, matched, open_at_bridge, text, water_reading }
+import ../page_helpers { edit_notes, give_reading, hill_notes, matched, open_at_bridge, text, water_reading }
 
 with test_tabs
 
@@ -8,13 +8,6 @@ fn open_editor() -> BrowserTab {
   tab = open_tab("/")
   tab.click("Use my own notes")
   tab
-}
-
-fn edit_notes(tab: BrowserTab, notes: Str) {
-  tab.click("More")
-  tab.click("Edit or replace the notes")
-  tab.type("Notes", notes)
-  tab.click("Use these notes")
 }
 
 test "typed notes are read back, with a word on each line that can't be used" {
