@@ -1,0 +1,75 @@
+// Draws edits of the notes, and so knows which line is which.
+import ./helpers { skipped, tapped }
+import ./journey { Journey }
+import ./notes { Notes }
+
+type Gap = Int where 1 <= it <= 3
+type Fate = stays | deleted | added
+
+// A line that isn't a Spring has a name of its own.
+data Slot { is_spring: Bool, gap: Gap, fate: Fate }
+
+data Line { slot: Int, text: Text }
+
+fn lines_of(slots: [Slot], is_edited: Bool) -> List<Line> {
+  var lines = List<Line>(), distance = 0
+  for i, it in slots {
+    distance += it.gap
+    if it.fate == if is_edited { Fate.deleted } else { Fate.added } { continue }
+    lines.push(Line {
+      slot: i,
+      text: "{distance} {if it.is_spring { "Spring" } else { "Place {i}" }}",
+    })
+  }
+
+  lines
+}
+
+fn notes_of(lines: [Line], is_reversed: Bool) -> Notes {
+  Notes { text: lines.map(it => it.text).join("\n"), is_reversed }
+}
+
+// The lines' slots, in the order that she rides them.
+fn as_ridden(lines: [Line], is_reversed: Bool) -> List<Int> {
+  slots = lines.map(it => it.slot)
+  if is_reversed { slots.reversed() } else { slots }
+}
+
+test "whichever way the notes run, before and after, each mark stays with its own line" (
+  slots: [Slot; 6],
+  was_reversed: Bool,
+  is_reversed: Bool,
+) {
+  (was, now) = (lines_of(slots, false), lines_of(slots, true))
+  (before, after) = (notes_of(was, was_reversed), notes_of(now, is_reversed))
+  for from, slot in as_ridden(was, was_reversed) {
+    // Deleting one Spring and adding another is also the way to move it.
+    is_moved = slots[slot].is_spring and slots.any(it => it.is_spring and it.fate is :added)
+    if slots[slot].fate is :deleted and is_moved { continue }
+
+    to = as_ridden(now, is_reversed).find(slot)
+    at_it = Journey { notes: before, log: [tapped(0, 0, from)] }
+    expect at_it.under(after, :kilometer)?.log == to.map(it => [tapped(0, 0, it)].list())
+
+    marked = Journey { notes: before, log: [skipped(from)], chosen: [from], rests: [from] }
+    kept = marked.under(after, :kilometer) else panic("there's no match to lose")
+    wanted: List<Size> = if to is some(it) { [it] } else { [] }
+    expect (kept.log, kept.chosen, kept.rests) == (wanted.map(it => skipped(it)), wanted, wanted)
+  }
+}
+
+test "turning the notes round keeps all that she has marked ahead of her" (slots: [Slot; 6]) {
+  lines = lines_of(slots, false)
+  (is_reversed, last) = (each(false, true), lines.size - 1)
+  for at in 0..last {
+    ahead = List.filled_by(last - at, i => Size(at + 1 + i))
+    log = [tapped(0, 0, Size(at))].list() + ahead.map(it => skipped(it))
+    saved = Journey { notes: notes_of(lines, is_reversed), log, chosen: ahead, rests: ahead }
+    turned =
+      saved.under(notes_of(lines, not is_reversed), :kilometer) else panic("one match is in order")
+    behind = ahead.map(it => Size(last - it))
+    expect turned.ride().matches.all.map(it => Int(it.landmark)) == [last - at]
+    expect turned.ride().skipped == Set.of(behind.map(it => Int(it)))
+    expect (turned.chosen, turned.rests) == (behind, behind)
+  }
+}
