@@ -136,12 +136,13 @@ match to the next. A proof says nothing of a call that panics, as on an overflow
   is measured or timed, whatever she enters later, unless she takes that leg back by riding back to
   its start, or to an earlier landmark. (ride.stet, whole_ride.stet)
 - **A ride that's carried over to edited notes keeps every match,** with its reading and its time,
-  at a landmark of the same name or one that's renamed in place. That's checked on every call, and
-  if it fails the ride isn't carried over. A new name in a landmark's place passes as a renaming,
-  even if the old name is still in the notes (REVIEWS.md, bug 3). Every entry is kept, but for the
-  skip of a landmark that isn't found, or is now behind a match that she had already made. If the
-  landmarks keep their names and their order, a log with no refused entry is always kept as it is.
-  Otherwise, which of several landmarks with one name is meant is only tested. (journey.stet)
+  at a line that has the same name or the same distance, whichever way the notes run. That no match
+  is lost is checked on every call, and if one is, the ride isn't carried over. Every entry is kept,
+  but for the skip of a landmark that isn't found, or is now behind a match that she had already
+  made. A name that's on one line, before and after, is always found, unless it now stands at
+  another line's old distance. If the landmarks keep their names, order and direction, a log with no
+  refused entry is always kept as it is, unless an unchanged line has moved up or down the list.
+  Otherwise, which line is meant is only tested, on generated edits. (edits.stet, journey.stet)
 - **More than 8 hours between readings never goes into her pace.** The time since her last reading
   or Ride on counts as riding only if she has moved, with no stop marked, within 8 hours, and at no
   more than 80 km/h (or mph). If she has moved after more than 8 hours, no leg across that gap is
@@ -275,11 +276,15 @@ These must hold too, and are tested on generated lines of notes, but not proved.
   the notes, leaves the detour's length as it was, until she saves that tap's reading again.
 - **Two wrong turns with no tap between them** are removed from the Log latest first.
 - **Edited notes** keep her ride if every tap and match can be kept, in order, and otherwise she's
-  asked before a new one is started. A tap or a skip follows its landmark's name, or stays with a
-  landmark that's renamed in place. Of several with one name, the second is still the second. If one
-  of them is added or deleted, the rest are known by their distances. Where order and distance can't
-  settle it, the landmark counts as deleted, so make such edits one at a time. A deleted landmark's
-  skip goes with it, and so does that of one that's moved behind an earlier match.
+  asked before a new one is started. Lines are compared as they're written, whichever way she rides
+  them. A tap, skip, choice or rest stays with a line that's unchanged or renamed in place, and
+  otherwise follows its landmark's name. Of several with one name, the second is still the second.
+  If one of them is added or deleted, the rest are known by their distances. Where order and
+  distance can't settle it, the landmark counts as deleted, so make such edits one at a time. A
+  deleted landmark's skip, choice and rest go with it, and so do those of one that's moved behind an
+  earlier match.
+- **Turning the notes round** keeps every skip, choice and rest, though they're now behind her. The
+  Log then lists the skips before her first tap.
 - **A riding day ends at 3 a.m.,** so at midnight she's still past a stopping time of 6 p.m.
 - **In the plan, "where she is"** means her latest reading, and today's distance counts from there.
   Staying at the landmark that she's at is a night there, and so is a camp that falls right on water

@@ -38,8 +38,9 @@ test "turning the notes round keeps a skip, though it's now behind her" {
   give_reading(tab, "Tap Cairn", "1000")
   tab.click("Skip Hut")
   turn_round(tab)
+  tab.click("Show 2 earlier landmarks")
+  expect text(tab, "[data-standing=skipped] strong") == "Hut"
   expect logged(tab) == "Matched Cairn | Skipped Hut"
-  expect text(tab, ".shelter .aside").contains("Behind you: Town, 20.0 km back.")
 }
 
 test "she's asked before the notes are turned round under two matches" {

@@ -1,13 +1,13 @@
 // All that's saved about a ride: the notes as they were typed, the log, and where she'll sleep. The
 // rest is worked out from those, so that a correction to any of them reaches every estimate.
 import json { Json }
+import ./edits { follow_lines, is_in_same_order, is_same_place, names_in }
 import ./entry { Entry }
 import ./forecast { distances_ahead }
 import ./legs { legs_of }
-import ./matches { Matches }
 import ./notes { Notes }
 import ./ride { Refusal, Ride, is_sound, replay, replayed }
-import ./route { Route }
+import ./route { Landmark, Route }
 import ./scale { learn_scale }
 import ./units { Reading, Unit }
 
@@ -178,31 +178,14 @@ fn Journey.rewrite_log(edit self, take log: List<Entry>) {
   @log = log
 }
 
-// The landmark at `to` has the name of the one at `from`, or stands in its place under a new name.
-spec fn is_same_place(before: Route, from: Int, after: Route, to: Int) -> Bool {
-  (was, now) = (before.landmarks, after.landmarks)
-  0 <= from < was.size
-    and 0 <= to < now.size
-    and (was[from].name == now[to].name
-      or (from == to and was.size == now.size and was.all(it => it.name != now[to].name)))
-}
-
-spec fn has_same_places(before: Route, after: Route) -> Bool {
-  before.landmarks.size == after.landmarks.size
-    and every i, it in before.landmarks { it.name == after.landmarks[i].name }
-}
-
 // The entry as it's logged under edited notes, or none if they've lost its landmark.
-spec fn carried(entry: Entry, before: Route, after: Route) -> Entry? {
+spec fn carried(entry: Entry, places: [Size?]) -> Entry? {
   match entry.event {
     :read(reading, :landmark(index, fit)) => Entry {
       time: entry.time,
-      event: :read(reading, :landmark(try counterpart(index, before, after), fit)),
+      event: :read(reading, :landmark(try place_of(index, places), fit)),
     }
-    :skipped(index) => Entry {
-      time: entry.time,
-      event: :skipped(try counterpart(index, before, after)),
-    }
+    :skipped(index) => Entry { time: entry.time, event: :skipped(try place_of(index, places)) }
     else => entry
   }
 }
@@ -241,6 +224,8 @@ fn drop_refused_skips(landmark_count: Size, log: [Entry]) -> List<Entry> {
 // The same ride under edited notes, or none if they've lost or reordered a landmark that she
 // tapped.
 pub fn Journey.under(self, notes: Notes, odometer_unit: Unit) -> Journey? {
+  spec were = @lines_in(notes.unit, odometer_unit)
+  spec are = notes.lines(odometer_unit)
   claim if result is some(carried_over) {
     carried_over.notes == notes
       and carried_over.odometer_unit == odometer_unit
@@ -248,12 +233,18 @@ pub fn Journey.under(self, notes: Notes, odometer_unit: Unit) -> Journey? {
   }
 
   // Every entry is kept, with its time and its reading, but for the skip of a landmark that's gone
-  // or is now behind a match.
+  // or is now behind a match. If the notes are turned round, the skips come first, and so are kept.
   claim if result is some(carried_over) {
-    (was, now) = (@route_in(notes.unit, odometer_unit), carried_over.route())
-    moved = @log.filter_map(it => carried(it, was, now))
-    carried_over.log == without_refused_skips(Ride(now.landmarks.size), moved)
-      and @log.all(it => carried(it, was, now) is not none or it.event is :skipped(_))
+    places = @places_under(notes, odometer_unit)
+    moved = @log.filter_map(it => carried(it, places))
+    ordered = if notes.is_reversed == @notes.is_reversed {
+      moved
+    } else {
+      moved.filter(it => it.event is :skipped(_)) + moved.filter(it => it.event is not :skipped(_))
+    }
+
+    carried_over.log == without_refused_skips(Ride(are.size), ordered)
+      and @log.all(it => carried(it, places) is not none or it.event is :skipped(_))
   }
 
   // No match is lost, or moves to another place.
@@ -262,39 +253,49 @@ pub fn Journey.under(self, notes: Notes, odometer_unit: Unit) -> Journey? {
       any now in carried_over.ride().matches.all {
         now.odometer == was.odometer
           and now.time == was.time
-          and is_same_place(@route(), was.landmark, carried_over.route(), now.landmark)
+          and is_same_place(
+            were[@notes.turn(was.landmark, were.size)],
+            are[notes.turn(now.landmark, are.size)],
+          )
       }
     }
   }
 
   // Notes that differ only in their distances, details or units always keep the whole log.
-  claim if has_same_places(@route_in(notes.unit, odometer_unit), notes.read(odometer_unit).route) {
+  claim if is_in_same_order(were, are) and notes.is_reversed == @notes.is_reversed {
     if is_sound(Ride(@route().landmarks.size), @log) { result is not none and result?.log == @log }
   }
 
   var edited = Journey { notes, odometer_unit }, log = List<Entry>()
-  (before, after) = (@route_in(notes.unit, odometer_unit), edited.route())
-  spec is_unmoved = has_same_places(before, after) and is_sound(Ride(before.landmarks.size), @log)
+  (places, count) = (@places_under(notes, odometer_unit), edited.route().landmarks.size)
+  is_turned = notes.is_reversed != @notes.is_reversed
+  spec is_unmoved =
+    is_in_same_order(were, are) and not is_turned and is_sound(Ride(places.size), @log)
   for i, entry in @log {
     invariant if is_unmoved { log == @log[..i] }
-    invariant log == @log[..i].filter_map(it => carried(it, before, after))
-    invariant @log[..i].all(it => carried(it, before, after) is not none or it.event is :skipped(_))
+    invariant log == @log[..i].filter_map(it => carried(it, places))
+    invariant @log[..i].all(it => carried(it, places) is not none or it.event is :skipped(_))
 
     event = match entry.event {
       :read(reading, :landmark(index, fit)) =>
-        :read(reading, :landmark(try counterpart(index, before, after), fit))
-      :skipped(index) => :skipped(counterpart(index, before, after) else continue)
+        :read(reading, :landmark(try place_of(index, places), fit))
+      :skipped(index) => :skipped(place_of(index, places) else continue)
       else => entry.event
     }
 
     log.push(Entry { ..entry, event })
   }
 
-  edited.rewrite_log(drop_refused_skips(after.landmarks.size, log)) catch _ { return none }
+  // What lay ahead of her is now behind her, where a skip can only have come before her first tap.
+  if is_turned {
+    log = log.filter(it => it.event is :skipped(_)) + log.filter(it => it.event is not :skipped(_))
+  }
+
+  edited.rewrite_log(drop_refused_skips(count, log)) catch _ { return none }
 
   // An old overruling may now have another match in its way.
-  kept = replay(after.landmarks.size, edited.log).0.matches
-  matched = replay(before.landmarks.size, @log).0.matches
+  kept = replay(count, edited.log).0.matches
+  matched = replay(places.size, @log).0.matches
   prove identical(kept, edited.ride().matches) and identical(matched, @ride().matches)
   prove if is_unmoved { identical(kept, matched) }
   for i, it in matched.all {
@@ -302,93 +303,77 @@ pub fn Journey.under(self, notes: Notes, odometer_unit: Unit) -> Journey? {
       any now in kept.all {
         now.odometer == was.odometer
           and now.time == was.time
-          and is_same_place(before, was.landmark, after, now.landmark)
+          and places[was.landmark] == now.landmark
       }
     }
 
     prove if is_unmoved {
-      counterpart(it.landmark, before, after) == it.landmark and kept.find(it.landmark) == it
+      places[it.landmark] == it.landmark and kept.find(it.landmark) == it
     }
 
-    now = try kept.find(try counterpart(it.landmark, before, after))
+    now = try kept.find(try places[it.landmark])
     if now.odometer != it.odometer or now.time != it.time { return none }
   }
 
-  edited.chosen = carry_choices(@chosen, before, matched, after, kept)
-  edited.rests = carry_choices(@rests, before, matched, after, kept)
+  frontier = if is_turned { 0 } else { kept.frontier() }
+  edited.chosen = carry_choices(@chosen, places, matched.frontier(), frontier)
+  edited.rests = carry_choices(@rests, places, matched.frontier(), frontier)
   edited
 }
 
-// As with a skip, a choice goes if its landmark does, or is moved behind a match.
+// As with a skip, a choice goes if its landmark does, or is moved from beyond the old frontier to
+// behind the new one.
 fn carry_choices(
   landmarks: [Size],
-  before: Route,
-  matched: Matches,
-  after: Route,
-  kept: Matches,
+  places: [Size?],
+  old_frontier: Int,
+  frontier: Int,
 ) -> List<Size> {
   landmarks.filter_map(was => {
-    now = try counterpart(was, before, after)
-    if was >= matched.frontier() and now < kept.frontier() { none } else { now }
+    now = try place_of(was, places)
+    if was >= old_frontier and now < frontier { none } else { now }
   })
 }
 
-// Her own landmarks, at the distances that these units give them. Correcting a unit changes every
-// distance, and mustn't look as if the landmarks had moved.
-fn Journey.route_in(self, notes_unit: Unit, odometer_unit: Unit) -> Route {
-  claim result.landmarks.size == @route().landmarks.size
-  claim every i, it in @route().landmarks { result.landmarks[i].name == it.name }
-  claim if Notes { ..@notes, unit: notes_unit }.read(odometer_unit) returns again {
-    if again.route.landmarks.map(it => it.name) == @route().landmarks.map(it => it.name) {
-      result == again.route
+// Where each of her landmarks is in the route of these notes.
+fn Journey.places_under(self, notes: Notes, odometer_unit: Unit) -> List<Size?> {
+  spec were = @lines_in(notes.unit, odometer_unit)
+  spec are = notes.lines(odometer_unit)
+  claim result.size == were.size
+  claim every i, it in result {
+    if it is some(to) {
+      to < are.size
+        and is_same_place(were[@notes.turn(i, were.size)], are[notes.turn(to, are.size)])
     }
   }
 
-  route = @route()
-  if notes_unit == @notes.unit and odometer_unit == @odometer_unit { return route }
-  restated = Notes { ..@notes, unit: notes_unit }.read(odometer_unit).route
-  if names_in(restated) == names_in(route) { restated } else { route }
+  claim if is_in_same_order(were, are) and notes.is_reversed == @notes.is_reversed {
+    every i, it in result { it == i }
+  }
+
+  now = notes.lines(odometer_unit)
+  lines = follow_lines(@lines_in(notes.unit, odometer_unit), now)
+  List.filled_by(
+    lines.size,
+    i => lines[@notes.turn(i, lines.size)].map(it => notes.turn(it, now.size)),
+  )
 }
 
-fn names_in(route: Route) -> List<Text> { route.landmarks.map(it => it.name) }
+// A saved ride may name a landmark that its notes don't have.
+fn place_of(landmark: Size, places: [Size?]) -> Size? { try places.get(landmark) }
 
-// Where a landmark is in the edited route, or none if it's gone or can't be told from another of
-// its name. If none has its name, it may have been renamed where it stands.
-fn counterpart(index: Size, before: Route, after: Route) -> Size? {
-  claim if result is some(to) { is_same_place(before, index, after, to) }
-
-  // No landmark moves when only distances change, and one with a name of its own is never lost.
-  claim if index < before.landmarks.size and has_same_places(before, after) { result == index }
-
-  claim if before.landmarks.get(index) is some(it)
-      and after.landmarks.count(now => now.name == it.name) == 1 {
-    if before.landmarks.count(was => was.name == it.name) == 1 { result is not none }
+// Her own lines, at the distances that these units give them. Correcting a unit changes every
+// distance, and mustn't look as if the landmarks had moved.
+fn Journey.lines_in(self, notes_unit: Unit, odometer_unit: Unit) -> List<Landmark> {
+  spec own = @notes.lines(@odometer_unit)
+  claim result.size == own.size
+  claim every i, it in own { result[i].name == it.name }
+  claim if Notes { ..@notes, unit: notes_unit }.lines(odometer_unit) returns again {
+    if again.map(it => it.name) == own.map(it => it.name) { result == again }
   }
 
-  landmark = try before.landmarks.get(index)
-  if names_in(before) == names_in(after) { return index }
-  if after.landmarks.size == before.landmarks.size {
-    in_place = after.landmarks[index]
-    is_renamed = not before.landmarks.any(it => it.name == in_place.name)
-    if is_renamed and in_place.distance == landmark.distance { return index }
-  }
-
-  (were, are) = (places_named(landmark.name, before), places_named(landmark.name, after))
-  nearest = try are.min_by(i => (after.landmarks[i].distance - landmark.distance).abs())
-  if were.size == 1 and are.size == 1 { return nearest }
-  is_at_its_distance = after.landmarks[nearest].distance == landmark.distance
-  if were.size != are.size {
-    return if is_at_its_distance { nearest } else { none }
-  }
-
-  // The second bridge is still the second, unless the distances suggest that one has been deleted
-  // and another added.
-  in_turn = are[were.count(i => i < index)]
-  distance = after.landmarks[in_turn].distance
-  is_disputed = is_at_its_distance or were.any(i => before.landmarks[i].distance == distance)
-  if distance != landmark.distance and is_disputed { none } else { in_turn }
-}
-
-fn places_named(name: Str, route: Route) -> List<Int> {
-  List.filled_by(route.landmarks.size, i => i).filter(i => route.landmarks[i].name == name)
+  lines = @notes.lines(@odometer_unit)
+  if notes_unit == @notes.unit and odometer_unit == @odometer_unit { return lines }
+  restated = Notes { ..@notes, unit: notes_unit }.lines(odometer_unit)
+  if names_in(restated) == names_in(lines) { restated } else { lines }
 }

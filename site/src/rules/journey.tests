@@ -83,7 +83,7 @@ type Gap = Int where 1 <= it <= 6
 // A landmark, with its distance from the last before and after the notes are edited.
 data Edited { name: Name, gap: Gap, new_gap: Gap, is_after_new_gate: Bool }
 
-// Each line's remark says which landmark it really is, and the page takes no notice of that.
+// Each line's remark says which landmark it really is.
 test "however the distances are edited, a match never moves to another landmark" (
   landmarks: [Edited; 5],
 ) {
@@ -110,7 +110,27 @@ test "however the distances are edited, a match never moves to another landmark"
 test "a match isn't guessed at when its namesakes and their distances both change" {
   expect matched_under("0 Mill\n5 Bridge\n7 Bridge\n9 Bridge\n12 Well\n20 Inn") == [0, 3]
   expect matched_under("0 Gate\n5 Mill\n10 Bridge\n17 Well\n25 Inn") is none
-  expect matched_under("0 Mill\n9 Bridge\n12 Well\n15 Bridge\n20 Inn") is none
+  expect matched_under("0 Mill\n9 Bridge\n12 Well\n15 Bridge\n22 Inn") is none
+}
+
+test "a match stays with its own line when one namesake is deleted and another added" {
+  expect matched_under("0 Mill\n9 Bridge\n12 Well\n15 Bridge\n20 Inn") == [0, 1]
+  expect matched_under("0 Mill\n9 Bridge\n11 Bridge\n12 Well\n20 Inn") == [0, 1]
+}
+
+test "the second bridge is still the second when every distance moves by the gap between them" {
+  expect matched_under("4 Mill\n9 Bridge\n13 Bridge\n16 Well\n24 Inn") == [0, 2]
+}
+
+test "of two lines at one distance, a skip stays with the one that reads the same" {
+  notes = Notes { text: "0 Mill\n9 Spring, left\n9 Spring, right\n9 Spring, right" }
+  kept = [1, 2, 3].map(
+    it => Journey { notes, log: [skipped(Size(it))] }.under(
+      Notes { text: "0 Mill\n9 Spring, right" },
+      :kilometer,
+    )?.log.size
+  )
+  expect kept == [0, 1, 1]
 }
 
 // She skipped the well, and has since been told that it was before the second bridge.

@@ -21,6 +21,26 @@ pub data Uncounted { line: Size, name: Text, supply: Supply }
 pub data ReadNotes { route: Route, problems: List<Problem>, uncounted: List<Uncounted> }
 
 pub fn Notes.read(self, odometer_unit: Unit) -> ReadNotes {
+  var found = @read_as_written(odometer_unit)
+  if @is_reversed { found.route = found.route.reversed() }
+  found
+}
+
+// The landmarks from the top, at their own lines' distances, whichever way she rides them.
+pub fn Notes.lines(self, odometer_unit: Unit) -> List<Landmark> {
+  spec ridden = @read(odometer_unit).route.landmarks
+  claim result.size == ridden.size
+  claim every i, it in ridden { result[@turn(i, ridden.size)].name == it.name }
+
+  @read_as_written(odometer_unit).route.landmarks
+}
+
+// Turns a position in the route into one in `lines`, or the other way about.
+pub fn Notes.turn(self, position: Int, count: Int) -> Size {
+  Size(if @is_reversed { count - 1 - position } else { position })
+}
+
+fn Notes.read_as_written(self, odometer_unit: Unit) -> ReadNotes {
   var title: Text? = none, lines = List<NoteLine>(), problems = List<Problem>()
   var uncounted = List<Uncounted>()
   for index, line in @text.lines() {
@@ -58,7 +78,7 @@ pub fn Notes.read(self, odometer_unit: Unit) -> ReadNotes {
     route.add(Landmark { ..note.landmark, approach })
   }
 
-  ReadNotes { route: if @is_reversed { route.reversed() } else { route }, problems, uncounted }
+  ReadNotes { route, problems, uncounted }
 }
 
 // A road counts as a hill once it rises or falls by this many meters in a thousand.

@@ -67,8 +67,17 @@ pub fn Route.longest_dry_stretch(self) -> Int {
 
 // The same road for someone who rides it from the other end, where each climb is a descent.
 pub fn Route.reversed(self) -> Route {
+  claim result.landmarks.size == @landmarks.size
+  claim every i, it in result.landmarks { it.name == @landmarks[@landmarks.size - 1 - i].name }
+
   var route = Route(@title)
   for i, landmark in reverse @landmarks {
+    invariant route.landmarks.size == @landmarks.size - i
+    invariant every at, it in route.landmarks {
+      same = @landmarks[@landmarks.size - 1 - at]
+      it.name == same.name and it.distance == @end() - same.distance
+    }
+
     approach = opposite(@landmarks.get(i + 1)?.approach else :level)
     route.add(Landmark { ..landmark, distance: @end() - landmark.distance, approach })
   }

@@ -1,6 +1,8 @@
 import test_tabs { BrowserTab, css, open_tab, wait }
 import ../rules/notes { Notes }
-import ../page_helpers { edit_notes, give_reading, hill_notes, matched, open_at_bridge, text, water_reading }
+import ../page_helpers {
+  edit_notes, give_reading, hill_notes, matched, open_at_bridge, text, water_reading,
+}
 
 with test_tabs
 
