@@ -1,5 +1,8 @@
 import test_tabs { BrowserTab, css, wait }
-import ./page_helpers { edit_notes, give_reading, loads, open_notes, text, water_reading }
+import ./page_helpers {
+  edit_notes, give_reading, loads, open_at_spring, open_notes, text, water_reading,
+}
+import ./rules/helpers { crossing_notes }
 
 with test_tabs
 
@@ -26,6 +29,7 @@ fn logged(tab: BrowserTab) -> Text {
 }
 
 test "turning the notes round leaves her at her own spring" {
+  set_time_limit(120s)
   tab = open_notes("0 Village\n10 Spring\n80 Spring\n90 Hut\n100 Town")
   tap_row(tab, 3, "1000")
   turn_round(tab)
@@ -34,6 +38,7 @@ test "turning the notes round leaves her at her own spring" {
 }
 
 test "turning the notes round keeps a skip, though it's now behind her" {
+  set_time_limit(120s)
   tab = open_notes("0 Village\n10 Spring\n80 Cairn\n90 Hut\n100 Town")
   give_reading(tab, "Tap Cairn", "1000")
   tab.click("Skip Hut")
@@ -44,6 +49,7 @@ test "turning the notes round keeps a skip, though it's now behind her" {
 }
 
 test "she's asked before the notes are turned round under two matches" {
+  set_time_limit(120s)
   tab = open_notes("0 Village\n10 Spring\n80 Spring\n100 Town")
   tap_row(tab, 2, "1000")
   tap_row(tab, 2, "1070")
@@ -52,6 +58,7 @@ test "she's asked before the notes are turned round under two matches" {
 }
 
 test "a line that's added to the end of reversed notes doesn't take her match" {
+  set_time_limit(120s)
   notes = "0 Town\n70 Spring\n80 Bridge\n90 Spring"
   tab = open_notes(notes, is_reversed: true)
   tap_row(tab, 1, "1000")
@@ -60,9 +67,74 @@ test "a line that's added to the end of reversed notes doesn't take her match" {
 }
 
 test "deleting the last line of reversed notes keeps her skip" {
+  set_time_limit(120s)
   tab = open_notes("0 Town\n60 Spring\n85 Bridge\n100 Spring", is_reversed: true)
   give_reading(tab, "Tap Bridge", "1000")
   tab.click("Skip Spring")
   edit_notes(tab, "0 Town\n60 Spring\n85 Bridge")
   expect (next_water(tab), logged(tab)) == ("Town at 1085.0", "Skipped Spring | Matched Bridge")
+}
+
+fn warnings(tab: BrowserTab) -> Text { text(tab, ".toast[data-kind=warning]") }
+
+test "mending a typo to a name that another spring has keeps her skip" {
+  set_time_limit(120s)
+  notes = "0 Village\n20 Spring\n45 Sprng, water\n110 Well\n150 Town"
+  tab = open_notes(notes)
+  give_reading(tab, "Tap Village", "1000")
+  wait(80m)
+  give_reading(tab, "Tap Spring", "1020")
+  tab.click("Skip Sprng")
+  edit_notes(tab, notes.replace("Sprng", "Spring"))
+  expect (next_water(tab), loads(tab, ".water"), warnings(tab))
+    == ("Well at 1110.0", "Leave Spring with 4.0 liters", "")
+}
+
+test "mending the name of a bridge that she has tapped keeps her ride, with no question" {
+  set_time_limit(120s)
+  tab = open_notes("0 Village\n10 Brige\n30 Bridge\n50 Well")
+  give_reading(tab, "Tap Brige", "1000")
+  edit_notes(tab, "0 Village\n10 Bridge\n30 Bridge\n50 Well")
+  expect (tab.count(css("dialog")), next_water(tab)) == (0, "Well at 1040.0")
+}
+
+test "a tap stays with its spring when a bridge takes its distance and another line goes" {
+  set_time_limit(120s)
+  tab = open_at_spring()
+  edit_notes(
+    tab,
+    crossing_notes.replace("30 Spring", "30 Bridge\n33 Spring").replace("200 Cairn\n", ""),
+  )
+  expect (next_water(tab), logged(tab)) == ("Well at 1090.9", "Matched Spring | Matched Village")
+}
+
+test "she's told which choice and rest an edit has dropped, until she dismisses it" {
+  set_time_limit(120s)
+  tab = open_at_spring()
+  tab.click("Sleep at Hut")
+  tab.click("Rest a day at Hut")
+  edit_notes(tab, crossing_notes.replace("70 Hut", "72 Stone hut"))
+  wait(10m)
+  expect warnings(tab)
+    == "Your edit dropped the choice to sleep at Hut (70.0 km) and the rest at Hut (70.0 km)."
+  expect loads(tab, ".water") == "Leave Spring with 6.0 liters"
+  tab.click("Dismiss")
+  expect warnings(tab) == ""
+}
+
+test "she's told of a skip whose line is deleted, or moved behind her" {
+  set_time_limit(120s)
+  tab = open_at_spring()
+  tab.click("Landmarks")
+  tab.click("Skip Well")
+  without = crossing_notes.replace("100 Well\n", "")
+  edit_notes(tab, each(without, without.replace("30 Spring", "20 Well\n30 Spring")))
+  expect warnings(tab) == "Your edit dropped the skip of Well (100.0 km)."
+}
+
+test "before a new ride, she's told that her skips, choices and rests go too" {
+  set_time_limit(120s)
+  tab = open_at_spring()
+  edit_notes(tab, "0 Harbor\n8 Lighthouse")
+  expect tab.has_text(css("dialog"), "Every skip, choice of where to sleep and rest goes with it.")
 }
