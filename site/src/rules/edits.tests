@@ -35,6 +35,17 @@ fn as_ridden(lines: [Line], is_reversed: Bool) -> List<Int> {
   if is_reversed { slots.reversed() } else { slots }
 }
 
+// With no `to`, the tap stops the ride from being carried over, and the other marks are dropped.
+fn expect_marks_to_go(from: Size, to: Size?, before: Notes, after: Notes) {
+  at_it = Journey { notes: before, log: [tapped(0, 0, from)] }
+  expect at_it.under(after, :kilometer)?.log == to.map(it => [tapped(0, 0, it)].list())
+
+  marked = Journey { notes: before, log: [skipped(from)], chosen: [from], rests: [from] }
+  kept = marked.under(after, :kilometer) else panic("there's no match to lose")
+  wanted: List<Size> = if to is some(it) { [it] } else { [] }
+  expect (kept.log, kept.chosen, kept.rests) == (wanted.map(it => skipped(it)), wanted, wanted)
+}
+
 test "whichever way the notes run, before and after, each mark stays with its own line" (
   slots: [Slot; 6],
   was_reversed: Bool,
@@ -47,14 +58,7 @@ test "whichever way the notes run, before and after, each mark stays with its ow
     is_moved = slots[slot].is_spring and slots.any(it => it.is_spring and it.fate is :added)
     if slots[slot].fate is :deleted and is_moved { continue }
 
-    to = as_ridden(now, is_reversed).find(slot)
-    at_it = Journey { notes: before, log: [tapped(0, 0, from)] }
-    expect at_it.under(after, :kilometer)?.log == to.map(it => [tapped(0, 0, it)].list())
-
-    marked = Journey { notes: before, log: [skipped(from)], chosen: [from], rests: [from] }
-    kept = marked.under(after, :kilometer) else panic("there's no match to lose")
-    wanted: List<Size> = if to is some(it) { [it] } else { [] }
-    expect (kept.log, kept.chosen, kept.rests) == (wanted.map(it => skipped(it)), wanted, wanted)
+    expect_marks_to_go(from, as_ridden(now, is_reversed).find(slot), before, after)
   }
 }
 
@@ -71,5 +75,47 @@ test "turning the notes round keeps all that she has marked ahead of her" (slots
     expect turned.ride().matches.all.map(it => Int(it.landmark)) == [last - at]
     expect turned.ride().skipped == Set.of(behind.map(it => Int(it)))
     expect (turned.chosen, turned.rests) == (behind, behind)
+  }
+}
+
+type Name = Int where 0 <= it <= 4
+
+// Names only go up, or only down, since exchanging two names is the way to move their landmarks.
+test "however many lines are renamed in place, each keeps its marks" (
+  names: [(Name, Name); 6],
+  is_upward: Bool,
+  is_reversed: Bool,
+) {
+  var before = Notes { text: "0 Village", is_reversed }, after = copy before
+  for i, (one, other) in names {
+    (low, high) = (min(one, other), max(one, other))
+    before.text.add("\n{i + 1} Place {if is_upward { low } else { high }}")
+    after.text.add("\n{i + 1} Place {if is_upward { high } else { low }}")
+  }
+
+  for at in 0..=names.size { expect_marks_to_go(Size(at), Size(at), before, after) }
+}
+
+test "a line that's given any other's name keeps its marks, while others come and go" (
+  drawn: [Slot; 5],
+  is_reversed: Bool,
+) {
+  slots = [Slot { is_spring: false, gap: 1, fate: :stays }].list() + drawn
+  (was, now) = (lines_of(slots, false), lines_of(slots, true))
+  are_springs_changed = slots.any(it => it.is_spring and it.fate is not :stays)
+  for at, line in now {
+    if at == 0 or slots[line.slot].fate is :added { continue }
+    for name in ["Oasis", "Spring", "Place 0", "Place 1", "Place 3", "Place 5"] {
+      // With another Spring added or deleted too, this is also the way to move one.
+      if are_springs_changed and (name == "Spring" or slots[line.slot].is_spring) { continue }
+
+      var renamed = copy now
+      renamed[at].text = "{line.text.cut(' ').0} {name}"
+      for from, slot in as_ridden(was, is_reversed) {
+        if slots[slot].fate is :deleted and slots[slot].is_spring { continue }
+        to = as_ridden(now, is_reversed).find(slot)
+        expect_marks_to_go(from, to, notes_of(was, is_reversed), notes_of(renamed, is_reversed))
+      }
+    }
   }
 }
