@@ -135,14 +135,17 @@ match to the next. A proof says nothing of a call that panics, as on an overflow
   what the odometer read, her place counts as unknown until her next tap. No leg across that reset
   is measured or timed, whatever she enters later, unless she takes that leg back by riding back to
   its start, or to an earlier landmark. (ride.stet, whole_ride.stet)
-- **A ride that's carried over to edited notes keeps every match,** with its reading and its time,
-  at a line that has the same name or the same distance, whichever way the notes run. That no match
-  is lost is checked on every call, and if one is, the ride isn't carried over. Every entry is kept,
+- **A ride that's carried over to edited notes keeps every match,** with its reading and its time.
+  That's checked on every call, and if it fails the ride isn't carried over. Every entry is kept,
   but for the skip of a landmark that isn't found, or is now behind a match that she had already
-  made. A name that's on one line, before and after, is always found, unless it now stands at
-  another line's old distance. If the landmarks keep their names, order and direction, a log with no
-  refused entry is always kept as it is, unless an unchanged line has moved up or down the list.
-  Otherwise, which line is meant is only tested, on generated edits. (edits.stet, journey.stet)
+  made. If the landmarks keep their names, order and direction, a log with no refused entry is
+  always kept as it is, unless an unchanged line has moved up or down the list. (journey.stet)
+- **An edit never moves a tap, skip, choice or rest to a line with both another name and another
+  distance,** whichever way the notes run. A name that's on one line, before and after, is always
+  found, unless it has taken another line's distance or given its own to one. Where a name or a
+  distance is shared, which line is meant is only tested, on generated edits. The report of an edit
+  has exactly the skips, choices and rests that didn't follow their lines. (edits.stet,
+  journey.stet)
 - **More than 8 hours between readings never goes into her pace.** The time since her last reading
   or Ride on counts as riding only if she has moved, with no stop marked, within 8 hours, and at no
   more than 80 km/h (or mph). If she has moved after more than 8 hours, no leg across that gap is
@@ -195,7 +198,7 @@ match to the next. A proof says nothing of a call that panics, as on an overflow
 - **Choosing where to sleep or rest changes no match, distance, scale or pace.** It leaves the
   notes and the log as they were, and those are worked out from them alone. Taking back a choice
   takes back its rest, and no other. The plan itself is never saved. That the settings change none
-  of them, and how choices and rests follow edited notes, are only tested. (journey.stet)
+  of them is only tested. (journey.stet)
 - **What a line rules out is never counted.** If a detail is just `no water`, in any letter case,
   the line isn't read as water, whatever else it says. Otherwise it is, if a detail is just `water`.
   Likewise for `no shelter` and `shelter`. Splitting a line into its details, and making a route of
@@ -213,6 +216,8 @@ Stet's experimental model of how a page runs.
   Otherwise the ride is saved only by an entry, a correction or removal in the Log, a choice of
   where to sleep or rest, Undo, or notes that it was carried over to. That each of those hands the
   rules what she chose is only tested.
+- **Her ride is never carried over to edited notes without a report** of what they drop. That the
+  report is shown, and its words, are only tested.
 
 All else is only tested: reading the notes, when a reading is too far off, the time of day, saving,
 sharing a ride between tabs, and all that the page shows. So is outlook.stet, which passes each
@@ -279,10 +284,15 @@ These must hold too, and are tested on generated lines of notes, but not proved.
   asked before a new one is started. Lines are compared as they're written, whichever way she rides
   them. A tap, skip, choice or rest stays with a line that's unchanged or renamed in place, and
   otherwise follows its landmark's name. Of several with one name, the second is still the second.
-  If one of them is added or deleted, the rest are known by their distances. Where order and
-  distance can't settle it, the landmark counts as deleted, so make such edits one at a time. A
-  deleted landmark's skip, choice and rest go with it, and so do those of one that's moved behind an
-  earlier match.
+  If one of them is added or deleted, the rest are known by their distances. A deleted landmark's
+  skip, choice and rest go with it, and so do those of one that's moved behind an earlier match. A
+  notice names each that went, and stays until she dismisses it. Undo brings them back.
+- **The page sees only the old notes and the new,** so make edits that could be read in two ways one
+  at a time. Deleting a line and adding one of its name is a move, and adding one at its distance is
+  a renaming. Exchanging two names moves their landmarks. If a new name takes a line's distance, and
+  the old name turns up before the next unchanged line, the landmark has moved along to make room.
+  If no line stays put, names come before distances. Where order and distance can't settle it, the
+  landmark counts as deleted.
 - **Turning the notes round** keeps every skip, choice and rest, though they're now behind her. The
   Log then lists the skips before her first tap.
 - **A riding day ends at 3 a.m.,** so at midnight she's still past a stopping time of 6 p.m.

@@ -59,6 +59,12 @@ claim before state.adopt(adopted) {
     or any Journey.under(_, _, _) returned carried_over { carried_over == adopted }
 }
 
+// Nor is her ride carried over to edited notes without a report of what they drop.
+claim before state.adopt(adopted) {
+  dialog.confirm returned true
+    or any editing.report_dropped(_, edited) returned _ { edited == adopted }
+}
+
 // There's no other way to change the ride, or to save anything but her plan and her draft.
 claim never uses state.keep except [
   state.record,

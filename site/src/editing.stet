@@ -1,8 +1,10 @@
 // The notes while they're being edited.
 import json { Json }
+import locale
 import storage
 import widgets/dialog
-import ./rules/journey { Journey }
+import widgets/toasts
+import ./rules/journey { Dropped, Journey }
 import ./rules/notes { Notes }
 import ./rules/units { Unit }
 import ./state
@@ -61,16 +63,37 @@ pub action save(draft: Draft) {
 
   fresh = Journey { notes: draft.notes, odometer_unit: draft.odometer_unit }
   state.read_again()
-  carried_over = (state.own_journey else fresh).under(draft.notes, draft.odometer_unit)
+  own = state.own_journey else fresh
+  carried_over = own.under(draft.notes, draft.odometer_unit)
   if carried_over is none and not await confirm_new_ride() { return }
+  if carried_over is some(edited) { report_dropped(own, edited) }
   state.adopt(carried_over else fresh)
   close()
+}
+
+// It may change her water, so it stays until she has dismissed it.
+pub fn report_dropped(own: Journey, edited: Journey) {
+  landmarks = own.route().landmarks
+  dropped = own.dropped_in(edited).map(
+    ((
+      what,
+      at,
+    )) => "{words_for(what)} {landmarks[at].name} ({own.odometer_unit.show(landmarks[at].distance)})"
+  )
+  if dropped.is_empty() { return }
+  toasts.show("Your edit dropped {locale.list(dropped)}.", kind: :warning, duration: 0s)
+}
+
+table words_for(dropped: Dropped) -> Str {
+  :skip   => "the skip of"
+  :choice => "the choice to sleep at"
+  :rest   => "the rest at"
 }
 
 fn confirm_new_ride() -> Bool {
   await dialog.confirm(
     "Start a new ride?",
-    detail: "These notes lose or reorder a landmark that you’ve matched, or confuse it with another of that name, so your log can’t be kept.",
+    detail: "These notes lose or reorder a landmark that you’ve matched, or confuse it with another of that name, so your log can’t be kept. Every skip, choice of where to sleep and rest goes with it.",
     accept: "Start a new ride",
     decline: "Keep editing",
     is_destructive: true,

@@ -75,7 +75,7 @@ test "deleting the last line of reversed notes keeps her skip" {
   expect (next_water(tab), logged(tab)) == ("Town at 1085.0", "Skipped Spring | Matched Bridge")
 }
 
-fn warnings(tab: BrowserTab) -> Text { text(tab, ".toast[data-kind=warning]") }
+fn warnings(tab: BrowserTab) -> Text { text(tab, ".toast[data-kind=warning]").replace(" ×", "") }
 
 test "mending a typo to a name that another spring has keeps her skip" {
   set_time_limit(120s)

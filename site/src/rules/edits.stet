@@ -23,9 +23,14 @@ pub spec fn is_in_same_order(was: [Landmark], now: [Landmark]) -> Bool {
       })
 }
 
+// It has a name of its own, and has neither taken another line's distance nor given its own to one.
 spec fn is_unmistakable(i: Int, was: [Landmark], now: [Landmark]) -> Bool {
-  has_own_name(was[i], was, now) and every other, it in was {
-    other == i or not now.any(line => line.name == was[i].name and line.distance == it.distance)
+  has_own_name(was[i], was, now) and every line in now {
+    if line.name == was[i].name {
+      every other, it in was { other == i or it.distance != line.distance }
+    } else {
+      line.distance != was[i].distance
+    }
   }
 }
 
@@ -40,28 +45,29 @@ pub fn follow_lines(was: [Landmark], now: [Landmark]) -> List<Size?> {
     every i, it in result { it == i }
   }
 
-  // A landmark with a name of its own is never lost, unless that name now stands in another's
-  // place.
+  // A landmark that can't be mistaken for another is never lost.
   claim every i, it in result { it is not none or not is_unmistakable(i, was, now) }
 
   if keeps_order(was, now) { return List.filled_by(was.size, i => Size(i)) }
-  is_steady = not was.any(it => has_moved(it, was, now))
+  if is_written_backward(was, now) { return List.filled_by(was.size, i => Size(was.size - 1 - i)) }
+  has_same_distances = was.map(it => it.distance) == now.map(it => it.distance)
+  is_steady = has_same_distances or not was.any(it => has_moved(it, was, now))
   var pairs = Pairs { was, now, to: List.filled(was.size, none), from: List.filled(now.size, none) }
   for i in 0..was.size { pairs.pair_unchanged(Size(i), is_steady) }
   for i in 0..was.size { pairs.pair_unmoved(Size(i)) }
+
+  // If no line has stayed put, these may be other notes, whose distances only happen to agree.
+  is_anchored = pairs.to.any(it => it is not none)
+  names_first = pairs.completed(is_anchored)
+  if not is_anchored { return names_first }
+
+  // A name at another line's distance may be a renaming, or a landmark that has moved there. It's a
+  // renaming unless several may have moved, and then only what's so either way is believed.
+  is_renaming = has_same_distances or pairs.count_astray() <= 1
   for i in 0..was.size { pairs.pair_renamed(Size(i)) }
-  for i in 0..was.size {
-    invariant every done in 0..i {
-      pairs.to[done] is not none or not is_unmistakable(done, was, now)
-    }
-
-    pairs.pair_namesake(Size(i))
-  }
-
-  // A line that was there twice, and now is there once, stands for both.
+  distances_first = pairs.completed(is_anchored)
   List.filled_by(was.size, i => {
-    if pairs.to[i] is some(to) { return to }
-    pairs.to[try was.find_where(it => is_same_line(it, was[i]))]
+    if is_renaming or distances_first[i] == names_first[i] { distances_first[i] } else { none }
   })
 }
 
@@ -96,6 +102,11 @@ fn keeps_order(was: [Landmark], now: [Landmark]) -> Bool {
     or not moved.any(i => now.any(it => is_same_line(was[i], it)))
 }
 
+// The same list from its other end, as a download of reversed notes is. It takes two names to tell.
+fn is_written_backward(was: [Landmark], now: [Landmark]) -> Bool {
+  names_in(was).reversed() == names_in(now) and was.count(it => has_own_name(it, was, now)) >= 2
+}
+
 // The lines that have been paired so far. One that hasn't is free.
 type Pairs { was: [Landmark], now: [Landmark], to: List<Size?>, from: List<Size?> }
   claim @to.size == @was.size and @from.size == @now.size
@@ -115,7 +126,11 @@ fn Pairs.pair(edit self, i: Size, j: Size) {
   if @to[i] is none and @from[j] is none { (@to[i], @from[j]) = (j, i) }
 }
 
-// The positions of the free lines in the edited notes that pass a test.
+// These give the positions of the free lines that pass a test.
+fn Pairs.free_before(self, passes: pure fn(Landmark) -> Bool) -> List<Size> {
+  positions(@was.size, i => @to[i] is none and passes(@was[i]))
+}
+
 fn Pairs.free_now(self, passes: pure fn(Landmark) -> Bool) -> List<Size> {
   positions(@now.size, j => @from[j] is none and passes(@now[j]))
 }
@@ -138,9 +153,76 @@ fn Pairs.pair_unmoved(edit self, i: Size) {
   if (@in_turn(i) else j) == j { @pair(i, j) }
 }
 
-fn Pairs.pair_renamed(edit self, i: Size) {
-  if @to[i] is not none or @was.size != @now.size { return }
-  if @now[i].distance == @was[i].distance and count_named(@now[i].name, @was) == 0 { @pair(i, i) }
+// The free lines whose names turn up somewhere else.
+fn Pairs.count_astray(self) -> Int {
+  @free_before(line => not @free_now(it => it.name == line.name).is_empty()).size
+}
+
+// Where each old line goes, once the free ones have followed their names, or else been renamed.
+fn Pairs.completed(self, is_anchored: Bool) -> List<Size?> {
+  claim result.size == @was.size
+  claim every i, it in result {
+    match it {
+      some(to) => to < @now.size and is_same_place(@was[i], @now[to])
+      none => not is_unmistakable(i, @was, @now)
+    }
+  }
+
+  var pairs = copy self
+  for i in 0..@was.size {
+    invariant every done in 0..i {
+      pairs.to[done] is not none or not is_unmistakable(done, @was, @now)
+    }
+
+    pairs.pair_namesake(Size(i))
+  }
+
+  for i in 0..@was.size {
+    invariant every at, it in pairs.to { it is not none or not is_unmistakable(at, @was, @now) }
+
+    if pairs.stand_in(Size(i)) is some(j)
+        and pairs.has_lost_name(Size(i))
+        and (is_anchored or (j == i and @was.size == @now.size)) {
+      pairs.pair(Size(i), j)
+    }
+  }
+
+  // A line that was there twice, and now is there once, stands for both.
+  List.filled_by(@was.size, i => {
+    if pairs.to[i] is some(to) { return to }
+    pairs.to[try @was.find_where(it => is_same_line(it, @was[i]))]
+  })
+}
+
+// A line that's renamed may take another's name, which shows that the other was renamed too.
+fn Pairs.pair_renamed(edit self, first: Size) {
+  var i = first
+  while @stand_in(i) is some(j) and (@has_lost_name(i) or @has_given_name_away(i, j)) {
+    @pair(i, j)
+    i = @free_before(it => it.name == @now[j].name).first() else return
+  }
+}
+
+// The free line that's at a free one's distance, unless lines have come or gone there.
+fn Pairs.stand_in(self, i: Size) -> Size? {
+  if @to[i] is not none { return none }
+  distance = @was[i].distance
+  (were, are) =
+    (@free_before(it => it.distance == distance), @free_now(it => it.distance == distance))
+  if were.size == are.size { are[try were.find(i)] } else { none }
+}
+
+fn Pairs.has_lost_name(self, i: Size) -> Bool {
+  name = @was[i].name
+  @free_before(it => it.name == name).size > @free_now(it => it.name == name).size
+}
+
+// The line at `j` has a new name, and the old one only turns up beyond a line that has stayed put.
+// Any nearer, and it's the landmark itself, moved along to make room.
+fn Pairs.has_given_name_away(self, i: Size, j: Size) -> Bool {
+  count_named(@now[j].name, @was) == 0
+    and @free_now(it => it.name == @was[i].name)
+      .all(other => @from[min(j, other)..max(j, other)].any(it => it is not none))
 }
 
 // The second bridge is still the second, unless the distances suggest that one has been deleted and

@@ -103,6 +103,8 @@ test "a line that's given any other's name keeps its marks, while others come an
   slots = [Slot { is_spring: false, gap: 1, fate: :stays }].list() + drawn
   (was, now) = (lines_of(slots, false), lines_of(slots, true))
   are_springs_changed = slots.any(it => it.is_spring and it.fate is not :stays)
+  is_spring_astray =
+    [Fate.added, Fate.deleted].all(fate => slots.any(it => it.is_spring and it.fate == fate))
   for at, line in now {
     if at == 0 or slots[line.slot].fate is :added { continue }
     for name in ["Oasis", "Spring", "Place 0", "Place 1", "Place 3", "Place 5"] {
@@ -114,8 +116,52 @@ test "a line that's given any other's name keeps its marks, while others come an
       for from, slot in as_ridden(was, is_reversed) {
         if slots[slot].fate is :deleted and slots[slot].is_spring { continue }
         to = as_ridden(now, is_reversed).find(slot)
-        expect_marks_to_go(from, to, notes_of(was, is_reversed), notes_of(renamed, is_reversed))
+        (before, after) = (notes_of(was, is_reversed), notes_of(renamed, is_reversed))
+
+        // If a Spring seems to have moved, so may the deleted line whose name this one takes. A
+        // mark may then be dropped, but still never goes to another line.
+        is_unclear = is_spring_astray
+          and was.any(it => it.text.ends_with(name) and slots[it.slot].fate is :deleted)
+        at_it = Journey { notes: before, log: [tapped(0, 0, from)] }
+        is_dropped = is_unclear and at_it.under(after, :kilometer) is none
+        expect_marks_to_go(from, if is_dropped { none } else { to }, before, after)
       }
     }
   }
+}
+
+// Where each line of the old notes goes, or -1.
+fn followed(was: Str, now: Str) -> List<Int> {
+  lines = follow_lines(Notes { text: was }.lines(:kilometer), Notes { text: now }.lines(:kilometer))
+  lines.map(it => it.map(to => Int(to)) else -1)
+}
+
+test "names come before distances when the notes are counted from another start" {
+  expect followed("0 Mill\n10 Ford\n20 Well", "0 Ford\n10 Well") == [-1, 0, 1]
+  expect followed("0 Mill\n10 Ford\n20 Well", "0 Gate\n10 Mill\n20 Ford\n30 Well") == [1, 2, 3]
+}
+
+test "other notes that also start at 0 aren't taken for a renaming" {
+  expect followed("0 Mill\n10 Ford\n20 Well", "0 Harbor\n8 Lighthouse") == [-1, -1, -1]
+}
+
+test "nothing is guessed when a line goes and several move up into its place" {
+  expect followed("0 Mill\n10 Ford\n25 Well\n45 Inn", "0 Mill\n10 Well\n30 Inn") == [0, -1, -1, 2]
+}
+
+test "an old name is followed if it's close by, and is otherwise a new line's" {
+  was = "0 Mill\n30 Spring\n70 Hut"
+  expect followed(was, "0 Mill\n30 Bridge\n33 Spring\n70 Hut") == [0, 2, 3]
+  expect followed(was, "0 Mill\n30 Dry hole\n70 Hut\n90 Spring") == [0, 1, 2]
+}
+
+test "a renaming isn't guessed at when another line at that distance goes" {
+  expect followed("0 Mill\n30 Hut\n30 Well", "0 Mill\n30 Deep well") == [0, -1, -1]
+  expect followed("0 Mill\n30 Hut\n30 Well", "0 Mill\n30 Hut\n30 Deep well") == [0, 1, 2]
+}
+
+test "a tap keeps its spring when reversed notes are replaced by their own download" {
+  before = Notes { text: "0 Town\n20 Spring\n90 Spring\n100 Village", is_reversed: true }
+  after = Notes { text: "0 Village\n10 Spring\n80 Spring\n100 Town" }
+  for at in 0..4 { expect_marks_to_go(Size(at), Size(at), before, after) }
 }

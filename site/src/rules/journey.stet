@@ -26,6 +26,9 @@ pub Journey is Json
 // The change would leave a later entry making no sense, for this reason.
 pub data Conflict { entry: Entry, refusal: Refusal }
 
+// A skip, a choice of where to sleep or a rest, which an edit of the notes has dropped.
+pub type Dropped = skip | choice | rest
+
 pub fn Journey.route(self) -> Route { @notes.read(@odometer_unit).route }
 
 pub fn Journey.ride(self) -> Ride {
@@ -261,6 +264,13 @@ pub fn Journey.under(self, notes: Notes, odometer_unit: Unit) -> Journey? {
     }
   }
 
+  // A choice or a rest only ever follows its own landmark.
+  claim if result is some(carried_over) {
+    places = @places_under(notes, odometer_unit)
+    carried_over.chosen.all(now => @chosen.any(was => place_of(was, places) == now))
+      and carried_over.rests.all(now => @rests.any(was => place_of(was, places) == now))
+  }
+
   // Notes that differ only in their distances, details or units always keep the whole log.
   claim if is_in_same_order(were, are) and notes.is_reversed == @notes.is_reversed {
     if is_sound(Ride(@route().landmarks.size), @log) { result is not none and result?.log == @log }
@@ -319,6 +329,39 @@ pub fn Journey.under(self, notes: Notes, odometer_unit: Unit) -> Journey? {
   edited.chosen = carry_choices(@chosen, places, matched.frontier(), frontier)
   edited.rests = carry_choices(@rests, places, matched.frontier(), frontier)
   edited
+}
+
+// All that didn't follow her landmarks into the journey that `under` gave, by their old positions.
+pub fn Journey.dropped_in(self, edited: Journey) -> List<(Dropped, Size)> {
+  spec new_places = @places_under(edited.notes, edited.odometer_unit)
+  claim every was, place in new_places {
+    result.has((:skip, Size(was)))
+        == (@ride().skipped.has(was)
+          and not (place is some(now) and edited.ride().skipped.has(now)))
+      and result.has((:choice, Size(was)))
+        == (@chosen.has(Size(was)) and not (place is some(now) and edited.chosen.has(now)))
+      and result.has((:rest, Size(was)))
+        == (@rests.has(Size(was)) and not (place is some(now) and edited.rests.has(now)))
+  }
+
+  (skipped, still_skipped) = (@ride().skipped, edited.ride().skipped)
+  var dropped = List<(Dropped, Size)>()
+  for i, place in @places_under(edited.notes, edited.odometer_unit) {
+    was = Size(i)
+    if skipped.has(was) and not (place is some(now) and still_skipped.has(now)) {
+      dropped.push((:skip, was))
+    }
+
+    if @chosen.has(was) and not (place is some(now) and edited.chosen.has(now)) {
+      dropped.push((:choice, was))
+    }
+
+    if @rests.has(was) and not (place is some(now) and edited.rests.has(now)) {
+      dropped.push((:rest, was))
+    }
+  }
+
+  dropped
 }
 
 // As with a skip, a choice goes if its landmark does, or is moved from beyond the old frontier to
