@@ -195,10 +195,10 @@ match to the next. A proof says nothing of a call that panics, as on an overflow
   gets that far. The liters to ride there today cover all of that riding, and it's over by her
   stopping time even if slow. The place that's named, the number of nights, the time of arrival,
   and that riding on is offered whenever it should be are only tested. (loads.stet)
-- **Choosing where to sleep or rest changes no match, distance, scale or pace.** It leaves the
-  notes and the log as they were, and those are worked out from them alone. Taking back a choice
-  takes back its rest, and no other. The plan itself is never saved. That the settings change none
-  of them is only tested. (journey.stet)
+- **Choosing where to sleep or rest changes no match, distance, scale or pace.** It leaves the notes
+  and the log as they were, and those are worked out from them alone. Taking back a choice takes
+  back its rest, and no other. The plan itself is never saved. That the settings change none of them
+  is only tested. (journey.stet)
 - **What a line rules out is never counted.** If a detail is just `no water`, in any letter case,
   the line isn't read as water, whatever else it says. Otherwise it is, if a detail is just `water`.
   Likewise for `no shelter` and `shelter`. Splitting a line into its details, and making a route of
@@ -241,13 +241,13 @@ These must hold too, and are tested on generated lines of notes, but not proved.
   Until 5 km (or miles) of the notes are measured, the rest of that is taken to agree. A leg is
   left out if its length is uncertain, or it's nowhere near the notes: under half or over double,
   with 1 km (or mile) to spare.
-- **A misplaced landmark** lengthens one leg and shortens the next. So a leg that's only nowhere near
-  the notes still counts, in the scale and the download, if it adjoins one that's measured in its
-  own right, and the two together are nearer the notes, in percent, than that one alone. It teaches
-  no pace. A leg that's 0 in the notes has no percent, and lets no other in. **The limit is that it
-  takes both legs.** The misplaced landmark throws her scale out until she taps the next, and stays
-  in it if it was her first tap, or the length of the leg on its other side is uncertain. Nor can
-  the page tell it from a wrong tap that happens to offset a true difference in her scale.
+- **A misplaced landmark** lengthens one leg and shortens the next. So a leg that's only nowhere
+  near the notes still counts, in the scale and the download, if it adjoins one that's measured in
+  its own right, and the two together are nearer the notes, in percent, than that one alone. It
+  teaches no pace. A leg that's 0 in the notes has no percent, and lets no other in. **The limit is
+  that it takes both legs.** The misplaced landmark throws her scale out until she taps the next,
+  and stays in it if it was her first tap, or the length of the leg on its other side is uncertain.
+  Nor can the page tell it from a wrong tap that happens to offset a true difference in her scale.
 - **A hill** is a stretch of 1.5% or more. The usual speeds are 8 km/h up, 15 level and 24 down, and
   a guess is slower if she has been. A leg with a detour in it isn't timed. Nor is one in which she
   seems to have gone at over 80 km/h (or mph), as when she presses Ride on just before her next tap.

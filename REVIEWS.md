@@ -1,5 +1,9 @@
 # Reviews
 
+Bugs 1 to 6 below have since been fixed, and bug 7 is still open. Three of the questions are
+settled in README.md: what she needs between waters, a dry rest day's daylight, and being told when
+an edit drops a choice.
+
 ## 2027-01-09, of commit 9dbe444
 
 I read all the rules, state and views, and tried the page through page tests and as built, in
