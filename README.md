@@ -222,10 +222,10 @@ Stet's experimental model of how a page runs.
 All else is only tested: reading the notes, when a reading is too far off, the time of day, saving,
 sharing a ride between tabs, and all that the page shows. So is outlook.stet, which passes each
 rule's answer to the next. One test compares the forecast with a pretend rider who knows where she
-really is, through generated stops, detours and resets. Another compares the days and the liters with
-a slow, plain planner, on generated routes. test/offline.mjs visits the built page once in Chromium,
-and opens it again while the server never answers. Then it stops the server, takes notes and keeps a
-ride. Adding the page to a home screen hasn't been tried.
+really is, through generated stops, detours and resets. Another compares the days and the liters
+with a slow, plain planner, on generated routes. test/offline.mjs visits the built page once in
+Chromium, and opens it again while the server never answers. Then it stops the server, takes notes
+and keeps a ride. Adding the page to a home screen hasn't been tried.
 
 These must hold too, and are tested on generated lines of notes, but not proved.
 
