@@ -48,6 +48,17 @@ can be wrong without pointing anything out. `Spring, never drink` counts as wate
 - **Undo** takes back a slip, and the **Log** corrects an older one. The menu edits the notes
   mid-ride, and downloads the notes with your distances for the next rider.
 
+## Limits
+
+- An editor that's left open in one tab overwrites notes that another has saved since.
+- A very short first leg can set her pace, and three tiny legs narrow the margins.
+- A load is for the plan's night, which may not be at the shelter card's hut. Of two waters at one
+  distance, the second has the load.
+- Any reading that shows progress ends a rest, even a few steps.
+- A double tap on Skip skips two landmarks.
+- `Spring, without water` counts as water, and a detail such as `200 m` is always a height.
+- Renaming or moving every line of notes with thousands of landmarks takes seconds.
+
 ## The days ahead
 
 The **Days** tab plans the rest of a started ride, for 30 days at most. There she sets her start
