@@ -1,5 +1,5 @@
 import test_tabs { css, open_tab }
-import ./page_helpers { water_reading }
+import ./page_helpers { set_to, water_reading }
 
 with test_tabs
 
@@ -15,8 +15,7 @@ test "the page opens on the sample ride, with both answers" {
 
 test "an earlier stopping time gives a nearer shelter" {
   tab = open_tab("/")
-  tab.type("Stopping time", "16:00")
-  tab.press("enter")
+  set_to(tab, "Stopping time", "16:00")
   expect tab.texts(css(".shelter .place")) == ["Kyzyl-Suu village"]
 }
 

@@ -1,6 +1,7 @@
 import test_tabs { BrowserTab, css, wait }
 import ./page_helpers {
-  edit_notes, give_reading, loads, open_at_spring, open_notes, text, water_reading,
+  begin_edit, edit_notes, give_reading, loads, open_at_spring, open_notes, rest_at, save_reading,
+  text, water_reading,
 }
 import ./rules/helpers { crossing_notes }
 
@@ -9,14 +10,11 @@ with test_tabs
 // Rows count from 1, in the order that she rides them. This tells landmarks of one name apart.
 fn tap_row(tab: BrowserTab, row: Int, reading: Str) {
   tab.click(css(".route li:nth-child({row}) .landmark"))
-  tab.type(css("#reading"), reading)
-  tab.click("Save")
+  save_reading(tab, reading)
 }
 
 fn turn_round(tab: BrowserTab) {
-  wait(3s)  // The toasts would cover the editor's buttons.
-  tab.click("More")
-  tab.click("Edit or replace the notes")
+  begin_edit(tab)
   tab.click("They were written coming the other way")
   tab.click("Use these notes")
 }
@@ -111,8 +109,7 @@ test "a tap stays with its spring when a bridge takes its distance and another l
 test "she's told which choice and rest an edit has dropped, until she dismisses it" {
   set_time_limit(120s)
   tab = open_at_spring()
-  tab.click("Sleep at Hut")
-  tab.click("Rest a day at Hut")
+  rest_at(tab, "Hut")
   edit_notes(tab, crossing_notes.replace("70 Hut", "72 Stone hut"))
   wait(10m)
   expect warnings(tab)

@@ -1,3 +1,4 @@
+// What the page tests share: rides to begin from, steps to take, and figures to read back.
 import json
 import test_tabs { BrowserTab, css, open_blank_tab, wait }
 import ./rules/helpers { crossing_notes }
@@ -50,39 +51,6 @@ pub fn open_on_the_level() -> BrowserTab {
   tab
 }
 
-// Presses a button, and answers its request for the odometer.
-pub fn give_reading(tab: BrowserTab, button: Str, reading: Str) {
-  tab.click(button)
-  tab.type(css("#reading"), reading)
-  tab.click("Save")
-}
-
-// Answers the question about a doubtful reading.
-pub fn answer(tab: BrowserTab, label: Str) { tab.click(css("dialog strong", text: label)) }
-
-pub fn edit_notes(tab: BrowserTab, notes: Str) {
-  wait(3s)  // The toasts would cover the editor's buttons.
-  tab.click("More")
-  tab.click("Edit or replace the notes")
-  tab.type("Notes", notes)
-  tab.click("Use these notes")
-}
-
-// The text of whatever a selector finds.
-pub fn text(tab: BrowserTab, selector: Str) -> Text { tab.texts(css(selector)).join(" | ") }
-
-// What the drums of the water card show.
-pub fn water_reading(tab: BrowserTab) -> Text { text(tab, ".water .odometer").replace(" ", "") }
-
-// The readings of the matched landmarks that the list is showing.
-pub fn matched(tab: BrowserTab) -> Text { text(tab, "[data-standing=matched] .when b") }
-
-// Changes a setting, whose field has to be showing.
-pub fn set_to(tab: BrowserTab, label: Str, typed: Str) {
-  tab.type(label, typed)
-  tab.press("enter")
-}
-
 // She taps Village at nine, and has the Days tab open.
 pub fn open_crossing() -> BrowserTab {
   tab = open_notes(crossing_notes)
@@ -98,6 +66,84 @@ pub fn open_at_spring() -> BrowserTab {
   give_reading(tab, "I’m at Spring", "1030")
   tab
 }
+
+// Answers the sheet that's asking for the odometer.
+pub fn save_reading(tab: BrowserTab, reading: Str) {
+  tab.type(css("#reading"), reading)
+  tab.click("Save")
+}
+
+// Presses a button, and answers its request for the odometer.
+pub fn give_reading(tab: BrowserTab, button: Str, reading: Str) {
+  tab.click(button)
+  save_reading(tab, reading)
+}
+
+// Answers the question about a doubtful reading.
+pub fn answer(tab: BrowserTab, label: Str) { tab.click(css("dialog strong", text: label)) }
+
+pub fn mark_detour(tab: BrowserTab, reading: Str) {
+  tab.click("Wrong turn")
+  give_reading(tab, "A detour. I left the route at this reading.", reading)
+}
+
+pub fn rejoin_elsewhere(tab: BrowserTab, reading: Str) {
+  tab.click("Back on the route")
+  give_reading(tab, "Somewhere else", reading)
+}
+
+pub fn rest_at(tab: BrowserTab, name: Str) {
+  tab.click("Sleep at {name}")
+  tab.click("Rest a day at {name}")
+}
+
+// Changes a setting, whose field has to be showing.
+pub fn set_to(tab: BrowserTab, label: Str, typed: Str) {
+  tab.type(label, typed)
+  tab.press("enter")
+}
+
+pub fn choose_from_menu(tab: BrowserTab, item: Str) {
+  tab.click("More")
+  tab.click(item)
+}
+
+// Says that the odometer was reset, to 0 unless `to` is given. She's then asked what it had read.
+pub fn begin_reset(tab: BrowserTab, to: Str? = none) {
+  choose_from_menu(tab, "My odometer was reset")
+  if to is some(reading) { tab.type(css("#reading"), reading) }
+  tab.click("Next")
+}
+
+pub fn clear_ride(tab: BrowserTab) {
+  choose_from_menu(tab, "Start the ride again")
+  tab.click("Clear the ride")
+}
+
+pub fn download_notes(tab: BrowserTab) -> Text {
+  choose_from_menu(tab, "Download the notes with my distances")
+  tab.downloads()[0].text()
+}
+
+pub fn begin_edit(tab: BrowserTab) {
+  wait(3s)  // The toasts would cover the editor's buttons.
+  choose_from_menu(tab, "Edit or replace the notes")
+}
+
+pub fn edit_notes(tab: BrowserTab, notes: Str) {
+  begin_edit(tab)
+  tab.type("Notes", notes)
+  tab.click("Use these notes")
+}
+
+// The text of whatever a selector finds.
+pub fn text(tab: BrowserTab, selector: Str) -> Text { tab.texts(css(selector)).join(" | ") }
+
+// What the drums of the water card show.
+pub fn water_reading(tab: BrowserTab) -> Text { text(tab, ".water .odometer").replace(" ", "") }
+
+// The readings of the matched landmarks that the list is showing.
+pub fn matched(tab: BrowserTab) -> Text { text(tab, "[data-standing=matched] .when b") }
 
 // All that each day's card says of where and when it ends.
 pub fn days(tab: BrowserTab) -> List<Text> {

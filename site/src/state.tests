@@ -1,5 +1,5 @@
 import test_tabs { open_tab, wait }
-import ./page_helpers { open_at_bridge, open_notes, text }
+import ./page_helpers { download_notes, open_at_bridge, open_notes, text }
 
 with test_tabs
 
@@ -29,7 +29,5 @@ test "with an odometer in miles, so are the guessed speeds and the download" {
     stored.replace(`"odometer_unit":"kilometer"`, `"odometer_unit":"mile"`),
   )
   expect text(tab, ".learned b") == "0.0% | 5.0 | 9.3 | 14.9"
-  tab.click("More")
-  tab.click("Download the notes with my distances")
-  expect tab.downloads()[0].text().lines()[2] == "6.2 mi Bridge, 1400 m, up, bridge"
+  expect download_notes(tab).lines()[2] == "6.2 mi Bridge, 1400 m, up, bridge"
 }

@@ -1,5 +1,7 @@
 import test_tabs { BrowserTab, css, wait }
-import ../page_helpers { answer, give_reading, open_on_the_level, text, water_reading }
+import ../page_helpers {
+  answer, begin_reset, give_reading, open_on_the_level, save_reading, text, water_reading,
+}
 
 with test_tabs
 
@@ -7,15 +9,8 @@ with test_tabs
 fn open_at_reset() -> BrowserTab {
   tab = open_on_the_level()
   wait(12m)
-  tab.click("More")
-  tab.click("My odometer was reset")
-  tab.click("Next")
+  begin_reset(tab)
   tab
-}
-
-fn say_it_read(tab: BrowserTab, reading: Str) {
-  tab.type(css("#reading"), reading)
-  tab.click("Save")
 }
 
 // Returns her scale, her level pace, and the leg's row.
@@ -37,11 +32,11 @@ test "the reading before a reset counts, unless it's lower than her last" {
   set_time_limit(120s)
   tab = open_at_reset()
   saved = tab.stored(:unsent, "handlebar")
-  say_it_read(tab, "109")
+  save_reading(tab, "109")
   expect text(tab, "dialog [role=alert]")
     == "That’s less than your last reading, 110.0. If that one was wrong, correct it in the log."
   expect tab.stored(:unsent, "handlebar") == saved
-  say_it_read(tab, "113")
+  save_reading(tab, "113")
   expect (water_reading(tab), text(tab, ".water .figure small")) == ("27.0", "± 3.2 km")
   expect ride_to_cairn(tab) == "0.0% | 15.0 km/h | over 20.0 km | Cairn | 10.0 | 10.0 | 15.0"
   tab.click("Log")
@@ -50,7 +45,7 @@ test "the reading before a reset counts, unless it's lower than her last" {
 
 test "one Undo takes back both the reset and the reading before it" {
   tab = open_at_reset()
-  say_it_read(tab, "113")
+  save_reading(tab, "113")
   tab.click("Undo")
   expect (text(tab, ".dock p"), water_reading(tab)) == ("Last reading 110.0, 12 min ago", "140.0")
 }
@@ -78,7 +73,7 @@ test "a leap before a reset is questioned, and Cancel records neither" {
   set_time_limit(120s)
   tab = open_at_reset()
   saved = tab.stored(:unsent, "handlebar")
-  say_it_read(tab, "141")
+  save_reading(tab, "141")
   expect text(tab, "dialog [role=alert]") == "141.0 is 31.0 km on from your last reading."
   if each(true, false) {
     answer(tab, "It’s right")
@@ -94,7 +89,7 @@ test "a leap before a reset is questioned, and Cancel records neither" {
 test "the reading before a reset can be corrected in the Log" {
   set_time_limit(120s)
   tab = open_at_reset()
-  say_it_read(tab, "113")
+  save_reading(tab, "113")
   tab.reload()
   tab.click("Log")
   give_reading(tab, "Correct “Read the odometer before a reset” at 9:52 AM", "114")
@@ -130,7 +125,7 @@ test "a reset that was saved with no reading before it takes the place of her la
 test "removing the reading before a reset doesn't put the lost distance into her scale" {
   set_time_limit(120s)
   tab = open_at_reset()
-  say_it_read(tab, "113")
+  save_reading(tab, "113")
   tab.click("Log")
   tab.click("Correct “Read the odometer before a reset” at 9:52 AM")
   tab.click("Remove this entry")

@@ -1,6 +1,7 @@
-import test_tabs { css, wait }
+import test_tabs { wait }
 import ../page_helpers {
-  days, give_reading, open_at_spring, open_crossing, open_notes, set_to, text,
+  days, give_reading, mark_detour, open_at_spring, open_crossing, open_notes, rejoin_elsewhere,
+  set_to, text,
 }
 
 with test_tabs
@@ -22,10 +23,7 @@ test "the crossing takes four days" {
 
 test "a detour moves each day's reading, and the plan is rough while it lasts" {
   tab = open_at_spring()
-  tab.click("Wrong turn")
-  tab.click("A detour. I left the route at this reading.")
-  tab.type(css("#reading"), "1030")
-  tab.click("Save")
+  mark_detour(tab, "1030")
   expect text(tab, ".notice") == "This plan is rough. It doesn’t count your way back to the route."
   wait(40m)
   give_reading(tab, "Back on the route", "1040")
@@ -41,10 +39,7 @@ test "a detour moves each day's reading, and the plan is rough while it lasts" {
 test "the plan is rough after rejoining somewhere else, until her next tap" {
   tab = open_at_spring()
   give_reading(tab, "Wrong turn", "1031")
-  tab.click("Back on the route")
-  tab.click("Somewhere else")
-  tab.type(css("#reading"), "1035")
-  tab.click("Save")
+  rejoin_elsewhere(tab, "1035")
   expect text(tab, ".notice") == "This plan is rough until you tap a landmark."
   wait(3h)
   give_reading(tab, "I’m at Hut", "1072")

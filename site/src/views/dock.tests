@@ -1,6 +1,7 @@
 import test_tabs { BrowserTab, css, wait }
 import ../page_helpers {
-  give_reading, matched, open_at_bridge, open_notes, open_on_the_level, text, water_reading,
+  begin_reset, give_reading, mark_detour, matched, open_at_bridge, open_notes, open_on_the_level,
+  text, water_reading,
 }
 
 with test_tabs
@@ -30,10 +31,7 @@ test "a wrong turn moves the water's reading by the way out and back, and doesn'
 
 test "a detour that's marked where it begins counts from there" {
   tab = open_at_bridge()
-  tab.click("Wrong turn")
-  tab.click("A detour. I left the route at this reading.")
-  tab.type(css("#reading"), "114")
-  tab.click("Save")
+  mark_detour(tab, "114")
   expect tab.is_disabled("Wrong turn")
   give_reading(tab, "Odometer", "117")
   expect water_reading(tab) == "139.0"
@@ -104,9 +102,7 @@ test "on a phone, toasts stay above the dock during a stop" {
   tab.resize(each(320, 390), 640)
   give_reading(tab, "Stop", "112")
   expect is_clear_of_toasts(tab)
-  tab.click("More")
-  tab.click("My odometer was reset")
-  tab.click("Next")
+  begin_reset(tab)
   status = tab.bounding_box(css(".dock [role=status]"))
   expect not tab.bounding_boxes(css(".toast")).any(it => it.overlaps(status))
   tab.click("I don’t know")

@@ -1,5 +1,7 @@
 import test_tabs { BrowserTab, css, wait }
-import ../page_helpers { answer, give_reading, open_at_bridge, open_notes, text, water_reading }
+import ../page_helpers {
+  answer, download_notes, give_reading, open_at_bridge, open_notes, set_to, text, water_reading,
+}
 
 with test_tabs
 
@@ -38,8 +40,7 @@ test "breaks are added to the time to come" {
 test "a short climb in a long descent doesn't promise a hut that's far uphill" {
   tab = open_notes("0 Pass\n19 Ford, down\n20 Bridge, up\n25 Cairn, up\n80 Hut, up")
   give_reading(tab, "Tap Pass", "100")
-  tab.type("Stopping time", "17:00")
-  tab.press("enter")
+  set_to(tab, "Stopping time", "17:00")
   wait(30m)
   give_reading(tab, "Tap Bridge", "120")
   expect text(tab, ".learned > :nth-child(2) dd") == "8.0 km/h | a guess"
@@ -73,9 +74,7 @@ test "one misplaced bridge moves neither her scale nor the other landmarks in a 
   tab.click("Legs and pace")
   expect tab.texts(css(".legs td")).chunks(4).map(row => row.join(" "))
     == ["Bridge 20.0 26.5 15.0", "Cairn 10.0 3.5 –"]
-  tab.click("More")
-  tab.click("Download the notes with my distances")
-  expect tab.downloads()[0].text().lines()[1..].map(it => Text(it.cut(',').0))
+  expect download_notes(tab).lines()[1..].map(it => Text(it.cut(',').0))
     == ["0.0 km Village", "26.5 km Bridge", "30.0 km Cairn", "60.0 km Spring", "120.0 km Well"]
 }
 

@@ -1,6 +1,6 @@
-import test_tabs { css, wait }
+import test_tabs { wait }
 import ../page_helpers {
-  days, give_reading, loads, open_at_spring, open_crossing, open_notes, set_to, text,
+  days, give_reading, loads, mark_detour, open_at_spring, open_crossing, open_notes, set_to, text,
 }
 
 with test_tabs
@@ -43,10 +43,7 @@ test "skipping a water adds to the load before it, and moves no night" {
 
 test "she's still at a water after a detour from it" {
   tab = open_at_spring()
-  tab.click("Wrong turn")
-  tab.click("A detour. I left the route at this reading.")
-  tab.type(css("#reading"), "1030")
-  tab.click("Save")
+  mark_detour(tab, "1030")
   wait(40m)
   give_reading(tab, "Back on the route", "1040")
   expect loads(tab, ".day:first-child") == "Leave Spring with 6.0 liters"

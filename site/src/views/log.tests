@@ -1,6 +1,7 @@
 import test_tabs { BrowserTab, css, wait }
 import ../page_helpers {
-  answer, give_reading, open_at_bridge, open_on_the_level, text, water_reading,
+  answer, begin_reset, give_reading, open_at_bridge, open_on_the_level, save_reading, text,
+  water_reading,
 }
 
 with test_tabs
@@ -34,8 +35,7 @@ test "correcting an old reading reaches the estimates, unless it clashes with a 
   give_reading(tab, "Correct “Matched Low village” at 9:00 AM", "113")
   expect text(tab, "dialog [role=alert]")
     == "The odometer would go backward. See “Matched Bridge” at 10:00 AM."
-  tab.type(css("#reading"), "101")
-  tab.click("Save")
+  save_reading(tab, "101")
   expect water_reading(tab) == "134.0"
 }
 
@@ -51,9 +51,7 @@ test "a skip can be removed after a reload" {
 
 test "after the odometer is reset, the readings ahead count from there" {
   tab = open_at_bridge()
-  tab.click("More")
-  tab.click("My odometer was reset")
-  tab.click("Next")
+  begin_reset(tab)
   tab.click("It still read 112.0")
   tab.click("Save")
   expect water_reading(tab) == "24.0"
@@ -76,10 +74,8 @@ test "removing a Stop from before its Ride on doesn't make her seem faster" {
 
 test "an odometer can be reset to any reading, which adds no distance" {
   tab = open_at_bridge()
-  tab.click("More")
-  tab.click("My odometer was reset")
-  tab.type(css("#reading"), "500")
-  give_reading(tab, "Next", "112")
+  begin_reset(tab, to: "500")
+  save_reading(tab, "112")
   tab.click("Log")
   expect (water_reading(tab), text(tab, ".log dd")) == ("524.0", "12.0 km | 12.0 km | 0.0 km")
 }

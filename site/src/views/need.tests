@@ -1,5 +1,7 @@
 import test_tabs { BrowserTab, css, wait }
-import ../page_helpers { days, give_reading, loads, open_at_spring, open_notes, set_to, text }
+import ../page_helpers {
+  days, give_reading, loads, open_at_spring, open_notes, rest_at, set_to, text,
+}
 
 with test_tabs
 
@@ -27,8 +29,7 @@ test "a rest where she is adds a dry night to what she needs, unless she rides o
   give_reading(tab, "I’m at Hut", "1070")
   riding_on = "Or 1.5 liters if you ride there today, arriving at 3:40 PM"
   expect need(tab) == "You need 4.5 liters to reach Well, with 1 dry night | {riding_on}"
-  tab.click("Sleep at Hut")
-  tab.click("Rest a day at Hut")
+  rest_at(tab, "Hut")
   expect need(tab) == "You need 7.5 liters to reach Well, with 2 dry nights | {riding_on}"
 }
 

@@ -1,5 +1,7 @@
 import test_tabs { BrowserTab, css, open_tab, wait }
-import ../page_helpers { days, give_reading, loads, matched, open_at_spring, set_to, text }
+import ../page_helpers {
+  clear_ride, days, edit_notes, give_reading, loads, matched, open_at_spring, rest_at, set_to, text,
+}
 import ../rules/helpers { crossing_notes }
 
 with test_tabs
@@ -25,10 +27,7 @@ test "a choice ends the day there, also after a reload and an edit of the notes"
   expect_night_at_well(tab)
   tab.reload()
   expect_night_at_well(tab)
-  tab.click("More")
-  tab.click("Edit or replace the notes")
-  tab.type("Notes", crossing_notes.replace("70 Hut", "50 Bridge\n70 Hut"))
-  tab.click("Use these notes")
+  edit_notes(tab, crossing_notes.replace("70 Hut", "50 Bridge\n70 Hut"))
   expect_night_at_well(tab)
 }
 
@@ -66,9 +65,7 @@ test "last night's choice doesn't hold her there the next day" {
 test "choices are cleared with the ride" {
   tab = open_at_spring()
   tab.click("Sleep at Well")
-  tab.click("More")
-  tab.click("Start the ride again")
-  tab.click("Clear the ride")
+  clear_ride(tab)
   give_reading(tab, "Start at Village", "1000")
   expect not tab.is_checked("Sleep at Well")
 }
@@ -97,8 +94,7 @@ test "planning changes no match, distance, scale or pace" {
   tab = open_tab("/")
   before = all_that_was_ridden(tab)
   tab.click("Days")
-  tab.click("Sleep at Herders' well")
-  tab.click("Rest a day at Herders' well")
+  rest_at(tab, "Herders' well")
   set_to(tab, "Start time", "05:00")
   set_to(tab, "Liters an hour", "2")
   expect nights(tab) == "Herders' well | Herders' well | Sary-Tal town"

@@ -1,7 +1,8 @@
 import test_tabs { BrowserTab, css, open_tab, wait }
 import ../rules/notes { Notes }
 import ../page_helpers {
-  edit_notes, give_reading, hill_notes, matched, open_at_bridge, text, water_reading,
+  begin_edit, clear_ride, download_notes, edit_notes, give_reading, hill_notes, matched,
+  open_at_bridge, text, water_reading,
 }
 
 with test_tabs
@@ -83,11 +84,8 @@ test "a download has the same doubts as her notes, and no other" {
   tab.type("Notes", doubtful_notes)
   doubts = text(tab, ".preview .alert")
   tab.click("Use these notes")
-  tab.click("More")
-  tab.click("Download the notes with my distances")
-  tab.add_file("notes.txt", "text/plain", tab.downloads()[0].text().bytes)
-  tab.click("More")
-  tab.click("Edit or replace the notes")
+  tab.add_file("notes.txt", "text/plain", download_notes(tab).bytes)
+  begin_edit(tab)
   tab.type(css("input[type=file]"), "notes.txt")
   wait(1s)
 
@@ -151,9 +149,7 @@ test "saving the notes keeps a match from another tab that this one hasn't heard
   give_reading(tab, "Tap Pass", "124")
   with_pass = tab.stored(:unsent, "handlebar") else panic("the ride is saved")
   tab.click("Undo")
-  wait(10s)  // The toasts would cover the editor's buttons.
-  tab.click("More")
-  tab.click("Edit or replace the notes")
+  begin_edit(tab)
   tab.type("Notes", hill_notes.replace("Well", "Deep well"))
   tab.store(:unsent, "handlebar", with_pass, is_heard: false)
   tab.click("Use these notes")
@@ -174,9 +170,7 @@ test "other notes start a new ride only if she agrees, and Undo brings the old o
 
 test "starting the ride again keeps the notes" {
   tab = open_at_bridge()
-  tab.click("More")
-  tab.click("Start the ride again")
-  tab.click("Clear the ride")
+  clear_ride(tab)
   expect tab.is_visible("Start at Low village") and matched(tab) == ""
 }
 

@@ -1,5 +1,5 @@
 import test_tabs { BrowserTab, css, wait }
-import ../page_helpers { give_reading, open_at_bridge }
+import ../page_helpers { give_reading, open_at_bridge, set_to }
 
 with test_tabs
 
@@ -32,8 +32,7 @@ test "the rider moves with the route, and stays put on a detour" {
 test "night falls where she'll be at her stopping time" {
   tab = open_at_bridge()
   expect tab.count(css(".dusk")) == 0
-  tab.type("Stopping time", "11:54")
-  tab.press("enter")
+  set_to(tab, "Stopping time", "11:54")
   expect style_of(tab, ".dusk").contains("left:50")
   expect tab.attribute(css(".panorama"), "aria-label")
     == "You’re 10.0 km along, by the notes. By your stopping time you should be at 35.0 km."

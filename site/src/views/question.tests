@@ -1,12 +1,13 @@
 import test_tabs { BrowserTab, css, role, wait }
 import ../page_helpers {
-  answer, give_reading, matched, open_at_bridge, open_crossing, open_notes, text, water_reading,
+  answer, give_reading, matched, open_at_bridge, open_crossing, open_notes, rejoin_elsewhere, text,
+  water_reading,
 }
 
 with test_tabs
 
 // She has matched the spring without seeing the pass, and the list shows every landmark.
-fn open_at_spring() -> BrowserTab {
+fn open_past_unseen_pass() -> BrowserTab {
   tab = open_at_bridge()
   wait(90m)
   give_reading(tab, "Tap Spring", "136")
@@ -15,7 +16,7 @@ fn open_at_spring() -> BrowserTab {
 }
 
 test "a landmark that's out of order is questioned, and isn't used meanwhile" {
-  tab = open_at_spring()
+  tab = open_past_unseen_pass()
   give_reading(tab, "Tap Pass", "138")
   expect text(tab, "dialog [role=alert]")
     == "The notes put it before Spring, which you’ve already matched."
@@ -24,7 +25,7 @@ test "a landmark that's out of order is questioned, and isn't used meanwhile" {
 }
 
 test "saying no, Escape and a second Enter all keep the matches" {
-  tab = open_at_spring()
+  tab = open_past_unseen_pass()
   give_reading(tab, "Tap Pass", "138")
   match each(1, 2, 3) {
     1 => answer(tab, "No, keep my matches")
@@ -36,7 +37,7 @@ test "saying no, Escape and a second Enter all keep the matches" {
 }
 
 test "overruling drops the match that it names" {
-  tab = open_at_spring()
+  tab = open_past_unseen_pass()
   give_reading(tab, "Tap Pass", "138")
   expect tab.is_visible("Match it here, at 138.0. This unmatches Spring.")
   answer(tab, "Yes, I was wrong before")
@@ -102,10 +103,7 @@ test "riding back makes a detour of a wrong turn that she didn't retrace" {
   tab = open_at_bridge()
   wait(20m)
   give_reading(tab, "Wrong turn", "116")
-  tab.click("Back on the route")
-  tab.click("Somewhere else")
-  tab.type(css("#reading"), "119")
-  tab.click("Save")
+  rejoin_elsewhere(tab, "119")
   give_reading(tab, "Tap Bridge", "121")
   answer(tab, "Yes, I rode back to it")
   tab.click("Log")

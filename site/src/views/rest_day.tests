@@ -1,5 +1,7 @@
 import test_tabs { BrowserTab, css, open_tab, wait }
-import ../page_helpers { days, give_reading, loads, open_at_spring, text }
+import ../page_helpers {
+  clear_ride, days, edit_notes, give_reading, loads, open_at_spring, rest_at, text,
+}
 import ../rules/helpers { crossing_notes }
 
 with test_tabs
@@ -11,11 +13,6 @@ fn nights(tab: BrowserTab) -> Text {
 
 fn loads_by_day(tab: BrowserTab) -> List<Text> {
   List.filled_by(tab.count(css(".day")), i => text(tab, ".day:nth-child({i + 1}) .load > span"))
-}
-
-fn rest_at(tab: BrowserTab, name: Str) {
-  tab.click("Sleep at {name}")
-  tab.click("Rest a day at {name}")
 }
 
 const days_with_rest_at_pump: List<Text> = [
@@ -47,10 +44,7 @@ test "a rest moves the later days on by one, also after a reload and an edit of 
   expect_rest_at_pump(tab)
   tab.reload()
   expect_rest_at_pump(tab)
-  tab.click("More")
-  tab.click("Edit or replace the notes")
-  tab.type("Notes", crossing_notes.replace("70 Hut", "50 Bridge\n70 Hut"))
-  tab.click("Use these notes")
+  edit_notes(tab, crossing_notes.replace("70 Hut", "50 Bridge\n70 Hut"))
   expect_rest_at_pump(tab)
 }
 
@@ -156,9 +150,7 @@ test "a rest is over as soon as a reading shows that she has left" {
 test "rests are cleared with the ride" {
   tab = open_at_spring()
   rest_at(tab, "Pump")
-  tab.click("More")
-  tab.click("Start the ride again")
-  tab.click("Clear the ride")
+  clear_ride(tab)
   give_reading(tab, "Start at Village", "1000")
   tab.click("Sleep at Pump")
   expect not tab.is_checked("Rest a day at Pump")

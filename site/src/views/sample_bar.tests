@@ -1,5 +1,5 @@
 import test_tabs { BrowserTab, css, open_tab }
-import ../page_helpers { open_at_bridge, text, water_reading }
+import ../page_helpers { choose_from_menu, open_at_bridge, text, water_reading }
 
 with test_tabs
 
@@ -41,8 +41,7 @@ test "the sample day goes as its story says" {
 test "playing with the sample leaves her own ride alone" {
   tab = open_at_bridge()
   saved = tab.stored(:unsent, "handlebar")
-  tab.click("More")
-  tab.click("See the sample ride")
+  choose_from_menu(tab, "See the sample ride")
   expect tab.is_disabled("Undo")
   pedal_and(tab, "Skip")
   tab.type("Stopping time", "12:00")

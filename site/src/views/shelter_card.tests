@@ -1,17 +1,12 @@
-import test_tabs { BrowserTab, wait }
-import ../page_helpers { give_reading, open_at_bridge, open_at_spring, open_notes, text }
+import test_tabs { wait }
+import ../page_helpers { give_reading, open_at_bridge, open_at_spring, open_notes, set_to, text }
 
 with test_tabs
-
-fn stop_by(tab: BrowserTab, time: Str) {
-  tab.type("Stopping time", time)
-  tab.press("enter")
-}
 
 // From the bridge at 10:00, the hut takes 138 minutes and the far village 234, or a quarter more.
 test "the card gives the farthest shelter in reach, and says how the next one looks" {
   tab = open_at_bridge()
-  stop_by(tab, "14:00")
+  set_to(tab, "Stopping time", "14:00")
   expect text(tab, ".shelter .place") == "Hut"
   expect text(tab, ".shelter .figure > *") == "12:18 PM | or 12:52 PM if slow"
   expect text(tab, ".shelter .detail") == "Probably in reach: 36.0 km on, at 148.0"
@@ -21,7 +16,7 @@ test "the card gives the farthest shelter in reach, and says how the next one lo
 
 test "with none in reach, it gives the nearest each way" {
   tab = open_at_bridge()
-  stop_by(tab, "12:00")
+  set_to(tab, "Stopping time", "12:00")
   expect text(tab, ".shelter p")
     == "No shelter is safely in reach | Hut, 36.0 km on, would take until 12:18 PM. | Behind you: Low village, 12.0 km back."
 }
@@ -29,7 +24,7 @@ test "with none in reach, it gives the nearest each way" {
 test "she's only told to stay at a shelter while she's still there" {
   tab = open_notes()
   give_reading(tab, "Start at Low village", "0")
-  stop_by(tab, "10:00")
+  set_to(tab, "Stopping time", "10:00")
   expect text(tab, ".shelter .place") == "Stay at Low village"
   wait(20m)
   expect text(tab, ".shelter .place") == "No shelter is safely in reach"
@@ -48,7 +43,7 @@ test "after midnight she's still past her stopping time, until the new day at th
 
 test "a stopping time after midnight belongs to the same day's ride" {
   tab = open_at_bridge()
-  stop_by(tab, "01:00")
+  set_to(tab, "Stopping time", "01:00")
   expect text(tab, ".shelter .place") == "Last hut"
 }
 
@@ -69,6 +64,6 @@ test "the card says when its shelter has no water, also once she's there" {
 
 test "it doesn't say so of a shelter that has water" {
   tab = open_at_bridge()
-  stop_by(tab, "15:00")
+  set_to(tab, "Stopping time", "15:00")
   expect text(tab, ".shelter .place, .waterless") == "Far village"
 }

@@ -1,7 +1,7 @@
-import test_tabs { css, wait }
+import test_tabs { wait }
 import ../page_helpers {
-  give_reading, loads, open_at_bridge, open_at_spring, open_crossing, open_notes, set_to, text,
-  water_reading,
+  give_reading, loads, open_at_bridge, open_at_spring, open_crossing, open_notes, rejoin_elsewhere,
+  set_to, text, water_reading,
 }
 
 with test_tabs
@@ -39,10 +39,7 @@ test "the last water is called the last, and then there's none" {
 test "after rejoining somewhere else, the estimate is called rough until the next tap" {
   tab = open_at_bridge()
   give_reading(tab, "Wrong turn", "113")
-  tab.click("Back on the route")
-  tab.click("Somewhere else")
-  tab.type(css("#reading"), "119")
-  tab.click("Save")
+  rejoin_elsewhere(tab, "119")
   expect text(tab, ".water .figure small") == "very rough"
   give_reading(tab, "Tap Pass", "122")
   expect (water_reading(tab), text(tab, ".water .figure small")) == ("134.0", "± 1.4 km")
