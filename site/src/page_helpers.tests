@@ -4,6 +4,7 @@ import test_tabs { BrowserTab, css, open_blank_tab, wait }
 import ./rules/helpers { crossing_notes }
 import ./rules/journey { Journey }
 import ./rules/notes { Notes }
+import ./rules/route { Slope }
 
 pub const hill_notes = """
   Over the hill
@@ -145,11 +146,32 @@ pub fn water_reading(tab: BrowserTab) -> Text { text(tab, ".water .odometer").re
 // The readings of the matched landmarks that the list is showing.
 pub fn matched(tab: BrowserTab) -> Text { text(tab, "[data-standing=matched] .when b") }
 
+// The figure that the page has learned under this heading, and the words below it.
+pub fn learned(tab: BrowserTab, heading: Str) -> List<Text> {
+  at = tab.texts(css(".learned dt")).find_where(it => it.equals_no_case_ascii(heading))
+    else panic("no figure has that heading")
+  tab.texts(css(".learned > :nth-child({at + 1}) dd"))
+}
+
+// How much more her odometer counts than the notes, as in "+3.3%".
+pub fn scale(tab: BrowserTab) -> Text { learned(tab, "Odometer")[0] }
+
+// Her speed and what it was learned from, as in "15.0 km/h | over 10.0 km".
+pub fn pace(tab: BrowserTab, slope: Slope) -> Text { learned(tab, slope.label).join(" | ") }
+
+// What the Log counts as ridden, on the route, in detours, and as either if there's any.
+pub fn totals(tab: BrowserTab) -> Text { text(tab, ".log dd") }
+
 // All that each day's card says of where and when it ends.
 pub fn days(tab: BrowserTab) -> List<Text> {
   List.filled_by(tab.count(css(".day")), i => {
     text(tab, ".day:nth-child({i + 1}) :is(h3, .distance, .night > *, .arrival > *)")
   })
+}
+
+// Where each day ends, with "rest" for a rest day.
+pub fn nights(tab: BrowserTab) -> Text {
+  text(tab, ".night strong, .arrival strong").replace(" | Rest day", " rest")
 }
 
 // The loads and warnings within whatever a selector finds.

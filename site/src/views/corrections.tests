@@ -1,6 +1,7 @@
 import test_tabs { BrowserTab, css, wait }
 import ../page_helpers {
-  answer, begin_reset, give_reading, open_on_the_level, save_reading, text, water_reading,
+  answer, begin_reset, give_reading, open_on_the_level, pace, save_reading, scale, text, totals,
+  water_reading,
 }
 
 with test_tabs
@@ -19,7 +20,7 @@ fn ride_to_cairn(tab: BrowserTab) -> Text {
   tab.click("Landmarks")
   give_reading(tab, "Tap Cairn", "7")
   tab.click("Legs and pace")
-  text(tab, ".learned > :first-child b, .learned > :nth-child(3) dd, .legs tr:last-child td")
+  "{scale(tab)} | {pace(tab, :level)} | {text(tab, ".legs tr:last-child td")}"
 }
 
 test "a reset doesn't assume that she was still at her last reading" {
@@ -40,7 +41,7 @@ test "the reading before a reset counts, unless it's lower than her last" {
   expect (water_reading(tab), text(tab, ".water .figure small")) == ("27.0", "± 3.2 km")
   expect ride_to_cairn(tab) == "0.0% | 15.0 km/h | over 20.0 km | Cairn | 10.0 | 10.0 | 15.0"
   tab.click("Log")
-  expect (water_reading(tab), text(tab, ".log dd")) == ("27.0", "20.0 km | 20.0 km | 0.0 km")
+  expect (water_reading(tab), totals(tab)) == ("27.0", "20.0 km | 20.0 km | 0.0 km")
 }
 
 test "one Undo takes back both the reset and the reading before it" {

@@ -1,7 +1,7 @@
 import test_tabs { BrowserTab, css, wait }
 import ../page_helpers {
-  begin_reset, give_reading, mark_detour, matched, open_at_bridge, open_notes, open_on_the_level,
-  text, water_reading,
+  begin_reset, give_reading, learned, mark_detour, matched, open_at_bridge, open_notes,
+  open_on_the_level, pace, text, water_reading,
 }
 
 with test_tabs
@@ -78,8 +78,8 @@ test "a Ride on that's pressed on arriving doesn't quicken her pace" {
   tab.click("Ride on")
   wait(10s)
   give_reading(tab, "Tap Bridge", "110")
-  expect text(tab, ".learned > :nth-child(2) dd") == "8.0 km/h | a guess"
-  expect text(tab, ".learned > :first-child dd") == "0.0% | vs. the notes"
+  expect pace(tab, :up) == "8.0 km/h | a guess"
+  expect learned(tab, "Odometer") == ["0.0%", "vs. the notes"]
 }
 
 test "while she's stopped, she's told to give a reading if she has already set off" {
@@ -92,7 +92,7 @@ test "while she's stopped, she's told to give a reading if she has already set o
   expect text(tab, ".dock p") == "Last reading 115.0, just now"
   wait(20m)
   give_reading(tab, "Tap Cairn", "120")
-  expect text(tab, ".learned > :nth-child(3) dd") == "15.0 km/h | over 10.0 km"
+  expect pace(tab, :level) == "15.0 km/h | over 10.0 km"
 }
 
 // A blind reset gives the longest status that a stop can have.

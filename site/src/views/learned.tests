@@ -1,6 +1,7 @@
 import test_tabs { BrowserTab, css, wait }
 import ../page_helpers {
-  answer, download_notes, give_reading, open_at_bridge, open_notes, set_to, text, water_reading,
+  answer, download_notes, give_reading, open_at_bridge, open_notes, pace, scale, set_to, text,
+  water_reading,
 }
 
 with test_tabs
@@ -43,12 +44,12 @@ test "a short climb in a long descent doesn't promise a hut that's far uphill" {
   set_to(tab, "Stopping time", "17:00")
   wait(30m)
   give_reading(tab, "Tap Bridge", "120")
-  expect text(tab, ".learned > :nth-child(2) dd") == "8.0 km/h | a guess"
-  expect text(tab, ".learned > :nth-child(4) dd") == "44.0 km/h | over 19.0 km"
+  expect pace(tab, :up) == "8.0 km/h | a guess"
+  expect pace(tab, :down) == "44.0 km/h | over 19.0 km"
   expect text(tab, ".shelter .place") == "No shelter is safely in reach"
   wait(30m)
   give_reading(tab, "Tap Cairn", "125")
-  expect text(tab, ".learned > :nth-child(2) dd") == "10.0 km/h | over 6.0 km"
+  expect pace(tab, :up) == "10.0 km/h | over 6.0 km"
 }
 
 // She taps Village at 1000 at nine, and says that the notes are off whenever she's asked.
@@ -64,9 +65,7 @@ fn open_at_cairn(bridge: Int, taps: [(Int, Str); 2]) -> BrowserTab {
   tab
 }
 
-fn scale_and_water(tab: BrowserTab) -> (Text, Text) {
-  (text(tab, ".learned > :first-child b"), water_reading(tab))
-}
+fn scale_and_water(tab: BrowserTab) -> (Text, Text) { (scale(tab), water_reading(tab)) }
 
 test "one misplaced bridge moves neither her scale nor the other landmarks in a download" {
   tab = open_at_cairn(20, [(106, "1026.5"), (14, "1030")])

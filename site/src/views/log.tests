@@ -1,7 +1,7 @@
 import test_tabs { BrowserTab, css, wait }
 import ../page_helpers {
-  answer, begin_reset, give_reading, open_at_bridge, open_on_the_level, save_reading, text,
-  water_reading,
+  answer, begin_reset, give_reading, open_at_bridge, open_on_the_level, pace, save_reading, text,
+  totals, water_reading,
 }
 
 with test_tabs
@@ -16,10 +16,10 @@ test "the log lists each entry, and splits the distance into route and detours" 
   wait(30m)
   give_reading(tab, "Wrong turn", "118")
   tab.click("Log")
-  expect text(tab, ".log dd") == "18.0 km | 12.0 km | 0.0 km | 6.0 km"
+  expect totals(tab) == "18.0 km | 12.0 km | 0.0 km | 6.0 km"
   wait(10m)
   give_reading(tab, "Back on the route", "120.5")
-  expect text(tab, ".log dd") == "20.5 km | 15.5 km | 5.0 km"
+  expect totals(tab) == "20.5 km | 15.5 km | 5.0 km"
   expect listed(tab) == [
     "10:40 AM Rejoined the route 120.5",
     "10:30 AM Turned round after a wrong turn 118.0",
@@ -65,11 +65,11 @@ test "removing a Stop from before its Ride on doesn't make her seem faster" {
   tab.click("Ride on")
   wait(15m)
   give_reading(tab, "Tap Pass", "124")
-  expect text(tab, ".learned > :nth-child(2) dd") == "12.0 km/h | over 24.0 km"
+  expect pace(tab, :up) == "12.0 km/h | over 24.0 km"
   tab.click("Log")
   tab.click("Correct “Stopped” at 10:45 AM")
   tab.click("Remove this entry")
-  expect text(tab, ".learned > :nth-child(2) dd") == "12.0 km/h | over 12.0 km"
+  expect pace(tab, :up) == "12.0 km/h | over 12.0 km"
 }
 
 test "an odometer can be reset to any reading, which adds no distance" {
@@ -77,7 +77,7 @@ test "an odometer can be reset to any reading, which adds no distance" {
   begin_reset(tab, to: "500")
   save_reading(tab, "112")
   tab.click("Log")
-  expect (water_reading(tab), text(tab, ".log dd")) == ("524.0", "12.0 km | 12.0 km | 0.0 km")
+  expect (water_reading(tab), totals(tab)) == ("524.0", "12.0 km | 12.0 km | 0.0 km")
 }
 
 test "correcting a tap that was made after a detour corrects the detour" {
@@ -87,14 +87,14 @@ test "correcting a tap that was made after a detour corrects the detour" {
   give_reading(tab, "Tap Cairn", "130")
   answer(tab, "Yes, after a detour")
   tab.click("Log")
-  expect text(tab, ".log dd") == "30.0 km | 20.0 km | 10.0 km"
-  for (reading, totals) in [
+  expect totals(tab) == "30.0 km | 20.0 km | 10.0 km"
+  for (reading, expected) in [
     ("135", "35.0 km | 20.0 km | 15.0 km"),
     ("125", "25.0 km | 20.0 km | 5.0 km"),
     ("119", "19.0 km | 19.0 km | 0.0 km"),
     ("130", "30.0 km | 20.0 km | 10.0 km"),
   ] {
     give_reading(tab, "Correct “Matched Cairn, after a detour” at 11:00 AM", reading)
-    expect text(tab, ".log dd") == totals
+    expect totals(tab) == expected
   }
 }

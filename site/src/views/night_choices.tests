@@ -1,12 +1,11 @@
 import test_tabs { BrowserTab, css, open_tab, wait }
 import ../page_helpers {
-  clear_ride, days, edit_notes, give_reading, loads, matched, open_at_spring, rest_at, set_to, text,
+  clear_ride, days, edit_notes, give_reading, loads, matched, nights, open_at_spring, rest_at,
+  set_to, text,
 }
 import ../rules/helpers { crossing_notes }
 
 with test_tabs
-
-fn nights(tab: BrowserTab) -> Text { text(tab, ".night strong") }
 
 fn expect_night_at_well(tab: BrowserTab) {
   tab.click("Days")
@@ -97,6 +96,6 @@ test "planning changes no match, distance, scale or pace" {
   rest_at(tab, "Herders' well")
   set_to(tab, "Start time", "05:00")
   set_to(tab, "Liters an hour", "2")
-  expect nights(tab) == "Herders' well | Herders' well | Sary-Tal town"
+  expect nights(tab) == "Herders' well | Herders' well rest | Sary-Tal town"
   expect all_that_was_ridden(tab) == before
 }

@@ -1,7 +1,7 @@
 import test_tabs { BrowserTab, css, role, wait }
 import ../page_helpers {
-  answer, give_reading, matched, open_at_bridge, open_crossing, open_notes, rejoin_elsewhere, text,
-  water_reading,
+  answer, give_reading, matched, open_at_bridge, open_crossing, open_notes, rejoin_elsewhere, scale,
+  text, totals, water_reading,
 }
 
 with test_tabs
@@ -72,9 +72,8 @@ test "an unmarked detour leaves the scale alone, and notes that are off change i
   expect water_reading(tab) == expected
 }
 
-// The totals are what's ridden, on the route and in detours.
 test "each answer puts the distance where it says" {
-  (button, reading, label, totals) = each(
+  (button, reading, label, expected) = each(
     ("Tap Pass", "130", "Yes, after a detour", "30.0 km | 24.0 km | 6.0 km"),
     ("Tap Pass", "130", "Yes, the notes are off", "30.0 km | 30.0 km | 0.0 km"),
     ("Tap Bridge", "117", "Yes, I rode back to it", "17.0 km | 12.0 km | 5.0 km"),
@@ -85,7 +84,7 @@ test "each answer puts the distance where it says" {
   give_reading(tab, button, reading)
   answer(tab, label)
   tab.click("Log")
-  expect text(tab, ".log dd") == totals
+  expect totals(tab) == expected
 }
 
 test "a leap isn't used until she says that it's right, and is then still a Stop" {
@@ -107,7 +106,7 @@ test "riding back makes a detour of a wrong turn that she didn't retrace" {
   give_reading(tab, "Tap Bridge", "121")
   answer(tab, "Yes, I rode back to it")
   tab.click("Log")
-  expect text(tab, ".log dd") == "21.0 km | 12.0 km | 9.0 km"
+  expect totals(tab) == "21.0 km | 12.0 km | 9.0 km"
 }
 
 test "she can ride back to a shelter that she passed without a tap, and it isn't progress" {
@@ -127,7 +126,7 @@ test "she can ride back to a shelter that she passed without a tap, and it isn't
 
   // Nothing says how much of the way from the bridge to the ford came before the hut.
   tab.click("Log")
-  expect text(tab, ".log dd") == "35.0 km | 20.0 km | 5.0 km | 10.0 km"
+  expect totals(tab) == "35.0 km | 20.0 km | 5.0 km | 10.0 km"
 }
 
 // Her odometer agrees with the notes, so the spring is expected at 140. It's now noon.
@@ -147,7 +146,7 @@ fn open_after_reading(reading: Str) -> BrowserTab {
 // The Log's totals, her scale and the next water's reading.
 fn figures(tab: BrowserTab) -> Text {
   tab.click("Log")
-  "{text(tab, ".log dd")} | {text(tab, ".learned > :first-child b")} | {water_reading(tab)}"
+  "{totals(tab)} | {scale(tab)} | {water_reading(tab)}"
 }
 
 test "she's asked whether she rode back to a spring that a reading had put behind her" {

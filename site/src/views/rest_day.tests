@@ -1,15 +1,10 @@
 import test_tabs { BrowserTab, css, open_tab, wait }
 import ../page_helpers {
-  clear_ride, days, edit_notes, give_reading, loads, open_at_spring, rest_at, text,
+  clear_ride, days, edit_notes, give_reading, loads, nights, open_at_spring, rest_at, text,
 }
 import ../rules/helpers { crossing_notes }
 
 with test_tabs
-
-// Where each day ends, with "rest" for a rest day.
-fn nights(tab: BrowserTab) -> Text {
-  text(tab, ".night strong, .arrival strong").replace(" | Rest day", " rest")
-}
 
 fn loads_by_day(tab: BrowserTab) -> List<Text> {
   List.filled_by(tab.count(css(".day")), i => text(tab, ".day:nth-child({i + 1}) .load > span"))

@@ -1,5 +1,6 @@
+// A long gap between readings with no Stop in it, as when she sleeps without saying so.
 import test_tabs { BrowserTab, wait }
-import ./page_helpers { give_reading, matched, open_notes, text, water_reading }
+import ./page_helpers { give_reading, matched, open_notes, pace, scale, text, water_reading }
 
 with test_tabs
 
@@ -13,8 +14,6 @@ const long_notes = """
   90 Last hut
   120 Top town
   """
-
-fn level_pace(tab: BrowserTab) -> Text { text(tab, ".learned > :nth-child(3) dd") }
 
 fn shelter(tab: BrowserTab) -> Text { text(tab, ".shelter .place, .shelter .figure > *") }
 
@@ -38,7 +37,7 @@ test "a night at the hut isn't riding, though she never pressed Stop" {
 
   wait(2h)
   give_reading(tab, "Tap Far village", "160")
-  expect level_pace(tab) == "15.0 km/h | over 30.0 km"
+  expect pace(tab, :level) == "15.0 km/h | over 30.0 km"
   expect shelter(tab) == "Top town | 1:40 PM | or 2:22 PM if slow"
   expect text(tab, ".dock p") == "Last reading 160.0, just now"
   tab.click("Legs and pace")
@@ -47,13 +46,13 @@ test "a night at the hut isn't riding, though she never pressed Stop" {
 
 test "eight hours between readings teach the pace, and any longer only the scale" {
   set_time_limit(120s)
-  (gap, pace) = each((8h, "4.1 km/h | over 33.0 km"), (8h + 1m, "15.0 km/h | a guess"))
+  (gap, expected) = each((8h, "4.1 km/h | over 33.0 km"), (8h + 1m, "15.0 km/h | a guess"))
   tab = open_notes(long_notes, break_minutes: 10)
   give_reading(tab, "Tap Low village", "100")
   wait(gap)
   give_reading(tab, "Tap Hut", "133")
-  expect level_pace(tab) == pace
-  expect text(tab, ".learned > :first-child b") == "+10.0%"
+  expect pace(tab, :level) == expected
+  expect scale(tab) == "+10.0%"
 }
 
 test "the page also says what the times assume when she's off the route, but not after a Stop" {
@@ -92,6 +91,6 @@ test "a saved ride with a night and a doubtful line in it keeps every match, and
   tab.store(:unsent, "handlebar", saved_ride.replace("NOTES", notes))
   tab.click("Show 5 earlier landmarks")
   expect matched(tab) == "100.0 | 110.0 | 120.0 | 130.0 | 160.0"
-  expect level_pace(tab) == "15.0 km/h | over 30.0 km"
+  expect pace(tab, :level) == "15.0 km/h | over 30.0 km"
   expect shelter(tab) == "Top town | 1:40 PM | or 2:22 PM if slow"
 }
