@@ -1,5 +1,5 @@
-import test_tabs { css, open_tab }
-import ./page_helpers { set_to, water_reading }
+import test_tabs { css, open_tab, wait }
+import ./page_helpers { give_reading, open_notes, set_to, text, water_reading }
 
 with test_tabs
 
@@ -42,4 +42,17 @@ test "it fits a small phone, with the dock on the screen" {
 test "no run of taps breaks the page" {
   set_time_limit(10m)
   simulate(only: [], () => open_tab("/").run_random_steps(40))
+}
+
+test "the cards and the dock say when the notes run out" {
+  tab = open_notes("0 Village\n30 Spring")
+  give_reading(tab, "Tap Village", "1000")
+  expect text(tab, ".water .aside") == "It’s where the notes end."
+  expect text(tab, ".shelter p") == "Stay at Village | It’s the last shelter in the notes."
+  wait(2h + 10m)
+  expect text(tab, ".water .detail") == "30.0 km from your last reading, and due now"
+  give_reading(tab, "Tap Spring", "1030")
+  expect text(tab, ".dock p") == "You’ve reached the end of the notes. Well ridden."
+  expect text(tab, ".shelter p")
+    == "No more shelter in the notes | Behind you: Village, 30.0 km back."
 }

@@ -129,6 +129,22 @@ test "she's told of a skip whose line is deleted, or moved behind her" {
   expect warnings(tab) == "Your edit dropped the skip of Well (100.0 km)."
 }
 
+test "one notice names all that an edit drops, and one Undo brings it all back" {
+  set_time_limit(120s)
+  tab = open_at_spring()
+  rest_at(tab, "Hut")
+  tab.click("Landmarks")
+  tab.click("Skip Pump")
+  edit_notes(tab, crossing_notes.replace("70 Hut\n", "").replace("160 Pump\n", ""))
+  expect warnings(tab)
+    == "Your edit dropped the choice to sleep at Hut (70.0 km), the rest at Hut (70.0 km), and the skip of Pump (160.0 km)."
+  expect (loads(tab, ".water"), logged(tab))
+    == ("Leave Spring with 3.0 liters", "Matched Spring | Matched Village")
+  tab.click("Undo")
+  expect loads(tab, ".water") == "Leave Spring with 9.0 liters | 3.0 over what you can carry"
+  expect logged(tab) == "Skipped Pump | Matched Spring | Matched Village"
+}
+
 test "before a new ride, she's told that her skips, choices and rests go too" {
   set_time_limit(120s)
   tab = open_at_spring()

@@ -1,7 +1,7 @@
 import test_tabs { BrowserTab, css, wait }
 import ../page_helpers {
-  answer, begin_reset, give_reading, open_at_bridge, open_on_the_level, pace, save_reading, text,
-  totals, water_reading,
+  answer, begin_reset, give_reading, open_at_bridge, open_crossing, open_on_the_level, pace,
+  save_reading, scale, text, totals, water_reading,
 }
 
 with test_tabs
@@ -97,4 +97,36 @@ test "correcting a tap that was made after a detour corrects the detour" {
     give_reading(tab, "Correct “Matched Cairn, after a detour” at 11:00 AM", reading)
     expect totals(tab) == expected
   }
+}
+
+test "a wrong turn can't be removed while its rejoining stays" {
+  tab = open_crossing()
+  tab.click("Landmarks")
+  wait(20m)
+  give_reading(tab, "Wrong turn", "1005")
+  tab.click("Tap Spring")
+  expect tab.is_visible("This also ends your detour.")
+  tab.click("Cancel")
+  wait(10m)
+  give_reading(tab, "Back on the route", "1007")
+  tab.click("Log")
+  tab.click("Correct “Turned round after a wrong turn” at 9:20 AM")
+  tab.click("Remove this entry")
+  expect text(tab, "dialog [role=alert]")
+    == "You’d rejoin the route without having left it. See “Rejoined the route” at 9:30 AM."
+  tab.click("Cancel")
+  expect totals(tab) == "7.0 km | 3.0 km | 4.0 km"
+}
+
+test "riding back to a missed spring is corrected as a tap after a detour" {
+  tab = open_crossing()
+  tab.click("Log")
+  wait(2h + 8m)
+  give_reading(tab, "Odometer", "1032")
+  wait(8m)
+  give_reading(tab, "I’m at Spring", "1034")
+  answer(tab, "Yes, I rode back to it")
+  give_reading(tab, "Correct “Matched Spring, after a detour” at 11:16 AM", "1035")
+  expect (totals(tab), scale(tab)) == ("35.0 km | 30.0 km | 5.0 km", "0.0%")
+  expect (text(tab, ".water .place"), water_reading(tab)) == ("Well", "1105.0")
 }

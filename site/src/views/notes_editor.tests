@@ -188,3 +188,22 @@ test "opening a file doesn't replace what she has typed, unless she agrees" {
   tab.click("Replace")
   expect tab.value("Notes") == "Buy bread"
 }
+
+test "the example can be filled in and used as her own notes" {
+  tab = open_editor()
+  tab.click("Fill in an example")
+  tab.click("Use these notes")
+  expect text(tab, "h1") == "Over the Kara-Tal plateau"
+  expect text(tab, ".water .place") == "99.0 km, with 5 shelters and 8 places for water"
+  expect text(tab, ".water .detail") == "The longest stretch without water is 22.0 km."
+}
+
+test "a file that's too large is refused, and what she has typed stays" {
+  tab = open_editor()
+  tab.type("Notes", "0 Mill\n5 Well")
+  tab.add_file("long.txt", "text/plain", "x".repeat(200_001).bytes)
+  tab.type(css("input[type=file]"), "long.txt")
+  wait(1s)
+  expect tab.is_visible("That isn’t a short text file.")
+  expect (tab.count(css("dialog")), tab.value("Notes")) == (0, "0 Mill\n5 Well")
+}

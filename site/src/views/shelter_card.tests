@@ -67,3 +67,13 @@ test "it doesn't say so of a shelter that has water" {
   set_to(tab, "Stopping time", "15:00")
   expect text(tab, ".shelter .place, .waterless") == "Far village"
 }
+
+test "a shelter that's over 12 hours away is given no time" {
+  (distance, expected) = each(
+    (180, "Hut, 180.0 km on, would take until 9:00 PM."),
+    (181, "Hut, 181.0 km on, is over 12 hours away."),
+  )
+  tab = open_notes("0 Village\n{distance} Hut")
+  give_reading(tab, "Tap Village", "1000")
+  expect text(tab, ".shelter .detail") == expected
+}
