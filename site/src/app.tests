@@ -40,7 +40,7 @@ test "it fits a small phone, with the dock on the screen" {
 }
 
 test "no run of taps breaks the page" {
-  set_time_limit(10m)
+  set_time_limit(10m)  // It plays many sessions, in Chromium.
   simulate(only: [], () => open_tab("/").run_random_steps(40))
 }
 

@@ -27,7 +27,6 @@ fn logged(tab: BrowserTab) -> Text {
 }
 
 test "turning the notes round leaves her at her own spring" {
-  set_time_limit(120s)
   tab = open_notes("0 Village\n10 Spring\n80 Spring\n90 Hut\n100 Town")
   tap_row(tab, 3, "1000")
   turn_round(tab)
@@ -36,7 +35,6 @@ test "turning the notes round leaves her at her own spring" {
 }
 
 test "turning the notes round keeps a skip, though it's now behind her" {
-  set_time_limit(120s)
   tab = open_notes("0 Village\n10 Spring\n80 Cairn\n90 Hut\n100 Town")
   give_reading(tab, "Tap Cairn", "1000")
   tab.click("Skip Hut")
@@ -47,7 +45,6 @@ test "turning the notes round keeps a skip, though it's now behind her" {
 }
 
 test "she's asked before the notes are turned round under two matches" {
-  set_time_limit(120s)
   tab = open_notes("0 Village\n10 Spring\n80 Spring\n100 Town")
   tap_row(tab, 2, "1000")
   tap_row(tab, 2, "1070")
@@ -56,7 +53,6 @@ test "she's asked before the notes are turned round under two matches" {
 }
 
 test "a line that's added to the end of reversed notes doesn't take her match" {
-  set_time_limit(120s)
   notes = "0 Town\n70 Spring\n80 Bridge\n90 Spring"
   tab = open_notes(notes, is_reversed: true)
   tap_row(tab, 1, "1000")
@@ -65,7 +61,6 @@ test "a line that's added to the end of reversed notes doesn't take her match" {
 }
 
 test "deleting the last line of reversed notes keeps her skip" {
-  set_time_limit(120s)
   tab = open_notes("0 Town\n60 Spring\n85 Bridge\n100 Spring", is_reversed: true)
   give_reading(tab, "Tap Bridge", "1000")
   tab.click("Skip Spring")
@@ -76,7 +71,6 @@ test "deleting the last line of reversed notes keeps her skip" {
 fn warnings(tab: BrowserTab) -> Text { text(tab, ".toast[data-kind=warning]").replace(" ×", "") }
 
 test "mending a typo to a name that another spring has keeps her skip" {
-  set_time_limit(120s)
   notes = "0 Village\n20 Spring\n45 Sprng, water\n110 Well\n150 Town"
   tab = open_notes(notes)
   give_reading(tab, "Tap Village", "1000")
@@ -89,7 +83,6 @@ test "mending a typo to a name that another spring has keeps her skip" {
 }
 
 test "mending the name of a bridge that she has tapped keeps her ride, with no question" {
-  set_time_limit(120s)
   tab = open_notes("0 Village\n10 Brige\n30 Bridge\n50 Well")
   give_reading(tab, "Tap Brige", "1000")
   edit_notes(tab, "0 Village\n10 Bridge\n30 Bridge\n50 Well")
@@ -97,7 +90,7 @@ test "mending the name of a bridge that she has tapped keeps her ride, with no q
 }
 
 test "a tap stays with its spring when a bridge takes its distance and another line goes" {
-  set_time_limit(120s)
+  set_time_limit(120s)  // It waits for two hours, in Chromium.
   tab = open_at_spring()
   edit_notes(
     tab,
@@ -107,7 +100,7 @@ test "a tap stays with its spring when a bridge takes its distance and another l
 }
 
 test "she's told which choice and rest an edit has dropped, until she dismisses it" {
-  set_time_limit(120s)
+  set_time_limit(120s)  // It waits for two hours, in Chromium.
   tab = open_at_spring()
   rest_at(tab, "Hut")
   edit_notes(tab, crossing_notes.replace("70 Hut", "72 Stone hut"))
@@ -120,7 +113,7 @@ test "she's told which choice and rest an edit has dropped, until she dismisses 
 }
 
 test "she's told of a skip whose line is deleted, or moved behind her" {
-  set_time_limit(120s)
+  set_time_limit(120s)  // It waits for two hours, in Chromium.
   tab = open_at_spring()
   tab.click("Landmarks")
   tab.click("Skip Well")
@@ -130,7 +123,7 @@ test "she's told of a skip whose line is deleted, or moved behind her" {
 }
 
 test "one notice names all that an edit drops, and one Undo brings it all back" {
-  set_time_limit(120s)
+  set_time_limit(120s)  // It waits for two hours, in Chromium.
   tab = open_at_spring()
   rest_at(tab, "Hut")
   tab.click("Landmarks")
@@ -146,7 +139,7 @@ test "one notice names all that an edit drops, and one Undo brings it all back" 
 }
 
 test "before a new ride, she's told that her skips, choices and rests go too" {
-  set_time_limit(120s)
+  set_time_limit(120s)  // It waits for two hours, in Chromium.
   tab = open_at_spring()
   edit_notes(tab, "0 Harbor\n8 Lighthouse")
   expect tab.has_text(css("dialog"), "Every skip, choice of where to sleep and rest goes with it.")

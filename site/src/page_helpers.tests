@@ -1,4 +1,8 @@
 // What the page tests share: rides to begin from, steps to take, and figures to read back.
+//
+// A run of a test has 30 seconds. Waiting isn't free, since the page works out its estimates again
+// for every 10 seconds that pass, and it costs more in Chromium, which the editor needs. So a test
+// with a long wait calls `set_time_limit`, which can't be done in a helper.
 import json
 import test_tabs { BrowserTab, css, open_blank_tab, wait }
 import ./rules/helpers { crossing_notes }

@@ -18,7 +18,7 @@ const long_notes = """
 fn shelter(tab: BrowserTab) -> Text { text(tab, ".shelter .place, .shelter .figure > *") }
 
 test "a night at the hut isn't riding, though she never pressed Stop" {
-  set_time_limit(120s)
+  set_time_limit(120s)  // It waits for most of a day.
   tab = open_notes(long_notes, break_minutes: 10)
   wait(7h)
   give_reading(tab, "Tap Low village", "100")
@@ -45,7 +45,7 @@ test "a night at the hut isn't riding, though she never pressed Stop" {
 }
 
 test "eight hours between readings teach the pace, and any longer only the scale" {
-  set_time_limit(120s)
+  set_time_limit(120s)  // It waits for eight hours.
   (gap, expected) = each((8h, "4.1 km/h | over 33.0 km"), (8h + 1m, "15.0 km/h | a guess"))
   tab = open_notes(long_notes, break_minutes: 10)
   give_reading(tab, "Tap Low village", "100")
@@ -56,7 +56,7 @@ test "eight hours between readings teach the pace, and any longer only the scale
 }
 
 test "the page also says what the times assume when she's off the route, but not after a Stop" {
-  set_time_limit(120s)
+  set_time_limit(120s)  // It waits for eight hours.
   (button, status) = each(
     (
       "Wrong turn",

@@ -231,7 +231,7 @@ fn Drawn.log(self) -> List<Entry> {
 }
 
 test "the days and the loads agree with a plain planner" (drawn: Drawn) {
-  set_time_limit(120s)
+  set_time_limit(120s)  // This lifts the limit on steps too, for the slow planner.
   (route, ride, now) = (drawn.route(), ride_of(drawn.log()), drawn.now())
   learned = learn(route, ride, :kilometer)
   (chosen, tapped_on) = (drawn.marked_as(:sleep), tap_day(drawn.days_later))

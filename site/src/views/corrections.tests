@@ -30,7 +30,6 @@ test "a reset doesn't assume that she was still at her last reading" {
 }
 
 test "the reading before a reset counts, unless it's lower than her last" {
-  set_time_limit(120s)
   tab = open_at_reset()
   saved = tab.stored(:unsent, "handlebar")
   save_reading(tab, "109")
@@ -52,7 +51,6 @@ test "one Undo takes back both the reset and the reading before it" {
 }
 
 test "if she doesn't know what it read, estimates are rough and the leg teaches nothing" {
-  set_time_limit(120s)
   tab = open_at_reset()
   tab.click("I don’t know")
   expect (water_reading(tab), text(tab, ".water .figure small")) == ("30.0", "very rough")
@@ -71,7 +69,6 @@ test "estimates are still called rough while she's stopped" {
 }
 
 test "a leap before a reset is questioned, and Cancel records neither" {
-  set_time_limit(120s)
   tab = open_at_reset()
   saved = tab.stored(:unsent, "handlebar")
   save_reading(tab, "141")
@@ -88,7 +85,6 @@ test "a leap before a reset is questioned, and Cancel records neither" {
 }
 
 test "the reading before a reset can be corrected in the Log" {
-  set_time_limit(120s)
   tab = open_at_reset()
   save_reading(tab, "113")
   tab.reload()
@@ -98,7 +94,6 @@ test "the reading before a reset can be corrected in the Log" {
 }
 
 test "a reset from an unknown reading is still rough once it's corrected" {
-  set_time_limit(120s)
   tab = open_at_reset()
   tab.click("I don’t know")
   tab.reload()
@@ -115,7 +110,6 @@ const ride_with_bare_reset = `
   `
 
 test "a reset that was saved with no reading before it takes the place of her last" {
-  set_time_limit(120s)
   tab = open_on_the_level()
   tab.store(:unsent, "handlebar", ride_with_bare_reset)
   wait(12m)
@@ -124,7 +118,6 @@ test "a reset that was saved with no reading before it takes the place of her la
 }
 
 test "removing the reading before a reset doesn't put the lost distance into her scale" {
-  set_time_limit(120s)
   tab = open_at_reset()
   save_reading(tab, "113")
   tab.click("Log")

@@ -47,7 +47,7 @@ test "the plan is rough after rejoining somewhere else, until her next tap" {
 }
 
 test "the day ends at the hut that she has reached, and the next one leaves it" {
-  set_time_limit(120s)
+  set_time_limit(120s)  // It waits for most of a day.
   tab = open_at_spring()
   wait(2h + 40m)
   give_reading(tab, "I’m at Hut", "1070")
@@ -64,7 +64,7 @@ test "the day ends at the hut that she has reached, and the next one leaves it" 
 }
 
 test "after her stopping time she camps where she is, until the riding day ends" {
-  set_time_limit(120s)
+  set_time_limit(120s)  // It waits for most of a day.
   tab = open_at_spring()
   wait(80m)
   give_reading(tab, "Stop", "1050")

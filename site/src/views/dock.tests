@@ -97,7 +97,6 @@ test "while she's stopped, she's told to give a reading if she has already set o
 
 // A blind reset gives the longest status that a stop can have.
 test "on a phone, toasts stay above the dock during a stop" {
-  set_time_limit(120s)
   tab = open_at_bridge()
   tab.resize(each(320, 390), 640)
   give_reading(tab, "Stop", "112")

@@ -81,7 +81,6 @@ test "an odometer can be reset to any reading, which adds no distance" {
 }
 
 test "correcting a tap that was made after a detour corrects the detour" {
-  set_time_limit(120s)
   tab = open_on_the_level()
   wait(80m)
   give_reading(tab, "Tap Cairn", "130")

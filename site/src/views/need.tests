@@ -71,7 +71,6 @@ type AtHut = nothing | reads_on | sleeps | rests
 // Wherever a later plan puts her nights, the card has to cover them. They're counted from the Days
 // tab. She drinks half a liter an hour and 3 in a dry night, and "if slow" adds a quarter.
 test "between waters, the card's liters cover the slow riding and each dry night in the plan" {
-  set_time_limit(120s)
   (to_well, pace) = each((20, 3), (45, 5), (160, 8))  // The pace is in minutes a kilometer.
   at_hut = each(AtHut.nothing, AtHut.reads_on, AtHut.sleeps, AtHut.rests)
   tab = open_notes("0 Village\n55 Hut\n{55 + to_well} Well\n400 Town")

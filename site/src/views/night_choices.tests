@@ -20,7 +20,7 @@ fn expect_night_at_well(tab: BrowserTab) {
 }
 
 test "a choice ends the day there, also after a reload and an edit of the notes" {
-  set_time_limit(120s)
+  set_time_limit(120s)  // It waits for two hours, in Chromium.
   tab = open_at_spring()
   tab.click("Sleep at Well")
   expect_night_at_well(tab)
@@ -49,7 +49,7 @@ test "she can choose several landmarks ahead, but not one that she has skipped" 
 }
 
 test "last night's choice doesn't hold her there the next day" {
-  set_time_limit(120s)
+  set_time_limit(120s)  // It waits for most of a day.
   tab = open_at_spring()
   tab.click("Sleep at Hut")
   wait(2h + 40m)

@@ -79,7 +79,6 @@ test "five doubts leave the route's first landmarks in sight" {
 }
 
 test "a download has the same doubts as her notes, and no other" {
-  set_time_limit(120s)
   tab = open_editor()
   tab.type("Notes", doubtful_notes)
   doubts = text(tab, ".preview .alert")
@@ -134,7 +133,6 @@ test "half-typed notes outlast a reload, and aren't discarded unasked" {
 }
 
 test "adding a landmark mid-ride keeps the matches" {
-  set_time_limit(120s)
   tab = open_at_bridge()
   edit_notes(
     tab,
@@ -144,7 +142,6 @@ test "adding a landmark mid-ride keeps the matches" {
 }
 
 test "saving the notes keeps a match from another tab that this one hasn't heard of" {
-  set_time_limit(120s)
   tab = open_at_bridge()
   give_reading(tab, "Tap Pass", "124")
   with_pass = tab.stored(:unsent, "handlebar") else panic("the ride is saved")
@@ -157,7 +154,6 @@ test "saving the notes keeps a match from another tab that this one hasn't heard
 }
 
 test "other notes start a new ride only if she agrees, and Undo brings the old one back" {
-  set_time_limit(120s)
   tab = open_at_bridge()
   edit_notes(tab, "0 Harbor\n8 Lighthouse")
   tab.click("Keep editing")
@@ -175,7 +171,6 @@ test "starting the ride again keeps the notes" {
 }
 
 test "opening a file doesn't replace what she has typed, unless she agrees" {
-  set_time_limit(120s)
   tab = open_editor()
   tab.type("Notes", "0 Mill\n5 Well")
   tab.add_file("list.txt", "text/plain", "Buy bread".bytes)

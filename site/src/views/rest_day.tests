@@ -33,7 +33,7 @@ fn expect_rest_at_pump(tab: BrowserTab) {
 }
 
 test "a rest moves the later days on by one, also after a reload and an edit of the notes" {
-  set_time_limit(120s)
+  set_time_limit(120s)  // It waits for two hours, in Chromium.
   tab = open_at_spring()
   rest_at(tab, "Pump")
   expect_rest_at_pump(tab)
@@ -92,7 +92,7 @@ fn open_stopped_at_spring() -> BrowserTab {
 }
 
 test "a rest where she is comes tomorrow, then lasts all of that day, and then is over" {
-  set_time_limit(120s)
+  set_time_limit(120s)  // It waits for most of a day.
   tab = open_stopped_at_spring()
   expect nights(tab) == "Spring | Spring rest | Camp | Camp | Town"
   expect text(tab, ".arrival span:first-child b") == "1030.0 | 1030.0 | 1150.0 | 1270.0 | 1340.0"
@@ -117,7 +117,7 @@ test "a rest where she is comes tomorrow, then lasts all of that day, and then i
 }
 
 test "on the day, she can take the rest back and tick it again, and the shelter card ignores it" {
-  set_time_limit(120s)
+  set_time_limit(120s)  // It waits for most of a day.
   tab = open_stopped_at_spring()
   wait(21h)
   shelter = text(tab, ".shelter")
@@ -131,7 +131,7 @@ test "on the day, she can take the rest back and tick it again, and the shelter 
 }
 
 test "a rest is over as soon as a reading shows that she has left" {
-  set_time_limit(120s)
+  set_time_limit(120s)  // It waits for most of a day.
   tab = open_stopped_at_spring()
   wait(21h)
   tab.click("Ride on")

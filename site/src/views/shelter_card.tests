@@ -32,7 +32,7 @@ test "she's only told to stay at a shelter while she's still there" {
 }
 
 test "after midnight she's still past her stopping time, until the new day at three" {
-  set_time_limit(120s)
+  set_time_limit(120s)  // It waits for most of a day.
   tab = open_at_bridge()
   give_reading(tab, "Stop", "112")
   wait(15h)

@@ -74,7 +74,7 @@ test "the card gives the load for the water that she's at, and the day of the ne
 }
 
 test "once she has left a water, the card gives the next one's load" {
-  set_time_limit(120s)
+  set_time_limit(120s)  // It waits for most of a day.
   tab = open_at_spring()
   wait(80m)
   give_reading(tab, "Stop", "1050")
