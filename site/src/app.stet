@@ -65,7 +65,7 @@ claim before state.adopt(adopted) {
     or any editing.report_dropped(_, edited) returned _ { edited == adopted }
 }
 
-// There's no other way to change the ride, or to save anything but her plan and her draft.
+// There's no other way to change the ride, or to save anything but her settings and her draft.
 claim never uses state.keep except [
   state.record,
   state.amend,
@@ -78,7 +78,7 @@ claim never uses state.keep except [
 claim never uses Storage.set except [
   state.keep,
   state.adopt,
-  state.set_plan,
+  state.set_settings,
   editing.keep,
   editing.close,
 ]

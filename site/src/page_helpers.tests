@@ -33,8 +33,8 @@ pub fn open_notes(
   tab.set_time_zone(zone)
   tab.visit("/")
   journey = json.encode(Journey { notes: Notes { text: notes, is_reversed } })
-  plan = "\{\"break_minutes\":{break_minutes}}"
-  tab.store(:unsent, "handlebar", "\{\"journey\":{journey},\"plan\":{plan}}")
+  settings = "\{\"break_minutes\":{break_minutes}}"
+  tab.store(:unsent, "handlebar", "\{\"journey\":{journey},\"plan\":{settings}}")
   tab
 }
 

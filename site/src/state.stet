@@ -12,7 +12,7 @@ import ./rules/units { Reading, Time, minute }
 
 pub type BreakMinutes = Int where 0 <= it <= 60
 
-pub data Plan {
+pub data Settings {
   stop_by: TimeOfDay = TimeOfDay { hour: 18, minute: 0, second: 0, ms: 0 },
   // For each hour of riding.
   break_minutes: BreakMinutes = 10,
@@ -24,10 +24,12 @@ pub data Plan {
 
 pub data Overtaken {}
 
-data Saved { journey: Journey? = none, plan: Plan = Plan {} }
-Saved is Json
+data Saved { journey: Journey? = none, settings: Settings = Settings {} }
 
-data Sample { dawn: Time, journey: Journey, plan: Plan = Plan {}, scene: Size = 0 }
+// Rides that are already saved have her settings under this name.
+Saved is Json { settings as "plan" }
+
+data Sample { dawn: Time, journey: Journey, settings: Settings = Settings {}, scene: Size = 0 }
 
 // The area :unsent survives a phone whose battery dies just after a tap.
 live store = storage.slot("handlebar", Saved {}, area: :unsent, on.outside_change: move_on())
@@ -51,7 +53,7 @@ pub live journey = if not @is_sample and @own_journey is some(own) {
   @sample_day.journey
 }
 
-pub live plan = if @is_sample { @sample_day.plan } else { @store.value.plan }
+pub live settings = if @is_sample { @sample_day.settings } else { @store.value.settings }
 pub live can_undo = @history.can_undo()
 pub live scene = sample.scenes[@sample_day.scene]
 
@@ -84,8 +86,8 @@ fn new_sample() -> Sample {
   Sample { dawn, journey: sample.morning(dawn) }
 }
 
-pub fn set_plan(chosen: Plan) {
-  if @is_sample { @sample_day.plan = chosen } else { @store.change(it => it.plan = chosen) }
+pub fn set_settings(chosen: Settings) {
+  if @is_sample { @sample_day.settings = chosen } else { @store.change(it => it.settings = chosen) }
 }
 
 // Fails with the ride's refusal, if it has one. A reset and the reading before it are one step for

@@ -81,7 +81,7 @@ spec fn arrives_for_rest(day: Day) -> Bool {
 }
 
 // It falls short if its last day isn't the finish.
-pub type Itinerary { pub readonly way: Way, pub readonly days: List<Day> }
+pub type Plan { pub readonly way: Way, pub readonly days: List<Day> }
   // The days follow on from where she is, without gap or overlap, and none comes after the finish.
   claim every i, day in @days {
     goes_forward(@way, day)
@@ -99,7 +99,7 @@ pub type Itinerary { pub readonly way: Way, pub readonly days: List<Day> }
   }
 
 // `hours` begins with today's.
-pub fn plan_days(way: Way, hours: [Hours], now: Int) -> Itinerary {
+pub fn plan_days(way: Way, hours: [Hours], now: Int) -> Plan {
   claim identical(result.way, way)
 
   // The days go on until the finish, unless there are no more to plan.
@@ -145,7 +145,7 @@ pub fn plan_days(way: Way, hours: [Hours], now: Int) -> Itinerary {
     if day.is_finish { break }
   }
 
-  Itinerary { way, days }
+  Plan { way, days }
 }
 
 // A rest follows only the day that she arrives on, so staying on doesn't bring another.

@@ -13,9 +13,16 @@ type Gap = Int where 0 <= it <= 9
 type Quarters = Int where 0 <= it <= 8
 type Hour = Int where 0 <= it <= 11
 type DaysLater = Int where 0 <= it <= 2
-type Plan = nothing | usual | skip | sleep
+type Intent = nothing | usual | skip | sleep
 
-data Line { gap: Gap, slope: Slope, has_water: Bool, has_shelter: Bool, plan: Plan, has_rest: Bool }
+data Line {
+  gap: Gap,
+  slope: Slope,
+  has_water: Bool,
+  has_shelter: Bool,
+  intent: Intent,
+  has_rest: Bool,
+}
 
 // She taps the first line at 9:00, and stops there or some way on. Her stopping time is 18:00.
 data Drawn {
@@ -51,7 +58,7 @@ fn Drawn.hours(self, days_on: Int) -> Hours {
 
 fn Drawn.counts(self, at: Int) -> Bool {
   if at == 0 { return @here() == 0 }
-  @all()[at].plan is not :skip and @here() <= @distance(at) + 200 + @distance(at) / 10
+  @all()[at].intent is not :skip and @here() <= @distance(at) + 200 + @distance(at) / 10
 }
 
 // The seconds that she takes from one distance to another, with breaks, at the usual speeds.
@@ -92,7 +99,7 @@ fn Drawn.night_after(self, last: Night, days_on: Int, finish: Int) -> Night {
 
   late = reached.filter(it => (it.arrival else 0.0) >= F64(hours.start + hours.stop) / 2.0)
   for found in [
-    reached.first_where(it => @all()[it.passed].plan is :sleep),
+    reached.first_where(it => @all()[it.passed].intent is :sleep),
     reached.first_where(it => it.passed == finish),
     late.last_where(it => @all()[it.passed].has_shelter),
     late.last_where(it => @all()[it.passed].has_water),
@@ -139,7 +146,7 @@ fn Drawn.riding_days(self, days_on: Int, finish: Int) -> List<Night> {
 }
 
 fn Drawn.rests_at(self, at: Int) -> Bool {
-  @all()[at].plan is :sleep and @all()[at].has_rest and @counts(at) and at != @finish()
+  @all()[at].intent is :sleep and @all()[at].has_rest and @counts(at) and at != @finish()
 }
 
 // The rests are put in afterward, and each only moves the later days on by one.
@@ -221,8 +228,8 @@ fn Drawn.route(self) -> Route {
   route
 }
 
-fn Drawn.marked_as(self, plan: Plan) -> List<Size> {
-  List.filled_by(8, i => Size(i)).filter(i => @all()[i].plan == plan)
+fn Drawn.marked_as(self, intent: Intent) -> List<Size> {
+  List.filled_by(8, i => Size(i)).filter(i => @all()[i].intent == intent)
 }
 
 fn Drawn.log(self) -> List<Entry> {

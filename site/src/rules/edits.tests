@@ -132,7 +132,10 @@ test "a line that's given any other's name keeps its marks, while others come an
 
 // Where each line of the old notes goes, or -1.
 fn followed(was: Str, now: Str) -> List<Int> {
-  lines = follow_lines(Notes { text: was }.lines(:kilometer), Notes { text: now }.lines(:kilometer))
+  lines = follow_lines(
+    Notes { text: was }.landmarks_as_written(:kilometer),
+    Notes { text: now }.landmarks_as_written(:kilometer),
+  )
   lines.map(it => it.map(to => Int(to)) else -1)
 }
 

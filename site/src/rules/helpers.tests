@@ -1,4 +1,4 @@
-import ./days { Hours, Itinerary, most_days, plan_days }
+import ./days { Hours, Plan, most_days, plan_days }
 import ./entry { Entry, Fit, Mark }
 import ./forecast { Estimate, forecast, learn }
 import ./legs { Leg, legs_of }
@@ -76,7 +76,7 @@ pub table tap_day(days_ago: Int) -> TapDay {
   else => :another
 }
 
-pub data Planned { route: Route, plan: Itinerary }
+pub data Planned { route: Route, plan: Plan }
 
 // The times are in minutes. She takes no breaks, and stops at 18:00.
 pub fn planned(

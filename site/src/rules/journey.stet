@@ -182,13 +182,16 @@ fn Journey.rewrite_log(edit self, take log: List<Entry>) {
 }
 
 // The entry as it's logged under edited notes, or none if they've lost its landmark.
-spec fn carried(entry: Entry, places: [Size?]) -> Entry? {
+spec fn carried(entry: Entry, new_positions: [Size?]) -> Entry? {
   match entry.event {
     :read(reading, :landmark(index, fit)) => Entry {
       time: entry.time,
-      event: :read(reading, :landmark(try place_of(index, places), fit)),
+      event: :read(reading, :landmark(try new_position(index, new_positions), fit)),
     }
-    :skipped(index) => Entry { time: entry.time, event: :skipped(try place_of(index, places)) }
+    :skipped(index) => Entry {
+      time: entry.time,
+      event: :skipped(try new_position(index, new_positions)),
+    }
     else => entry
   }
 }
@@ -227,8 +230,8 @@ fn drop_refused_skips(landmark_count: Size, log: [Entry]) -> List<Entry> {
 // The same ride under edited notes, or none if they've lost or reordered a landmark that she
 // tapped.
 pub fn Journey.under(self, notes: Notes, odometer_unit: Unit) -> Journey? {
-  spec were = @lines_in(notes.unit, odometer_unit)
-  spec are = notes.lines(odometer_unit)
+  spec were = @landmarks_in_units(notes.unit, odometer_unit)
+  spec are = notes.landmarks_as_written(odometer_unit)
   claim if result is some(carried_over) {
     carried_over.notes == notes
       and carried_over.odometer_unit == odometer_unit
@@ -238,8 +241,8 @@ pub fn Journey.under(self, notes: Notes, odometer_unit: Unit) -> Journey? {
   // Every entry is kept, with its time and its reading, but for the skip of a landmark that's gone
   // or is now behind a match. If the notes are turned round, the skips come first, and so are kept.
   claim if result is some(carried_over) {
-    places = @places_under(notes, odometer_unit)
-    moved = @log.filter_map(it => carried(it, places))
+    new_positions = @new_positions_in(notes, odometer_unit)
+    moved = @log.filter_map(it => carried(it, new_positions))
     ordered = if notes.is_reversed == @notes.is_reversed {
       moved
     } else {
@@ -247,7 +250,7 @@ pub fn Journey.under(self, notes: Notes, odometer_unit: Unit) -> Journey? {
     }
 
     carried_over.log == without_refused_skips(Ride(are.size), ordered)
-      and @log.all(it => carried(it, places) is not none or it.event is :skipped(_))
+      and @log.all(it => carried(it, new_positions) is not none or it.event is :skipped(_))
   }
 
   // No match is lost, or moves to another place.
@@ -257,8 +260,8 @@ pub fn Journey.under(self, notes: Notes, odometer_unit: Unit) -> Journey? {
         now.odometer == was.odometer
           and now.time == was.time
           and is_same_place(
-            were[@notes.turn(was.landmark, were.size)],
-            are[notes.turn(now.landmark, are.size)],
+            were[@notes.mirror_if_reversed(was.landmark, were.size)],
+            are[notes.mirror_if_reversed(now.landmark, are.size)],
           )
       }
     }
@@ -266,9 +269,9 @@ pub fn Journey.under(self, notes: Notes, odometer_unit: Unit) -> Journey? {
 
   // A choice or a rest only ever follows its own landmark.
   claim if result is some(carried_over) {
-    places = @places_under(notes, odometer_unit)
-    carried_over.chosen.all(now => @chosen.any(was => place_of(was, places) == now))
-      and carried_over.rests.all(now => @rests.any(was => place_of(was, places) == now))
+    new_positions = @new_positions_in(notes, odometer_unit)
+    carried_over.chosen.all(now => @chosen.any(was => new_position(was, new_positions) == now))
+      and carried_over.rests.all(now => @rests.any(was => new_position(was, new_positions) == now))
   }
 
   // Notes that differ only in their distances, details or units always keep the whole log.
@@ -277,19 +280,19 @@ pub fn Journey.under(self, notes: Notes, odometer_unit: Unit) -> Journey? {
   }
 
   var edited = Journey { notes, odometer_unit }, log = List<Entry>()
-  (places, count) = (@places_under(notes, odometer_unit), edited.route().landmarks.size)
+  (new_positions, count) = (@new_positions_in(notes, odometer_unit), edited.route().landmarks.size)
   is_turned = notes.is_reversed != @notes.is_reversed
   spec is_unmoved =
-    is_in_same_order(were, are) and not is_turned and is_sound(Ride(places.size), @log)
+    is_in_same_order(were, are) and not is_turned and is_sound(Ride(new_positions.size), @log)
   for i, entry in @log {
     invariant if is_unmoved { log == @log[..i] }
-    invariant log == @log[..i].filter_map(it => carried(it, places))
-    invariant @log[..i].all(it => carried(it, places) is not none or it.event is :skipped(_))
+    invariant log == @log[..i].filter_map(it => carried(it, new_positions))
+    invariant @log[..i].all(it => carried(it, new_positions) is not none or it.event is :skipped(_))
 
     event = match entry.event {
       :read(reading, :landmark(index, fit)) =>
-        :read(reading, :landmark(try place_of(index, places), fit))
-      :skipped(index) => :skipped(place_of(index, places) else continue)
+        :read(reading, :landmark(try new_position(index, new_positions), fit))
+      :skipped(index) => :skipped(new_position(index, new_positions) else continue)
       else => entry.event
     }
 
@@ -305,7 +308,7 @@ pub fn Journey.under(self, notes: Notes, odometer_unit: Unit) -> Journey? {
 
   // An old overruling may now have another match in its way.
   kept = replay(count, edited.log).0.matches
-  matched = replay(places.size, @log).0.matches
+  matched = replay(new_positions.size, @log).0.matches
   prove identical(kept, edited.ride().matches) and identical(matched, @ride().matches)
   prove if is_unmoved { identical(kept, matched) }
   for i, it in matched.all {
@@ -313,50 +316,50 @@ pub fn Journey.under(self, notes: Notes, odometer_unit: Unit) -> Journey? {
       any now in kept.all {
         now.odometer == was.odometer
           and now.time == was.time
-          and places[was.landmark] == now.landmark
+          and new_positions[was.landmark] == now.landmark
       }
     }
 
     prove if is_unmoved {
-      places[it.landmark] == it.landmark and kept.find(it.landmark) == it
+      new_positions[it.landmark] == it.landmark and kept.find(it.landmark) == it
     }
 
-    now = try kept.find(try places[it.landmark])
+    now = try kept.find(try new_positions[it.landmark])
     if now.odometer != it.odometer or now.time != it.time { return none }
   }
 
   frontier = if is_turned { 0 } else { kept.frontier() }
-  edited.chosen = carry_choices(@chosen, places, matched.frontier(), frontier)
-  edited.rests = carry_choices(@rests, places, matched.frontier(), frontier)
+  edited.chosen = carry_choices(@chosen, new_positions, matched.frontier(), frontier)
+  edited.rests = carry_choices(@rests, new_positions, matched.frontier(), frontier)
   edited
 }
 
 // All that didn't follow her landmarks into the journey that `under` gave, by their old positions.
 pub fn Journey.dropped_in(self, edited: Journey) -> List<(Dropped, Size)> {
-  spec new_places = @places_under(edited.notes, edited.odometer_unit)
-  claim every was, place in new_places {
+  spec new_positions = @new_positions_in(edited.notes, edited.odometer_unit)
+  claim every was, position in new_positions {
     result.has((:skip, Size(was)))
         == (@ride().skipped.has(was)
-          and not (place is some(now) and edited.ride().skipped.has(now)))
+          and not (position is some(now) and edited.ride().skipped.has(now)))
       and result.has((:choice, Size(was)))
-        == (@chosen.has(Size(was)) and not (place is some(now) and edited.chosen.has(now)))
+        == (@chosen.has(Size(was)) and not (position is some(now) and edited.chosen.has(now)))
       and result.has((:rest, Size(was)))
-        == (@rests.has(Size(was)) and not (place is some(now) and edited.rests.has(now)))
+        == (@rests.has(Size(was)) and not (position is some(now) and edited.rests.has(now)))
   }
 
   (skipped, still_skipped) = (@ride().skipped, edited.ride().skipped)
   var dropped = List<(Dropped, Size)>()
-  for i, place in @places_under(edited.notes, edited.odometer_unit) {
+  for i, position in @new_positions_in(edited.notes, edited.odometer_unit) {
     was = Size(i)
-    if skipped.has(was) and not (place is some(now) and still_skipped.has(now)) {
+    if skipped.has(was) and not (position is some(now) and still_skipped.has(now)) {
       dropped.push((:skip, was))
     }
 
-    if @chosen.has(was) and not (place is some(now) and edited.chosen.has(now)) {
+    if @chosen.has(was) and not (position is some(now) and edited.chosen.has(now)) {
       dropped.push((:choice, was))
     }
 
-    if @rests.has(was) and not (place is some(now) and edited.rests.has(now)) {
+    if @rests.has(was) and not (position is some(now) and edited.rests.has(now)) {
       dropped.push((:rest, was))
     }
   }
@@ -368,25 +371,28 @@ pub fn Journey.dropped_in(self, edited: Journey) -> List<(Dropped, Size)> {
 // behind the new one.
 fn carry_choices(
   landmarks: [Size],
-  places: [Size?],
+  new_positions: [Size?],
   old_frontier: Int,
   frontier: Int,
 ) -> List<Size> {
   landmarks.filter_map(was => {
-    now = try place_of(was, places)
+    now = try new_position(was, new_positions)
     if was >= old_frontier and now < frontier { none } else { now }
   })
 }
 
 // Where each of her landmarks is in the route of these notes.
-fn Journey.places_under(self, notes: Notes, odometer_unit: Unit) -> List<Size?> {
-  spec were = @lines_in(notes.unit, odometer_unit)
-  spec are = notes.lines(odometer_unit)
+fn Journey.new_positions_in(self, notes: Notes, odometer_unit: Unit) -> List<Size?> {
+  spec were = @landmarks_in_units(notes.unit, odometer_unit)
+  spec are = notes.landmarks_as_written(odometer_unit)
   claim result.size == were.size
   claim every i, it in result {
     if it is some(to) {
       to < are.size
-        and is_same_place(were[@notes.turn(i, were.size)], are[notes.turn(to, are.size)])
+        and is_same_place(
+          were[@notes.mirror_if_reversed(i, were.size)],
+          are[notes.mirror_if_reversed(to, are.size)],
+        )
     }
   }
 
@@ -394,29 +400,31 @@ fn Journey.places_under(self, notes: Notes, odometer_unit: Unit) -> List<Size?> 
     every i, it in result { it == i }
   }
 
-  now = notes.lines(odometer_unit)
-  lines = follow_lines(@lines_in(notes.unit, odometer_unit), now)
+  now = notes.landmarks_as_written(odometer_unit)
+  lines = follow_lines(@landmarks_in_units(notes.unit, odometer_unit), now)
   List.filled_by(
     lines.size,
-    i => lines[@notes.turn(i, lines.size)].map(it => notes.turn(it, now.size)),
+    i => lines[@notes.mirror_if_reversed(i, lines.size)].map(
+      it => notes.mirror_if_reversed(it, now.size)
+    ),
   )
 }
 
 // A saved ride may name a landmark that its notes don't have.
-fn place_of(landmark: Size, places: [Size?]) -> Size? { try places.get(landmark) }
+fn new_position(landmark: Size, new_positions: [Size?]) -> Size? { try new_positions.get(landmark) }
 
 // Her own lines, at the distances that these units give them. Correcting a unit changes every
 // distance, and mustn't look as if the landmarks had moved.
-fn Journey.lines_in(self, notes_unit: Unit, odometer_unit: Unit) -> List<Landmark> {
-  spec own = @notes.lines(@odometer_unit)
+fn Journey.landmarks_in_units(self, notes_unit: Unit, odometer_unit: Unit) -> List<Landmark> {
+  spec own = @notes.landmarks_as_written(@odometer_unit)
   claim result.size == own.size
   claim every i, it in own { result[i].name == it.name }
-  claim if Notes { ..@notes, unit: notes_unit }.lines(odometer_unit) returns again {
+  claim if Notes { ..@notes, unit: notes_unit }.landmarks_as_written(odometer_unit) returns again {
     if again.map(it => it.name) == own.map(it => it.name) { result == again }
   }
 
-  lines = @notes.lines(@odometer_unit)
+  lines = @notes.landmarks_as_written(@odometer_unit)
   if notes_unit == @notes.unit and odometer_unit == @odometer_unit { return lines }
-  restated = Notes { ..@notes, unit: notes_unit }.lines(odometer_unit)
+  restated = Notes { ..@notes, unit: notes_unit }.landmarks_as_written(odometer_unit)
   if names_in(restated) == names_in(lines) { restated } else { lines }
 }

@@ -1,5 +1,5 @@
 // How much water to leave each water with, and how much she needs between two.
-import ./days { Day, Itinerary }
+import ./days { Day, Plan }
 import ./liters { Milliliters, liter }
 import ./units { hour }
 
@@ -42,7 +42,7 @@ spec fn is_enough(load: Int, riding: Int, slow_percent: Int, nights: Int, thirst
 // Leaving the place at `at` with this load, she gets to each place up to the next water within the
 // plan, and not thirsty. On each day she drinks for all the slow riding that falls between the two,
 // and she drinks through each night there that isn't at a water.
-spec fn lasts(load: Int, at: Int, plan: Itinerary, thirst: Thirst) -> Bool {
+spec fn lasts(load: Int, at: Int, plan: Plan, thirst: Thirst) -> Bool {
   every to in at + 1..plan.way.places.size {
     if not plan.way.places[at + 1..to].any(it => it.has_water) {
       riding = ridden_between(plan.days, plan.way.places[at].seconds, plan.way.places[to].seconds)
@@ -55,7 +55,7 @@ spec fn lasts(load: Int, at: Int, plan: Itinerary, thirst: Thirst) -> Bool {
 }
 
 // The plan gets from the place at `at` to a later water, or on to the finish.
-spec fn ends_in_plan(at: Int, plan: Itinerary) -> Bool {
+spec fn ends_in_plan(at: Int, plan: Plan) -> Bool {
   any to in at + 1..plan.way.places.size {
     (plan.way.places[to].has_water or to + 1 == plan.way.places.size)
       and to < (plan.days.last()?.to.passed else 0)
@@ -72,7 +72,7 @@ proof fn rides_it_once(days: [Day], from: Int, to: Int) {
   if days.size > 0 { rides_it_once(days[..days.size - 1], from, to) }
 }
 
-pub fn waters_on(plan: Itinerary, thirst: Thirst) -> List<Water> {
+pub fn waters_on(plan: Plan, thirst: Thirst) -> List<Water> {
   claim every water in result {
     any at, place in plan.way.places {
       place.landmark == water.landmark
@@ -108,7 +108,7 @@ pub fn waters_on(plan: Itinerary, thirst: Thirst) -> List<Water> {
 }
 
 // `stop` is today's stopping time.
-pub fn need_on(plan: Itinerary, stop: Int, thirst: Thirst) -> Need? {
+pub fn need_on(plan: Plan, stop: Int, thirst: Thirst) -> Need? {
   spec places = plan.way.places
 
   // Between waters she's always told, unless she's at the finish or the plan falls short.
@@ -145,16 +145,16 @@ pub fn need_on(plan: Itinerary, stop: Int, thirst: Thirst) -> Need? {
   }
 }
 
-fn next_water_or_finish(at: Size, plan: Itinerary) -> Int {
+fn next_water_or_finish(at: Size, plan: Plan) -> Int {
   places = plan.way.places
   places[at + 1..].find_where(it => it.has_water).map(it => at + 1 + it) else (places.size - 1)
 }
 
-fn dry_nights_between(from: Int, to: Int, plan: Itinerary) -> Int {
+fn dry_nights_between(from: Int, to: Int, plan: Plan) -> Int {
   plan.days.count(day => from < day.to.passed <= to and day.has_dry_night())
 }
 
-fn load_at(at: Size, plan: Itinerary, thirst: Thirst) -> Int? {
+fn load_at(at: Size, plan: Plan, thirst: Thirst) -> Int? {
   proved require at < plan.way.places.size
   claim if result is some(load) { lasts(load, at, plan, thirst) and load % 500 == 0 }
   claim (result is not none) == ends_in_plan(at, plan)

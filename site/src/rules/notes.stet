@@ -27,16 +27,17 @@ pub fn Notes.read(self, odometer_unit: Unit) -> ReadNotes {
 }
 
 // The landmarks from the top, at their own lines' distances, whichever way she rides them.
-pub fn Notes.lines(self, odometer_unit: Unit) -> List<Landmark> {
+pub fn Notes.landmarks_as_written(self, odometer_unit: Unit) -> List<Landmark> {
   spec ridden = @read(odometer_unit).route.landmarks
   claim result.size == ridden.size
-  claim every i, it in ridden { result[@turn(i, ridden.size)].name == it.name }
+  claim every i, it in ridden { result[@mirror_if_reversed(i, ridden.size)].name == it.name }
 
   @read_as_written(odometer_unit).route.landmarks
 }
 
-// Turns a position in the route into one in `lines`, or the other way about.
-pub fn Notes.turn(self, position: Int, count: Int) -> Size {
+// Converts a position among `count` landmarks from the order that she rides them in to the order
+// that they're written in, or back.
+pub fn Notes.mirror_if_reversed(self, position: Int, count: Int) -> Size {
   Size(if @is_reversed { count - 1 - position } else { position })
 }
 

@@ -1,6 +1,6 @@
 // What the days ahead are planned from, besides her stopping time and her breaks.
 import ../rules/liters { Milliliters, liters, read_liters }
-import ../state { Plan }
+import ../state { Settings }
 
 pub view DaySettings() {
   <fieldset class="settings">
@@ -10,30 +10,30 @@ pub view DaySettings() {
       <input
         type="time"
         required
-        value={state.plan.start_at}
-        on.change={state.set_plan(Plan { ..state.plan, start_at: value })}
+        value={state.settings.start_at}
+        on.change={state.set_settings(Settings { ..state.settings, start_at: value })}
       />
     </label>
-    <Liters
+    <LitersField
       label="Liters an hour"
-      amount={state.plan.water_an_hour}
-      on.change={state.set_plan(Plan { ..state.plan, water_an_hour: value })}
+      amount={state.settings.water_an_hour}
+      on.change={state.set_settings(Settings { ..state.settings, water_an_hour: value })}
     />
-    <Liters
+    <LitersField
       label="Liters for a dry night"
-      amount={state.plan.water_a_dry_night}
-      on.change={state.set_plan(Plan { ..state.plan, water_a_dry_night: value })}
+      amount={state.settings.water_a_dry_night}
+      on.change={state.set_settings(Settings { ..state.settings, water_a_dry_night: value })}
     />
-    <Liters
+    <LitersField
       label="Liters you can carry"
-      amount={state.plan.can_carry}
-      on.change={state.set_plan(Plan { ..state.plan, can_carry: value })}
+      amount={state.settings.can_carry}
+      on.change={state.set_settings(Settings { ..state.settings, can_carry: value })}
     />
   </fieldset>
 }
 
 // What's refused doesn't stay in the field, which always shows the figure that the plan uses.
-view Liters(label: Str, amount: Milliliters, on.change: Milliliters) {
+view LitersField(label: Str, amount: Milliliters, on.change: Milliliters) {
   var is_refused = false
 
   fn consider(typed: Str) {

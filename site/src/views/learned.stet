@@ -7,7 +7,7 @@ import ../rules/forecast { slow_percent }
 import ../rules/legs { Leg }
 import ../rules/route { Slope }
 import ../rules/units { hour, tenths }
-import ../state { Plan }
+import ../state { Settings }
 
 pub view LearnedFigures() {
   live scale = outlook.learned.scale
@@ -76,8 +76,8 @@ pub view Legs() {
     <label>
       "Allow for breaks still to come"
       <select
-        value={state.plan.break_minutes}
-        on.change={state.set_plan(Plan { ..state.plan, break_minutes: value })}
+        value={state.settings.break_minutes}
+        on.change={state.set_settings(Settings { ..state.settings, break_minutes: value })}
       >
         for minutes in [0, 5, 10, 15, 20, 30] {
           <option value="{minutes}">"{minutes} min for each hour of riding"</option>

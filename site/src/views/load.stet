@@ -14,8 +14,8 @@ pub view Load(water: Water) {
     <Icon name={icons.droplet}/>
     if water.load is some(load) {
       <span>"Leave {@name} with " <b>"{liters(load)} liters"</b></span>
-      if load > state.plan.can_carry {
-        <strong>"{liters(load - state.plan.can_carry)} over what you can carry"</strong>
+      if load > state.settings.can_carry {
+        <strong>"{liters(load - state.settings.can_carry)} over what you can carry"</strong>
       }
     } else {
       <span>"No load for {@name}: the stretch from it outlasts the {most_days} days"</span>

@@ -4,7 +4,7 @@ import ../outlook
 import ../rules/advice { Behind, chance, shelter_behind, shelters }
 import ../rules/forecast { Estimate }
 import ../rules/units { hour, minute, tenths }
-import ../state { Plan }
+import ../state { Settings }
 
 pub view ShelterCard() {
   live found = shelters(outlook.ahead, outlook.stop_time)
@@ -20,8 +20,8 @@ pub view ShelterCard() {
         type="time"
         aria-label="Stopping time"
         required
-        value={state.plan.stop_by}
-        on.change={state.set_plan(Plan { ..state.plan, stop_by: value })}
+        value={state.settings.stop_by}
+        on.change={state.set_settings(Settings { ..state.settings, stop_by: value })}
       />
     </header>
     if @aim is some(aim) {

@@ -14,12 +14,12 @@ pub view WaterCard() {
     <header><h2 id="water-title"><Icon name={icons.droplet}/>"Next water"</h2></header>
     if next_water(outlook.ahead) is some(at) {
       <NextWater water={outlook.ahead[at]}/>
-      <Liters/>
+      <WhatToCarry/>
       <p class="aside">{after_that(at)}</p>
     } else {
       <p class="place">"No more water in the notes"</p>
       <p class="detail">{way_to_end(outlook.ahead.last()?.to_go else 0)}</p>
-      <Liters/>
+      <WhatToCarry/>
     }
     if missed_water(outlook.ahead) is some(missed) {
       <p class="caution">
@@ -56,7 +56,7 @@ view NextWater(water: Estimate) {
 }
 
 // The plan's first water is the one that she's at, or else the next.
-view Liters() {
+view WhatToCarry() {
   if outlook.need is some(need) { <Needed need={need}/> }
   if outlook.waters.first() is some(water) and not water.is_finish { <Load water={water}/> }
 }
