@@ -9,7 +9,7 @@ import ./state
 
 pub live unit = state.journey.odometer_unit
 pub live route = state.journey.route()
-pub live ride = replay(@route.landmarks.size, state.journey.log).0
+pub live ride = replay(@route.landmarks.size, state.journey.log)
 pub live learned = learn(@route, @ride, @unit)
 pub live position = forecast.position(@route, @ride, @learned.scale)
 pub live ahead = forecast.forecast(@route, @ride, @learned, state.now, state.settings.break_minutes)

@@ -1,6 +1,5 @@
 import ./entry { Entry }
 import ./helpers { hill_forecast, hill_route, marked, ride_of, route_of, tapped }
-import ./ride { replay }
 
 // She matched the pass at 100.0, and it's now an hour later.
 fn doubt(tenths: Int, mark: Mark, since: [Entry] = []) -> Doubt? {
@@ -82,7 +81,7 @@ test "she's asked exactly when a reading has put her beyond it, and she has ridd
   var log = [tapped(0, 0, 2)].list(), ridden_when_beyond = List<Int>()
   for (kilometers, step) in steps {
     entry = step.entry(ride_of(log).trip.odometer / 100 + kilometers * 10)
-    if replay(8, log + [entry]).1 is not none { continue }
+    if ride_of(log).refusal_of(entry) is not none { continue }
     log.push(entry)
     if step is :tap_again { ridden_when_beyond.clear() }
     (trip, to_go) = (ride_of(log).trip, hill_forecast(log, 0)[0].to_go)

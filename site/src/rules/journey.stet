@@ -35,7 +35,7 @@ pub fn Journey.ride(self) -> Ride {
   claim replayed(Ride(@route().landmarks.size), @log) is some(ride) and identical(result, ride)
   claim result.landmark_count == @route().landmarks.size
 
-  replay(@route().landmarks.size, @log).0
+  replay(@route().landmarks.size, @log)
 }
 
 // An entry is logged exactly when the ride accepts it, and then does just what `Ride.record` does.
@@ -108,7 +108,7 @@ spec fn corrected(journey: Journey, position: Size, reading: Reading) -> Entry {
 // There's no forecast if she has removed every earlier tap.
 fn Journey.excess(self, position: Size, landmark: Size, reading: Reading) -> Size {
   route = @route()
-  ride = replay(route.landmarks.size, @log[..position]).0
+  ride = replay(route.landmarks.size, @log[..position])
   ahead = distances_ahead(route, ride, learn_scale(legs_of(route, ride.matches)))
   expected = ahead.first_where(it => it.landmark == landmark) else return 0
   ride.trip.excess(reading, expected.odometer)
@@ -307,8 +307,8 @@ pub fn Journey.under(self, notes: Notes, odometer_unit: Unit) -> Journey? {
   edited.rewrite_log(drop_refused_skips(count, log)) catch _ { return none }
 
   // An old overruling may now have another match in its way.
-  kept = replay(count, edited.log).0.matches
-  matched = replay(new_positions.size, @log).0.matches
+  kept = replay(count, edited.log).matches
+  matched = replay(new_positions.size, @log).matches
   prove identical(kept, edited.ride().matches) and identical(matched, @ride().matches)
   prove if is_unmoved { identical(kept, matched) }
   for i, it in matched.all {

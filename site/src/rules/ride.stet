@@ -374,28 +374,18 @@ pub spec fn is_sound(start: Ride, log: [Entry]) -> Bool {
     and ride.refusal_of(last) is none
 }
 
-// The ride that a log describes, and the first of its entries that had to be left out, if any.
-pub fn replay(landmark_count: Size, log: [Entry]) -> (Ride, Size?) {
+// The ride that a log describes, without any entry that it refuses.
+pub fn replay(landmark_count: Size, log: [Entry]) -> Ride {
   spec start = Ride(landmark_count)
-  claim replayed(start, log) is some(ride) and identical(result.0, ride)
-  claim result.0.landmark_count == landmark_count
-  claim (result.1 is none) == is_sound(start, log)
-  claim if result.1 is some(at) {
-    at < log.size and is_sound(start, log[..at]) and not is_sound(start, log[..at + 1])
-  }
+  claim replayed(start, log) is some(ride) and identical(result, ride)
+  claim result.landmark_count == landmark_count
 
-  var ride = Ride(landmark_count), first_refused: Size? = none
+  var ride = Ride(landmark_count)
   for i, entry in log {
     invariant replayed(start, log[..i]) is some(so_far) and identical(ride, so_far)
-    invariant (first_refused is none) == is_sound(start, log[..i])
-    invariant if first_refused is some(at) {
-      at < i and is_sound(start, log[..at]) and not is_sound(start, log[..at + 1])
-    }
 
-    ride.record(entry) catch _ {
-      if first_refused is none { first_refused = i }
-    }
+    ride.record(entry) catch _ {}
   }
 
-  (ride, first_refused)
+  ride
 }

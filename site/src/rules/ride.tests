@@ -56,9 +56,11 @@ test "a tap ends a detour" {
   expect (ride.trip.totals.on_route, ride.trip.detours) == (16_000, 6_000)
 }
 
-test "a replay leaves out what's refused, and says where that began" {
-  (ride, refused) = replay(8, [tapped(0, 10, 2), tapped(5, 20, 1), tapped(9, 30, 9), skipped(3)])
-  expect (ride.matched(), refused, ride.skipped.has(3)) == ([(2, 0)], 1, true)
+test "a replay leaves out what's refused, and goes on" {
+  log = [tapped(0, 10, 2), tapped(5, 20, 1), tapped(9, 30, 9), skipped(3)]
+  ride = replay(8, log)
+  expect (ride.matched(), ride.skipped.has(3)) == ([(2, 0)], true)
+  expect replay(8, log[..1]).refusal_of(log[1]) == :out_of_order
 }
 
 test "however a ride goes, its skips make no difference to its matches" (
@@ -71,5 +73,5 @@ test "however a ride goes, its skips make no difference to its matches" (
   }
 
   without_skips = log.filter(entry => entry.event is not :skipped(_))
-  expect replay(8, log).0.matches == replay(8, without_skips).0.matches
+  expect replay(8, log).matches == replay(8, without_skips).matches
 }
