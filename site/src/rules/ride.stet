@@ -1,8 +1,9 @@
 // A ride along one route, and the rules for what each entry does to it.
 import ./entry { Entry, Fit, Mark }
 import ./matches { Match, Matches }
+import ./ride_spec
 import ./trip { Trip }
-import ./units { Reading, Time, hour }
+import ./units { Reading, Time }
 
 pub type Refusal =
   | not_started
@@ -44,241 +45,26 @@ pub fn Ride.is_position_known(self) -> Bool {
   not @trip.is_off_route() and @trip.totals.distance_gaps == last.totals.distance_gaps
 }
 
+// ride_spec.stet has what these claims mean, a subject at a time.
 pub fn Ride.record(edit self, entry: Entry) {
-  claim if fails { identical(self, old self) }
+  claim succeeds == ride_spec.makes_sense(old self, entry)
   claim fails == (old @refusal_of(entry) is not none)
+  claim if fails { identical(self, old self) }
   claim @landmark_count == old @landmark_count
 
-  // Skipping a landmark changes no match and no distance, and any landmark ahead can be skipped.
-  claim if entry.event is :skipped(index) {
-    identical(@matches, old @matches)
-      and identical(@trip, old @trip)
-      and succeeds == (old @matches.frontier() <= index < @landmark_count)
-  }
+  claim if succeeds { ride_spec.tracks_matches(old self, entry, self) }
+  claim if succeeds { ride_spec.tracks_skips(old self, entry, self) }
+  claim if succeeds { ride_spec.tracks_odometer(old self, entry, self) }
+  claim if succeeds { ride_spec.tracks_course(old self, entry, self) }
+  claim if succeeds { ride_spec.tracks_clock(old self, entry, self) }
 
-  // A landmark is recorded as skipped from when she skips it until she taps it, and at no other
-  // time.
-  claim if succeeds {
-    every landmark: Int {
-      @skipped.has(landmark) == match entry.event {
-        :skipped(index) if index == landmark => true
-        :read(_, :landmark(index, _)) if index == landmark => false
-        else => (old @skipped).has(landmark)
-      }
-    }
-  }
-
-  // A landmark that would put the route out of order isn't used on a plain tap. Any other is.
-  claim if entry.event is :read(reading, :landmark(index, :in_order)) {
-    succeeds
-      == (index < @landmark_count
-        and old @matches.all.all(it => it.landmark < index)
-        and (reading >= old @trip.odometer or not old @has_started()))
-  }
-
-  // Before the first tap she can only skip. That tap starts the ride, with nothing ridden.
-  claim if succeeds and not old @has_started() and entry.event is not :skipped(_) {
-    entry.event is :read(_, :landmark(_, _))
-      and (@trip.ridden, @trip.totals.riding_seconds, @trip.is_stopped) == (0, 0, false)
-  }
-
-  // Once she has started, any other entry is accepted exactly when it makes sense where she is.
-  spec is_forward = if entry.event is :read(reading, _) {
-    reading >= old @trip.odometer
-  } else {
-    true
-  }
-
-  claim if old @has_started() {
-    succeeds
-      == (is_forward and match entry.event {
-        :skipped(index) | :read(_, :landmark(index, :in_order | :after_detour(_))) =>
-          index < @landmark_count and old @matches.all.all(it => it.landmark < index)
-        :read(_, :landmark(index, :overruling)) => index < @landmark_count
-        :read(_, :landmark(index, :ridden_back)) => old @matches.all.any(it => it.landmark >= index)
-        :read(_, :left_route | :turned_round) => old @trip.course is :on_route
-        :read(_, :rejoined | :rejoined_elsewhere) => old @trip.course is not :on_route
-        else => true
-      })
-  }
-
-  // A tap adds one match, with her reading, its time and the trip's totals.
-  claim if succeeds and entry.event is :read(reading, :landmark(index, _)) {
-    @trip.odometer == reading
-      and @matches.all.last()
-        == Match { landmark: index, odometer: reading, time: entry.time, totals: @trip.totals }
-      and @matches.all[..@matches.all.size - 1].is_prefix_of(old @matches.all)
-  }
-
-  // Even when she overrules, the matches before that landmark stay as they were.
-  claim if entry.event is :read(_, :landmark(index, _)) {
-    every i, it in old @matches.all {
-      if it.landmark < index { @matches.all.get(i) == it }
-    }
-  }
-
-  // No match is changed or lost unless she overrules it, and only a tap adds one.
-  claim if not entry.is_overruling() { (old @matches.all).is_prefix_of(@matches.all) }
-  claim if entry.event is not :read(_, :landmark(_, _)) { identical(@matches, old @matches) }
-
-  // Every turn of the odometer is distance ridden.
-  claim if succeeds and old @has_started() and entry.event is :read(reading, _) {
-    @trip.ridden == old @trip.ridden + reading - old @trip.odometer
-  }
-
-  // The odometer shows her latest reading or reset. A reset or Ride on changes no distance.
-  claim if succeeds {
-    @trip.odometer == match entry.event {
-      :read(reading, _) | :reset(reading) | :blind_reset(reading) => reading
-      else => old @trip.odometer
-    }
-  }
-
-  claim if entry.event is :reset(_) | :blind_reset(_) | :rode_on {
-    @trip.ridden == old @trip.ridden
-      and @trip.totals.on_route == old @trip.totals.on_route
-      and @trip.confirmed == old @trip.confirmed
-      and @trip.detours == old @trip.detours
-      and (entry.event is :blind_reset(_)
-        or @trip.totals.distance_gaps == old @trip.totals.distance_gaps)
-  }
-
-  // A reading on the route is progress, but the one at which she notices a wrong turn isn't.
-  claim if succeeds and not old @trip.is_off_route() {
-    match entry.event {
-      :read(reading, :riding | :stopped | :left_route) =>
-        @trip.unconfirmed() == old @trip.unconfirmed() + reading - old @trip.odometer
-      :read(_, :turned_round) => @trip.unconfirmed() == old @trip.unconfirmed()
-      else => true
-    }
-  }
-
-  // She's off the route from when she says so until she rejoins it or taps a landmark, and a wrong
-  // turn's way out and way back are what the odometer says they are.
-  spec moved = if entry.event is :read(reading, _) { reading - old @trip.odometer } else { 0 }
-  claim if succeeds {
-    match (entry.event, old @trip.course) {
-      (:read(_, :rejoined | :rejoined_elsewhere | :landmark(_, _)), _) => @trip.course is :on_route
-      (:read(_, :left_route), _) => @trip.course is :side_trip
-      (:read(_, :turned_round), _) =>
-        @trip.course is :wrong_turn(outward, back) and outward == moved and back == 0
-      (_, :wrong_turn(was_outward, was_back)) => @trip.course is :wrong_turn(outward, back)
-        and outward == was_outward
-        and back == was_back + moved
-      else => @trip.course == old @trip.course
-    }
-  }
-
-  // What's ridden off the route is never progress. As she rejoins after a wrong turn, she's
-  // credited with no more than she rode before turning round, less the way back.
-  spec credit = match (entry.event, old @trip.course) {
-    (:read(_, :rejoined), :wrong_turn(outward, back)) => max(0, outward - back - moved)
-    else => 0
-  }
-
-  claim if succeeds and old @has_started() and old @trip.is_off_route() {
-    @trip.totals.on_route <= old @trip.totals.on_route + credit
-      and @trip.unconfirmed() <= old @trip.unconfirmed() + credit
-  }
-
-  // This is exactly what each reading does to her progress. "Yes, after a detour" takes the detour
-  // out of it, and "Yes, I rode back to it" all that she has ridden since that match. If she hadn't
-  // matched it, that's all since the match before.
-  spec progress = old @trip.totals.on_route + if old @trip.course is :on_route { moved } else { 0 }
-  claim if succeeds and old @has_started() and entry.event is :read(_, mark) {
-    match (mark, old @trip.course) {
-      (:landmark(_, :after_detour(length)), _) =>
-        @trip.totals.on_route == max(old @trip.confirmed, progress - length)
-      (:landmark(index, :ridden_back), _) => match (old @matches).find(index) {
-        some(it) => @trip.totals == it.totals
-        none => @trip.totals.on_route
-          == (@matches.all[..@matches.all.size - 1].last()?.totals.on_route else 0)
-      }
-      (:turned_round, _) => @trip.totals.on_route == old @trip.totals.on_route
-      (:rejoined, :wrong_turn(outward, back)) =>
-        @trip.totals.on_route == max(old @trip.confirmed, progress + outward - back - moved)
-      else => @trip.totals.on_route == progress
-    }
-  }
-
-  // Whatever isn't progress is a detour, but for the way out of a wrong turn that she hasn't
-  // retraced. Riding back to a landmark takes that back too, with the rest of the totals.
-  claim if succeeds
-      and old @has_started()
-      and entry.event is not :read(_, :landmark(_, :ridden_back)) {
-    @trip.totals.unplaced
-      == old @trip.totals.unplaced + match (entry.event, old @trip.course) {
-        (:read(_, :turned_round), _) => moved
-        (:read(_, :rejoined), :wrong_turn(outward, _)) => -outward
-        else => 0
-      }
-  }
-
-  // Time is counted from her last reading or Ride on, and is riding time only if she moved, with no
-  // stop marked, within 8 hours, and at no more than 80 units an hour. If she moved in any other
-  // way, the riding time is uncertain.
-  spec gap = entry.time - old @trip.time
-  spec is_riding =
-    moved > 0 and not old @trip.is_stopped and gap <= 8 * hour and moved * hour <= 80_000 * gap
-  spec added_seconds = if is_riding { gap } else { 0 }
-  spec added_gaps = if moved > 0 and not is_riding { 1 } else { 0 }
-  claim if succeeds {
-    @trip.time == if entry.event is :read(_, _) | :rode_on { entry.time } else { old @trip.time }
-  }
-
-  claim if succeeds and old @has_started() {
-    if entry.event is :read(_, :landmark(index, :ridden_back)) {
-      // Riding back to a landmark takes back all the time since it, or the next one, was matched.
-      @trip.totals.riding_seconds == (old @matches).first_from(index)?.totals.riding_seconds
-    } else {
-      @trip.totals.riding_seconds == old @trip.totals.riding_seconds + added_seconds
-        and @trip.totals.time_gaps >= old @trip.totals.time_gaps + added_gaps
-    }
-  }
-
-  // No distance goes into her pace without the time that it would take at 80 units an hour.
-  claim if succeeds
-      and old @has_started()
-      and entry.event is not :read(_, :landmark(_, :ridden_back))
-      and @trip.totals.time_gaps == old @trip.totals.time_gaps {
-    (@trip.ridden - old @trip.ridden) * hour
-      <= 80_000 * (@trip.totals.riding_seconds - old @trip.totals.riding_seconds)
-  }
-
-  // A stop lasts from when she marks it until she rides on, or the odometer moves.
-  claim if succeeds and old @has_started() {
-    @trip.is_stopped == match entry.event {
-      :read(_, :stopped) => true
-      :rode_on => false
-      else => old @trip.is_stopped and moved == 0
-    }
-  }
-
-  // The riding time is uncertain if she moved in time that wasn't counted, may have done so before
-  // a Ride on with no Stop, or made a detour. Nothing else makes it so.
-  spec is_time_uncertain = added_gaps > 0 or match entry.event {
-    :rode_on => not old @trip.is_stopped
-    :read(_, :left_route | :turned_round | :landmark(_, :after_detour(_))) => true
-    else => false
-  }
-
-  // The distance is uncertain after a detour that she didn't mark, or didn't end where it began,
-  // and after a reset from a reading that she doesn't know.
-  spec is_distance_uncertain = match entry.event {
-    :blind_reset(_) => true
-    :read(_, :rejoined_elsewhere | :landmark(_, :after_detour(_))) => true
-    :read(_, :landmark(_, _)) => old @trip.course is not :on_route
-    else => false
-  }
-
-  claim if succeeds
-      and old @has_started()
-      and entry.event is not :read(_, :landmark(_, :ridden_back)) {
-    @trip.totals.time_gaps >= old @trip.totals.time_gaps
-      and (@trip.totals.time_gaps > old @trip.totals.time_gaps) == is_time_uncertain
-      and @trip.totals.distance_gaps >= old @trip.totals.distance_gaps
-      and (@trip.totals.distance_gaps > old @trip.totals.distance_gaps) == is_distance_uncertain
-  }
+  // The totals count from her first tap.
+  spec is_under_way = old @has_started()
+  claim if succeeds and not is_under_way { ride_spec.starts_from_nothing(entry, self) }
+  claim if succeeds and is_under_way { ride_spec.counts_distance(old self, entry, self) }
+  claim if succeeds and is_under_way { ride_spec.counts_progress(old self, entry, self) }
+  claim if succeeds and is_under_way { ride_spec.counts_time(old self, entry, self) }
+  claim if succeeds and is_under_way { ride_spec.counts_gaps(old self, entry, self) }
 
   if @refusal_of(entry) is some(refusal) { fail refusal }
   match entry.event {

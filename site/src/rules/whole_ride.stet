@@ -1,4 +1,4 @@
-// Rules about a whole ride, which no one entry shows. Nothing here runs.
+// The promises about a ride that follow from what each entry does. Nothing here runs.
 import ./doubt { doubt_about }
 import ./entry { Entry }
 import ./legs { legs_of }
@@ -125,6 +125,23 @@ pub proof fn a_match_stands_until_overruled(start: Ride, log: [Entry], ride: Rid
 
   if log.size > 0 and replayed(start, log[..log.size - 1]) is some(before) {
     a_match_stands_until_overruled(start, log[..log.size - 1], before, at)
+  }
+}
+
+// Whatever she enters, what she rides off the route is never progress. As she rejoins after a wrong
+// turn, she's credited with no more than she rode before turning round, less the way back.
+pub proof fn a_detour_is_never_progress(ride: Ride, entry: Entry) {
+  require ride.has_started() and ride.trip.is_off_route()
+
+  spec credit = match (entry.event, ride.trip.course) {
+    (:read(reading, :rejoined), :wrong_turn(outward, back)) =>
+      max(0, outward - back - (reading - ride.trip.odometer))
+    else => 0
+  }
+
+  claim if ride.after(entry) is some(now) {
+    now.trip.totals.on_route <= ride.trip.totals.on_route + credit
+      and now.trip.unconfirmed() <= ride.trip.unconfirmed() + credit
   }
 }
 
