@@ -6,14 +6,17 @@ import ./route { Route }
 import ./scale { Scale }
 import ./units { Reading, hour, one_unit }
 
+// A tap, held against the reading that was `expected` at its landmark. If she says that she went
+// out of her way, `excess` of her progress becomes a detour.
+pub data Mismatch { landmark: Size, expected: Int, excess: Size }
+
 pub type Doubt =
   // She has already matched this landmark, or one that comes after it.
   | out_of_order(landmark: Size)
-  // A reading has put her beyond the landmark, and she has ridden since. If that was back to it,
-  // `excess` of her progress is a detour.
-  | passed(landmark: Size, expected: Int, excess: Size)
+  // A reading has put her beyond the landmark, and she has ridden since, perhaps back to it.
+  | passed(Mismatch)
   // The notes put the landmark at quite another reading.
-  | far_from_notes(landmark: Size, expected: Int)
+  | far_from_notes(Mismatch)
   // Nobody could have ridden so far since the last reading.
   | leap(distance: Int)
 
@@ -29,13 +32,13 @@ pub fn doubt_about(
   claim (result is some(:out_of_order(_)))
     == (mark is :landmark(index, _) and ride.matches.all.any(it => it.landmark >= index))
 
-  // A reading is held against the one that the forecast gave. "Yes, after a detour" takes the
-  // difference out of her progress.
-  claim if result is some(:far_from_notes(landmark, expected) | :passed(landmark, expected, _))
+  // A reading is held against the one that the forecast gave.
+  claim if result is some(:far_from_notes(it) | :passed(it))
       and ride.landmark_count == route.landmarks.size {
     mark is :landmark(index, _)
-      and index == landmark
-      and distances_ahead(route, ride, scale)[index - ride.matches.frontier()].odometer == expected
+      and index == it.landmark
+      and distances_ahead(route, ride, scale)[index - ride.matches.frontier()].odometer
+        == it.expected
   }
 
   // Riding on from a reading that's beyond a landmark never gets her to it without a question.
@@ -44,7 +47,7 @@ pub fn doubt_about(
       and index > last.landmark
       and reading > ride.trip.odometer
       and ride.trip.unconfirmed() > scale.to_odometer(route.between(last.landmark, index)) {
-    result is some(:passed(_, _, _))
+    result is some(:passed(_))
   }
 
   last = ride.matches.all.last() else return none
@@ -52,13 +55,11 @@ pub fn doubt_about(
     if index <= last.landmark { return :out_of_order(index) }
     leg = scale.to_odometer(route.between(last.landmark, index))
     expected = ride.trip.odometer + leg - ride.trip.unconfirmed()
-    if ride.trip.farthest_before(reading) > leg {
-      return :passed(index, expected, ride.trip.excess(reading, expected))
-    }
-
+    mismatch = Mismatch { landmark: index, expected, excess: ride.trip.excess(reading, expected) }
+    if ride.trip.farthest_before(reading) > leg { return :passed(mismatch) }
     if ride.is_position_known() {
       is_far = (reading - expected).abs() > max(one_unit * 3 / 2, leg * 3 / 10)
-      return if is_far { :far_from_notes(index, expected) } else { none }
+      return if is_far { :far_from_notes(mismatch) } else { none }
     }
   }
 

@@ -1,14 +1,17 @@
 // What the rider tells the page. A ride is saved as a list of these.
 import ./units { Reading, Time }
 
-// How a landmark that she has tapped fits in with those before it.
+// How a landmark that she has tapped fits in with those before it. "Yes, I rode back to it" is
+// `after_detour` for a landmark beyond her last match, and `ridden_back` for any other.
 pub type Fit =
   | in_order
-  // It's in order, but about this much of the way to it was a detour that she didn't mark.
+  // It's in order, but about this much of the way to it was a detour that she didn't mark. That may
+  // have been the way past it and back.
   | after_detour(length: Size)
   // It's out of order, and she has said that the matches in its way were her mistakes.
   | overruling
-  // She has already passed it, and has said that she rode back to it.
+  // It's out of order, and she has said that she rode back to it. The matches in its way go, and so
+  // does her progress since.
   | ridden_back
 
 // What was happening as she read the odometer.

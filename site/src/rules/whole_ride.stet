@@ -197,8 +197,8 @@ pub proof fn riding_back_to_a_missed_landmark_is_never_progress(
         route,
         ride,
         scale,
-      ) returns some(:passed(_, _, excess))
-      and length == excess
+      ) returns some(:passed(mismatch))
+      and length == mismatch.excess
       and ride.matches.all.last() is some(last)
       and ride.after(back) is some(now) {
     now.trip.totals.on_route - last.totals.on_route

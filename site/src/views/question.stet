@@ -2,7 +2,7 @@
 import locale
 import ../entering
 import ../outlook
-import ../rules/doubt { Doubt }
+import ../rules/doubt { Doubt, Mismatch }
 import ../rules/entry { Event, Fit }
 import ../rules/units { Reading, exact, tenths }
 
@@ -10,29 +10,29 @@ pub view Question(doubt: Doubt, reading: Reading, on.back, on.accept_leap) {
   <div class="stack question">
     match doubt {
       :out_of_order(index) => <OutOfOrder landmark={index} reading={reading}/>
-      :passed(index, expected, excess) => <AgainstNotes
-        landmark={index}
-        reading={reading}
-        expected={expected}
-        excess={excess}
-        is_passed={true}
-        on.back={on.back()}
-      />
-      :far_from_notes(index, expected) => <AgainstNotes
-        landmark={index}
-        reading={reading}
-        expected={expected}
-        excess={outlook.ride.trip.excess(reading, expected)}
-        on.back={on.back()}
-      />
+      :passed(mismatch) => {
+        <AgainstNotes mismatch={mismatch} reading={reading}>
+          "An earlier reading had put you beyond it. "
+        </AgainstNotes>
+        <CheckReading on.choose={on.back()}/>
+        // To the ride, the way past a landmark and back is a detour like any other. So this records
+        // the same as "Yes, after a detour", but she wouldn't look for it under those words.
+        <Answer label="Yes, I rode back to it" on.choose={match_after_detour(mismatch, reading)}>
+          "Count the way past it and back as a detour."
+        </Answer>
+        <WaysToMatch mismatch={mismatch} reading={reading}/>
+      }
+      :far_from_notes(mismatch) => {
+        <AgainstNotes mismatch={mismatch} reading={reading}/>
+        <CheckReading on.choose={on.back()}/>
+        <WaysToMatch mismatch={mismatch} reading={reading}/>
+      }
       :leap(distance) => {
         <h2>"That’s a long way"</h2>
         <p role="alert">
           "{exact(reading)} is {outlook.unit.show(distance)} on from your last reading."
         </p>
-        <Answer label="Check the reading" is_safe={true} on.choose={on.back()}>
-          "Go back and retype it."
-        </Answer>
+        <CheckReading on.choose={on.back()}/>
         <Answer label="It’s right" on.choose={on.accept_leap()}>"Use it as it is."</Answer>
       }
     }
@@ -76,41 +76,33 @@ view OutOfOrder(landmark: Size, reading: Reading) {
   </Answer>
 }
 
-view AgainstNotes(
-  landmark: Size,
-  reading: Reading,
-  expected: Int,
-  excess: Size,
-  is_passed: Bool = false,
-  on.back,
-) {
-  live gap = outlook.unit.show((reading - expected).abs())
+// `children` are any other reason to ask.
+view AgainstNotes(mismatch: Mismatch, reading: Reading, children: view() = view() {}) {
+  live miss = reading - mismatch.expected
 
-  <h2>"Is this really {outlook.name_of(landmark)}?"</h2>
+  <h2>"Is this really {outlook.name_of(mismatch.landmark)}?"</h2>
   <p role="alert">
-    if is_passed { "An earlier reading had put you beyond it. " }
-    if reading != expected {
-      "{exact(reading)} is {@gap} {if reading > expected { "later" } else { "sooner" }} than the notes would have it."
+    children()
+    if @miss != 0 {
+      "{exact(reading)} is {outlook.unit.show(@miss.abs())} {if @miss > 0 { "later" } else { "sooner" }} than the notes would have it."
     }
   </p>
-  <Answer label="Check the reading" is_safe={true} on.choose={on.back()}>
-    "Go back and retype it."
-  </Answer>
-  if is_passed {
-    <Answer
-      label="Yes, I rode back to it"
-      on.choose={use(landmark, :after_detour(excess), reading)}
-    >
-      "Count the way past it and back as a detour."
+}
+
+view WaysToMatch(mismatch: Mismatch, reading: Reading) {
+  if mismatch.excess > 0 {
+    <Answer label="Yes, after a detour" on.choose={match_after_detour(mismatch, reading)}>
+      "Count the extra {outlook.unit.show(mismatch.excess)} as a detour that I didn’t mark."
     </Answer>
   }
-  if excess > 0 {
-    <Answer label="Yes, after a detour" on.choose={use(landmark, :after_detour(excess), reading)}>
-      "Count the extra {outlook.unit.show(excess)} as a detour that I didn’t mark."
-    </Answer>
-  }
-  <Answer label="Yes, the notes are off" on.choose={use(landmark, :in_order, reading)}>
+  <Answer label="Yes, the notes are off" on.choose={match_as_read(mismatch, reading)}>
     "Match it here."
+  </Answer>
+}
+
+view CheckReading(on.choose) {
+  <Answer label="Check the reading" is_safe={true} on.choose={on.choose()}>
+    "Go back and retype it."
   </Answer>
 }
 
@@ -122,8 +114,12 @@ view Answer(label: Str, is_safe: Bool = false, children: view(), on.choose) {
   </button>
 }
 
-fn use(landmark: Size, fit: Fit, reading: Reading) {
-  entering.enter(:read(reading, :landmark(landmark, fit)))
+fn match_after_detour(mismatch: Mismatch, reading: Reading) {
+  entering.enter(:read(reading, :landmark(mismatch.landmark, :after_detour(mismatch.excess))))
+}
+
+fn match_as_read(mismatch: Mismatch, reading: Reading) {
+  entering.enter(:read(reading, :landmark(mismatch.landmark, :in_order)))
 }
 
 // Her yes to a landmark that's out of order. By the claims in app.stet, nothing else can overrule.
