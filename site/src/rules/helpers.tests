@@ -1,6 +1,7 @@
 import ./days { Hours, Plan, most_days, plan_days }
 import ./entry { Entry, Fit, Mark }
 import ./forecast { Estimate, forecast, learn }
+import ./journey { Journey }
 import ./legs { Leg, legs_of }
 import ./notes { Notes }
 import ./ride { Ride }
@@ -51,6 +52,14 @@ pub fn hill_legs(log: [Entry]) -> List<Leg> { legs_of(hill_route(), ride_of(log)
 pub fn hill_forecast(log: [Entry], minutes: Int, break_minutes: Int = 0) -> List<Estimate> {
   (route, ride) = (hill_route(), ride_of(log))
   forecast(route, ride, learn(route, ride, :kilometer), minutes * minute, break_minutes)
+}
+
+// She has tapped the mill and the second bridge, and skipped the well.
+pub fn journey_to_second_bridge() -> Journey {
+  Journey {
+    notes: Notes { text: "0 Mill\n5 Bridge\n9 Bridge\n12 Well\n20 Inn" },
+    log: [tapped(0, 100, 0), marked(9, 120, :stopped), tapped(50, 190, 2), skipped(3)],
+  }
 }
 
 pub const crossing_notes = """
