@@ -5,6 +5,7 @@ import widgets/toasts
 import ./editing
 import ./entering
 import ./outlook
+import ./rules/carry_over { carry_over }
 import ./rules/journey { Journey }
 import ./state
 import ./views/corrections { CorrectionSheet, ResetSheet }
@@ -56,13 +57,13 @@ claim before state.start_ride_again() { dialog.confirm returned true }
 
 claim before state.adopt(adopted) {
   dialog.confirm returned true
-    or any Journey.under(_, _, _) returned carried_over { carried_over == adopted }
+    or any carry_over(_, _, _) returned carried_over { carried_over?.journey == adopted }
 }
 
 // Nor is her ride carried over to edited notes without a report of what they drop.
 claim before state.adopt(adopted) {
   dialog.confirm returned true
-    or any editing.report_dropped(_, edited) returned _ { edited == adopted }
+    or any editing.report_dropped(_, reported) returned _ { reported.journey == adopted }
 }
 
 // There's no other way to change the ride, or to save anything but her settings and her draft.

@@ -4,7 +4,8 @@ import locale
 import storage
 import widgets/dialog
 import widgets/toasts
-import ./rules/journey { Dropped, Journey }
+import ./rules/carry_over { CarriedOver, Droppable, carry_over }
+import ./rules/journey { Journey }
 import ./rules/notes { Notes }
 import ./rules/units { Unit }
 import ./state
@@ -64,27 +65,26 @@ pub action save(draft: Draft) {
   fresh = Journey { notes: draft.notes, odometer_unit: draft.odometer_unit }
   state.read_again()
   own = state.own_journey else fresh
-  carried_over = own.under(draft.notes, draft.odometer_unit)
+  carried_over = carry_over(own, draft.notes, draft.odometer_unit)
   if carried_over is none and not await confirm_new_ride() { return }
-  if carried_over is some(edited) { report_dropped(own, edited) }
-  state.adopt(carried_over else fresh)
+  if carried_over is some(it) { report_dropped(own, it) }
+  state.adopt(carried_over?.journey else fresh)
   close()
 }
 
 // It may change her water, so it stays until she has dismissed it.
-pub fn report_dropped(own: Journey, edited: Journey) {
+pub fn report_dropped(own: Journey, carried_over: CarriedOver) {
   landmarks = own.route().landmarks
-  dropped = own.dropped_in(edited).map(
-    ((
-      what,
-      at,
-    )) => "{words_for(what)} {landmarks[at].name} ({own.odometer_unit.show(landmarks[at].distance)})"
-  )
+  dropped = carried_over.dropped.map(it => {
+    landmark = landmarks[it.landmark]
+    "{words_for(it.what)} {landmark.name} ({own.odometer_unit.show(landmark.distance)})"
+  })
+
   if dropped.is_empty() { return }
   toasts.show("Your edit dropped {locale.list(dropped)}.", kind: :warning, duration: 0s)
 }
 
-table words_for(dropped: Dropped) -> Str {
+table words_for(what: Droppable) -> Str {
   :skip   => "the skip of"
   :choice => "the choice to sleep at"
   :rest   => "the rest at"

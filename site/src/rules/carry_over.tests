@@ -1,9 +1,14 @@
 // What an edit of the notes does to her marks: first by example, and then on drawn edits.
+import ./edits { follow_lines }
 import ./entry { Entry }
 import ./helpers { journey_to_second_bridge, skipped, tapped }
 import ./journey { Journey }
 import ./notes { Notes }
 import ./units { Unit }
+
+fn Journey.under(self, notes: Notes, odometer_unit: Unit) -> Journey? {
+  carry_over(self, notes, odometer_unit)?.journey
+}
 
 // Where each line of the old notes goes, or -1.
 fn followed(was: Str, now: Str) -> List<Int> {
