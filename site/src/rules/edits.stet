@@ -1,5 +1,6 @@
 // Works out which line of edited notes is which line of the old ones. It sees both as they're
-// written, from the top, so the way that she rides them makes no difference.
+// written, from the top, so the way that she rides them makes no difference. Its tests are in
+// carry_over.tests.
 import ./route { Landmark }
 
 // These say what the claims mean, apart from the code that they check.
@@ -34,41 +35,89 @@ spec fn is_unmistakable(i: Int, was: [Landmark], now: [Landmark]) -> Bool {
   }
 }
 
+// Each line keeps its name or its distance, and one that can't be mistaken for another is never
+// lost.
+spec fn is_faithful(new_lines: [Size?], was: [Landmark], now: [Landmark]) -> Bool {
+  new_lines.size == was.size and every i, it in new_lines {
+    match it {
+      some(to) => to < now.size and is_same_place(was[i], now[to])
+      none => not is_unmistakable(i, was, now)
+    }
+  }
+}
+
 // Where each old line is in the edited notes, or none if it's gone or can't be told from another.
 pub fn follow_lines(was: [Landmark], now: [Landmark]) -> List<Size?> {
-  claim result.size == was.size
-  claim every i, it in result {
-    if it is some(to) { to < now.size and is_same_place(was[i], now[to]) }
-  }
-
+  claim is_faithful(result, was, now)
   claim if is_in_same_order(was, now) {
     every i, it in result { it == i }
   }
 
-  // A landmark that can't be mistaken for another is never lost.
-  claim every i, it in result { it is not none or not is_unmistakable(i, was, now) }
+  match read_edit(was, now) {
+    :same_order => List.filled_by(was.size, i => Size(i))
+    :from_other_end => List.filled_by(was.size, i => Size(was.size - 1 - i))
+    :none_stayed(pairs) => as_other_notes(pairs)
+    :renamings(pairs) => as_renamings(pairs)
+    :renamings_or_moves(pairs) => agreed(as_renamings(pairs), as_moves(pairs))
+  }
+}
 
-  if keeps_order(was, now) { return List.filled_by(was.size, i => Size(i)) }
-  if is_written_backward(was, now) { return List.filled_by(was.size, i => Size(was.size - 1 - i)) }
-  has_same_distances = was.map(it => it.distance) == now.map(it => it.distance)
-  is_steady = has_same_distances or not was.any(it => has_moved(it, was, now))
+// The ways to read an edit, of which the first that fits wins. The last three hold the pairs of the
+// lines that stayed put, and differ in what they make of the rest.
+type Edit =
+  // The same names are in the same order.
+  | same_order
+  // The same list is written from its other end.
+  | from_other_end
+  // No line has stayed put.
+  | none_stayed(Pairs)
+  // No distance has changed, or at most one name turns up somewhere else.
+  | renamings(Pairs)
+  // Several names turn up somewhere else. They may be new names for the lines at those distances,
+  // or landmarks that have moved there.
+  | renamings_or_moves(Pairs)
+
+fn read_edit(was: [Landmark], now: [Landmark]) -> Edit {
+  if keeps_order(was, now) { return :same_order }
+  if is_written_backward(was, now) { return :from_other_end }
+
   var pairs = Pairs { was, now, to: List.filled(was.size, none), from: List.filled(now.size, none) }
-  for i in 0..was.size { pairs.pair_unchanged(Size(i), is_steady) }
-  for i in 0..was.size { pairs.pair_unmoved(Size(i)) }
+  pairs.pair_identical_lines()
+  pairs.pair_lines_with_new_details()
+  if pairs.to.all(it => it is none) { return :none_stayed(pairs) }
+  if has_same_distances(was, now) or pairs.count_astray() <= 1 { return :renamings(pairs) }
+  :renamings_or_moves(pairs)
+}
 
-  // If no line has stayed put, these may be other notes, whose distances only happen to agree.
-  is_anchored = pairs.to.any(it => it is not none)
-  names_first = pairs.completed(is_anchored)
-  if not is_anchored { return names_first }
+// Names come before distances.
+fn as_moves(take pairs: Pairs) -> List<Size?> {
+  claim is_faithful(result, old pairs.was, old pairs.now)
 
-  // A name at another line's distance may be a renaming, or a landmark that has moved there. It's a
-  // renaming unless several may have moved, and then only what's so either way is believed.
-  is_renaming = has_same_distances or pairs.count_astray() <= 1
-  for i in 0..was.size { pairs.pair_renamed(Size(i)) }
-  distances_first = pairs.completed(is_anchored)
-  List.filled_by(was.size, i => {
-    if is_renaming or distances_first[i] == names_first[i] { distances_first[i] } else { none }
-  })
+  pairs.pair_namesakes()
+  pairs.pair_stand_ins((_, _) => true)
+  pairs.new_lines()
+}
+
+// Distances come before names.
+fn as_renamings(take pairs: Pairs) -> List<Size?> {
+  pairs.pair_renamed_lines()
+  as_moves(pairs)
+}
+
+// The distances may only happen to agree, so a line isn't taken to be renamed unless it has kept
+// its position too, in a list of the same length.
+fn as_other_notes(take pairs: Pairs) -> List<Size?> {
+  claim is_faithful(result, old pairs.was, old pairs.now)
+
+  is_as_long = pairs.was.size == pairs.now.size
+  pairs.pair_namesakes()
+  pairs.pair_stand_ins((i, j) => is_as_long and i == j)
+  pairs.new_lines()
+}
+
+// Only what's so either way is believed.
+fn agreed(one: [Size?], other: [Size?]) -> List<Size?> {
+  List.filled_by(one.size, i => if one[i] == other[i] { one[i] } else { none })
 }
 
 // A line's slope can come from its neighbors' heights, so it's left out.
@@ -84,7 +133,11 @@ fn has_own_name(line: Landmark, was: [Landmark], now: [Landmark]) -> Bool {
   count_named(line.name, was) == 1 and count_named(line.name, now) == 1
 }
 
-// It's sure to have a new distance, so others may have too.
+fn has_same_distances(was: [Landmark], now: [Landmark]) -> Bool {
+  was.map(it => it.distance) == now.map(it => it.distance)
+}
+
+// It's sure to have a new distance.
 fn has_moved(line: Landmark, was: [Landmark], now: [Landmark]) -> Bool {
   not now.any(it => it.distance == line.distance and it.name == line.name)
     and has_own_name(line, was, now)
@@ -139,68 +192,75 @@ fn positions(count: Size, passes: pure fn(Size) -> Bool) -> List<Size> {
   List.filled_by(count, i => Size(i)).filter(i => passes(i))
 }
 
-// While no distance is known to have changed, a line that reads the same is the same.
-fn Pairs.pair_unchanged(edit self, i: Size, is_steady: Bool) {
-  j = @free_now(it => is_same_line(@was[i], it)).first() else return
-  if is_steady or (@in_turn(i) else j) == j { @pair(i, j) }
+// A line that reads just the same is the same line. But once some landmark is sure to have moved, a
+// namesake may have moved into its place, so then it has to have the right turn among them too.
+fn Pairs.pair_identical_lines(edit self) {
+  has_any_moved = not has_same_distances(@was, @now) and @was.any(it => has_moved(it, @was, @now))
+  for i in 0..@was.size {
+    j = @free_now(it => is_same_line(@was[i], it)).first() else continue
+    if not has_any_moved or @fits_turn(i, j) { @pair(i, j) }
+  }
 }
 
-// One with new details is known by its name and distance, unless its turn says otherwise.
-fn Pairs.pair_unmoved(edit self, i: Size) {
-  if @to[i] is not none { return }
-  line = @was[i]
-  j = @free_now(it => it.distance == line.distance and it.name == line.name).first() else return
-  if (@in_turn(i) else j) == j { @pair(i, j) }
+// A line that has kept only its name and its distance always has to have the right turn.
+fn Pairs.pair_lines_with_new_details(edit self) {
+  for i in 0..@was.size {
+    if @to[i] is not none { continue }
+    line = @was[i]
+    j = @free_now(it => it.distance == line.distance and it.name == line.name).first() else continue
+    if @fits_turn(i, j) { @pair(i, j) }
+  }
+}
+
+// A line that's renamed may take another's name, which shows that the other was renamed too.
+fn Pairs.pair_renamed_lines(edit self) {
+  for first in 0..@was.size {
+    var i = Size(first)
+    while @stand_in(i) is some(j) and (@has_lost_name(i) or @has_given_name_away(i, j)) {
+      @pair(i, j)
+      i = @free_before(it => it.name == @now[j].name).first() else break
+    }
+  }
+}
+
+// The second bridge is still the second, unless the distances suggest that one has been deleted and
+// another added.
+fn Pairs.pair_namesakes(edit self) {
+  for i in 0..@was.size {
+    invariant every done in 0..i {
+      @to[done] is not none or not is_unmistakable(done, @was, @now)
+    }
+
+    if @to[i] is not none { continue }
+    j = @in_turn(i) else continue
+    (line, distance) = (@was[i], @now[j].distance)
+    is_disputed = @now.any(it => it.distance == line.distance and it.name == line.name)
+      or @was.any(it => it.distance == distance and it.name == line.name)
+    if distance == line.distance or not is_disputed { @pair(i, j) }
+  }
+}
+
+// A line whose name has gone is the one that now stands at its distance, if `may_pair` agrees.
+fn Pairs.pair_stand_ins(edit self, may_pair: pure fn(Size, Size) -> Bool) {
+  claim every i, it in old @to { it is none or @to[i] == it }
+
+  for i in 0..@was.size {
+    if @stand_in(i) is some(j) and @has_lost_name(i) and may_pair(i, j) { @pair(i, j) }
+  }
+}
+
+// Where each old line has gone. A line that was there twice, and now is there once, stands for
+// both.
+fn Pairs.new_lines(self) -> List<Size?> {
+  List.filled_by(@was.size, i => {
+    if @to[i] is some(to) { return to }
+    @to[try @was.find_where(it => is_same_line(it, @was[i]))]
+  })
 }
 
 // The free lines whose names turn up somewhere else.
 fn Pairs.count_astray(self) -> Int {
   @free_before(line => not @free_now(it => it.name == line.name).is_empty()).size
-}
-
-// Where each old line goes, once the free ones have followed their names, or else been renamed.
-fn Pairs.completed(self, is_anchored: Bool) -> List<Size?> {
-  claim result.size == @was.size
-  claim every i, it in result {
-    match it {
-      some(to) => to < @now.size and is_same_place(@was[i], @now[to])
-      none => not is_unmistakable(i, @was, @now)
-    }
-  }
-
-  var pairs = copy self
-  for i in 0..@was.size {
-    invariant every done in 0..i {
-      pairs.to[done] is not none or not is_unmistakable(done, @was, @now)
-    }
-
-    pairs.pair_namesake(Size(i))
-  }
-
-  for i in 0..@was.size {
-    invariant every at, it in pairs.to { it is not none or not is_unmistakable(at, @was, @now) }
-
-    if pairs.stand_in(Size(i)) is some(j)
-        and pairs.has_lost_name(Size(i))
-        and (is_anchored or (j == i and @was.size == @now.size)) {
-      pairs.pair(Size(i), j)
-    }
-  }
-
-  // A line that was there twice, and now is there once, stands for both.
-  List.filled_by(@was.size, i => {
-    if pairs.to[i] is some(to) { return to }
-    pairs.to[try @was.find_where(it => is_same_line(it, @was[i]))]
-  })
-}
-
-// A line that's renamed may take another's name, which shows that the other was renamed too.
-fn Pairs.pair_renamed(edit self, first: Size) {
-  var i = first
-  while @stand_in(i) is some(j) and (@has_lost_name(i) or @has_given_name_away(i, j)) {
-    @pair(i, j)
-    i = @free_before(it => it.name == @now[j].name).first() else return
-  }
 }
 
 // The free line that's at a free one's distance, unless lines have come or gone there.
@@ -225,19 +285,6 @@ fn Pairs.has_given_name_away(self, i: Size, j: Size) -> Bool {
       .all(other => @from[min(j, other)..max(j, other)].any(it => it is not none))
 }
 
-// The second bridge is still the second, unless the distances suggest that one has been deleted and
-// another added.
-fn Pairs.pair_namesake(edit self, i: Size) {
-  claim @to[i] is not none or not is_unmistakable(i, @was, @now)
-
-  if @to[i] is not none { return }
-  j = @in_turn(i) else return
-  (line, distance) = (@was[i], @now[j].distance)
-  is_disputed = @now.any(it => it.distance == line.distance and it.name == line.name)
-    or @was.any(it => it.distance == distance and it.name == line.name)
-  if distance == line.distance or not is_disputed { @pair(i, j) }
-}
-
 // The line that has the same turn among its namesakes, if there are still as many of them.
 fn Pairs.in_turn(self, i: Size) -> Size? {
   name = @was[i].name
@@ -245,3 +292,6 @@ fn Pairs.in_turn(self, i: Size) -> Size? {
   if are.size != count_named(name, @was) { return none }
   are[count_named(name, @was[..i])]
 }
+
+// If namesakes have come or gone, turns say nothing, and any line fits.
+fn Pairs.fits_turn(self, i: Size, j: Size) -> Bool { (@in_turn(i) else j) == j }
