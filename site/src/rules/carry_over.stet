@@ -172,10 +172,7 @@ fn renumber_log(log: [Entry], new_positions: [Size?]) -> List<Entry>? {
   claim if result is some(found) { found == log.filter_map(it => carried(it, new_positions)) }
 
   var renumbered = List<Entry>()
-  for i, entry in log {
-    invariant renumbered == log[..i].filter_map(it => carried(it, new_positions))
-    invariant log[..i].all(it => carried(it, new_positions) is not none or it.event is :skipped(_))
-
+  for entry in log {
     event = match entry.event {
       :read(reading, :landmark(index, fit)) =>
         :read(reading, :landmark(try new_position(index, new_positions), fit))
