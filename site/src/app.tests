@@ -1,4 +1,4 @@
-import test_tabs { css, open_tab, wait }
+import test_tabs { BrowserTab, css, open_blank_tab, open_tab, wait }
 import ./page_helpers { give_reading, open_notes, set_to, text, water_reading }
 
 with test_tabs
@@ -11,6 +11,42 @@ test "the page opens on the sample ride, with both answers" {
   expect tab.texts(css(".water .aside")) == ["Then 11.7 km to Herders' well, at 4223.3."]
   expect tab.texts(css(".shelter .place")) == ["Weather station"]
   expect tab.texts(css(".shelter .detail")) == ["Probably in reach: 54.1 km on, at 4262.6"]
+}
+
+// This is "A first ride" in README.md, up to its first tap. A test's clock starts at 9:00.
+fn begin_first_ride(zone: Str = "UTC") -> BrowserTab {
+  tab = open_blank_tab()
+  tab.set_time_zone(zone)
+  tab.visit("/")
+  tab.click("Use my own notes")
+  tab.type(
+    "Notes",
+    "Over the plateau\n0 Low village\n10 Bridge\n30 Spring\n50 Hut\n120 High village",
+  )
+  tab.click("Use these notes")
+  give_reading(tab, "Start at Low village", "500")
+  tab
+}
+
+test "the README's first ride runs as it's shown" {
+  tab = begin_first_ride()
+  wait(44m)
+  give_reading(tab, "I’m at Bridge", "511")
+  expect (text(tab, ".water .place"), water_reading(tab)) == ("Spring", "533.0")
+  expect text(tab, ".water .detail") == "22.0 km from your last reading, in about 1 h 43 min"
+  expect tab.value("Stopping time") == "18:00"
+  expect text(tab, ".shelter :is(.place, .figure > *, .detail)")
+    == "Hut | 1:09 PM | or 2:00 PM if slow | Probably in reach: 44.0 km on, at 555.0"
+}
+
+// In these zones it's 4:00 and 15:00.
+test "the README's first ride has the same readings at any hour, but not the same shelter" {
+  (zone, shelter) =
+    each(("America/New_York", "High village"), ("Asia/Dhaka", "No shelter is safely in reach"))
+  tab = begin_first_ride(zone: zone)
+  give_reading(tab, "I’m at Bridge", "511")
+  expect (water_reading(tab), text(tab, "[aria-label='Tap Hut'] .when b")) == ("533.0", "≈ 555.0")
+  expect text(tab, ".shelter .place") == shelter
 }
 
 test "an earlier stopping time gives a nearer shelter" {
